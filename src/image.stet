@@ -1,0 +1,80 @@
+// Pictures in memory.
+
+import ./blit { blit }
+import ./orientation { Orientation }
+import ./problem { Problem }
+import ./window { Window }
+
+// How a pixel is stored. The order of its channels doesn't matter, so BGRA is `rgba8` too.
+pub table Format | pixel_size: Size {
+  gray8          | 1
+  gray16         | 2
+  rgb8           | 3
+  rgba8          | 4
+  rgb16          | 6
+  rgba16         | 8
+}
+
+// The rows run from top to bottom, with no padding between them.
+pub type Image {
+  pub readonly format: Format,
+  pub readonly width: Size,
+  pub readonly height: Size,
+  pub readonly bytes: List<u8>,
+} where holds(bytes.size, format, width, height)
+
+// Whether `count` bytes are exactly that many pixels.
+fn holds(count: Size, format: Format, width: Size, height: Size) -> Bool {
+  i128(count) == i128(width) * height * format.pixel_size
+}
+
+// Makes an image of these bytes, without copying them.
+pub fn Image.new(format: Format, width: Size, height: Size, take bytes: List<u8>) -> Image
+    fails Problem {
+  claim succeeds == (bytes.size == width * height * format.pixel_size)
+
+  if not holds(bytes.size, format, width, height) {
+    fail Problem.wrong_byte_count(width, height, bytes.size)
+  }
+
+  Image { format, width, height, bytes }
+}
+
+// Makes an image whose bytes are all zero.
+pub fn Image.blank(format: Format, width: Size, height: Size) -> Image {
+  Image { format, width, height, bytes: List.filled(width * height * format.pixel_size, 0) }
+}
+
+pub fn Image.into_bytes(take self) -> List<u8> { take @bytes }
+
+// Returns the bytes of the pixel in column x and row y.
+pub fn Image.pixel(self, x: Int, y: Int) -> [u8] {
+  require 0 <= x < @width, 0 <= y < @height
+
+  at = (y * @width + x) * @format.pixel_size
+  @bytes[at..at + @format.pixel_size]
+}
+
+// Returns a copy that's turned or mirrored.
+pub fn Image.oriented(self, orientation: Orientation) -> Image {
+  source = @window().oriented(orientation)
+  var image = Image.blank(@format, source.width, source.height)
+  stride = image.stride()
+  blit(source, @format.pixel_size, edit image.bytes, stride)
+  image
+}
+
+internal fn Image.window(self) -> Window {
+  Window {
+    bytes: @bytes,
+    origin: 0,
+    across: @format.pixel_size,
+    down: @stride(),
+    width: @width,
+    height: @height,
+  }
+}
+
+fn Image.stride(self) -> Size { @width * @format.pixel_size }
+
+pub Image is Equal

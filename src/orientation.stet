@@ -1,0 +1,39 @@
+// The eight ways that a square picture can be stored.
+
+// What was done to an upright face to store it. It's first mirrored left to right, if at all, and
+// then turned clockwise.
+pub table Orientation | is_mirrored: Bool | quarter_turns: Int {
+  upright             | false             | 0
+  turned_90           | false             | 1
+  turned_180          | false             | 2
+  turned_270          | false             | 3
+  mirrored            | true              | 0
+  mirrored_90         | true              | 1
+  mirrored_180        | true              | 2
+  mirrored_270        | true              | 3
+}
+
+// Returns the orientation that undoes this one.
+pub fn Orientation.inverse(self) -> Orientation {
+  match self {
+    :turned_90 => :turned_270
+    :turned_270 => :turned_90
+    :upright | :turned_180 | :mirrored | :mirrored_90 | :mirrored_180 | :mirrored_270 => self
+  }
+}
+
+// Returns the column and row that the pixel at (x, y) came from, where the picture had this width
+// and height before it was oriented.
+pub fn Orientation.source(self, x: Int, y: Int, width: Size, height: Size) -> (Int, Int) {
+  (column, row) = match @quarter_turns {
+    0 => (x, y)
+    1 => (y, height - 1 - x)
+    2 => (width - 1 - x, height - 1 - y)
+    else => (width - 1 - y, x)
+  }
+
+  (if @is_mirrored { width - 1 - column } else { column }, row)
+}
+
+// Whether a picture's rows become columns.
+pub fn Orientation.is_sideways(self) -> Bool { @quarter_turns % 2 == 1 }
