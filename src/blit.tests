@@ -1,0 +1,50 @@
+import random
+import ./orientation { Orientation }
+
+fn plain_blit(source: Window, pixel_size: Size, edit target: [u8], stride: Size) {
+  for y in 0..source.height {
+    for x in 0..source.width {
+      for k in 0..pixel_size {
+        from = source.origin + x * source.across + y * source.down
+        target[y * stride + x * pixel_size + k] = source.bytes[from + k]
+      }
+    }
+  }
+}
+
+// Both buffers end at their last pixel, so reading or writing past a row's end would panic. The
+// gaps between the target's rows have to be left alone.
+fn matches_plain(size: Size, width: Size, height: Size, gap: Size, turn: Orientation) -> Bool {
+  var rng = random.new(1)
+  down = width * size + gap
+  bytes = List.filled_by(height * down - gap, _ => u8(rng.below(256)))
+  source = Window { bytes, origin: 0, across: size, down, width, height }.oriented(turn)
+  stride = source.width * size + gap
+  var fast = List.filled(source.height * stride - gap, u8(7)), plain = copy fast
+  blit(source, size, edit fast, stride)
+  plain_blit(source, size, edit plain, stride)
+  fast == plain
+}
+
+const pixel_sizes = [1, 2, 3, 4, 6, 8]
+
+test "every kernel matches the plain copy, at sizes around its vector's" {
+  size = pixel_sizes[each(0..pixel_sizes.size)]
+  turn = each(Orientation.all)
+  for width in [1, 3, 4, 5, 7, 8, 9, 15, 16, 17, 33] {
+    for height in [1, 4, 7, 8, 16, 19] { expect matches_plain(size, width, height, 5, turn) }
+  }
+}
+
+type Kernel = Int where 0 <= it < 6
+type Length = Int where 1 <= it <= 150
+
+test "any window is copied as the plain copy does it" (
+  kernel: Kernel,
+  width: Length,
+  height: Length,
+  gap: u8,
+  turn: Orientation,
+) {
+  expect matches_plain(pixel_sizes[kernel], width, height, gap, turn)
+}
