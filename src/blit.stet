@@ -5,6 +5,10 @@
 
 import ./window { Window }
 
+// A transpose finishes this many rows of the target at a time, so that they stay in the cache. It's
+// a multiple of every kernel's count.
+const band_height = 32
+
 // Writes the window's top left pixel at the start of `target`, whose rows are `stride` bytes apart.
 pub fn blit(source: Window, pixel_size: Size, edit target: [u8], stride: Size) {
   if source.across == pixel_size { return copy_rows(source, pixel_size, edit target, stride) }
@@ -31,6 +35,8 @@ fn copy_rows(source: Window, pixel_size: Size, edit target: [u8], stride: Size) 
 fn rearrange<size, lane, count>(source: Window, edit target: [u8], stride: Size) {
   if source.across == -size and source.width >= count {
     reverse_rows<size, lane, count>(source, edit target, stride)
+  } else if source.down.abs() == size and min(source.width, source.height) >= count {
+    transpose<size, lane, count>(source, edit target, stride)
   } else {
     copy_pixels<size>(source, edit target, stride)
   }
@@ -64,6 +70,44 @@ simd fn reverse_rows<size, lane, count>(source: Window, edit target: [u8], strid
       }
 
       store<size, lane, count>(reversed, edit to, at)
+    }
+  }
+}
+
+// Copies a window whose columns run along memory, forward or backward, a square block at a time.
+simd fn transpose<size, lane, count>(source: Window, edit target: [u8], stride: Size) {
+  require source.width >= count, source.height >= count
+
+  // A block's columns are always read forward. If that's upward, its rows are written upward too.
+  is_upward = source.down < 0
+  step = if is_upward { -stride } else { stride }
+
+  // Each column is in another page, so the processor can't tell which are needed next.
+  ahead = 2 * count * source.across
+  for band in 0..source.height by band_height {
+    for next_x in 0..source.width by count {
+      // The last block overlaps the one before it, in both directions.
+      x = min(next_x, source.width - count)
+      for next_y in band..min(band + band_height, source.height) by count {
+        y = min(next_y, source.height - count) + if is_upward { count - 1 } else { 0 }
+        var from = source.offset(x, y), to = y * stride + x * size
+        var columns = [[u8(0); lane * count]; count]
+        for i in 0..count {
+          columns[i] = load<size, lane, count>(source.bytes, from)
+          source.bytes.prefetch(from + ahead)
+          from += source.across
+        }
+
+        var rows = [[u8(0); lane * count]; count]
+        for i in 0..count {
+          for k in 0..lane * count { rows[i][k] = columns[k / lane][i * lane + k % lane] }
+        }
+
+        for i in 0..count {
+          store<size, lane, count>(rows[i], edit target, to)
+          to += step
+        }
+      }
     }
   }
 }
