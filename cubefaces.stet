@@ -2,11 +2,39 @@
 
 pub module
 
+import ./src/arrangement
+import ./src/faces
 import ./src/image
+import ./src/layout
 import ./src/orientation
 import ./src/problem
 
+pub type Arrangement = arrangement.Arrangement
+pub type Cell = layout.Cell
+pub type Face = faces.Face
 pub type Format = image.Format
+pub type Grid = layout.Grid
 pub type Image = image.Image
+pub type Layout = layout.Layout
 pub type Orientation = orientation.Orientation
+pub type Placement = arrangement.Placement
 pub type Problem = problem.Problem
+pub type Tile = arrangement.Tile
+
+// The strips and the block have the order that OpenGL and Vulkan use: +X, -X, +Y, -Y, +Z, -Z.
+pub const horizontal_strip: Layout = preset("right left top bottom front back")
+pub const vertical_strip: Layout = preset("right / left / top / bottom / front / back")
+pub const three_by_two: Layout = preset("right left top / bottom front back")
+
+// The crosses fold up into the cube.
+pub const horizontal_cross: Layout = preset(". top . . / left front right back / . bottom . .")
+
+pub const vertical_cross: Layout =
+  preset(". top . / left front right / . bottom . / . back:turned_180 .")
+
+// The same order as the strips, for separate faces.
+pub const opengl_order: Arrangement = horizontal_strip.arrangement
+
+fn preset(text: Str) -> Layout {
+  Layout.parse(text) catch e { panic("{e}") }
+}

@@ -1,0 +1,58 @@
+// Says which face each of six tiles holds, and how it's turned.
+
+import ./faces { Face }
+import ./orientation { Orientation }
+import ./problem { Problem }
+
+// A tile is one stored square. They're numbered in a sheet's reading order, or in a list's order.
+pub type Tile = Int where 0 <= it < 6
+
+pub data Placement { face: Face, orientation: Orientation = :upright }
+
+pub type Arrangement { pub readonly placements: [Placement; 6] }
+  claim every face: Face {
+    any tile in 0..6 { @placements[tile].face == face }
+  }
+
+// Takes a placement for each tile, in order.
+pub fn Arrangement.new(placements: [Placement]) -> Arrangement fails Problem {
+  [a, b, c, d, e, f] = placements else fail Problem.wrong_face_count(placements.size)
+  for face in Face.all {
+    if not placements.any(each => each.face == face) { fail Problem.missing_face(face) }
+  }
+
+  Arrangement { placements: [a, b, c, d, e, f] }
+}
+
+// Reads six words, as in "right left top:turned_90 bottom front back:mirrored".
+pub fn Arrangement.parse(text: Str) -> Arrangement fails Problem {
+  Arrangement(text.words().map(word => parse_placement(word)))
+}
+
+pub fn parse_placement(word: Str) -> Placement fails Problem {
+  (face, orientation) = word.cut(':')
+  Placement {
+    face: Face.from_name(face) else fail Problem.unknown_word(word),
+    orientation: Orientation.from_name(orientation else "upright")
+      else fail Problem.unknown_word(word),
+  }
+}
+
+// Returns the tile that holds a face.
+pub fn Arrangement.tile_of(self, face: Face) -> Tile {
+  claim @placements[result].face == face
+
+  @placements.find_where(each => each.face == face) else panic("an arrangement has every face")
+}
+
+pub Arrangement is Equal
+
+pub Arrangement is Shown {
+  fn text(self) -> Text { @placements.map(each => "{each}").join(" ") }
+}
+
+pub Placement is Shown {
+  fn text(self) -> Text {
+    if @orientation is :upright { @face.name } else { "{@face.name}:{@orientation.name}" }
+  }
+}

@@ -1,0 +1,35 @@
+import cubefaces { Arrangement, Cell, Layout, Placement }
+
+test "a layout's tiles are numbered in reading order" {
+  Layout { grid, arrangement } = cubefaces.vertical_cross
+  expect (grid.columns, grid.rows) == (3, 4)
+  expect grid.cells[0] == Cell { column: 1, row: 0 }
+  expect grid.cells[3] == Cell { column: 2, row: 1 }
+  expect arrangement.tile_of(:right) == 3
+  expect arrangement.placements[5] == Placement { face: :back, orientation: :turned_180 }
+}
+
+test "a layout prints as it's written" {
+  text = each(
+    "back left:mirrored top:turned_270 / bottom front:mirrored_90 right",
+    ". . top . / back left front right / . . bottom . / . . . .",
+  )
+
+  expect "{Layout.parse(text)}" == text
+}
+
+test "an arrangement prints as it's written, apart from spaces and the default orientation" {
+  parsed = Arrangement.parse(" top:upright  left\tfront right back:turned_90 bottom\n")
+  expect "{parsed}" == "top left front right back:turned_90 bottom"
+}
+
+test "a layout needs each face once, in even rows" {
+  expect Layout.parse("") fails :wrong_face_count(0)
+  expect Layout.parse("right left top bottom front") fails :wrong_face_count(5)
+  expect Layout.parse("right left top bottom front back back") fails :wrong_face_count(7)
+  expect Layout.parse("right left top top front back") fails :missing_face(:bottom)
+  expect Layout.parse("top / left front right back / bottom") fails :uneven_rows
+  expect Layout.parse("right left up bottom front back") fails :unknown_word("up")
+  expect Layout.parse("right left top:45 bottom front back") fails :unknown_word("top:45")
+  expect Arrangement.parse("right left") fails :wrong_face_count(2)
+}
