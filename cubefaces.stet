@@ -3,14 +3,17 @@
 pub module
 
 import ./src/arrangement
+import ./src/cube
 import ./src/faces
 import ./src/image
 import ./src/layout
 import ./src/orientation
 import ./src/problem
+import ./src/tiles
 
 pub type Arrangement = arrangement.Arrangement
 pub type Cell = layout.Cell
+pub type Cube = cube.Cube
 pub type Face = faces.Face
 pub type Format = image.Format
 pub type Grid = layout.Grid
@@ -20,6 +23,7 @@ pub type Orientation = orientation.Orientation
 pub type Placement = arrangement.Placement
 pub type Problem = problem.Problem
 pub type Tile = arrangement.Tile
+pub type Tiles = tiles.Tiles
 
 // The strips and the block have the order that OpenGL and Vulkan use: +X, -X, +Y, -Y, +Z, -Z.
 pub const horizontal_strip: Layout = preset("right left top bottom front back")

@@ -59,9 +59,16 @@ pub fn Image.pixel(self, x: Int, y: Int) -> [u8] {
 pub fn Image.oriented(self, orientation: Orientation) -> Image {
   source = @window().oriented(orientation)
   var image = Image.blank(@format, source.width, source.height)
-  stride = image.stride()
-  blit(source, @format.pixel_size, edit image.bytes, stride)
+  image.draw(source, 0, 0)
   image
+}
+
+// Copies in pixels of this image's format, with the first at column `left` and row `top`.
+internal fn Image.draw(edit self, source: Window, left: Size, top: Size) {
+  require left + source.width <= @width, top + source.height <= @height
+
+  (pixel_size, stride) = (@format.pixel_size, @stride())
+  blit(source, pixel_size, edit @bytes[top * stride + left * pixel_size..], stride)
 }
 
 internal fn Image.window(self) -> Window {

@@ -7,6 +7,9 @@ pub type Problem =
   | missing_face(Face)
   | unknown_word(Text)
   | uneven_rows
+  | wrong_sheet_shape(width: Size, height: Size, columns: Size, rows: Size)
+  | not_square(tile: Int)
+  | unlike_first(tile: Int)
 
 pub Problem is Shown {
   fn text(self) -> Text {
@@ -18,6 +21,11 @@ pub Problem is Shown {
       :missing_face(face) => "no tile holds the {face.name} face"
       :unknown_word(word) => "{word} isn't a face, such as top or top:turned_90"
       :uneven_rows => "a layout's rows need the same number of cells, with a dot for an empty one"
+      :wrong_sheet_shape(width, height, columns, rows) => {
+        "{width} by {height} pixels don't divide into {columns} by {rows} squares"
+      }
+      :not_square(tile) => "tile {tile} isn't a square of pixels"
+      :unlike_first(tile) => "tile {tile} differs from tile 0 in size or format"
     }
   }
 }

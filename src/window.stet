@@ -10,6 +10,12 @@ pub data Window { bytes: [u8], origin: Int, across: Int, down: Int, width: Size,
 // Returns where the pixel at (x, y) starts in `bytes`.
 pub fn Window.offset(self, x: Int, y: Int) -> Int { @origin + x * @across + y * @down }
 
+pub fn Window.cropped(self, left: Size, top: Size, width: Size, height: Size) -> Window {
+  require left + width <= @width, top + height <= @height
+
+  Window { ..self, origin: @offset(left, top), width, height }
+}
+
 pub fn Window.oriented(self, orientation: Orientation) -> Window {
   start = if orientation.is_mirrored { @mirrored() } else { self }
   match orientation.quarter_turns {

@@ -1,6 +1,6 @@
 // Pictures for tests, and plain ways to turn them that share no code with the package's.
 
-import cubefaces { Format, Image, Orientation }
+import cubefaces { Arrangement, Face, Format, Image, Layout, Orientation, Placement }
 import random
 
 pub fn painted(
@@ -49,4 +49,43 @@ fn turn_clockwise(image: Image) -> Image {
     image.width,
     (x, y) => copy image.pixel(y, image.height - 1 - x),
   )
+}
+
+// Returns six different faces, in the order of `Face.all`.
+pub fn noisy_faces(format: Format, side: Size, seed: u64) -> List<Image> {
+  List.filled_by(6, i => noise(format, side, side, seed +% u64(i)))
+}
+
+// Stores upright faces, which are in the order of `Face.all`, as the arrangement says.
+pub fn plainly_arranged(faces: [Image], arrangement: Arrangement) -> List<Image> {
+  arrangement.placements.map(each => plainly_oriented(faces[Int(each.face)], each.orientation))
+}
+
+pub fn plain_sheet(faces: [Image], layout: Layout) -> Image {
+  tiles = plainly_arranged(faces, layout.arrangement)
+  (format, side) = (faces[0].format, faces[0].width)
+  painted(format, layout.grid.columns * side, layout.grid.rows * side, (x, y) => {
+    match layout.grid.cells.find_where(cell => cell.column == x / side and cell.row == y / side) {
+      some(tile) => copy tiles[tile].pixel(x % side, y % side)
+      none => List.filled(format.pixel_size, 0)
+    }
+  })
+}
+
+pub fn any_arrangement(seed: u64, orientations: [Orientation] = Orientation.all) -> Arrangement {
+  var rng = random.new(seed), faces = Face.all.list()
+  rng.shuffle(edit faces)
+  Arrangement(faces.map(face => Placement {
+    face,
+    orientation: orientations[rng.below(orientations.size)],
+  }))
+}
+
+// Scatters the faces over a grid of any small shape.
+pub fn any_layout(seed: u64) -> Layout {
+  var rng = random.new(seed), words = any_arrangement(seed).placements.map(each => "{each}")
+  columns = 1 + rng.below(6)
+  words.grow_to(columns * (6.ceil_div(columns) + rng.below(2)), ".")
+  rng.shuffle(edit words)
+  Layout.parse(words.chunks(columns).map(row => row.join(" ")).join("/"))
 }
