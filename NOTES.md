@@ -17,3 +17,5 @@
 6. Pictures that don't fit their layout are refused, and never cropped, stretched or half written.
 
 ## Other rules
+- A border is copied straight across the edge, as if the adjoining face were folded out flat. It isn't
+  projected onto the face's plane, since that would need blended pixels.

@@ -1,53 +1,85 @@
 // A panorama whose faces are known, which can be written in any layout.
 
+import arrays
 import ./arrangement { Arrangement, Placement }
+import ./borders { Upright }
 import ./faces { Face }
 import ./image { Image }
 import ./layout { Layout }
 import ./problem { Problem }
 import ./tiles { Tiles }
-import ./window { Window }
 
 pub data Cube { tiles: Tiles, arrangement: Arrangement }
 
-// Reads a strip, a cross or any other sheet, without copying its pixels.
-pub fn Cube.from_sheet(sheet: Image, layout: Layout) -> Cube fails Problem {
-  Cube { tiles: Tiles.from_sheet(sheet, layout.grid), arrangement: layout.arrangement }
+// Reads a strip, a cross or any other sheet, without copying its pixels. `border` is the width of
+// a border that each face already has, which is left out.
+pub fn Cube.from_sheet(sheet: Image, layout: Layout, border: Size = 0) -> Cube fails Problem {
+  Cube { tiles: Tiles.from_sheet(sheet, layout.grid, border), arrangement: layout.arrangement }
 }
 
-// Reads six separate faces, without copying their pixels.
-pub fn Cube.from_images(images: [Image], arrangement: Arrangement) -> Cube fails Problem {
-  Cube { tiles: Tiles.from_images(images), arrangement }
+// Reads six separate faces in the same way.
+pub fn Cube.from_images(images: [Image], arrangement: Arrangement, border: Size = 0) -> Cube
+    fails Problem {
+  Cube { tiles: Tiles.from_images(images, border), arrangement }
 }
 
 // Returns one picture with all of the faces. Its empty cells are zero, so black or transparent.
-pub fn Cube.to_sheet(self, layout: Layout) -> Image {
-  side = @tiles.side
-  var sheet = Image.blank(@tiles.format, layout.grid.columns * side, layout.grid.rows * side)
+// Each face gets `border` more pixels on every side, which are copied from the faces around it.
+pub fn Cube.to_sheet(self, layout: Layout, border: Size = 0) -> Image fails Problem {
+  span = @span(border)
+  var sheet = Image.blank(@tiles.format, layout.grid.columns * span, layout.grid.rows * span)
   for tile, cell in layout.grid.cells {
-    sheet.draw(@placed(layout.arrangement.placements[tile]), cell.column * side, cell.row * side)
+    @draw(
+      edit sheet,
+      layout.arrangement.placements[tile],
+      border,
+      cell.column * span,
+      cell.row * span,
+    )
   }
 
   sheet
 }
 
 // Returns six pictures, in the arrangement's order.
-pub fn Cube.to_images(self, arrangement: Arrangement) -> List<Image> {
-  arrangement.placements.map(placement => @to_image(placement))
+pub fn Cube.to_images(self, arrangement: Arrangement, border: Size = 0) -> List<Image>
+    fails Problem {
+  arrangement.placements.map(placement => @to_image(placement, border))
 }
 
 // Returns one face.
-pub fn Cube.to_image(self, placement: Placement) -> Image {
-  var image = Image.blank(@tiles.format, @tiles.side, @tiles.side)
-  image.draw(@placed(placement), 0, 0)
+pub fn Cube.to_image(self, placement: Placement, border: Size = 0) -> Image fails Problem {
+  span = @span(border)
+  var image = Image.blank(@tiles.format, span, span)
+  @draw(edit image, placement, border, 0, 0)
   image
 }
 
-fn Cube.placed(self, placement: Placement) -> Window {
-  @upright(placement.face).oriented(placement.orientation)
+// Returns the width of a face with its borders.
+fn Cube.span(self, border: Size) -> Size {
+  // A wider border would run off the far side of the adjoining face.
+  if border > @tiles.side { fail Problem.border_too_wide(border, @tiles.side) }
+  @tiles.side + 2 * border
 }
 
-fn Cube.upright(self, face: Face) -> Window {
-  tile = @arrangement.tile_of(face)
-  @tiles.window(tile).oriented(@arrangement.placements[tile].orientation.inverse())
+fn Cube.draw(self, edit image: Image, placement: Placement, border: Size, left: Size, top: Size) {
+  upright = @upright()
+  starts = [0, border, border + @tiles.side]
+  for row in 0..3 {
+    for column in 0..3 {
+      // The pieces trade places as the pixels of a 3 by 3 picture would.
+      (from_column, from_row) = placement.orientation.source(column, row, 3, 3)
+      piece = upright.piece(placement.face, from_column, from_row, border)
+      image.draw(piece.oriented(placement.orientation), left + starts[column], top + starts[row])
+    }
+  }
+}
+
+fn Cube.upright(self) -> Upright {
+  faces = arrays.map(Face.all, face => {
+    tile = @arrangement.tile_of(face)
+    @tiles.window(tile).oriented(@arrangement.placements[tile].orientation.inverse())
+  })
+
+  Upright { side: @tiles.side, faces }
 }

@@ -67,6 +67,7 @@ pub fn Image.oriented(self, orientation: Orientation) -> Image {
 internal fn Image.draw(edit self, source: Window, left: Size, top: Size) {
   require left + source.width <= @width, top + source.height <= @height
 
+  if source.width == 0 or source.height == 0 { return }
   (pixel_size, stride) = (@format.pixel_size, @stride())
   blit(source, pixel_size, edit @bytes[top * stride + left * pixel_size..], stride)
 }

@@ -10,6 +10,7 @@ pub type Problem =
   | wrong_sheet_shape(width: Size, height: Size, columns: Size, rows: Size)
   | not_square(tile: Int)
   | unlike_first(tile: Int)
+  | border_too_wide(border: Size, widest: Size)
 
 pub Problem is Shown {
   fn text(self) -> Text {
@@ -26,6 +27,7 @@ pub Problem is Shown {
       }
       :not_square(tile) => "tile {tile} isn't a square of pixels"
       :unlike_first(tile) => "tile {tile} differs from tile 0 in size or format"
+      :border_too_wide(border, widest) => "a border here can be up to {widest} pixels, not {border}"
     }
   }
 }

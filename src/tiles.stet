@@ -11,28 +11,39 @@ pub type Tiles { pub readonly format: Format, pub readonly side: Size, windows: 
   claim @side >= 1
   claim every window in @windows { window.width == @side and window.height == @side }
 
-pub fn Tiles.from_sheet(sheet: Image, grid: Grid) -> Tiles fails Problem {
-  side = sheet.width / grid.columns
-  if side == 0 or sheet.width != side * grid.columns or sheet.height != side * grid.rows {
+// `border` is the width of a border that each tile already has, which is left out.
+pub fn Tiles.from_sheet(sheet: Image, grid: Grid, border: Size = 0) -> Tiles fails Problem {
+  span = sheet.width / grid.columns
+  if span == 0 or sheet.width != span * grid.columns or sheet.height != span * grid.rows {
     fail Problem.wrong_sheet_shape(sheet.width, sheet.height, grid.columns, grid.rows)
   }
 
   whole = sheet.window()
   windows =
-    arrays.map(grid.cells, cell => whole.cropped(cell.column * side, cell.row * side, side, side))
-  Tiles { format: sheet.format, side, windows }
+    arrays.map(grid.cells, cell => whole.cropped(cell.column * span, cell.row * span, span, span))
+  trimmed(sheet.format, span, windows, border)
 }
 
-pub fn Tiles.from_images(images: [Image]) -> Tiles fails Problem {
+pub fn Tiles.from_images(images: [Image], border: Size = 0) -> Tiles fails Problem {
   [a, b, c, d, e, f] = images else fail Problem.wrong_face_count(images.size)
-  side = a.width
   for tile, image in images {
     if image.width == 0 or image.width != image.height { fail Problem.not_square(tile) }
-    if image.width != side or image.format != a.format { fail Problem.unlike_first(tile) }
+    if image.width != a.width or image.format != a.format { fail Problem.unlike_first(tile) }
   }
 
   windows = [a.window(), b.window(), c.window(), d.window(), e.window(), f.window()]
-  Tiles { format: a.format, side, windows }
+  trimmed(a.format, a.width, windows, border)
+}
+
+// Takes the border off squares that are `span` pixels wide.
+fn trimmed(format: Format, span: Size, windows: [Window; 6], border: Size) -> Tiles {
+  side = span - 2 * border
+  if side < 1 { fail Problem.border_too_wide(border, (span - 1) / 2) }
+  Tiles {
+    format,
+    side,
+    windows: arrays.map(windows, each => each.cropped(border, border, side, side)),
+  }
 }
 
 internal fn Tiles.window(self, tile: Int) -> Window { @windows[tile] }

@@ -16,6 +16,13 @@ pub fn Window.cropped(self, left: Size, top: Size, width: Size, height: Size) ->
   Window { ..self, origin: @offset(left, top), width, height }
 }
 
+// Returns a square that has the pixel at (x, y) all over.
+pub fn Window.repeated(self, x: Size, y: Size, side: Size) -> Window {
+  require x < @width, y < @height
+
+  Window { ..self, origin: @offset(x, y), across: 0, down: 0, width: side, height: side }
+}
+
 pub fn Window.oriented(self, orientation: Orientation) -> Window {
   start = if orientation.is_mirrored { @mirrored() } else { self }
   match orientation.quarter_turns {
