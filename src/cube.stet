@@ -7,6 +7,7 @@ import ./faces { Face }
 import ./image { Image }
 import ./layout { Layout }
 import ./problem { Problem }
+import ./seams { Choice, Mismatches, seams }
 import ./tiles { Tiles }
 
 pub data Cube { tiles: Tiles, arrangement: Arrangement }
@@ -55,6 +56,15 @@ pub fn Cube.to_image(self, placement: Placement, border: Size = 0) -> Image fail
   image
 }
 
+// Returns the mean difference between the channels of pixels that touch across a seam. If the
+// arrangement is right, it's about the same as for neighboring pixels inside a face.
+pub fn Cube.mismatch(self) -> F64 {
+  mismatches = Mismatches.of(@tiles)
+  choices = arrays.map(Face.all, face => @choice(face))
+  channels = @tiles.format.pixel_size / @tiles.format.channel_size
+  F64(seams.sum(seam => mismatches.along(seam, choices))) / F64(seams.size * @tiles.side * channels)
+}
+
 // Returns the width of a face with its borders.
 fn Cube.span(self, border: Size) -> Size {
   // A wider border would run off the far side of the adjoining face.
@@ -77,9 +87,14 @@ fn Cube.draw(self, edit image: Image, placement: Placement, border: Size, left: 
 
 fn Cube.upright(self) -> Upright {
   faces = arrays.map(Face.all, face => {
-    tile = @arrangement.tile_of(face)
-    @tiles.window(tile).oriented(@arrangement.placements[tile].orientation.inverse())
+    Choice { tile, orientation } = @choice(face)
+    @tiles.window(tile).oriented(orientation.inverse())
   })
 
   Upright { side: @tiles.side, faces }
+}
+
+fn Cube.choice(self, face: Face) -> Choice {
+  tile = @arrangement.tile_of(face)
+  Choice { tile, orientation: @arrangement.placements[tile].orientation }
 }

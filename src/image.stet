@@ -5,14 +5,15 @@ import ./orientation { Orientation }
 import ./problem { Problem }
 import ./window { Window }
 
-// How a pixel is stored. The order of its channels doesn't matter, so BGRA is `rgba8` too.
-pub table Format | pixel_size: Size {
-  gray8          | 1
-  gray16         | 2
-  rgb8           | 3
-  rgba8          | 4
-  rgb16          | 6
-  rgba16         | 8
+// How a pixel is stored. The order of its channels doesn't matter, so BGRA is `rgba8` too. A
+// 16-bit channel has its low byte first, which only matters when edges are compared.
+pub table Format | pixel_size: Size | channel_size: Size {
+  gray8          | 1                | 1
+  gray16         | 2                | 2
+  rgb8           | 3                | 1
+  rgba8          | 4                | 1
+  rgb16          | 6                | 2
+  rgba16         | 8                | 2
 }
 
 // The rows run from top to bottom, with no padding between them.

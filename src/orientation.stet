@@ -22,6 +22,13 @@ pub fn Orientation.inverse(self) -> Orientation {
   }
 }
 
+// Returns the orientation that does this one and then `next`.
+pub fn Orientation.then(self, next: Orientation) -> Orientation {
+  // Mirroring a picture reverses the turns that it has had.
+  turns = next.quarter_turns + if next.is_mirrored { 4 - @quarter_turns } else { @quarter_turns }
+  Orientation.all[turns % 4 + if @is_mirrored == next.is_mirrored { 0 } else { 4 }]
+}
+
 // Returns the column and row that the pixel at (x, y) came from, where the picture had this width
 // and height before it was oriented.
 pub fn Orientation.source(self, x: Int, y: Int, width: Size, height: Size) -> (Int, Int) {

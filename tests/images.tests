@@ -41,3 +41,9 @@ test "an image needs exactly its pixels' bytes" {
   // In 64 bits, this many pixels would wrap around to none.
   expect Image.new(:rgba8, 1 << 32, 1 << 32, []) fails :wrong_byte_count(_, _, 0)
 }
+
+test "two orientations combine into one" {
+  (first, next) = (each(Orientation.all), each(Orientation.all))
+  image = noise(:gray8, 3, 2, 1)
+  expect image.oriented(first.then(next)) == image.oriented(first).oriented(next)
+}
