@@ -19,3 +19,7 @@
 ## Other rules
 - A border is copied straight across the edge, as if the adjoining face were folded out flat. It isn't
   projected onto the face's plane, since that would need blended pixels.
+- Edges can't tell a panorama from its mirror image. Unless an orientation is given, the front is
+  taken not to be mirrored.
+- Edges are compared by their outermost pixels, with every channel counting equally, even alpha.
+- Arrangements that tie are reported even if they'd give the same pixels, as a flat blue top does.

@@ -6,18 +6,22 @@ import ./src/arrangement
 import ./src/cube
 import ./src/faces
 import ./src/image
+import ./src/inference
 import ./src/layout
 import ./src/orientation
 import ./src/problem
 import ./src/tiles
 
+pub type Ambiguity = inference.Ambiguity
 pub type Arrangement = arrangement.Arrangement
 pub type Cell = layout.Cell
+pub type Clues = inference.Clues
 pub type Cube = cube.Cube
 pub type Face = faces.Face
 pub type Format = image.Format
 pub type Grid = layout.Grid
 pub type Image = image.Image
+pub type Inference = inference.Inference
 pub type Layout = layout.Layout
 pub type Orientation = orientation.Orientation
 pub type Placement = arrangement.Placement
@@ -38,6 +42,12 @@ pub const vertical_cross: Layout =
 
 // The same order as the strips, for separate faces.
 pub const opengl_order: Arrangement = horizontal_strip.arrangement
+
+// Finds which face each tile holds, and how it's turned, by comparing their edges. If several
+// arrangements fit equally well, it says so, and doesn't choose.
+pub fn infer(squares: Tiles, clues: Clues) -> Inference fails Problem {
+  inference.infer(squares, clues)
+}
 
 fn preset(text: Str) -> Layout {
   Layout.parse(text) catch e { panic("{e}") }

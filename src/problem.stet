@@ -11,6 +11,7 @@ pub type Problem =
   | not_square(tile: Int)
   | unlike_first(tile: Int)
   | border_too_wide(border: Size, widest: Size)
+  | front_is_top
 
 pub Problem is Shown {
   fn text(self) -> Text {
@@ -28,6 +29,7 @@ pub Problem is Shown {
       :not_square(tile) => "tile {tile} isn't a square of pixels"
       :unlike_first(tile) => "tile {tile} differs from tile 0 in size or format"
       :border_too_wide(border, widest) => "a border here can be up to {widest} pixels, not {border}"
+      :front_is_top => "the front and the top can't be the same tile"
     }
   }
 }
