@@ -1,6 +1,6 @@
 // Times the package on faces of 4,096 pixels a side.
 
-import cubefaces { Format, Image, Orientation }
+import cubefaces { Clues, Cube, Format, Image, Layout, Tiles }
 
 const side = 4096
 
@@ -23,10 +23,25 @@ fn time<E>(name: Str, work: fn() -> Size fails E) fails E {
 }
 
 fn main() {
+  from = cubefaces.horizontal_strip
   for format in Format.all {
-    face = pattern(format, side, side)
-    for orientation in [Orientation.upright, :mirrored, :turned_90] {
-      time("{format.name} {orientation.name}", () => face.oriented(orientation).bytes.size)
+    strip = pattern(format, 6 * side, side)
+    cube = Cube.from_sheet(strip, from)
+    for turn in ["upright", "mirrored", "turned_90"] {
+      to = Layout.parse(
+        "left:{turn} front:{turn} right:{turn} / bottom:{turn} back:{turn} top:{turn}"
+      )
+      time("{format.name} {turn}", () => cube.to_sheet(to, border: 2).bytes.size)
+    }
+  }
+
+  // The search is slowest on blank tiles, where it can't rule anything out.
+  blank = Image.blank(:rgb8, 6 * side, side)
+  for may_mix_mirrors in [false, true] {
+    start = Clock.monotonic()
+    clues = Clues { front: 4, top: 2, may_mix_mirrors }
+    if cubefaces.infer(Tiles.from_sheet(blank, from.grid), clues) is :ambiguous(doubt) {
+      Console.print("found {doubt.count} ties in {(Clock.monotonic() - start).ms()} ms")
     }
   }
 }

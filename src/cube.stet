@@ -4,7 +4,7 @@ import arrays
 import ./arrangement { Arrangement, Placement }
 import ./borders { Upright }
 import ./faces { Face }
-import ./image { Image }
+import ./image { Image, Patch }
 import ./layout { Layout }
 import ./problem { Problem }
 import ./seams { Choice, Mismatches, seams }
@@ -28,17 +28,14 @@ pub fn Cube.from_images(images: [Image], arrangement: Arrangement, border: Size 
 // Each face gets `border` more pixels on every side, which are copied from the faces around it.
 pub fn Cube.to_sheet(self, layout: Layout, border: Size = 0) -> Image fails Problem {
   span = @span(border)
-  var sheet = Image.blank(@tiles.format, layout.grid.columns * span, layout.grid.rows * span)
+  var patches = List<Patch>()
   for tile, cell in layout.grid.cells {
-    @draw(
-      edit sheet,
-      layout.arrangement.placements[tile],
-      border,
-      cell.column * span,
-      cell.row * span,
-    )
+    placement = layout.arrangement.placements[tile]
+    patches.append(@patches(placement, border, cell.column * span, cell.row * span))
   }
 
+  var sheet = Image.blank(@tiles.format, layout.grid.columns * span, layout.grid.rows * span)
+  sheet.draw(patches)
   sheet
 }
 
@@ -52,7 +49,7 @@ pub fn Cube.to_images(self, arrangement: Arrangement, border: Size = 0) -> List<
 pub fn Cube.to_image(self, placement: Placement, border: Size = 0) -> Image fails Problem {
   span = @span(border)
   var image = Image.blank(@tiles.format, span, span)
-  @draw(edit image, placement, border, 0, 0)
+  image.draw(@patches(placement, border, 0, 0))
   image
 }
 
@@ -72,17 +69,22 @@ fn Cube.span(self, border: Size) -> Size {
   @tiles.side + 2 * border
 }
 
-fn Cube.draw(self, edit image: Image, placement: Placement, border: Size, left: Size, top: Size) {
+// Returns the nine pieces of a bordered face whose corner is at column `left` and row `top`.
+fn Cube.patches(self, placement: Placement, border: Size, left: Size, top: Size) -> List<Patch> {
   upright = @upright()
   starts = [0, border, border + @tiles.side]
+  var patches = List<Patch>()
   for row in 0..3 {
     for column in 0..3 {
       // The pieces trade places as the pixels of a 3 by 3 picture would.
       (from_column, from_row) = placement.orientation.source(column, row, 3, 3)
       piece = upright.piece(placement.face, from_column, from_row, border)
-      image.draw(piece.oriented(placement.orientation), left + starts[column], top + starts[row])
+      source = piece.oriented(placement.orientation)
+      patches.push(Patch { source, left: left + starts[column], top: top + starts[row] })
     }
   }
+
+  patches
 }
 
 fn Cube.upright(self) -> Upright {

@@ -60,17 +60,38 @@ pub fn Image.pixel(self, x: Int, y: Int) -> [u8] {
 pub fn Image.oriented(self, orientation: Orientation) -> Image {
   source = @window().oriented(orientation)
   var image = Image.blank(@format, source.width, source.height)
-  image.draw(source, 0, 0)
+  image.draw([Patch { source, left: 0, top: 0 }])
   image
 }
 
-// Copies in pixels of this image's format, with the first at column `left` and row `top`.
-internal fn Image.draw(edit self, source: Window, left: Size, top: Size) {
-  require left + source.width <= @width, top + source.height <= @height
+// Pixels to draw, with the first at column `left` and row `top`.
+pub data Patch { source: Window, left: Size, top: Size }
 
-  if source.width == 0 or source.height == 0 { return }
+// Threads share out a picture in bands of this many rows.
+const band_height = 128
+
+// Copies in patches, whose pixels have this image's format.
+internal fn Image.draw(edit self, patches: [Patch]) {
+  require patches.all(patch => patch.left + patch.source.width <= @width)
+  require patches.all(patch => patch.top + patch.source.height <= @height)
+
+  if @bytes.is_empty() { return }
   (pixel_size, stride) = (@format.pixel_size, @stride())
-  blit(source, pixel_size, edit @bytes[top * stride + left * pixel_size..], stride)
+  @bytes.parallel_chunks(band_height * stride, (start, edit band) => {
+    band_top = start / stride
+    for patch in patches {
+      first = max(patch.top, band_top)
+      end = min(patch.top + patch.source.height, band_top + band_height)
+      if first >= end or patch.source.width == 0 { continue }
+      rows = patch.source.cropped(0, first - patch.top, patch.source.width, end - first)
+      blit(
+        rows,
+        pixel_size,
+        edit band[(first - band_top) * stride + patch.left * pixel_size..],
+        stride,
+      )
+    }
+  })
 }
 
 internal fn Image.window(self) -> Window {

@@ -1,4 +1,4 @@
-import cubefaces { Arrangement, Cube, Format, Image, Layout, Placement }
+import cubefaces { Arrangement, Cube, Face, Format, Image, Layout, Placement }
 import ./pictures { any_arrangement, any_layout, noisy_faces, plain_sheet, plainly_arranged }
 
 type Side = Int where 1 <= it <= 36
@@ -68,4 +68,21 @@ test "separate faces have to be six like squares" {
   expect read_with_last(Image.blank(:rgba8, 4, 4)) fails :unlike_first(5)
   expect Cube.from_images(noisy_faces(:rgb8, 0, 1), cubefaces.opengl_order) fails :not_square(0)
   expect Cube.from_images([], cubefaces.opengl_order) fails :wrong_face_count(0)
+}
+
+test "faces that span several threads' bands are converted exactly" {
+  // A band has 128 rows, so these end on one's edge, just past it, and in its middle.
+  side = each(128, 129, 150)
+  arrangement = any_arrangement(u64(side))
+  to = Layout.parse(
+    "top:turned_90 left / back:mirrored front:mirrored_90 / right:turned_270 bottom:turned_180"
+  )
+  faces = noisy_faces(:rgb8, side, 1)
+  cube = Cube.from_images(faces, arrangement)
+  upright = Face.all.map(face => cube.to_image(Placement { face }))
+  expect plainly_arranged(upright, arrangement) == faces
+  expect cube.to_sheet(to) == plain_sheet(upright, to)
+
+  bordered = Face.all.map(face => cube.to_image(Placement { face }, border: 3))
+  expect cube.to_sheet(to, border: 3) == plain_sheet(bordered, to)
 }
