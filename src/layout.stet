@@ -8,9 +8,13 @@ pub data Cell { column: Size, row: Size }
 // The square cells of a sheet, and which six of them are tiles.
 pub type Grid { pub readonly columns: Size, pub readonly rows: Size, pub readonly cells: [Cell; 6] }
   claim every cell in @cells { cell.column < @columns and cell.row < @rows }
-  claim every tile in 0..6 {
-    every other in 0..tile { @cells[other] != @cells[tile] }
+  claim are_distinct(@cells)
+
+spec fn are_distinct(cells: [Cell]) -> Bool {
+  every tile in 0..cells.size {
+    every other in 0..tile { cells[other] != cells[tile] }
   }
+}
 
 pub Grid is Equal
 
@@ -23,8 +27,17 @@ pub fn Layout.parse(text: Str) -> Layout fails Problem {
   columns = (rows.first() else panic("a split has at least one part")).size
   var cells = List<Cell>(), placements = List<Placement>()
   for row, words in rows {
+    invariant every cell in cells { cell.column < columns and cell.row < row }
+    invariant are_distinct(cells)
+
     if words.size != columns { fail Problem.uneven_rows }
     for column, word in words {
+      invariant every cell in cells {
+        cell.column < columns and (cell.row < row or (cell.row == row and cell.column < column))
+      }
+
+      invariant are_distinct(cells)
+
       if word == "." { continue }
       cells.push(Cell { column, row })
       placements.push(parse_placement(word))

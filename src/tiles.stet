@@ -13,6 +13,13 @@ pub type Tiles { pub readonly format: Format, pub readonly side: Size, windows: 
 
 // `border` is the width of a border that each tile already has, which is left out.
 pub fn Tiles.from_sheet(sheet: Image, grid: Grid, border: Size = 0) -> Tiles fails Problem {
+  // Exactly the sheets that divide into the grid's squares are read, if the border leaves a face.
+  claim succeeds
+    == (sheet.width % grid.columns == 0
+      and sheet.height == sheet.width / grid.columns * grid.rows
+      and sheet.width / grid.columns > 2 * border)
+  claim if succeeds { (result.side + 2 * border) * grid.columns == sheet.width }
+
   span = sheet.width / grid.columns
   if span == 0 or sheet.width != span * grid.columns or sheet.height != span * grid.rows {
     fail Problem.wrong_sheet_shape(sheet.width, sheet.height, grid.columns, grid.rows)
@@ -25,6 +32,15 @@ pub fn Tiles.from_sheet(sheet: Image, grid: Grid, border: Size = 0) -> Tiles fai
 }
 
 pub fn Tiles.from_images(images: [Image], border: Size = 0) -> Tiles fails Problem {
+  claim succeeds
+    == (images.size == 6 and every image in images {
+      image.width == image.height == images[0].width
+        and image.width > 2 * border
+        and image.format == images[0].format
+    })
+
+  claim if succeeds { result.side + 2 * border == images[0].width }
+
   [a, b, c, d, e, f] = images else fail Problem.wrong_face_count(images.size)
   for tile, image in images {
     if image.width == 0 or image.width != image.height { fail Problem.not_square(tile) }
