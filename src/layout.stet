@@ -27,7 +27,6 @@ pub fn Layout.parse(text: Str) -> Layout fails Problem {
   columns = (rows.first() else panic("a split has at least one part")).size
   var cells = List<Cell>(), placements = List<Placement>()
   for row, words in rows {
-    invariant every cell in cells { cell.column < columns and cell.row < row }
     invariant are_distinct(cells)
 
     if words.size != columns { fail Problem.uneven_rows }
@@ -35,8 +34,6 @@ pub fn Layout.parse(text: Str) -> Layout fails Problem {
       invariant every cell in cells {
         cell.column < columns and (cell.row < row or (cell.row == row and cell.column < column))
       }
-
-      invariant are_distinct(cells)
 
       if word == "." { continue }
       cells.push(Cell { column, row })

@@ -111,9 +111,7 @@ pub fn borders_adjoin(
   piece = cube.piece(face, column, row, border)
   unfolded = cube.faces[Int(adjoining)].oriented(turn)
   prove place(piece, x, y) == place(unfolded, left + x, top + y)
-  prove place(unfolded, left + x, top + y) == place(cube.faces[Int(adjoining)], from.0, from.1) by {
-    cases turn
-  }
+  prove place(unfolded, left + x, top + y) == place(cube.faces[Int(adjoining)], from.0, from.1)
 
   piece
 }
