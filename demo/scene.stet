@@ -1,6 +1,5 @@
 // Stands in for a drone's camera, by painting the view from above some fields.
 
-import arrays
 import cubefaces { Face, Image }
 
 pub type Weather = cloudy | overcast
@@ -62,5 +61,7 @@ fn sky(x: F64, y: F64) -> Color {
 }
 
 fn mix(from: Color, to: Color, part: F64) -> Color {
-  arrays.map([0, 1, 2], i => from[i] + (to[i] - from[i]) * part)
+  var mixed = from
+  for i in 0..3 { mixed[i] += (to[i] - from[i]) * part }
+  mixed
 }

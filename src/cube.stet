@@ -1,6 +1,5 @@
 // A panorama whose faces are known, which can be written in any layout.
 
-import arrays
 import ./arrangement { Arrangement, Placement }
 import ./borders { Upright }
 import ./faces { Face }
@@ -57,7 +56,7 @@ pub fn Cube.to_image(self, placement: Placement, border: Size = 0) -> Image fail
 // arrangement is right, it's about the same as for neighboring pixels inside a face.
 pub fn Cube.mismatch(self) -> F64 {
   mismatches = Mismatches.of(@tiles)
-  choices = arrays.map(Face.all, face => @choice(face))
+  choices = @choices()
   channels = @tiles.format.pixel_size / @tiles.format.channel_size
   F64(seams.sum(seam => mismatches.along(seam, choices))) / F64(seams.size * @tiles.side * channels)
 }
@@ -88,15 +87,18 @@ fn Cube.patches(self, placement: Placement, border: Size, left: Size, top: Size)
 }
 
 fn Cube.upright(self) -> Upright {
-  faces = arrays.map(Face.all, face => {
-    Choice { tile, orientation } = @choice(face)
-    @tiles.window(tile).oriented(orientation.inverse())
-  })
+  var faces = [@tiles.window(0); 6]
+  for face, choice in @choices() {
+    faces[face] = @tiles.window(choice.tile).oriented(choice.orientation.inverse())
+  }
 
   Upright { side: @tiles.side, faces }
 }
 
-fn Cube.choice(self, face: Face) -> Choice {
-  tile = @arrangement.tile_of(face)
-  Choice { tile, orientation: @arrangement.placements[tile].orientation }
+// Returns where each face is stored, in the order of `Face.all`.
+fn Cube.choices(self) -> List<Choice> {
+  Face.all.map(face => {
+    tile = @arrangement.tile_of(face)
+    Choice { tile, orientation: @arrangement.placements[tile].orientation }
+  })
 }

@@ -41,6 +41,3 @@ pub fn Orientation.source(self, x: Int, y: Int, width: Size, height: Size) -> (I
 
   (if @is_mirrored { width - 1 - column } else { column }, row)
 }
-
-// Whether a picture's rows become columns.
-pub fn Orientation.is_sideways(self) -> Bool { @quarter_turns % 2 == 1 }

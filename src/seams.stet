@@ -56,7 +56,7 @@ pub fn Mismatches.of(tiles: Tiles) -> Mismatches {
 }
 
 // `choices` has a choice for each face, in the order of `Face.all`.
-pub fn Mismatches.along(self, seam: Seam, choices: [Choice; 6]) -> Int {
+pub fn Mismatches.along(self, seam: Seam, choices: [Choice]) -> Int {
   rim = choices[Int(seam.face)].rim(seam.turn)
   earlier_rim = choices[Int(seam.earlier)].rim(seam.earlier_turn)
   @sums[rim * rim_count + earlier_rim]

@@ -1,6 +1,5 @@
 // Finds the six squares in a panorama's pictures.
 
-import arrays
 import ./image { Format, Image }
 import ./layout { Grid }
 import ./problem { Problem }
@@ -26,8 +25,11 @@ pub fn Tiles.from_sheet(sheet: Image, grid: Grid, border: Size = 0) -> Tiles fai
   }
 
   whole = sheet.window()
-  windows =
-    arrays.map(grid.cells, cell => whole.cropped(cell.column * span, cell.row * span, span, span))
+  var windows = [whole; 6]
+  for tile, cell in grid.cells {
+    windows[tile] = whole.cropped(cell.column * span, cell.row * span, span, span)
+  }
+
   trimmed(sheet.format, span, windows, border)
 }
 
@@ -55,11 +57,13 @@ pub fn Tiles.from_images(images: [Image], border: Size = 0) -> Tiles fails Probl
 fn trimmed(format: Format, span: Size, windows: [Window; 6], border: Size) -> Tiles {
   side = span - 2 * border
   if side < 1 { fail Problem.border_too_wide(border, (span - 1) / 2) }
-  Tiles {
-    format,
-    side,
-    windows: arrays.map(windows, each => each.cropped(border, border, side, side)),
+
+  var inner = windows
+  for tile in 0..6 {
+    inner[tile] = windows[tile].cropped(border, border, side, side)
   }
+
+  Tiles { format, side, windows: inner }
 }
 
 internal fn Tiles.window(self, tile: Int) -> Window { @windows[tile] }
