@@ -105,6 +105,6 @@ internal fn Image.window(self) -> Window {
   }
 }
 
-fn Image.stride(self) -> Size { @width * @format.pixel_size }
+fn Image.stride(self) -> Int { @width * @format.pixel_size }
 
 pub Image is Equal

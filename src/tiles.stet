@@ -20,7 +20,7 @@ pub fn Tiles.from_sheet(sheet: Image, grid: Grid, border: Size = 0) -> Tiles fai
   claim if succeeds { (result.side + 2 * border) * grid.columns == sheet.width }
 
   span = sheet.width / grid.columns
-  if span == 0 or sheet.width != span * grid.columns or sheet.height != span * grid.rows {
+  if span == 0 or sheet.width != span * grid.columns or sheet.height != i128(span) * grid.rows {
     fail Problem.wrong_sheet_shape(sheet.width, sheet.height, grid.columns, grid.rows)
   }
 

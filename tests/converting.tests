@@ -86,3 +86,10 @@ test "faces that span several threads' bands are converted exactly" {
   bordered = Face.all.map(face => cube.to_image(Placement { face }, border: 3))
   expect cube.to_sheet(to, border: 3) == plain_sheet(bordered, to)
 }
+
+test "an empty picture with a huge width is refused, and doesn't overflow" {
+  empty = Image(:rgba16, 1 << 56, 0, [])
+  tall = Layout.parse("right / left / top / bottom / front / back" + " / .".repeat(200))
+  expect Cube.from_sheet(empty, tall) fails :wrong_sheet_shape(_, 0, 1, 206)
+  expect empty.oriented(:turned_90).height == 1 << 56
+}
