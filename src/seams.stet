@@ -1,9 +1,11 @@
 // Measures how badly tiles fit together along the cube's twelve seams.
 
 import ./arrangement { Tile }
+import ./blit { blit }
 import ./faces { Edge, Face, neighbor }
 import ./orientation { Orientation }
 import ./tiles { Tiles }
+import ./window { Window }
 
 // Two faces that meet. Once each is oriented from upright as given here, their top rows touch,
 // pixel for pixel.
@@ -36,19 +38,52 @@ const rim_count = 6 * 8
 
 type Rim = Int where 0 <= it < rim_count
 
+// For each rim, the same edge read the other way.
+const backward =
+  List<Rim>.filled_by(rim_count, rim => rim / 8 * 8 + Int(Orientation.all[rim % 8].then(:mirrored)))
+
 fn Choice.rim(self, turn: Orientation) -> Rim { @tile * 8 + Int(@orientation.inverse().then(turn)) }
 
 // For each pair of rims of different tiles, the sum of the differences between their channels.
 pub type Mismatches { sums: List<Int> } where sums.size == rim_count * rim_count
 
+// Rims that have fewer bytes than this are measured sooner than a thread would wake.
+const min_threaded_rim = 4096
+
 pub fn Mismatches.of(tiles: Tiles) -> Mismatches {
-  rims = List.filled_by(rim_count, rim => top_row(tiles, rim / 8, Orientation.all[rim % 8]))
+  rim_size = tiles.side * tiles.format.pixel_size
+  tiles_per_thread = if rim_size < min_threaded_rim { 6 } else { 1 }
+  var rims = List.filled(rim_count * rim_size, u8(0))
+  rims.parallel_chunks(tiles_per_thread * 8 * rim_size, (start, edit part) => {
+    for i in 0..tiles_per_thread {
+      copy_rims(tiles, start / (8 * rim_size) + i, edit part.chunk(i, 8 * rim_size))
+    }
+  })
+
+  // Reading both rims backward gives the same sum, so only half of the pairs are measured.
   var sums = List.filled(rim_count * rim_count, 0)
-  for a in 0..rim_count {
+  sums.parallel_chunks(tiles_per_thread * 8 * rim_count, (start, edit part) => {
+    for i in 0..tiles_per_thread * 8 {
+      a = start / rim_count + i
+      if Orientation.all[a % 8].is_mirrored { continue }
+      for b in 0..a / 8 * 8 {
+        (first, second) = (rims.chunk(a, rim_size), rims.chunk(b, rim_size))
+        part[i * rim_count + b] = if tiles.format.channel_size == 2 {
+          distance16(first, second)
+        } else {
+          distance8(first, second)
+        }
+      }
+    }
+  })
+
+  for a in 8..rim_count {
+    if Orientation.all[a % 8].is_mirrored { continue }
     for b in 0..a / 8 * 8 {
-      sum = distance(rims[a], rims[b])
-      sums[a * rim_count + b] = sum
+      sum = sums[a * rim_count + b]
       sums[b * rim_count + a] = sum
+      sums[backward[a] * rim_count + backward[b]] = sum
+      sums[backward[b] * rim_count + backward[a]] = sum
     }
   }
 
@@ -62,27 +97,45 @@ pub fn Mismatches.along(self, seam: Seam, choices: [Choice]) -> Int {
   @sums[rim * rim_count + earlier_rim]
 }
 
-// Returns the channels of the pixels in a tile's top row, once it's oriented.
-fn top_row(tiles: Tiles, tile: Tile, orientation: Orientation) -> List<u16> {
-  window = tiles.window(tile).oriented(orientation)
-  format = tiles.format
-  var channels = List<u16>()
-  for x in 0..window.width {
-    start = window.offset(x, 0)
-    for at in start..start + format.pixel_size by format.channel_size {
-      channels.push(
-        if format.channel_size == 2 { window.bytes.load_le16(at) } else { window.bytes[at] }
-      )
-    }
-  }
+// Copies a tile's eight rims, one after another.
+fn copy_rims(tiles: Tiles, tile: Tile, edit rims: [u8]) {
+  pixel_size = tiles.format.pixel_size
+  size = tiles.side * pixel_size
+  rims.edit_split(4 * size, (edit unmirrored, edit mirrored) => {
+    for turns in 0..4 {
+      edge = tiles.window(tile).oriented(Orientation.all[turns]).cropped(0, 0, tiles.side, 1)
+      blit(edge, pixel_size, edit unmirrored.chunk(turns, size), size)
 
-  channels
+      // A column costs a cache miss for each pixel, so it's read from the tile only once.
+      copied = Window {
+        ..edge,
+        bytes: unmirrored.chunk(turns, size),
+        origin: 0,
+        across: pixel_size,
+        down: size,
+      }
+
+      edit reversed = mirrored.chunk(backward[turns] - 4, size)
+      blit(copied.oriented(:mirrored), pixel_size, edit reversed, size)
+    }
+  })
 }
 
-simd fn distance(a: [u16], b: [u16]) -> Int {
+simd fn distance8(a: [u8], b: [u8]) -> Int {
   require a.size == b.size
 
   var sum = 0
-  for i in 0..a.size { sum += max(a[i], b[i]) - min(a[i], b[i]) }
+  for i in 0..a.size { sum += (Int(a[i]) - Int(b[i])).abs() }
+  sum
+}
+
+simd fn distance16(a: [u8], b: [u8]) -> Int {
+  require a.size == b.size
+
+  var sum = 0
+  for i in 0..a.size / 2 {
+    sum += (Int(a.load_le16(2 * i)) - Int(b.load_le16(2 * i))).abs()
+  }
+
   sum
 }
