@@ -4,7 +4,7 @@ import ./arrangement { Arrangement, Placement, Tile }
 import ./faces { Face }
 import ./orientation { Orientation }
 import ./problem { Problem }
-import ./seams { Choice, Mismatches, seams }
+import ./seams { Choice, Mismatches, seams, seams_of }
 import ./tiles { Tiles }
 
 // What's known of an arrangement. Edges can't tell which way the whole cube points, so the front
@@ -47,14 +47,28 @@ pub fn infer(tiles: Tiles, clues: Clues) -> Inference fails Problem {
   search = Search {
     mismatches: Mismatches.of(tiles),
     options: Face.all.map(face => clues.options(face)),
-    tolerance_percent: clues.tolerance_percent,
   }
 
-  // Rivals can only be counted once the best is known, so the first pass just finds that.
-  tally = search.run(search.run(none).best)
-  best = arranged((tally.best else panic("the clues always allow an arrangement")).choices)
-  if tally.count == 1 { return :found(best) }
-  :ambiguous(Ambiguity { count: tally.count, best, candidates: tally.candidates() })
+  // Rivals can only be counted once the best is known, so the first passes just find that.
+  best = search.best(seams.size * tiles.side)
+  limit = highest_as_good(best.mismatch, clues.tolerance_percent)
+  var tally = Tally {}
+  search.run(limit, (choices, _) => {
+    tally.add(choices)
+    limit
+  })
+
+  if tally.count == 1 { return :found(arranged(best.choices)) }
+  :ambiguous(Ambiguity {
+    count: tally.count,
+    best: arranged(best.choices),
+    candidates: tally.candidates(),
+  })
+}
+
+// Returns the highest mismatch that's as good as the best.
+fn highest_as_good(best: Int, tolerance_percent: u16) -> Int {
+  Int(i128(best) * (100 + Int(tolerance_percent)) / 100)
 }
 
 // Returns every way of storing a face that the clues allow.
@@ -86,49 +100,74 @@ fn Clues.orientations(self, face: Face) -> List<Orientation> {
 }
 
 // `options` has a list for each face, in the order of `Face.all`.
-data Search { mismatches: Mismatches, options: List<List<Choice>>, tolerance_percent: u16 }
+data Search { mismatches: Mismatches, options: List<List<Choice>> }
 
 data Solution { choices: [Choice; 6], mismatch: Int }
 
-// The solutions that were as good as the best so far. `seen` is by tile, face and orientation.
-data Tally { best: Solution?, count: Int = 0, seen: [[[Bool; 8]; 6]; 6] = [[[false; 8]; 6]; 6] }
+// Returns the first solution with the lowest mismatch. A low limit drops nearly every start at
+// once, so it begins with a hopeful one, and doubles that until something fits.
+fn Search.best(self, hoped_for: Int) -> Solution {
+  require hoped_for > 0
 
-fn Search.run(self, best: Solution?) -> Tally {
-  var tally = Tally { best }, choices = [Choice { tile: 0, orientation: :upright }; 6]
-  @extend(edit choices, 0, 0, edit tally)
-  tally
+  var best: Solution? = none
+  for doublings in 0..63 {
+    @run(hoped_for << doublings, (choices, mismatch) => {
+      best = Solution { choices, mismatch }
+      mismatch - 1
+    })
+
+    if best is some(found) { return found }
+  }
+
+  panic("the clues always allow an arrangement")
 }
 
-// Tries each option for the next face. The first `placed` choices are made, and `mismatch` is that
-// of the seams between them. It only grows, so a start that's already too poor is dropped.
-fn Search.extend(self, edit choices: [Choice; 6], placed: Size, mismatch: Int, edit tally: Tally) {
+// Calls `visit` with each arrangement whose mismatch is within the limit, and with that mismatch.
+// It returns the limit for the rest of the search.
+fn Search.run(self, limit: Int, visit: fn([Choice; 6], Int) -> Int) {
+  var choices = [Choice { tile: 0, orientation: :upright }; 6]
+  _ = @extend(edit choices, 0, 0, 0, limit, visit)
+}
+
+// Tries each option for the next face, and returns the new limit. The first `placed` choices are
+// made, `used` has a bit for each of their tiles, and `mismatch` is that of the seams between them.
+// It only grows, so a start that's already too poor is dropped.
+fn Search.extend(
+  self,
+  edit choices: [Choice; 6],
+  placed: Size,
+  used: Int,
+  mismatch: Int,
+  first_limit: Int,
+  visit: fn([Choice; 6], Int) -> Int,
+) -> Int {
+  require placed < 6
   decreases 6 - placed
 
-  if tally.best is some(best) and not is_as_good(mismatch, best.mismatch, @tolerance_percent) {
-    return
-  }
-
-  if placed >= 6 { return tally.add(Solution { choices, mismatch }) }
+  var limit = first_limit
   for option in @options[placed] {
-    if choices[..placed].any(earlier => earlier.tile == option.tile) { continue }
+    bit = 1 << option.tile
+    if used & bit != 0 { continue }
     choices[placed] = option
     var total = mismatch
-    for seam in seams {
-      if Int(seam.face) == placed { total += @mismatches.along(seam, choices) }
+    for seam in seams_of[placed] { total += @mismatches.along(seam, choices) }
+    if total > limit { continue }
+    limit = if placed == 5 {
+      visit(choices, total)
+    } else {
+      @extend(edit choices, placed + 1, used | bit, total, limit, visit)
     }
-
-    @extend(edit choices, placed + 1, total, edit tally)
   }
+
+  limit
 }
 
-fn is_as_good(mismatch: Int, best: Int, tolerance_percent: u16) -> Bool {
-  i128(mismatch) * 100 <= i128(best) * (100 + Int(tolerance_percent))
-}
+// The arrangements that are as good as the best. `seen` is by tile, face and orientation.
+data Tally { count: Int = 0, seen: [[[Bool; 8]; 6]; 6] = [[[false; 8]; 6]; 6] }
 
-fn Tally.add(edit self, solution: Solution) {
-  if @best is not some(best) or solution.mismatch < best.mismatch { @best = solution }
+fn Tally.add(edit self, choices: [Choice; 6]) {
   @count += 1
-  for face, choice in solution.choices { @seen[choice.tile][face][Int(choice.orientation)] = true }
+  for face, choice in choices { @seen[choice.tile][face][Int(choice.orientation)] = true }
 }
 
 fn Tally.candidates(self) -> List<List<Placement>> {

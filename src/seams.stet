@@ -16,6 +16,9 @@ pub const seams: List<Seam> = Face.all.flat_map(face => {
   Edge.all.map(edge => seam_at(face, edge)).filter(seam => Int(seam.earlier) < Int(face))
 })
 
+// For each face, its seams with the faces before it.
+pub const seams_of: List<List<Seam>> = Face.all.map(face => seams.filter(seam => seam.face == face))
+
 fn seam_at(face: Face, edge: Edge) -> Seam {
   turn: Orientation = match edge {
     :upper => :upright
@@ -42,7 +45,13 @@ type Rim = Int where 0 <= it < rim_count
 const backward =
   List<Rim>.filled_by(rim_count, rim => rim / 8 * 8 + Int(Orientation.all[rim % 8].then(:mirrored)))
 
-fn Choice.rim(self, turn: Orientation) -> Rim { @tile * 8 + Int(@orientation.inverse().then(turn)) }
+// For a face that's stored in each orientation, what brings it to each turn from upright.
+const restoring: List<Orientation> =
+  Orientation.all.flat_map(stored => Orientation.all.map(turn => stored.inverse().then(turn)))
+
+fn Choice.rim(self, turn: Orientation) -> Rim {
+  @tile * 8 + Int(restoring[Int(@orientation) * 8 + Int(turn)])
+}
 
 // For each pair of rims of different tiles, the sum of the differences between their channels.
 pub type Mismatches { sums: List<Int> } where sums.size == rim_count * rim_count
