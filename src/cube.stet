@@ -1,5 +1,6 @@
 // A panorama whose faces are known, which can be written in any layout.
 
+import parallel
 import ./arrangement { Arrangement, Placement }
 import ./borders { Upright }
 import ./faces { Face }
@@ -41,7 +42,7 @@ pub fn Cube.to_sheet(self, layout: Layout, border: Size = 0) -> Image fails Prob
 // Returns six pictures, in the arrangement's order.
 pub fn Cube.to_images(self, arrangement: Arrangement, border: Size = 0) -> List<Image>
     fails Problem {
-  arrangement.placements.map(placement => @to_image(placement, border))
+  parallel.map(arrangement.placements, placement => @to_image(placement, border))
 }
 
 // Returns one face.
