@@ -1,6 +1,7 @@
 // Converts large panoramas in a built program, on real threads and vector instructions.
 
-import cubefaces { Cube, Format, Image, Layout }
+import cubefaces { Clues, Cube, Format, Image, Layout, Tiles }
+import ./landscape { painted_strip }
 
 fn pattern(format: Format, width: Size, height: Size) -> Image {
   count = width * height * format.pixel_size
@@ -23,6 +24,11 @@ fn check(format: Format, side: Size) {
     panic("a {format.name} strip of side {side} didn't come back")
   }
 
+  faces = Cube.from_sheet(strip, from).to_images(to.arrangement, border: 2)
+  if Cube.from_images(faces, to.arrangement, border: 2).to_sheet(to, border: 2) != sheet {
+    panic("{format.name} faces of side {side} differ from the sheet's")
+  }
+
   // A round trip could hide two mistakes that cancel. So check the right face, which is turned and
   // comes first in both layouts, and the row above it, which is from the front.
   for y in -1..side {
@@ -33,7 +39,18 @@ fn check(format: Format, side: Size) {
   }
 }
 
+// Rims this long are measured on several threads.
+fn check_inference(format: Format, side: Size) {
+  drone = Layout.parse("back:turned_180 bottom:turned_90 front left:turned_270 top:turned_90 right")
+  upright = painted_strip(format, side, :cloudy)
+  strip = Cube.from_sheet(upright, cubefaces.horizontal_strip).to_sheet(drone)
+  found = cubefaces.infer(Tiles.from_sheet(strip, drone.grid), Clues { front: 2, top: 4 })
+  if found != :found(drone.arrangement) { panic("a {format.name} strip wasn't put right") }
+}
+
 fn main() {
   for format in Format.all { check(format, 1001) }
   check(:rgb8, 4096)
+  check_inference(:rgb8, 1400)
+  check_inference(:rgb16, 700)
 }
