@@ -21,7 +21,7 @@ fn main() {
 ```
 A *sheet* is one picture with all six faces, and a *tile* is one stored square. Tiles are numbered
 from 0, in reading order. `Cube.from_images` reads six separate faces. A Cube borrows its pictures,
-so each pixel is copied just once. The formats are `gray8`, `rgb8`, `rgba8`, and `gray16`, `rgb16`
+so reading one copies nothing. The formats are `gray8`, `rgb8`, `rgba8`, and `gray16`, `rgb16`
 and `rgba16`, whose low bytes come first. Input that doesn't fit fails with a `Problem`.
 
 | Preset | Its text |
@@ -70,8 +70,14 @@ and saves strip.ppm and cross.ppm. Then it tries a blank sky.
 
 `stet build bench/main.stet -o tmp/bench && tmp/bench` times six faces of 4,096 pixels a side. In
 `rgb8` (300 MB) on a four-core Xeon, copying or mirroring them takes about 20 ms, and turning them
-about 40 ms. One core takes three to four times as long. Inference is slowest on blank faces, at
-10 to 20 ms, or about 300 ms with mirrors mixed.
+about 30 ms. One core takes three to four times as long. About 11 ms of either is the system clearing
+the new picture's memory. Inference takes under a millisecond on a landscape. It's slowest on blank
+faces or pure noise, at about 3 ms, or 40 to 100 ms with mirrors mixed.
+
+bench/batch.stet times a day's 370 panoramas, of up to that size. Each is inferred, written as a
+cross and as separate faces, and converted back, in about 5 s in all. The peak of 1.3 GB is just the
+pictures: the largest strip, its cross and one more result. A cross takes twice a strip's memory,
+since its empty cells count. bench/odd.stet times tiny and unusual inputs.
 
 ## What's proved
 These hold for calls that return, at every size.
@@ -89,7 +95,7 @@ These hold for calls that return, at every size.
   pixels a side in an optimized build. That includes finding the upright faces, and turning and
   placing the borders.
 - The borders' corners, and that bilinear smoothing agrees on both sides of every seam.
-- Measuring seams, inference and its reports of ambiguity, against trying every arrangement and on
-  painted landscapes with noise. No real drone photographs were at hand.
+- Measuring seams, inference and its reports of ambiguity, against plain versions, against trying
+  every arrangement, and on painted landscapes with noise. No real drone photographs were at hand.
 
 Indexes and arithmetic that the compiler can't prove safe are checked at run time.
