@@ -18,15 +18,15 @@ const stage_side = 128
 const cached_size = 1 << 20
 
 // Writes the window's top left pixel at the start of `target`, whose rows are `stride` bytes apart.
-pub fn blit(source: Window, pixel_size: Size, edit target: [u8], stride: Size) {
-  match pixel_size {
+pub fn blit(source: Window, edit target: [u8], stride: Size) {
+  match source.pixel_size {
     1 => blit_sized<1, 1, 16>(source, edit target, stride)
     2 => blit_sized<2, 2, 8>(source, edit target, stride)
     3 => blit_sized<3, 4, 8>(source, edit target, stride)
     4 => blit_sized<4, 4, 8>(source, edit target, stride)
     6 => blit_sized<6, 8, 4>(source, edit target, stride)
     8 => blit_sized<8, 8, 4>(source, edit target, stride)
-    else => panic("no format has pixels of {pixel_size} bytes")
+    else => never
   }
 }
 
@@ -138,21 +138,15 @@ simd fn transpose<size, lane, count>(
     for next_left in 0..source.width by stage_side {
       left = min(next_left, source.width - count)
       width = min(stage_side, source.width - left)
-      square = Window {
-        ..source,
-        origin: source.offset(left, first_row),
-        down: size,
-        width,
-        height,
-      }
-
+      part = source.cropped(left, top, width, height)
+      square = if source.down < 0 { part.flipped() } else { part }
       first = first_row * stride + left * size
       if is_staged {
         for x in 0..width {
           stage_column(square, x, edit stage.chunk(x, pitch<size>())[..height * size])
         }
 
-        staged = Window { ..square, bytes: stage, origin: 0, across: pitch<size>() }
+        staged = Window(stage, size, 0, pitch<size>(), size, width, height)
         transpose_square<size, lane, count>(staged, edit target, first, step)
       } else {
         transpose_square<size, lane, count>(square, edit target, first, step)

@@ -27,10 +27,10 @@ fn matches_plain(
   down = width * size + gap
   var bytes = List.filled(lead, u8(0))
   bytes.append(List.filled_by(height * down - gap, _ => u8(rng.below(256))))
-  source = Window { bytes, origin: lead, across: size, down, width, height }.oriented(turn)
+  source = Window(bytes, size, lead, size, down, width, height).oriented(turn)
   stride = source.width * size + gap
   var fast = List.filled(source.height * stride - gap, u8(7)), plain = copy fast
-  blit(source, size, edit fast, stride)
+  blit(source, edit fast, stride)
   plain_blit(source, size, edit plain, stride)
   fast == plain
 }

@@ -84,25 +84,14 @@ internal fn Image.draw(edit self, patches: [Patch]) {
       end = min(patch.top + patch.source.height, band_top + band_height)
       if first >= end or patch.source.width == 0 { continue }
       rows = patch.source.cropped(0, first - patch.top, patch.source.width, end - first)
-      blit(
-        rows,
-        pixel_size,
-        edit band[(first - band_top) * stride + patch.left * pixel_size..],
-        stride,
-      )
+      blit(rows, edit band[(first - band_top) * stride + patch.left * pixel_size..], stride)
     }
   })
 }
 
 internal fn Image.window(self) -> Window {
-  Window {
-    bytes: @bytes,
-    origin: 0,
-    across: @format.pixel_size,
-    down: @stride(),
-    width: @width,
-    height: @height,
-  }
+  size = @format.pixel_size
+  Window(@bytes, size, 0, size, @stride(), @width, @height)
 }
 
 fn Image.stride(self) -> Int { @width * @format.pixel_size }

@@ -41,3 +41,24 @@ pub fn Orientation.source(self, x: Int, y: Int, width: Size, height: Size) -> (I
 
   (if @is_mirrored { width - 1 - column } else { column }, row)
 }
+
+// What each orientation means, written out for claims. The pixel at (x, y) came from this column
+// and row, of a picture that had this width and height before it was oriented.
+pub spec fn Orientation.came_from(self, x: Int, y: Int, width: Int, height: Int) -> (Int, Int) {
+  (right, bottom) = (width - 1, height - 1)
+  match self {
+    :upright => (x, y)
+    :turned_90 => (y, bottom - x)
+    :turned_180 => (right - x, bottom - y)
+    :turned_270 => (right - y, x)
+    :mirrored => (right - x, y)
+    :mirrored_90 => (right - y, bottom - x)
+    :mirrored_180 => (x, bottom - y)
+    :mirrored_270 => (y, x)
+  }
+}
+
+// Whether it swaps a picture's width and height.
+pub spec fn Orientation.is_sideways(self) -> Bool {
+  self is :turned_90 | :turned_270 | :mirrored_90 | :mirrored_270
+}

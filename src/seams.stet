@@ -113,19 +113,12 @@ fn copy_rims(tiles: Tiles, tile: Tile, edit rims: [u8]) {
   rims.edit_split(4 * size, (edit unmirrored, edit mirrored) => {
     for turns in 0..4 {
       edge = tiles.window(tile).oriented(Orientation.all[turns]).cropped(0, 0, tiles.side, 1)
-      blit(edge, pixel_size, edit unmirrored.chunk(turns, size), size)
+      blit(edge, edit unmirrored.chunk(turns, size), size)
 
       // A column costs a cache miss for each pixel, so it's read from the tile only once.
-      copied = Window {
-        ..edge,
-        bytes: unmirrored.chunk(turns, size),
-        origin: 0,
-        across: pixel_size,
-        down: size,
-      }
-
+      copied = Window(unmirrored.chunk(turns, size), pixel_size, 0, pixel_size, size, tiles.side, 1)
       edit reversed = mirrored.chunk(backward[turns] - 4, size)
-      blit(copied.oriented(:mirrored), pixel_size, edit reversed, size)
+      blit(copied.oriented(:mirrored), edit reversed, size)
     }
   })
 }
