@@ -47,6 +47,15 @@ pub spec fn Window.pixel(self, x: Int, y: Int) -> [u8] {
   if 0 <= start <= @bytes.size - @pixel_size { @bytes[start..start + @pixel_size] } else { [] }
 }
 
+// The byte that's `at` bytes along row y, if the window has one there.
+pub spec fn Window.byte(self, at: Int, y: Int) -> u8? {
+  if 0 <= at < @width * @pixel_size and 0 <= y < @height {
+    @pixel(at / @pixel_size, y).get(at % @pixel_size)
+  } else {
+    none
+  }
+}
+
 pub proof fn is_inside(window: Window, x: Int, y: Int) {
   require -1 <= x <= window.width, -1 <= y <= window.height
 
