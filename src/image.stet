@@ -1,9 +1,13 @@
 // Pictures in memory.
 
-import ./blit { blit }
+must only panic explicitly
+
+part proofs/image
+
+import ./blit { blit, has_room, painted }
 import ./orientation { Orientation }
 import ./problem { Problem }
-import ./window { Window }
+import ./window { PixelSize, Window, is_inside }
 
 // How a pixel is stored. The order of its channels doesn't matter, so BGRA is `rgba8` too. A
 // 16-bit channel has its low byte first, which only matters when edges are compared.
@@ -33,6 +37,9 @@ fn holds(count: Size, format: Format, width: Size, height: Size) -> Bool {
 pub fn Image.new(format: Format, width: Size, height: Size, take bytes: List<u8>) -> Image
     fails Problem {
   claim succeeds == (bytes.size == width * height * format.pixel_size)
+  claim if succeeds {
+    result.has_shape(format, width, height) and result.bytes == bytes
+  }
 
   if not holds(bytes.size, format, width, height) {
     fail Problem.wrong_byte_count(width, height, bytes.size)
@@ -43,7 +50,21 @@ pub fn Image.new(format: Format, width: Size, height: Size, take bytes: List<u8>
 
 // Makes an image whose bytes are all zero.
 pub fn Image.blank(format: Format, width: Size, height: Size) -> Image {
-  Image { format, width, height, bytes: List.filled(width * height * format.pixel_size, 0) }
+  claim result.has_shape(format, width, height)
+  claim every y in 0..height {
+    every x in 0..width { result.color(x, y) == repeated_byte(0, format.pixel_size) }
+  }
+
+  count = Size.of(i128(width) * height * format.pixel_size)
+    else panic("{width} by {height} pixels don't fit in memory")
+  image = Image { format, width, height, bytes: List.filled(count, 0) }
+  prove every y in 0..height {
+    every x in 0..width { image.color(x, y) == repeated_byte(0, format.pixel_size) }
+  } by {
+    has_pixel(image, x, y)
+  }
+
+  image
 }
 
 pub fn Image.into_bytes(take self) -> List<u8> { take @bytes }
@@ -51,13 +72,40 @@ pub fn Image.into_bytes(take self) -> List<u8> { take @bytes }
 // Returns the bytes of the pixel in column x and row y.
 pub fn Image.pixel(self, x: Int, y: Int) -> [u8] {
   require 0 <= x < @width, 0 <= y < @height
+  claim result == @color(x, y)
 
+  proof has_pixel(self, x, y)
   at = (y * @width + x) * @format.pixel_size
   @bytes[at..at + @format.pixel_size]
 }
 
+// The same, for claims.
+pub spec fn Image.color(self, x: Int, y: Int) -> [u8] {
+  opaque
+
+  at = (y * @width + x) * @format.pixel_size
+  if 0 <= at <= @bytes.size - @format.pixel_size { @bytes[at..at + @format.pixel_size] } else { [] }
+}
+
+pub spec fn Image.has_shape(self, format: Format, width: Int, height: Int) -> Bool {
+  @format == format and @width == width and @height == height
+}
+
 // Returns a copy that's turned or mirrored.
 pub fn Image.oriented(self, orientation: Orientation) -> Image {
+  claim if orientation.is_sideways() {
+    result.has_shape(@format, @height, @width)
+  } else {
+    result.has_shape(@format, @width, @height)
+  }
+
+  claim every y in 0..result.height {
+    every x in 0..result.width {
+      (column, row) = orientation.came_from(x, y, @width, @height)
+      result.color(x, y) == @color(column, row)
+    }
+  }
+
   source = @window().oriented(orientation)
   var image = Image.blank(@format, source.width, source.height)
   image.draw([Patch { source, left: 0, top: 0 }])
@@ -67,29 +115,130 @@ pub fn Image.oriented(self, orientation: Orientation) -> Image {
 // Pixels to draw, with the first at column `left` and row `top`.
 pub data Patch { source: Window, left: Size, top: Size }
 
+pub spec fn Patch.covers(self, x: Int, y: Int) -> Bool {
+  @left <= x < @left + @source.width and @top <= y < @top + @source.height
+}
+
+pub spec fn Patch.color(self, x: Int, y: Int) -> [u8] { @source.pixel(x - @left, y - @top) }
+
+pub spec fn Patch.fits(self, pixel_size: Int, width: Int, height: Int) -> Bool {
+  @source.pixel_size == pixel_size
+    and @left + @source.width <= width
+    and @top + @source.height <= height
+}
+
 // Threads share out a picture in bands of this many rows.
 const band_height = 128
 
-// Copies in patches, whose pixels have this image's format.
+// Copies in patches.
 internal fn Image.draw(edit self, patches: [Patch]) {
-  require patches.all(patch => patch.left + patch.source.width <= @width)
-  require patches.all(patch => patch.top + patch.source.height <= @height)
+  proved require every patch in patches { patch.fits(@format.pixel_size, @width, @height) }
+  claim @has_shape(old @format, old @width, old @height)
+
+  // A pixel comes from a patch that covers it. If there's none, it's left alone.
+  claim every y in 0..@height {
+    every x in 0..@width {
+      is_drawn(@color(x, y), (old self).color(x, y), patches, x, y)
+    }
+  }
 
   if @bytes.is_empty() { return }
+  spec before = self
+  proof has_pixel(self, @width - 1, 0)
   (pixel_size, stride) = (@format.pixel_size, @stride())
   @bytes.parallel_chunks(band_height * stride, (start, edit band) => {
-    band_top = start / stride
-    for patch in patches {
-      first = max(patch.top, band_top)
-      end = min(patch.top + patch.source.height, band_top + band_height)
-      if first >= end or patch.source.width == 0 { continue }
-      rows = patch.source.cropped(0, first - patch.top, patch.source.width, end - first)
-      blit(rows, edit band[(first - band_top) * stride + patch.left * pixel_size..], stride)
+    invariant @bytes.size == before.bytes.size
+    invariant every at in 0..@bytes.size {
+      @bytes[at]
+        == if at < start {
+          drawn_byte(patches, at % stride, at / stride, before.bytes[at])
+        } else {
+          before.bytes[at]
+        }
     }
+
+    proof is_a_band(start, band.size, stride, before.height)
+    draw_band(edit band, start / stride, pixel_size, stride, patches)
   })
+
+  prove every y in 0..@height {
+    every x in 0..@width { is_drawn(@color(x, y), before.color(x, y), patches, x, y) }
+  } by {
+    draws_pixel(before, self, patches, x, y)
+  }
+}
+
+pub spec fn is_drawn(color: [u8], under: [u8], patches: [Patch], x: Int, y: Int) -> Bool {
+  if any patch in patches { patch.covers(x, y) } {
+    any patch in patches { patch.covers(x, y) and color == patch.color(x, y) }
+  } else {
+    color == under
+  }
+}
+
+// Draws what the patches have in the rows from `band_top` on.
+inline fn draw_band(
+  edit band: [u8],
+  band_top: Size,
+  pixel_size: Size,
+  stride: Size,
+  patches: [Patch],
+) {
+  proved require stride > 0
+  proved require every patch in patches {
+    fits_band(patch, pixel_size, band.size, band_top, stride)
+  }
+
+  claim every at in 0..band.size {
+    band[at] == drawn_byte(patches, at % stride, band_top + at / stride, (old band)[at])
+  }
+
+  for i, patch in patches {
+    invariant every at in 0..band.size {
+      band[at] == drawn_byte(patches[..i], at % stride, band_top + at / stride, (old band)[at])
+    }
+
+    draw_patch(edit band, band_top, pixel_size, stride, patch)
+  }
+}
+
+inline fn draw_patch(
+  edit band: [u8],
+  band_top: Size,
+  pixel_size: Size,
+  stride: Size,
+  patch: Patch,
+) {
+  proved require stride > 0, fits_band(patch, pixel_size, band.size, band_top, stride)
+  claim every at in 0..band.size {
+    band[at] == (patch.byte(at % stride, band_top + at / stride) else (old band)[at])
+  }
+
+  first = max(patch.top, band_top)
+  end = min(patch.top + patch.source.height, band_top + band_height)
+  if first >= end or patch.source.width == 0 {
+    prove every at in 0..band.size { 0 <= at / stride < band_height } by {
+      quotient_bound(at, stride, band_height)
+    }
+
+    return
+  }
+
+  rows = patch.source.cropped(0, first - patch.top, patch.source.width, end - first)
+  proof lands_in_band(patch, rows, pixel_size, band.size, band_top, stride)
+  start = (first - band_top) * stride + patch.left * pixel_size
+  blit(rows, edit band[start..], stride)
+  prove every at in start..band.size { band[at] == band[start..][at - start] }
 }
 
 internal fn Image.window(self) -> Window {
+  claim result.pixel_size == @format.pixel_size
+    and result.width == @width
+    and result.height == @height
+  claim every y in 0..@height {
+    every x in 0..@width { result.pixel(x, y) == @color(x, y) }
+  }
+
   size = @format.pixel_size
   Window(@bytes, size, 0, size, @stride(), @width, @height)
 }
