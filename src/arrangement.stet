@@ -1,5 +1,7 @@
 // Says which face each of six tiles holds, and how it's turned.
 
+must only panic explicitly
+
 import ./faces { Face }
 import ./orientation { Orientation }
 import ./problem { Problem }
@@ -16,6 +18,10 @@ pub type Arrangement { pub readonly placements: [Placement; 6] }
 
 // Takes a placement for each tile, in order.
 pub fn Arrangement.new(placements: [Placement]) -> Arrangement fails Problem {
+  claim succeeds
+    == (placements.size == 6 and every face: Face { placements.any(each => each.face == face) })
+  claim if succeeds { result.placements == placements }
+
   [a, b, c, d, e, f] = placements else fail Problem.wrong_face_count(placements.size)
   for face in Face.all {
     if not placements.any(each => each.face == face) { fail Problem.missing_face(face) }
@@ -42,7 +48,16 @@ pub fn parse_placement(word: Str) -> Placement fails Problem {
 pub fn Arrangement.tile_of(self, face: Face) -> Tile {
   claim @placements[result].face == face
 
-  @placements.find_where(each => each.face == face) else panic("an arrangement has every face")
+  @placements.find_where(each => each.face == face) else never
+}
+
+// No face is in two tiles.
+pub proof fn has_each_face_once(arrangement: Arrangement, tile: Tile) {
+  claim arrangement.tile_of(arrangement.placements[tile].face) == tile
+
+  faces = arrangement.placements.map(each => each.face)
+  prove faces.has(:front) and faces.has(:right) and faces.has(:back)
+  prove faces.has(:left) and faces.has(:top) and faces.has(:bottom)
 }
 
 pub Arrangement is Equal

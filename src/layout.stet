@@ -1,5 +1,7 @@
 // A sheet is one picture that holds all six faces, such as a strip or a cross.
 
+must only panic explicitly
+
 import ./arrangement { Arrangement, Placement, parse_placement }
 import ./problem { Problem }
 

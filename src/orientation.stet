@@ -1,5 +1,7 @@
 // The eight ways that a square picture can be stored.
 
+must only panic explicitly
+
 // What was done to an upright face to store it. It's first mirrored left to right, if at all, and
 // then turned clockwise.
 pub table Orientation | is_mirrored: Bool | quarter_turns: Int {
@@ -32,6 +34,9 @@ pub fn Orientation.then(self, next: Orientation) -> Orientation {
 // Returns the column and row that the pixel at (x, y) came from, where the picture had this width
 // and height before it was oriented.
 pub fn Orientation.source(self, x: Int, y: Int, width: Size, height: Size) -> (Int, Int) {
+  require x.abs() <= 1 << 62, y.abs() <= 1 << 62  // Or the answer could overflow.
+  claim result == @came_from(x, y, width, height)
+
   (column, row) = match @quarter_turns {
     0 => (x, y)
     1 => (y, height - 1 - x)

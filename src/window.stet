@@ -100,13 +100,26 @@ pub fn Window.offset(self, x: Int, y: Int) -> Int {
 
 pub fn Window.cropped(self, left: Size, top: Size, width: Size, height: Size) -> Window {
   require left + width <= @width, top + height <= @height
-  claim result.pixel_size == @pixel_size and result.width == width and result.height == height
-  claim every y in 0..height {
-    every x in 0..width { result.pixel(x, y) == @pixel(left + x, top + y) }
-  }
+  claim result.is_part_of(self, left, top, width, height)
 
   proof part_fits(self, left, top, 1, 1, width, height)
   Window { ..self, origin: @offset(left, top), width, height }
+}
+
+pub spec fn Window.is_part_of(
+  self,
+  whole: Window,
+  left: Int,
+  top: Int,
+  width: Int,
+  height: Int,
+) -> Bool {
+  @pixel_size == whole.pixel_size
+    and @width == width
+    and @height == height
+    and every y in 0..height {
+      every x in 0..width { @pixel(x, y) == whole.pixel(left + x, top + y) }
+    }
 }
 
 // Returns a square that has the pixel at (x, y) all over.
