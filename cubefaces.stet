@@ -5,6 +5,7 @@ pub module
 import ./src/arrangement
 import ./src/cube
 import ./src/faces
+import ./src/geometry
 import ./src/image
 import ./src/inference
 import ./src/layout
@@ -28,6 +29,10 @@ pub type Placement = arrangement.Placement
 pub type Problem = problem.Problem
 pub type Tile = arrangement.Tile
 pub type Tiles = tiles.Tiles
+
+// These are only for claims.
+pub type Point = geometry.Point
+pub type Spot = geometry.Spot
 
 // The strips and the block have the order that OpenGL and Vulkan use: +X, -X, +Y, -Y, +Z, -Z.
 pub const horizontal_strip: Layout = preset("right left top bottom front back")

@@ -1,16 +1,40 @@
 // A panorama whose faces are known, which can be written in any layout.
 
+must only panic explicitly
+
+part proofs/cube
+
 import parallel
 import ./arrangement { Arrangement, Placement }
-import ./borders { Upright }
+import ./borders { Upright, piece_length, piece_start }
 import ./faces { Face }
-import ./image { Image, Patch }
-import ./layout { Layout }
+import ./geometry { Spot, borders_adjoin }
+import ./image { Image, Patch, is_drawn }
+import ./layout { Grid, Layout }
+import ./orientation { Orientation }
 import ./problem { Problem }
 import ./seams { Choice, Mismatches, seams }
 import ./tiles { Tiles }
+import ./window { Window }
 
 pub data Cube { tiles: Tiles, arrangement: Arrangement }
+
+// The bytes of a pixel of an upright face.
+pub spec fn Cube.color(self, spot: Spot) -> [u8] {
+  tile = @arrangement.tile_of(spot.face)
+  undo = @arrangement.placements[tile].orientation.inverse()
+  (x, y) = undo.came_from(spot.x, spot.y, @tiles.side, @tiles.side)
+  @tiles.color(tile, x, y)
+}
+
+// The pixel at (x, y) of a face that's given a border, and then turned as the placement says.
+pub spec fn Cube.placed(self, placement: Placement, border: Int, x: Int, y: Int) -> [u8] {
+  opaque
+
+  span = @tiles.side + 2 * border
+  (column, row) = placement.orientation.came_from(x, y, span, span)
+  @color(Spot { face: placement.face, x: column - border, y: row - border }.shown(@tiles.side))
+}
 
 // Reads a strip, a cross or any other sheet, without copying its pixels. `border` is the width of
 // a border that each face already has, which is left out.
@@ -27,30 +51,141 @@ pub fn Cube.from_images(images: [Image], arrangement: Arrangement, border: Size 
 // Returns one picture with all of the faces. Its empty cells are zero, so black or transparent.
 // Each face gets `border` more pixels on every side, which are copied from the faces around it.
 pub fn Cube.to_sheet(self, layout: Layout, border: Size = 0) -> Image fails Problem {
+  claim succeeds == (border <= @tiles.side)
+  claim if succeeds { @is_sheet(result, layout, border) }
+
   span = @span(border)
+  (width, height) = (length(layout.grid.columns, span), length(layout.grid.rows, span))
   var patches = List<Patch>()
   for tile, cell in layout.grid.cells {
+    invariant every patch in patches { patch.fits(@tiles.format.pixel_size, width, height) }
+    invariant every patch in patches {
+      any i in 0..tile { @draws_tile(patch, layout, border, i) }
+    }
+
+    invariant every i in 0..tile {
+      covers_square(
+        patches,
+        layout.grid.cells[i].column * span,
+        layout.grid.cells[i].row * span,
+        span,
+      )
+    }
+
+    proof {
+      mul_monotonic(cell.column + 1, layout.grid.columns, span)
+      mul_monotonic(cell.row + 1, layout.grid.rows, span)
+    }
+
     placement = layout.arrangement.placements[tile]
-    patches.append(@patches(placement, border, cell.column * span, cell.row * span))
+    more = @patches(placement, border, cell.column * span, cell.row * span)
+    prove every patch in more { @draws_tile(patch, layout, border, tile) }
+    prove every i in 0..tile + 1 {
+      covers_square(
+        patches + more,
+        layout.grid.cells[i].column * span,
+        layout.grid.cells[i].row * span,
+        span,
+      )
+    } by {
+      still_covers(
+        patches,
+        more,
+        layout.grid.cells[i].column * span,
+        layout.grid.cells[i].row * span,
+        span,
+      )
+    }
+
+    patches.append(more)
   }
 
-  var sheet = Image.blank(@tiles.format, layout.grid.columns * span, layout.grid.rows * span)
+  var sheet = Image.blank(@tiles.format, width, height)
+  spec blank = sheet
   sheet.draw(patches)
+  proof draws_sheet(self, layout, border, patches, blank, sheet)
   sheet
+}
+
+// Each tile is in its cell, and every other pixel is zero.
+pub spec fn Cube.is_sheet(self, sheet: Image, layout: Layout, border: Int) -> Bool {
+  (grid, span) = (layout.grid, @tiles.side + 2 * border)
+  sheet.has_shape(@tiles.format, grid.columns * span, grid.rows * span)
+    and (every tile, cell in grid.cells {
+      @has_face(
+        sheet,
+        cell.column * span,
+        cell.row * span,
+        layout.arrangement.placements[tile],
+        border,
+      )
+    })
+    and every y in 0..sheet.height {
+      every x in 0..sheet.width {
+        is_in_a_tile(grid, span, x, y)
+          or sheet.color(x, y) == repeated_byte(0, @tiles.format.pixel_size)
+      }
+    }
+}
+
+spec fn is_in_a_tile(grid: Grid, span: Int, x: Int, y: Int) -> Bool {
+  any cell in grid.cells {
+    0 <= x - cell.column * span < span and 0 <= y - cell.row * span < span
+  }
+}
+
+// Whether a picture has a placed face, with its first pixel at (left, top).
+pub spec fn Cube.has_face(
+  self,
+  image: Image,
+  left: Int,
+  top: Int,
+  placement: Placement,
+  border: Int,
+) -> Bool {
+  span = @tiles.side + 2 * border
+  every y in 0..span {
+    every x in 0..span {
+      image.color(left + x, top + y) == @placed(placement, border, x, y)
+    }
+  }
 }
 
 // Returns six pictures, in the arrangement's order.
 pub fn Cube.to_images(self, arrangement: Arrangement, border: Size = 0) -> List<Image>
     fails Problem {
+  claim succeeds == (border <= @tiles.side)
+  claim if succeeds {
+    result.size == 6
+      and every tile, image in result { @is_face(image, arrangement.placements[tile], border) }
+  }
+
   parallel.map(arrangement.placements, placement => @to_image(placement, border))
 }
 
 // Returns one face.
 pub fn Cube.to_image(self, placement: Placement, border: Size = 0) -> Image fails Problem {
+  claim succeeds == (border <= @tiles.side)
+  claim if succeeds { @is_face(result, placement, border) }
+
   span = @span(border)
+  patches = @patches(placement, border, 0, 0)
   var image = Image.blank(@tiles.format, span, span)
-  image.draw(@patches(placement, border, 0, 0))
+  spec blank = image
+  image.draw(patches)
+  prove every y in 0..span {
+    every x in 0..span { image.color(x, y) == @placed(placement, border, x, y) }
+  } by {
+    prove is_drawn(image.color(x, y), blank.color(x, y), patches, x, y)
+    prove is_covered(patches, x, y)
+  }
+
   image
+}
+
+pub spec fn Cube.is_face(self, image: Image, placement: Placement, border: Int) -> Bool {
+  span = @tiles.side + 2 * border
+  image.has_shape(@tiles.format, span, span) and @has_face(image, 0, 0, placement, border)
 }
 
 // Returns the mean difference between the channels of pixels that touch across a seam. If the
@@ -69,31 +204,119 @@ fn Cube.span(self, border: Size) -> Size {
   @tiles.side + 2 * border
 }
 
+// Returns the length of a row of cells.
+fn length(cells: Size, span: Size) -> Size {
+  Size.of(i128(cells) * span) else panic("{cells} cells of {span} pixels don't fit in memory")
+}
+
 // Returns the nine pieces of a bordered face whose corner is at column `left` and row `top`.
 fn Cube.patches(self, placement: Placement, border: Size, left: Size, top: Size) -> List<Patch> {
+  spec span = @tiles.side + 2 * border
+  proved require border <= @tiles.side, max(left, top) + span <= 1 << 56
+  claim every patch in result { @draws(patch, placement, border, left, top) }
+  claim covers_square(result, left, top, span)
+
   upright = @upright()
-  starts = [0, border, border + @tiles.side]
   var patches = List<Patch>()
   for row in 0..3 {
+    invariant patches.size == 3 * row
+    invariant every patch in patches { @draws(patch, placement, border, left, top) }
+    invariant every i, patch in patches {
+      is_piece(patch, i % 3, i / 3, @tiles.side, border, left, top)
+    }
+
     for column in 0..3 {
-      // The pieces trade places as the pixels of a 3 by 3 picture would.
-      (from_column, from_row) = placement.orientation.source(column, row, 3, 3)
-      piece = upright.piece(placement.face, from_column, from_row, border)
-      source = piece.oriented(placement.orientation)
-      patches.push(Patch { source, left: left + starts[column], top: top + starts[row] })
+      invariant patches.size == 3 * row + column
+      invariant every patch in patches { @draws(patch, placement, border, left, top) }
+      invariant every i, patch in patches {
+        is_piece(patch, i % 3, i / 3, @tiles.side, border, left, top)
+      }
+
+      patches.push(@patch(upright, placement, border, left, top, column, row))
     }
   }
 
+  proof pieces_cover(patches, @tiles.side, border, left, top)
   patches
 }
 
+fn Cube.patch(
+  self,
+  upright: Upright,
+  placement: Placement,
+  border: Size,
+  left: Size,
+  top: Size,
+  column: Int,
+  row: Int,
+) -> Patch {
+  require 0 <= column < 3, 0 <= row < 3
+  proved require @has_faces(upright),
+    border <= @tiles.side,
+    max(left, top) + @tiles.side + 2 * border <= 1 << 56
+  claim @draws(result, placement, border, left, top)
+  claim is_piece(result, column, row, @tiles.side, border, left, top)
+
+  // The pieces trade places as the pixels of a 3 by 3 picture would.
+  (from_column, from_row) = placement.orientation.source(column, row, 3, 3)
+  piece = upright.piece(placement.face, from_column, from_row, border)
+  source = piece.oriented(placement.orientation)
+  starts = [0, border, border + @tiles.side]
+  patch = Patch { source, left: left + starts[column], top: top + starts[row] }
+  prove is_piece(patch, column, row, @tiles.side, border, left, top) by {
+    cases placement.orientation
+  }
+
+  prove every y in patch.top..patch.top + source.height {
+    every x in patch.left..patch.left + source.width {
+      patch.color(x, y) == @placed(placement, border, x - left, y - top)
+    }
+  } by {
+    (u, v) =
+      placement.orientation.came_from(x - patch.left, y - patch.top, piece.width, piece.height)
+    spot = Spot {
+      face: placement.face,
+      x: piece_start(from_column, @tiles.side, border) + u,
+      y: piece_start(from_row, @tiles.side, border) + v,
+    }
+
+    pieces_turn(
+      placement.orientation,
+      @tiles.side,
+      border,
+      column,
+      row,
+      x - patch.left,
+      y - patch.top,
+    )
+    prove patch.color(x, y) == piece.pixel(u, v)
+    prove piece.pixel(u, v) == upright.color(spot.shown(@tiles.side))
+    borders_adjoin(spot, @tiles.side)
+    prove upright.color(spot.shown(@tiles.side)) == @color(spot.shown(@tiles.side))
+    unfold @placed(placement, border, x - left, y - top)
+  }
+
+  patch
+}
+
 fn Cube.upright(self) -> Upright {
+  claim @has_faces(result)
+
   var faces = [@tiles.window(0); 6]
-  for face, choice in @choices() {
-    faces[face] = @tiles.window(choice.tile).oriented(choice.orientation.inverse())
+  for i, face in Face.all {
+    invariant every j in 0..i { @is_upright(faces[j], Face.all[j]) }
+
+    faces[i] = @upright_face(face)
   }
 
   Upright { side: @tiles.side, faces }
+}
+
+fn Cube.upright_face(self, face: Face) -> Window {
+  claim @is_upright(result, face)
+
+  tile = @arrangement.tile_of(face)
+  @tiles.window(tile).oriented(@arrangement.placements[tile].orientation.inverse())
 }
 
 // Returns where each face is stored, in the order of `Face.all`.

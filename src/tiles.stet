@@ -128,4 +128,11 @@ fn trimmed(format: Format, span: Size, windows: [Window; 6], border: Size) -> Ti
   Tiles { format, side, windows: inner }
 }
 
-internal fn Tiles.window(self, tile: Tile) -> Window { @windows[tile] }
+internal fn Tiles.window(self, tile: Tile) -> Window {
+  claim result.width == @side and result.height == @side and result.pixel_size == @format.pixel_size
+  claim every y in 0..@side {
+    every x in 0..@side { result.pixel(x, y) == @color(tile, x, y) }
+  }
+
+  @windows[tile]
+}
