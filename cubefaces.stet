@@ -2,6 +2,8 @@
 
 pub module
 
+part src/laws
+
 import ./src/arrangement
 import ./src/cube
 import ./src/faces

@@ -39,12 +39,22 @@ pub spec fn Cube.placed(self, placement: Placement, border: Int, x: Int, y: Int)
 // Reads a strip, a cross or any other sheet, without copying its pixels. `border` is the width of
 // a border that each face already has, which is left out.
 pub fn Cube.from_sheet(sheet: Image, layout: Layout, border: Size = 0) -> Cube fails Problem {
+  claim succeeds == (Tiles.from_sheet(sheet, layout.grid, border) succeeds)
+  claim if succeeds { result.arrangement == layout.arrangement }
+  claim if succeeds {
+    identical(result.tiles, Tiles.from_sheet(sheet, layout.grid, border))
+  }
+
   Cube { tiles: Tiles.from_sheet(sheet, layout.grid, border), arrangement: layout.arrangement }
 }
 
 // Reads six separate faces in the same way.
 pub fn Cube.from_images(images: [Image], arrangement: Arrangement, border: Size = 0) -> Cube
     fails Problem {
+  claim succeeds == (Tiles.from_images(images, border) succeeds)
+  claim if succeeds { result.arrangement == arrangement }
+  claim if succeeds { identical(result.tiles, Tiles.from_images(images, border)) }
+
   Cube { tiles: Tiles.from_images(images, border), arrangement }
 }
 

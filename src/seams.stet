@@ -3,6 +3,7 @@
 import ./arrangement { Tile }
 import ./blit { blit }
 import ./faces { Edge, Face, neighbor }
+import ./geometry { Spot }
 import ./orientation { Orientation }
 import ./tiles { Tiles }
 import ./window { Window }
@@ -140,4 +141,18 @@ simd fn distance16(a: [u8], b: [u8]) -> Int {
   }
 
   sum
+}
+
+// The pixels that are compared along a seam touch in space. Their centers are on different faces,
+// and half a pixel apart in each of two directions.
+pub proof fn seams_touch(index: Size, side: Size, along: Size) {
+  require index < seams.size, along < side
+
+  seam = seams[index]
+  a = seam.turn.came_from(along, 0, side, side)
+  b = seam.earlier_turn.came_from(along, 0, side, side)
+  p = Spot { face: seam.face, x: a.0, y: a.1 }.center(side)
+  q = Spot { face: seam.earlier, x: b.0, y: b.1 }.center(side)
+  claim seam.face != seam.earlier
+  claim (p.x - q.x).abs() + (p.y - q.y).abs() + (p.z - q.z).abs() == 2
 }
