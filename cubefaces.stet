@@ -2,7 +2,7 @@
 
 pub module
 
-part src/laws
+part src/laws, src/proofs/round_trips, src/proofs/smoothing
 
 import ./src/arrangement
 import ./src/cube

@@ -47,7 +47,7 @@ spec fn toward(sign: Int, distance: Int) -> Int {
 }
 
 // The pixel whose center is at a point on the cube.
-spec fn spot_at(point: Point, side: Int) -> Spot {
+pub spec fn spot_at(point: Point, side: Int) -> Spot {
   Point { x, y, z } = point
   (face, s, t): (Face, Int, Int) = if x == side {
     (:right, -z, -y)

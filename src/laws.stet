@@ -70,127 +70,6 @@ pub proof fn converting_back_restores(
   }
 }
 
-proof fn reads_sheet(original: Cube, sheet: Image, to: Layout, border: Size) {
-  require original.is_sheet(sheet, to, border)
-  claim have_same_faces(Cube.from_sheet(sheet, to, border), original)
-
-  (side, span) = (original.tiles.side, original.tiles.side + 2 * border)
-  index_splits(span, 0, to.grid.columns)
-  back = Cube.from_sheet(sheet, to, border)
-  prove back.tiles.side == side
-  prove every tile in 0..6 { holds_face(back, original, tile, border) } by {
-    cell = to.grid.cells[tile]
-    prove original.has_face(
-      sheet,
-      cell.column * span,
-      cell.row * span,
-      to.arrangement.placements[tile],
-      border,
-    )
-    prove every y in 0..side {
-      every x in 0..side {
-        back.tiles.color(tile, x, y)
-          == original.placed(to.arrangement.placements[tile], border, border + x, border + y)
-      }
-    } by {
-      prove back.tiles.color(tile, x, y)
-        == sheet.color(cell.column * span + (border + x), cell.row * span + (border + y))
-    }
-  }
-
-  reads_faces(back, original, border)
-}
-
-proof fn reads_images(original: Cube, images: [Image], to: Arrangement, border: Size) {
-  require images.size == 6
-  require every tile, picture in images { original.is_face(picture, to.placements[tile], border) }
-  claim have_same_faces(Cube.from_images(images, to, border), original)
-
-  back = Cube.from_images(images, to, border)
-  prove every tile in 0..6 { holds_face(back, original, tile, border) } by {
-    prove original.is_face(images[tile], to.placements[tile], border)
-  }
-
-  reads_faces(back, original, border)
-}
-
-// If a cube with the same faces is stored as the original was, it has the original's tiles.
-proof fn restores_tile(original: Cube, converted: Cube, tile: Tile, x: Int, y: Int) {
-  require have_same_faces(converted, original)
-  require 0 <= x < original.tiles.side, 0 <= y < original.tiles.side
-
-  placement = original.arrangement.placements[tile]
-  claim converted.placed(placement, 0, x, y) == original.tiles.color(tile, x, y)
-
-  arrangement.has_each_face_once(original.arrangement, tile)
-  (column, row) = placement.orientation.came_from(x, y, original.tiles.side, original.tiles.side)
-  inverse_restores(placement.orientation, x, y, original.tiles.side)
-  places_inside(converted, placement, 0, x, y)
-  prove converted.color(Spot { face: placement.face, x: column, y: row })
-    == original.color(Spot { face: placement.face, x: column, y: row })
-}
-
-// Whether a tile of one cube is what's inside the border of the other's face, placed the same way.
-spec fn holds_face(back: Cube, original: Cube, tile: Int, border: Int) -> Bool {
-  require 0 <= tile < 6
-
-  every y in 0..back.tiles.side {
-    every x in 0..back.tiles.side {
-      back.tiles.color(tile, x, y)
-        == original.placed(back.arrangement.placements[tile], border, border + x, border + y)
-    }
-  }
-}
-
-proof fn reads_faces(back: Cube, original: Cube, border: Int) {
-  side = original.tiles.side
-
-  require back.tiles.side == side, back.tiles.format == original.tiles.format
-  require every tile in 0..6 { holds_face(back, original, tile, border) }
-
-  claim have_same_faces(back, original)
-
-  prove every face: Face {
-    every y in 0..side {
-      every x in 0..side {
-        back.color(Spot { face, x, y }) == original.color(Spot { face, x, y })
-      }
-    }
-  } by {
-    tile = back.arrangement.tile_of(face)
-    placement = back.arrangement.placements[tile]
-    (column, row) = placement.orientation.inverse().came_from(x, y, side, side)
-    inverse_restores(placement.orientation.inverse(), x, y, side)
-    prove holds_face(back, original, tile, border)
-    places_inside(original, placement, border, column, row)
-  }
-}
-
-// Inside its border, a placed face is just the face, turned.
-proof fn places_inside(whole: Cube, placement: Placement, border: Int, x: Int, y: Int) {
-  side = whole.tiles.side
-
-  require 0 <= x < side, 0 <= y < side
-
-  from = placement.orientation.came_from(x, y, side, side)
-  claim whole.placed(placement, border, border + x, border + y)
-    == whole.color(Spot { face: placement.face, x: from.0, y: from.1 })
-
-  geometry.borders_adjoin(Spot { face: placement.face, x: from.0, y: from.1 }, side)
-  unfold whole.placed(placement, border, border + x, border + y)
-  cases placement.orientation
-}
-
-// Undoing an orientation puts each pixel of a square back.
-proof fn inverse_restores(turn: Orientation, x: Int, y: Int, side: Int) {
-  require 0 <= x < side, 0 <= y < side
-
-  from = turn.came_from(x, y, side, side)
-  claim 0 <= from.0 < side and 0 <= from.1 < side
-  claim turn.inverse().came_from(from.0, from.1, side, side) == (x, y)
-  claim turn.inverse().inverse() == turn
-}
-
 // Turning a picture and undoing that gives the same pixels, whatever its shape.
 pub proof fn undoing_restores(picture: Image, turn: Orientation, x: Int, y: Int) {
   require 0 <= x < picture.width, 0 <= y < picture.height
@@ -200,4 +79,58 @@ pub proof fn undoing_restores(picture: Image, turn: Orientation, x: Int, y: Int)
   claim back.color(x, y) == picture.color(x, y)
 
   cases turn
+}
+
+// Four times what bilinear smoothing gives for byte k, at a point of a bordered, upright face.
+// The point is `s` half pixels to the right of the face's center and `t` below it, so it's at a
+// pixel's center, or halfway between two or four. Anywhere else, smoothing blends these.
+pub spec fn smoothed(picture: Image, s: Int, t: Int, k: Int) -> Int {
+  (left, right) = (lower(s, picture.width), upper(s, picture.width))
+  (top, bottom) = (lower(t, picture.height), upper(t, picture.height))
+  level(picture.color(left, top), k)
+    + level(picture.color(right, top), k)
+    + level(picture.color(left, bottom), k)
+    + level(picture.color(right, bottom), k)
+}
+
+// The pixels on each side of a point. They're the same one if it's at a center.
+spec fn lower(s: Int, length: Int) -> Int { (s + length - 1).floor_div(2) }
+spec fn upper(s: Int, length: Int) -> Int { (s + length).floor_div(2) }
+
+spec fn level(color: [u8], k: Int) -> Int {
+  opaque
+
+  color.get(k) else 0
+}
+
+// Wherever two faces share a point of the cube, smoothing gives it the same color in both. That
+// includes the cube's corners.
+pub proof fn smoothing_hides_seams(
+  panorama: Cube,
+  border: Size,
+  a: Face,
+  s: Int,
+  t: Int,
+  b: Face,
+  u: Int,
+  v: Int,
+  k: Int,
+) {
+  side = panorama.tiles.side
+
+  require 1 <= border <= side
+  require s.abs() <= side, t.abs() <= side, u.abs() <= side, v.abs() <= side
+  require geometry.in_space(a, s, t, side) == geometry.in_space(b, u, v, side)
+
+  claim if panorama.to_image(Placement { face: a }, border) returns first
+      and panorama.to_image(Placement { face: b }, border) returns second {
+    smoothed(first, s, t, k) == smoothed(second, u, v, k)
+  }
+
+  if panorama.to_image(Placement { face: a }, border) returns first
+      and panorama.to_image(Placement { face: b }, border) returns second {
+    smooths_shown(panorama, first, a, border, s, t, k)
+    smooths_shown(panorama, second, b, border, u, v, k)
+    shown_agree(panorama, a, s, t, b, u, v, k)
+  }
 }
