@@ -325,14 +325,23 @@ fn Cube.upright(self) -> Upright {
 fn Cube.upright_face(self, face: Face) -> Window {
   claim @is_upright(result, face)
 
-  tile = @arrangement.tile_of(face)
-  @tiles.window(tile).oriented(@arrangement.placements[tile].orientation.inverse())
+  Choice { tile, orientation } = @choice(face)
+  @tiles.window(tile).oriented(orientation.inverse())
 }
 
 // Returns where each face is stored, in the order of `Face.all`.
-fn Cube.choices(self) -> List<Choice> {
-  Face.all.map(face => {
-    tile = @arrangement.tile_of(face)
-    Choice { tile, orientation: @arrangement.placements[tile].orientation }
-  })
+fn Cube.choices(self) -> [Choice; 6] {
+  [
+    @choice(:front),
+    @choice(:right),
+    @choice(:back),
+    @choice(:left),
+    @choice(:top),
+    @choice(:bottom),
+  ]
+}
+
+fn Cube.choice(self, face: Face) -> Choice {
+  tile = @arrangement.tile_of(face)
+  Choice { tile, orientation: @arrangement.placements[tile].orientation }
 }

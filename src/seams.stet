@@ -1,12 +1,17 @@
 // Measures how badly tiles fit together along the cube's twelve seams.
 
+must only panic explicitly
+
+part proofs/seams
+
 import ./arrangement { Tile }
 import ./blit { blit }
 import ./faces { Edge, Face, neighbor }
 import ./geometry { Spot }
+import ./image { Format }
 import ./orientation { Orientation }
-import ./tiles { Tiles }
-import ./window { Window }
+import ./tiles { Tiles, max_side }
+import ./window { Window, is_inside }
 
 // Two faces that meet. Once each is oriented from upright as given here, their top rows touch,
 // pixel for pixel.
@@ -36,6 +41,43 @@ fn seam_at(face: Face, edge: Edge) -> Seam {
 // A guess at where a face is stored, and how.
 pub data Choice { tile: Tile, orientation: Orientation }
 
+// The bytes of a pixel of the upright face, if the guess is right.
+pub spec fn Choice.color(self, tiles: Tiles, x: Int, y: Int) -> [u8] {
+  (column, row) = @orientation.inverse().came_from(x, y, tiles.side, tiles.side)
+  tiles.color(@tile, column, row)
+}
+
+// The sum of the differences between the pixels that touch along a seam, if its faces are stored as
+// these choices say.
+pub spec fn Seam.mismatch(self, tiles: Tiles, choice: Choice, earlier_choice: Choice) -> Int {
+  opaque
+
+  range_list(0, tiles.side).sum(along => {
+    (x, y) = @turn.came_from(along, 0, tiles.side, tiles.side)
+    (u, v) = @earlier_turn.came_from(along, 0, tiles.side, tiles.side)
+    difference(tiles.format, choice.color(tiles, x, y), earlier_choice.color(tiles, u, v))
+  })
+}
+
+// The sum of the differences between two pixels' channels.
+pub spec fn difference(format: Format, a: [u8], b: [u8]) -> Int {
+  opaque
+
+  channel_differences(format.channel_size, a, b, format.pixel_size / format.channel_size)
+}
+
+spec fn channel_differences(size: Int, a: [u8], b: [u8], count: Int) -> Int {
+  range_list(0, count).sum(i => (channel(size, a, i) - channel(size, b, i)).abs())
+}
+
+spec fn channel(size: Int, bytes: [u8], i: Int) -> Int {
+  if size == 2 {
+    Int(bytes.get(2 * i) else 0) + 256 * Int(bytes.get(2 * i + 1) else 0)
+  } else {
+    bytes.get(i) else 0
+  }
+}
+
 // A rim is one of a tile's four edges, read in one of two directions. It's named by the orientation
 // that makes it the top row.
 const rim_count = 6 * 8
@@ -54,89 +96,218 @@ fn Choice.rim(self, turn: Orientation) -> Rim {
   @tile * 8 + Int(restoring[Int(@orientation) * 8 + Int(turn)])
 }
 
+// The highest mismatch that a seam can have, with four channels of 16 bits.
+pub const max_mismatch = max_side << 18
+
+pub type Mismatch = Int where 0 <= it <= max_mismatch
+
 // For each pair of rims of different tiles, the sum of the differences between their channels.
-pub type Mismatches { sums: List<Int> } where sums.size == rim_count * rim_count
+pub type Mismatches { sums: List<[Mismatch; rim_count]> } where sums.size == rim_count
 
 // Rims that have fewer bytes than this are measured sooner than a thread would wake.
 const min_threaded_rim = 4096
 
 pub fn Mismatches.of(tiles: Tiles) -> Mismatches {
-  rim_size = tiles.side * tiles.format.pixel_size
-  tiles_per_thread = if rim_size < min_threaded_rim { 6 } else { 1 }
-  var rims = List.filled(rim_count * rim_size, u8(0))
-  rims.parallel_chunks(tiles_per_thread * 8 * rim_size, (start, edit part) => {
-    for i in 0..tiles_per_thread {
-      copy_rims(tiles, start / (8 * rim_size) + i, edit part.chunk(i, 8 * rim_size))
-    }
+  claim result.are_of(tiles)
+
+  is_threaded = tiles.side * tiles.format.pixel_size >= min_threaded_rim
+  rims_per_thread = if is_threaded { 8 } else { rim_count }
+  var rims = List.filled(rim_count, List<u8>())
+  rims.parallel_chunks(rims_per_thread, (start, edit part) => {
+    invariant rims.size == rim_count
+      and every rim in 0..min(start, rim_count) { is_rim(rims[rim], tiles, rim) }
+
+    copy_rims(tiles, start, edit part)
   })
 
   // Reading both rims backward gives the same sum, so only half of the pairs are measured.
-  var sums = List.filled(rim_count * rim_count, 0)
-  sums.parallel_chunks(tiles_per_thread * 8 * rim_count, (start, edit part) => {
-    for i in 0..tiles_per_thread * 8 {
-      a = start / rim_count + i
-      if Orientation.all[a % 8].is_mirrored { continue }
-      for b in 0..a / 8 * 8 {
-        (first, second) = (rims.chunk(a, rim_size), rims.chunk(b, rim_size))
-        part[i * rim_count + b] = if tiles.format.channel_size == 2 {
-          distance16(first, second)
-        } else {
-          distance8(first, second)
-        }
-      }
-    }
+  var sums = List.filled(rim_count, [Mismatch(0); rim_count])
+  sums.parallel_chunks(rims_per_thread, (start, edit part) => {
+    invariant sums.size == rim_count
+      and every a in 0..min(start, rim_count) { is_measured_row(sums[a], tiles, a) }
+
+    measure_rows(tiles, rims, start, edit part)
   })
 
-  for a in 8..rim_count {
-    if Orientation.all[a % 8].is_mirrored { continue }
-    for b in 0..a / 8 * 8 {
-      sum = sums[a * rim_count + b]
-      sums[b * rim_count + a] = sum
-      sums[backward[a] * rim_count + backward[b]] = sum
-      sums[backward[b] * rim_count + backward[a]] = sum
-    }
-  }
-
+  fill_in(proof_only(tiles), edit sums)
   Mismatches { sums }
 }
 
-// `choices` has a choice for each face, in the order of `Face.all`.
-pub fn Mismatches.along(self, seam: Seam, choices: [Choice]) -> Int {
-  rim = choices[Int(seam.face)].rim(seam.turn)
-  earlier_rim = choices[Int(seam.earlier)].rim(seam.earlier_turn)
-  @sums[rim * rim_count + earlier_rim]
+pub spec fn Mismatches.are_of(self, tiles: Tiles) -> Bool {
+  opaque
+
+  every a in 0..rim_count {
+    every b in 0..rim_count { a / 8 == b / 8 or @sums[a][b] == gap(tiles, a, b) }
+  }
 }
 
-// Copies a tile's eight rims, one after another.
-fn copy_rims(tiles: Tiles, tile: Tile, edit rims: [u8]) {
-  pixel_size = tiles.format.pixel_size
-  size = tiles.side * pixel_size
-  rims.edit_split(4 * size, (edit unmirrored, edit mirrored) => {
-    for turns in 0..4 {
-      edge = tiles.window(tile).oriented(Orientation.all[turns]).cropped(0, 0, tiles.side, 1)
-      blit(edge, edit unmirrored.chunk(turns, size), size)
+// `choices` has a choice for each face, in the order of `Face.all`.
+pub fn Mismatches.along(self, seam: Seam, choices: [Choice; 6]) -> Mismatch {
+  claim result == @between(seam, choices[Int(seam.face)], choices[Int(seam.earlier)])
 
+  rim = choices[Int(seam.face)].rim(seam.turn)
+  earlier_rim = choices[Int(seam.earlier)].rim(seam.earlier_turn)
+  @sums[rim][earlier_rim]
+}
+
+pub spec fn Mismatches.between(self, seam: Seam, choice: Choice, earlier_choice: Choice) -> Int {
+  opaque
+
+  claim 0 <= result <= max_mismatch
+
+  @sums[choice.rim(seam.turn)][earlier_choice.rim(seam.earlier_turn)]
+}
+
+// The table has the mismatch of the pixels themselves.
+pub proof fn measures_pixels(
+  mismatches: Mismatches,
+  tiles: Tiles,
+  seam: Seam,
+  choice: Choice,
+  earlier_choice: Choice,
+) {
+  require mismatches.are_of(tiles), choice.tile != earlier_choice.tile
+  claim mismatches.between(seam, choice, earlier_choice)
+    == seam.mismatch(tiles, choice, earlier_choice)
+
+  (a, b) = (choice.rim(seam.turn), earlier_choice.rim(seam.earlier_turn))
+  restores(tiles, choice, seam.turn)
+  restores(tiles, earlier_choice, seam.earlier_turn)
+  unfold mismatches.are_of(tiles)
+  unfold mismatches.between(seam, choice, earlier_choice)
+  prove mismatches.between(seam, choice, earlier_choice) == gap(tiles, a, b)
+  unfold gap(tiles, a, b)
+  unfold seam.mismatch(tiles, choice, earlier_choice)
+}
+
+// Copies the rims of whole tiles, from `start` on.
+fn copy_rims(tiles: Tiles, start: Size, edit rims: [List<u8>]) {
+  proved require start % 8 == 0, start + rims.size <= rim_count
+  claim every i in 0..rims.size { is_rim(rims[i], tiles, start + i) }
+
+  pixel_size = tiles.format.pixel_size
+  for i in 0..rims.size {
+    invariant every j in 0..i { is_rim(rims[j], tiles, start + j) }
+
+    rim = start + i
+    orientation = Orientation.all[rim % 8]
+    proof goes_backward(tiles, rim)
+    rims[i] = if orientation.is_mirrored {
       // A column costs a cache miss for each pixel, so it's read from the tile only once.
-      copied = Window(unmirrored.chunk(turns, size), pixel_size, 0, pixel_size, size, tiles.side, 1)
-      edit reversed = mirrored.chunk(backward[turns] - 4, size)
-      blit(copied.oriented(:mirrored), edit reversed, size)
+      forward = rims[backward[rim] - start]
+      prove is_rim(forward, tiles, backward[rim])
+      copied = Window(forward, pixel_size, 0, pixel_size, forward.size, tiles.side, 1)
+      prove every x in 0..tiles.side {
+        copied.pixel(x, 0) == rim_pixel(tiles, backward[rim], x)
+      } by {
+        is_inside(copied, x, 0)
+      }
+
+      top_row(copied.oriented(:mirrored))
+    } else {
+      top_row(tiles.window(rim / 8).oriented(orientation))
     }
-  })
+  }
+}
+
+// Returns a window's top row.
+fn top_row(window: Window) -> List<u8> {
+  proved require 0 < window.width <= max_side, window.height > 0
+  spec size = window.pixel_size
+  claim result.size == window.width * size
+  claim every x in 0..window.width { pixel_in(result, size, x) == window.pixel(x, 0) }
+
+  row_size = window.width * window.pixel_size
+  edge = window.cropped(0, 0, window.width, 1)
+  var row = List.filled(row_size, u8(0))
+  blit(edge, edit row, row_size)
+  prove every x in 0..window.width { pixel_in(row, size, x) == window.pixel(x, 0) } by {
+    is_inside(edge, x, 0)
+    mul_monotonic(x + 1, window.width, size)
+    prove every k in 0..size { row[x * size + k] == edge.pixel(x, 0)[k] } by {
+      index_splits(0, x * size + k, row_size)
+      index_splits(x, k, size)
+    }
+  }
+
+  row
+}
+
+// Measures the unmirrored rims from `start` on, against those of each earlier tile.
+fn measure_rows(tiles: Tiles, rims: [List<u8>], start: Size, edit sums: [[Mismatch; rim_count]]) {
+  proved require start + sums.size <= rim_count, rims.size == rim_count
+  proved require every rim in 0..rim_count { is_rim(rims[rim], tiles, rim) }
+  claim every i in 0..sums.size { is_measured_row(sums[i], tiles, start + i) }
+
+  for i in 0..sums.size {
+    invariant every j in 0..i { is_measured_row(sums[j], tiles, start + j) }
+
+    a = start + i
+    if Orientation.all[a % 8].is_mirrored { continue }
+    edit row = sums[i]
+    for b in 0..a / 8 * 8 {
+      invariant every c in 0..b { row[c] == gap(tiles, a, c) }
+
+      proof measures_rims(tiles, rims[a], a, rims[b], b)
+      row[b] = if tiles.format.channel_size == 2 {
+        distance16(rims[a], rims[b])
+      } else {
+        distance8(rims[a], rims[b])
+      }
+    }
+  }
+}
+
+// Copies each sum that was measured to the three other pairs that have it.
+fn fill_in(tiles: ProofOnly<Tiles>, edit sums: [[Mismatch; rim_count]]) {
+  proved require sums.size == rim_count,
+    every a in 0..rim_count { is_measured_row(sums[a], tiles, a) }
+  claim is_filled(sums, tiles, rim_count, 0)
+
+  for a in 8..rim_count {
+    invariant is_filled(sums, tiles, a, 0)
+
+    if Orientation.all[a % 8].is_mirrored { continue }
+    for b in 0..a / 8 * 8 {
+      invariant is_filled(sums, tiles, a, b)
+
+      proof {
+        is_symmetric(tiles, a, b)
+        stands_for(a, b)
+      }
+
+      sum = sums[a][b]
+      sums[b][a] = sum
+      sums[backward[a]][backward[b]] = sum
+      sums[backward[b]][backward[a]] = sum
+    }
+  }
 }
 
 simd fn distance8(a: [u8], b: [u8]) -> Int {
   require a.size == b.size
+  proved require a.size <= 8 * max_side
+  claim result == channel_differences(1, a, b, a.size)
 
   var sum = 0
-  for i in 0..a.size { sum += (Int(a[i]) - Int(b[i])).abs() }
+  for i in 0..a.size {
+    invariant 0 <= sum <= 255 * i and sum == channel_differences(1, a, b, i)
+
+    sum += (Int(a[i]) - Int(b[i])).abs()
+  }
+
   sum
 }
 
 simd fn distance16(a: [u8], b: [u8]) -> Int {
   require a.size == b.size
+  proved require a.size <= 8 * max_side
+  claim result == channel_differences(2, a, b, a.size / 2)
 
   var sum = 0
   for i in 0..a.size / 2 {
+    invariant 0 <= sum <= 65_535 * i and sum == channel_differences(2, a, b, i)
+
     sum += (Int(a.load_le16(2 * i)) - Int(b.load_le16(2 * i))).abs()
   }
 

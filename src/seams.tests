@@ -47,7 +47,7 @@ fn matches_plain(format: Format, side: Size, seed: u64) -> Bool {
   })
 
   tiles = Tiles.from_images(images)
-  Mismatches.of(tiles).sums == plain_sums(tiles)
+  Mismatches.of(tiles).sums.flat_map(row => row.map(sum => Int(sum))) == plain_sums(tiles)
 }
 
 type Side = Int where 1 <= it <= 40

@@ -1,0 +1,253 @@
+// Lemmas for measuring rims, and for the pairs that needn't be measured.
+
+part of seams
+
+spec fn rim_pixel(tiles: Tiles, rim: Int, along: Int) -> [u8] {
+  (x, y) = Orientation.all[rim.floor_mod(8)].came_from(along, 0, tiles.side, tiles.side)
+  tiles.color(rim / 8, x, y)
+}
+
+// What the table has for two rims.
+spec fn gap(tiles: Tiles, a: Int, b: Int) -> Int {
+  opaque
+
+  gap_between(tiles, a, b, 0, tiles.side)
+}
+
+spec fn gap_between(tiles: Tiles, a: Int, b: Int, from: Int, to: Int) -> Int {
+  range_list(from, to).sum(along => gap_at(tiles, a, b, along))
+}
+
+spec fn gap_at(tiles: Tiles, a: Int, b: Int, along: Int) -> Int {
+  difference(tiles.format, rim_pixel(tiles, a, along), rim_pixel(tiles, b, along))
+}
+
+spec fn pixel_in(row: [u8], size: Int, x: Int) -> [u8] {
+  if 0 <= x * size <= x * size + size <= row.size { row[x * size..x * size + size] } else { [] }
+}
+
+spec fn is_rim(row: [u8], tiles: Tiles, rim: Int) -> Bool {
+  size = tiles.format.pixel_size
+  row.size == tiles.side * size
+    and every x in 0..tiles.side { pixel_in(row, size, x) == rim_pixel(tiles, rim, x) }
+}
+
+// A choice's rim has the upright face's pixels.
+proof fn restores(tiles: Tiles, choice: Choice, turn: Orientation) {
+  rim = choice.rim(turn)
+  claim rim / 8 == choice.tile
+  claim every along in 0..tiles.side {
+    (x, y) = turn.came_from(along, 0, tiles.side, tiles.side)
+    rim_pixel(tiles, rim, along) == choice.color(tiles, x, y)
+  }
+
+  cases choice.orientation, turn
+}
+
+proof fn goes_backward(tiles: Tiles, rim: Rim) {
+  claim backward[rim] == opposite(rim)
+  claim every along in 0..tiles.side {
+    rim_pixel(tiles, opposite(rim), tiles.side - 1 - along) == rim_pixel(tiles, rim, along)
+  }
+
+  prove backward[rim] == opposite(rim) by { cases rim }
+
+  cases rim % 8
+}
+
+// What `backward` holds.
+spec fn opposite(rim: Int) -> Int {
+  turn = rim % 8
+  rim - turn + if turn == 0 { 4 } else if turn == 4 { 0 } else { 8 - turn }
+}
+
+// Adding up two rims' channels is the same as adding up their pixels.
+proof fn measures_rims(tiles: Tiles, first: [u8], a: Int, second: [u8], b: Int) {
+  require is_rim(first, tiles, a), is_rim(second, tiles, b)
+
+  size = tiles.format.channel_size
+  claim first.size == second.size <= 8 * max_side and (size == 1 or size == 2)
+  claim gap(tiles, a, b)
+    == channel_differences(size, first, second, if size == 2 { first.size / 2 } else { first.size })
+  claim 0 <= gap(tiles, a, b) <= max_mismatch
+
+  count = tiles.side * (tiles.format.pixel_size / size)
+  adds_pixels(tiles, first, a, second, b, tiles.side)
+  prove count == (if size == 2 { first.size / 2 } else { first.size })
+      and count <= 4 * max_side by {
+    cases tiles.format
+  }
+
+  sum_bounds(
+    range_list(0, count),
+    i => (channel(size, first, i) - channel(size, second, i)).abs(),
+    0,
+    65_535,
+  )
+  unfold gap(tiles, a, b)
+}
+
+proof fn adds_pixels(tiles: Tiles, first: [u8], a: Int, second: [u8], b: Int, count: Int) {
+  require is_rim(first, tiles, a), is_rim(second, tiles, b), 0 <= count <= tiles.side
+  decreases count
+
+  format = tiles.format
+  claim gap_between(tiles, a, b, 0, count) == channel_differences(
+    format.channel_size,
+    first,
+    second,
+    count * (format.pixel_size / format.channel_size),
+  )
+
+  if count > 0 {
+    adds_pixels(tiles, first, a, second, b, count - 1)
+    mul_monotonic(count, tiles.side, format.pixel_size)
+    adds_pixel(format, first, second, count - 1)
+    prove gap_at(tiles, a, b, count - 1) == difference(
+      format,
+      pixel_in(first, format.pixel_size, count - 1),
+      pixel_in(second, format.pixel_size, count - 1),
+    )
+  }
+}
+
+proof fn adds_pixel(format: Format, first: [u8], second: [u8], x: Int) {
+  require 0 <= x, (x + 1) * format.pixel_size <= min(first.size, second.size)
+
+  (size, channels) = (format.channel_size, format.pixel_size / format.channel_size)
+  (a, b) = (pixel_in(first, format.pixel_size, x), pixel_in(second, format.pixel_size, x))
+  claim channel_differences(size, first, second, (x + 1) * channels)
+    == channel_differences(size, first, second, x * channels) + difference(format, a, b)
+
+  prove every i in 0..channels {
+    channel(size, a, i) == channel(size, first, x * channels + i)
+      and channel(size, b, i) == channel(size, second, x * channels + i)
+  } by {
+    cases format
+  }
+
+  adds_channels(size, first, second, x * channels, a, b, channels)
+  unfold difference(format, a, b)
+}
+
+proof fn adds_channels(
+  size: Int,
+  first: [u8],
+  second: [u8],
+  from: Int,
+  a: [u8],
+  b: [u8],
+  count: Int,
+) {
+  require from >= 0, count >= 0
+  require every i in 0..count {
+    channel(size, a, i) == channel(size, first, from + i)
+      and channel(size, b, i) == channel(size, second, from + i)
+  }
+
+  decreases count
+  claim channel_differences(size, first, second, from + count)
+    == channel_differences(size, first, second, from) + channel_differences(size, a, b, count)
+
+  if count > 0 { adds_channels(size, first, second, from, a, b, count - 1) }
+}
+
+// Two rims can be swapped, or both read backward.
+proof fn is_symmetric(tiles: Tiles, a: Rim, b: Rim) {
+  (c, d) = (opposite(a), opposite(b))
+  claim backward[a] == c and backward[b] == d
+  claim gap(tiles, b, a) == gap(tiles, a, b)
+    and gap(tiles, c, d) == gap(tiles, a, b)
+    and gap(tiles, d, c) == gap(tiles, a, b)
+
+  goes_backward(tiles, a)
+  goes_backward(tiles, b)
+  swaps(tiles, a, b)
+  swaps(tiles, c, d)
+  prove every along in 0..tiles.side {
+    gap_at(tiles, c, d, tiles.side - 1 - along) == gap_at(tiles, a, b, along)
+  }
+
+  reverses(tiles, a, b, c, d, tiles.side)
+  unfold gap(tiles, a, b)
+  unfold gap(tiles, c, d)
+}
+
+proof fn swaps(tiles: Tiles, a: Int, b: Int) {
+  claim gap(tiles, b, a) == gap(tiles, a, b)
+
+  prove every along in 0..tiles.side {
+    gap_at(tiles, b, a, along) == gap_at(tiles, a, b, along)
+  } by {
+    swaps_pixels(tiles.format, rim_pixel(tiles, a, along), rim_pixel(tiles, b, along))
+  }
+
+  unfold gap(tiles, a, b)
+  unfold gap(tiles, b, a)
+}
+
+proof fn swaps_pixels(format: Format, a: [u8], b: [u8]) {
+  claim difference(format, b, a) == difference(format, a, b)
+
+  unfold difference(format, a, b)
+  unfold difference(format, b, a)
+}
+
+proof fn reverses(tiles: Tiles, a: Int, b: Int, c: Int, d: Int, count: Int) {
+  require 0 <= count <= tiles.side
+  require every along in 0..tiles.side {
+    gap_at(tiles, c, d, tiles.side - 1 - along) == gap_at(tiles, a, b, along)
+  }
+
+  decreases count
+  claim gap_between(tiles, a, b, 0, count)
+    == gap_between(tiles, c, d, 0, tiles.side) - gap_between(tiles, c, d, 0, tiles.side - count)
+
+  if count > 0 {
+    reverses(tiles, a, b, c, d, count - 1)
+    prove gap_at(tiles, c, d, tiles.side - count) == gap_at(tiles, a, b, count - 1)
+  }
+}
+
+spec fn is_measured(a: Int, b: Int) -> Bool { a % 8 < 4 and b < a / 8 * 8 }
+
+spec fn is_measured_row(row: [Mismatch; rim_count], tiles: Tiles, a: Int) -> Bool {
+  every b in 0..rim_count {
+    if is_measured(a, b) { row[b] == gap(tiles, a, b) }
+  }
+}
+
+// The pair that's measured in place of two rims of different tiles.
+spec fn stand_in(a: Int, b: Int) -> (Int, Int) {
+  opaque
+
+  require 0 <= a < rim_count, 0 <= b < rim_count
+  claim a / 8 == b / 8
+    or (is_measured(result.0, result.1) and 8 <= result.0 < rim_count and result.1 >= 0)
+
+  (later, earlier) = (max(a, b), min(a, b))
+  if later % 8 < 4 { (later, earlier) } else { (opposite(later), opposite(earlier)) }
+}
+
+proof fn stands_for(a: Rim, b: Rim) {
+  (c, d) = (opposite(a), opposite(b))
+  claim every i in 0..rim_count {
+    every j in 0..rim_count {
+      if stand_in(i, j) == (a, b) {
+        (i, j) == (a, b) or (i, j) == (b, a) or (i, j) == (c, d) or (i, j) == (d, c)
+      }
+    }
+  }
+}
+
+// Whether the table is right for what's measured, and wherever that's been copied, up to (a, b).
+spec fn is_filled(sums: [[Mismatch; rim_count]], tiles: Tiles, a: Int, b: Int) -> Bool {
+  sums.size == rim_count and every i in 0..rim_count {
+    every j in 0..rim_count {
+      (c, d) = stand_in(i, j)
+      if i / 8 != j / 8 and (is_measured(i, j) or c < a or (c == a and d < b)) {
+        sums[i][j] == gap(tiles, i, j)
+      }
+    }
+  }
+}
