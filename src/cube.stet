@@ -13,7 +13,7 @@ import ./image { Image, Patch, is_drawn }
 import ./layout { Grid, Layout }
 import ./orientation { Orientation }
 import ./problem { Problem }
-import ./seams { Choice, Mismatches, seams }
+import ./seams { Choice, Mismatches, choices_of, measures_arrangement, mismatch_of, seams }
 import ./tiles { Tiles }
 import ./window { Window }
 
@@ -201,10 +201,13 @@ pub spec fn Cube.is_face(self, image: Image, placement: Placement, border: Int) 
 // Returns the mean difference between the channels of pixels that touch across a seam. If the
 // arrangement is right, it's about the same as for neighboring pixels inside a face.
 pub fn Cube.mismatch(self) -> F64 {
+  spec channels = @tiles.format.pixel_size / @tiles.format.channel_size
+  claim identical(result, F64(mismatch_of(@tiles, @arrangement)) / F64(12 * @tiles.side * channels))
+
   mismatches = Mismatches.of(@tiles)
-  choices = @choices()
-  channels = @tiles.format.pixel_size / @tiles.format.channel_size
-  F64(seams.sum(seam => mismatches.along(seam, choices))) / F64(seams.size * @tiles.side * channels)
+  proof measures_arrangement(mismatches, @tiles, @arrangement)
+  pixel_channels = @tiles.format.pixel_size / @tiles.format.channel_size
+  F64(mismatches.total(choices_of(@arrangement))) / F64(seams.size * @tiles.side * pixel_channels)
 }
 
 // Returns the width of a face with its borders.
@@ -325,23 +328,6 @@ fn Cube.upright(self) -> Upright {
 fn Cube.upright_face(self, face: Face) -> Window {
   claim @is_upright(result, face)
 
-  Choice { tile, orientation } = @choice(face)
+  Choice { tile, orientation } = Choice.of(@arrangement, face)
   @tiles.window(tile).oriented(orientation.inverse())
-}
-
-// Returns where each face is stored, in the order of `Face.all`.
-fn Cube.choices(self) -> [Choice; 6] {
-  [
-    @choice(:front),
-    @choice(:right),
-    @choice(:back),
-    @choice(:left),
-    @choice(:top),
-    @choice(:bottom),
-  ]
-}
-
-fn Cube.choice(self, face: Face) -> Choice {
-  tile = @arrangement.tile_of(face)
-  Choice { tile, orientation: @arrangement.placements[tile].orientation }
 }

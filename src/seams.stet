@@ -4,10 +4,10 @@ must only panic explicitly
 
 part proofs/seams
 
-import ./arrangement { Tile }
+import ./arrangement { Arrangement, Tile }
 import ./blit { blit }
 import ./faces { Edge, Face, neighbor }
-import ./geometry { Spot }
+import ./geometry { Spot, in_space }
 import ./image { Format }
 import ./orientation { Orientation }
 import ./tiles { Tiles, max_side }
@@ -40,6 +40,33 @@ fn seam_at(face: Face, edge: Edge) -> Seam {
 
 // A guess at where a face is stored, and how.
 pub data Choice { tile: Tile, orientation: Orientation }
+
+pub fn Choice.of(arrangement: Arrangement, face: Face) -> Choice {
+  tile = arrangement.tile_of(face)
+  Choice { tile, orientation: arrangement.placements[tile].orientation }
+}
+
+// Returns where each face is stored, in the order of `Face.all`.
+pub fn choices_of(arrangement: Arrangement) -> [Choice; 6] {
+  claim every face: Face { result[Int(face)] == Choice.of(arrangement, face) }
+
+  var choices = [Choice { tile: 0, orientation: :upright }; 6]
+  for i, face in Face.all { choices[i] = Choice.of(arrangement, face) }
+  choices
+}
+
+// How badly an arrangement fits. It's the sum of its seams' mismatches.
+pub spec fn mismatch_of(tiles: Tiles, arrangement: Arrangement) -> Int {
+  opaque
+
+  seams.sum(
+    seam => seam.mismatch(
+      tiles,
+      Choice.of(arrangement, seam.face),
+      Choice.of(arrangement, seam.earlier),
+    )
+  )
+}
 
 // The bytes of a pixel of the upright face, if the guess is right.
 pub spec fn Choice.color(self, tiles: Tiles, x: Int, y: Int) -> [u8] {
@@ -158,8 +185,110 @@ pub spec fn Mismatches.between(self, seam: Seam, choice: Choice, earlier_choice:
   @sums[choice.rim(seam.turn)][earlier_choice.rim(seam.earlier_turn)]
 }
 
+// Returns the sum for all twelve seams.
+pub fn Mismatches.total(self, choices: [Choice; 6]) -> Int {
+  claim result == @among(choices, 6)
+
+  var total = 0
+  for face in 0..6 {
+    invariant total == @among(choices, face)
+
+    total += @added_by(face, choices)
+  }
+
+  total
+}
+
+// Returns the sum for a face's seams with the faces before it.
+pub fn Mismatches.added_by(self, face: Size, choices: [Choice; 6]) -> Int {
+  require face < 6
+  claim result == @among(choices, face + 1) - @among(choices, face)
+
+  proof adds_face(self, choices, face)
+  var sum = 0
+  for i, seam in seams_of[face] {
+    invariant 0 <= sum <= i * max_mismatch
+      and sum == seams_of[face][..i].sum(each => @at(each, choices))
+
+    sum += @along(seam, choices)
+  }
+
+  sum
+}
+
+// The sum for the seams among the first `count` faces.
+pub spec fn Mismatches.among(self, choices: [Choice; 6], count: Int) -> Int {
+  opaque
+
+  claim 0 <= result <= 12 * max_mismatch
+  claim if count == 0 { result == 0 }
+
+  seams.sum(seam => if Int(seam.face) < count { @at(seam, choices) } else { 0 })
+}
+
+spec fn Mismatches.at(self, seam: Seam, choices: [Choice; 6]) -> Int {
+  @between(seam, choices[Int(seam.face)], choices[Int(seam.earlier)])
+}
+
+// It doesn't depend on the other faces, which can only add to it.
+pub proof fn only_grows(
+  mismatches: Mismatches,
+  start: [Choice; 6],
+  whole: [Choice; 6],
+  count: Int,
+) {
+  require 0 <= count <= 6, every face in 0..count { whole[face] == start[face] }
+  claim mismatches.among(start, count)
+    == mismatches.among(whole, count)
+    <= mismatches.among(whole, 6)
+
+  prove every seam in seams { Int(seam.earlier) < Int(seam.face) }
+
+  unfold mismatches.among(start, count)
+  unfold mismatches.among(whole, count)
+  unfold mismatches.among(whole, 6)
+}
+
+proof fn adds_face(mismatches: Mismatches, choices: [Choice; 6], face: Int) {
+  require 0 <= face < 6
+  claim seams_of[face].size <= 4
+  claim mismatches.among(choices, face + 1)
+    == mismatches.among(choices, face) + seams_of[face].sum(each => mismatches.at(each, choices))
+
+  unfold mismatches.among(choices, face)
+  unfold mismatches.among(choices, face + 1)
+  cases face
+}
+
 // The table has the mismatch of the pixels themselves.
-pub proof fn measures_pixels(
+pub proof fn measures_arrangement(mismatches: Mismatches, tiles: Tiles, arrangement: Arrangement) {
+  require mismatches.are_of(tiles)
+
+  choices = choices_of(arrangement)
+  claim mismatches.among(choices, 6) == mismatch_of(tiles, arrangement)
+
+  prove every seam in seams {
+    mismatches.at(seam, choices) == seam.mismatch(
+      tiles,
+      Choice.of(arrangement, seam.face),
+      Choice.of(arrangement, seam.earlier),
+    )
+  } by {
+    prove seam.face != seam.earlier
+    measures_pixels(
+      mismatches,
+      tiles,
+      seam,
+      Choice.of(arrangement, seam.face),
+      Choice.of(arrangement, seam.earlier),
+    )
+  }
+
+  unfold mismatches.among(choices, 6)
+  unfold mismatch_of(tiles, arrangement)
+}
+
+proof fn measures_pixels(
   mismatches: Mismatches,
   tiles: Tiles,
   seam: Seam,
@@ -326,4 +455,16 @@ pub proof fn seams_touch(index: Size, side: Size, along: Size) {
   q = Spot { face: seam.earlier, x: b.0, y: b.1 }.center(side)
   claim seam.face != seam.earlier
   claim (p.x - q.x).abs() + (p.y - q.y).abs() + (p.z - q.z).abs() == 2
+}
+
+// There's one seam for each pair of faces that aren't opposite each other.
+pub proof fn seams_are_complete(a: Face, b: Face) {
+  require Int(b) < Int(a)
+
+  are_opposite = in_space(a, 0, 0, 1) == in_space(b, 0, 0, -1)
+  claim seams.size == 12
+  claim seams.count(seam => seam.face == a and seam.earlier == b)
+    == if are_opposite { 0 } else { 1 }
+
+  cases a, b
 }
