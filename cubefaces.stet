@@ -53,6 +53,10 @@ pub const opengl_order: Arrangement = horizontal_strip.arrangement
 // Finds which face each tile holds, and how it's turned, by comparing their edges. If several
 // arrangements fit equally well, it says so, and doesn't choose.
 pub fn infer(squares: Tiles, clues: Clues) -> Inference fails Problem {
+  claim succeeds == (clues.front != clues.top)
+  claim if succeeds { result.is_right(squares, clues) }
+  claim terminates
+
   inference.infer(squares, clues)
 }
 

@@ -1,10 +1,17 @@
 // Works out an unknown arrangement, by finding the one whose seams match best.
 
-import ./arrangement { Arrangement, Placement, Tile }
+must only panic explicitly
+
+part proofs/inference
+
+import ./arrangement { Arrangement, Placement, Tile, has_each_face_once }
 import ./faces { Face }
 import ./orientation { Orientation }
 import ./problem { Problem }
-import ./seams { Choice, Mismatches, seams, seams_of }
+import ./seams {
+  Choice, Mismatches, choices_of, max_mismatch, measures_arrangement, mismatch_of, only_grows,
+  seams,
+}
 import ./tiles { Tiles }
 
 // What's known of an arrangement. Edges can't tell which way the whole cube points, so the front
@@ -24,6 +31,44 @@ pub data Clues {
   tolerance_percent: u16 = 10,
 }
 
+// Whether an arrangement agrees with the clues.
+pub spec fn Clues.allow(self, arrangement: Arrangement) -> Bool {
+  every tile, placement in arrangement.placements {
+    @allow_choice(placement.face, tile, placement.orientation)
+  }
+}
+
+spec fn Clues.allow_choice(self, face: Face, tile: Int, orientation: Orientation) -> Bool {
+  (tile == @front) == (face is :front)
+    and (tile == @top) == (face is :top)
+    and @allow_orientation(face, orientation)
+}
+
+spec fn Clues.allow_orientation(self, face: Face, orientation: Orientation) -> Bool {
+  if face is :front and @front_orientation is some(given) { return orientation == given }
+  if face is :top and @top_orientation is some(given) { return orientation == given }
+  if @front_orientation is none and @top_orientation is none {
+    return not orientation.is_mirrored or (@may_mix_mirrors and face is not :front)
+  }
+
+  @may_mix_mirrors
+    or (@front_orientation is some(front) and front.is_mirrored == orientation.is_mirrored)
+    or (@top_orientation is some(top) and top.is_mirrored == orientation.is_mirrored)
+}
+
+// Whether no arrangement that the clues allow fits better than this one.
+pub spec fn Clues.is_best(self, tiles: Tiles, best: Arrangement) -> Bool {
+  @allow(best) and every other: Arrangement {
+    if @allow(other) { mismatch_of(tiles, best) <= mismatch_of(tiles, other) }
+  }
+}
+
+// Whether the clues allow an arrangement, and it's as good as the best. The best is one of these.
+pub spec fn Clues.is_rival(self, tiles: Tiles, best: Arrangement, other: Arrangement) -> Bool {
+  @allow(other)
+    and 100 * mismatch_of(tiles, other) <= (100 + @tolerance_percent) * mismatch_of(tiles, best)
+}
+
 pub type Inference = found(Arrangement) | ambiguous(Ambiguity)
 
 pub data Ambiguity {
@@ -34,6 +79,10 @@ pub data Ambiguity {
 
 // Returns the tiles whose face or orientation is in doubt.
 pub fn Ambiguity.uncertain_tiles(self) -> List<Int> {
+  claim every tile: Int {
+    result.has(tile) == (0 <= tile < @candidates.size and @candidates[tile].size > 1)
+  }
+
   var uncertain = List<Int>()
   for tile, placements in @candidates {
     if placements.size > 1 { uncertain.push(tile) }
@@ -42,7 +91,33 @@ pub fn Ambiguity.uncertain_tiles(self) -> List<Int> {
   uncertain
 }
 
+// An arrangement is only found if it has no rival. Otherwise there really is one, and each tile's
+// candidates are exactly the placements that the rivals give it.
+pub spec fn Inference.is_right(self, tiles: Tiles, clues: Clues) -> Bool {
+  match self {
+    :found(best) => clues.is_best(tiles, best) and every other: Arrangement {
+      if clues.is_rival(tiles, best, other) { other == best }
+    }
+    :ambiguous(doubt) => clues.is_best(tiles, doubt.best)
+      and doubt.count > 1
+      and (any other: Arrangement {
+        clues.is_rival(tiles, doubt.best, other) and other != doubt.best
+      })
+      and doubt.candidates.size == 6
+      and every tile in 0..6 {
+        every placement: Placement {
+          doubt.candidates[tile].has(placement) == any other: Arrangement {
+            clues.is_rival(tiles, doubt.best, other) and other.placements[tile] == placement
+          }
+        }
+      }
+  }
+}
+
 pub fn infer(tiles: Tiles, clues: Clues) -> Inference fails Problem {
+  claim succeeds == (clues.front != clues.top)
+  claim if succeeds { result.is_right(tiles, clues) }
+
   if clues.front == clues.top { fail Problem.front_is_top }
   search = Search {
     mismatches: Mismatches.of(tiles),
@@ -50,29 +125,37 @@ pub fn infer(tiles: Tiles, clues: Clues) -> Inference fails Problem {
   }
 
   // Rivals can only be counted once the best is known, so the first passes just find that.
-  best = search.best(seams.size * tiles.side)
-  limit = highest_as_good(best.mismatch, clues.tolerance_percent)
-  var tally = Tally {}
-  search.run(limit, (choices, _) => {
-    tally.add(choices)
-    limit
-  })
+  prove search.is_for(tiles, clues)
+  proof has_a_solution(search, tiles, clues)
+  solution = search.best(seams.size * tiles.side)
+  limit = highest_as_good(solution.mismatch, clues.tolerance_percent)
+  tally = search.tally(limit)
+  best = arranged(solution.choices)
+  proof finds_the_best(search, tiles, clues, solution, best)
+  if tally.count == 1 {
+    proof has_no_rival(search, tiles, clues, best, limit, tally)
+    return :found(best)
+  }
 
-  if tally.count == 1 { return :found(arranged(best.choices)) }
-  :ambiguous(Ambiguity {
-    count: tally.count,
-    best: arranged(best.choices),
-    candidates: tally.candidates(),
-  })
+  candidates = tally.candidates()
+  proof has_a_rival(search, tiles, clues, best, limit, tally)
+  proof sees_rivals(search, tiles, clues, best, limit, tally)
+  :ambiguous(Ambiguity { count: tally.count, best, candidates })
 }
 
 // Returns the highest mismatch that's as good as the best.
 fn highest_as_good(best: Int, tolerance_percent: u16) -> Int {
+  proved require 0 <= best <= max_total
+  claim 100 * result <= (100 + tolerance_percent) * best < 100 * (result + 1)
+
   Int(i128(best) * (100 + Int(tolerance_percent)) / 100)
 }
 
 // Returns every way of storing a face that the clues allow.
 fn Clues.options(self, face: Face) -> List<Choice> {
+  proved require @front != @top
+  claim @are_options(face, result)
+
   tiles: List<Tile> = match face {
     :front => [@front]
     :top => [@top]
@@ -81,10 +164,35 @@ fn Clues.options(self, face: Face) -> List<Choice> {
   }
 
   orientations = @orientations(face)
-  tiles.flat_map(tile => orientations.map(orientation => Choice { tile, orientation }))
+  var options = List<Choice>()
+  for i, tile in tiles {
+    invariant are_distinct(options)
+    invariant every choice: Choice {
+      options.has(choice) == (tiles[..i].has(choice.tile) and orientations.has(choice.orientation))
+    }
+
+    for j, orientation in orientations {
+      invariant are_distinct(options)
+      invariant every choice: Choice {
+        options.has(choice)
+          == ((tiles[..i].has(choice.tile) and orientations.has(choice.orientation))
+            or (choice.tile == tile and orientations[..j].has(choice.orientation)))
+      }
+
+      options.push(Choice { tile, orientation })
+    }
+  }
+
+  options
 }
 
 fn Clues.orientations(self, face: Face) -> List<Orientation> {
+  claim every orientation: Orientation {
+    result.has(orientation) == @allow_orientation(face, orientation)
+  }
+
+  claim are_distinct(result)
+
   if face is :front and @front_orientation is some(given) { return [given] }
   if face is :top and @top_orientation is some(given) { return [given] }
 
@@ -104,86 +212,191 @@ data Search { mismatches: Mismatches, options: List<List<Choice>> }
 
 data Solution { choices: [Choice; 6], mismatch: Int }
 
+// No arrangement has a higher mismatch.
+const max_total = 12 * max_mismatch
+
 // Returns the first solution with the lowest mismatch. A low limit drops nearly every start at
 // once, so it begins with a hopeful one, and doubles that until something fits.
 fn Search.best(self, hoped_for: Int) -> Solution {
-  require hoped_for > 0
-
-  var best: Solution? = none
-  for doublings in 0..63 {
-    @run(hoped_for << doublings, (choices, mismatch) => {
-      best = Solution { choices, mismatch }
-      mismatch - 1
-    })
-
-    if best is some(found) { return found }
+  proved require @is_valid(), 0 < hoped_for <= max_total
+  proved require any choices: [Choice; 6] { @is_start(choices, 6) }
+  claim @is_solution(result)
+  claim every other: [Choice; 6] {
+    if @is_start(other, 6) { result.mismatch <= @total(other) }
   }
 
-  panic("the clues always allow an arrangement")
+  claim terminates
+
+  var choices = [Choice { tile: 0, orientation: :upright }; 6], limit = hoped_for
+  loop {
+    invariant 0 < limit <= 2 * max_total
+    decreases 2 * max_total - limit
+
+    var best = Solution { choices, mismatch: limit + 1 }
+    @improve(edit choices, 0, 0, 0, edit best)
+    if best.mismatch <= limit { return best }
+    limit *= 2
+  }
 }
 
-// Calls `visit` with each arrangement whose mismatch is within the limit, and with that mismatch.
-// It returns the limit for the rest of the search.
-fn Search.run(self, limit: Int, visit: fn([Choice; 6], Int) -> Int) {
-  var choices = [Choice { tile: 0, orientation: :upright }; 6]
-  _ = @extend(edit choices, 0, 0, 0, limit, visit)
-}
-
-// Tries each option for the next face, and returns the new limit. The first `placed` choices are
-// made, `used` has a bit for each of their tiles, and `mismatch` is that of the seams between them.
-// It only grows, so a start that's already too poor is dropped.
-fn Search.extend(
+// Tries each option for the next face, and keeps any solution that beats `best`. The first `placed`
+// choices are made, `used` has a bit for each of their tiles, and `mismatch` is that of the seams
+// between them. It only grows, so a start that's already too poor is dropped.
+fn Search.improve(
   self,
   edit choices: [Choice; 6],
   placed: Size,
   used: Int,
   mismatch: Int,
-  first_limit: Int,
-  visit: fn([Choice; 6], Int) -> Int,
-) -> Int {
+  edit best: Solution,
+) {
   require placed < 6
+  proved require @is_under_way(choices, placed, used, mismatch)
   decreases 6 - placed
-
-  var limit = first_limit
-  for option in @options[placed] {
-    bit = 1 << option.tile
-    if used & bit != 0 { continue }
-    choices[placed] = option
-    var total = mismatch
-    for seam in seams_of[placed] { total += @mismatches.along(seam, choices) }
-    if total > limit { continue }
-    limit = if placed == 5 {
-      visit(choices, total)
-    } else {
-      @extend(edit choices, placed + 1, used | bit, total, limit, visit)
-    }
+  spec start = old choices
+  claim continues(choices, start, placed)
+  claim best == old best or (@is_solution(best) and best.mismatch < old best.mismatch)
+  claim every other: [Choice; 6] {
+    if @completes(other, start, placed) { best.mismatch <= @total(other) }
   }
 
-  limit
+  for i, option in @options[placed] {
+    invariant continues(choices, start, placed)
+    invariant best == old best or (@is_solution(best) and best.mismatch < old best.mismatch)
+    invariant every other: [Choice; 6] {
+      if @is_tried(other, start, placed, i) { best.mismatch <= @total(other) }
+    }
+
+    choices[placed] = option
+    proof tries_option(self, start, choices, placed, used, mismatch, i)
+    bit = 1 << option.tile
+    if used & bit != 0 { continue }
+    total = mismatch + @mismatches.added_by(placed, choices)
+    if total >= best.mismatch { continue }
+    if placed == 5 {
+      best = Solution { choices, mismatch: total }
+    } else {
+      @improve(edit choices, placed + 1, used | bit, total, edit best)
+    }
+  }
+}
+
+// Counts each arrangement whose mismatch is within the limit.
+fn Search.tally(self, limit: Int) -> Tally {
+  proved require @is_valid()
+  claim @is_tallied(result, limit)
+
+  var choices = [Choice { tile: 0, orientation: :upright }; 6], tally = Tally {}
+  @count(edit choices, 0, 0, 0, limit, edit tally)
+  tally
+}
+
+// Goes through the options as `improve` does, but with a limit that stays the same.
+fn Search.count(
+  self,
+  edit choices: [Choice; 6],
+  placed: Size,
+  used: Int,
+  mismatch: Int,
+  limit: Int,
+  edit tally: Tally,
+) {
+  require placed < 6
+  proved require @is_under_way(choices, placed, used, mismatch), tally.is_valid()
+  proved require every other: [Choice; 6] {
+    if tally.has(other) { not @completes(other, choices, placed) }
+  }
+
+  decreases 6 - placed
+  spec start = old choices
+  claim continues(choices, start, placed) and tally.is_valid()
+  claim every other: [Choice; 6] {
+    tally.has(other)
+      == ((old tally).has(other) or (@completes(other, start, placed) and @total(other) <= limit))
+  }
+
+  for i, option in @options[placed] {
+    invariant continues(choices, start, placed) and tally.is_valid()
+    invariant every other: [Choice; 6] {
+      tally.has(other)
+        == ((old tally).has(other)
+          or (@is_tried(other, start, placed, i) and @total(other) <= limit))
+    }
+
+    choices[placed] = option
+    proof tries_option(self, start, choices, placed, used, mismatch, i)
+    bit = 1 << option.tile
+    if used & bit != 0 { continue }
+    total = mismatch + @mismatches.added_by(placed, choices)
+    if total > limit { continue }
+    if placed == 5 {
+      tally.add(choices)
+    } else {
+      @count(edit choices, placed + 1, used | bit, total, limit, edit tally)
+    }
+  }
 }
 
 // The arrangements that are as good as the best. `seen` is by tile, face and orientation.
-data Tally { count: Int = 0, seen: [[[Bool; 8]; 6]; 6] = [[[false; 8]; 6]; 6] }
+data Tally {
+  count: Int = 0,
+  seen: [[[Bool; 8]; 6]; 6] = [[[false; 8]; 6]; 6],
+  added: ProofOnly<List<[Choice; 6]>> = proof_only([]),
+}
 
 fn Tally.add(edit self, choices: [Choice; 6]) {
+  claim @added == old @added + [choices]
+  claim if (old self).is_valid() and not (old self).has(choices) { @is_valid() }
+  claim every other: [Choice; 6] { @has(other) == ((old self).has(other) or other == choices) }
+
   @count += 1
-  for face, choice in choices { @seen[choice.tile][face][Int(choice.orientation)] = true }
+  @added = proof_only(@added + [choices])
+  for face, choice in choices {
+    invariant every tile in 0..6 {
+      every other in 0..6 {
+        every orientation: Orientation {
+          @seen[tile][other][Int(orientation)]
+            == (old @seen[tile][other][Int(orientation)]
+              or (other < face and choices[other] == Choice { tile, orientation }))
+        }
+      }
+    }
+
+    @seen[choice.tile][face][Int(choice.orientation)] = true
+  }
 }
 
 fn Tally.candidates(self) -> List<List<Placement>> {
-  all = Face.all.flat_map(face => Orientation.all.map(orientation => Placement {
-    face,
-    orientation,
-  }))
+  claim result.size == 6 and every tile in 0..6 {
+    every placement: Placement { result[tile].has(placement) == @has_seen(tile, placement) }
+  }
 
-  @seen.map(seen => all.filter(each => seen[Int(each.face)][Int(each.orientation)]))
+  prove every placement: Placement { every_placement.has(placement) } by {
+    cases placement.face, placement.orientation
+  }
+
+  @seen.map(seen => every_placement.filter(each => seen[Int(each.face)][Int(each.orientation)]))
 }
 
+const every_placement: List<Placement> =
+  Face.all.flat_map(face => Orientation.all.map(orientation => Placement { face, orientation }))
+
 fn arranged(choices: [Choice; 6]) -> Arrangement {
+  proved require has_distinct_tiles(choices, 6)
+  claim choices_of(result) == choices
+
   var placements = [Placement { face: :front }; 6]
   for face, choice in choices {
+    invariant every earlier in 0..face { is_placed(placements, choices, earlier) }
+
     placements[choice.tile] = Placement { face: Face.all[face], orientation: choice.orientation }
   }
 
-  Arrangement(placements) catch _ { panic("a solution uses each tile once") }
+  prove every face: Face { placements.any(each => each.face == face) } by {
+    prove is_placed(placements, choices, Int(face))
+  }
+
+  arrangement = Arrangement(placements) catch _ { never }
+  proof has_choices(arrangement, choices)
+  arrangement
 }

@@ -1,0 +1,430 @@
+// Words and lemmas for the search. It deals in a choice for each face, and callers in arrangements.
+
+part of inference
+
+spec fn are_distinct<T: Exact>(items: [T]) -> Bool {
+  every i in 0..items.size {
+    every j in 0..i { not identical(items[j], items[i]) }
+  }
+}
+
+spec fn Clues.are_options(self, face: Face, options: [Choice]) -> Bool {
+  are_distinct(options) and every choice: Choice {
+    options.has(choice) == @allow_choice(face, choice.tile, choice.orientation)
+  }
+}
+
+spec fn Search.is_valid(self) -> Bool {
+  @options.size == 6 and every options in @options { are_distinct(options) }
+}
+
+spec fn Search.is_for(self, tiles: Tiles, clues: Clues) -> Bool {
+  @mismatches.are_of(tiles)
+    and @is_valid()
+    and every face in 0..6 { clues.are_options(Face.all[face], @options[face]) }
+}
+
+spec fn Search.total(self, choices: [Choice; 6]) -> Int { @mismatches.among(choices, 6) }
+
+spec fn has_distinct_tiles(choices: [Choice; 6], placed: Int) -> Bool {
+  placed <= 6 and every face in 0..placed {
+    every earlier in 0..face { choices[earlier].tile != choices[face].tile }
+  }
+}
+
+// Whether the first `placed` choices are allowed, and are of different tiles.
+spec fn Search.is_start(self, choices: [Choice; 6], placed: Int) -> Bool {
+  @options.size == 6
+    and has_distinct_tiles(choices, placed)
+    and every face in 0..placed { @options[face].has(choices[face]) }
+}
+
+spec fn Search.is_solution(self, solution: Solution) -> Bool {
+  @is_start(solution.choices, 6) and solution.mismatch == @total(solution.choices)
+}
+
+spec fn continues(whole: [Choice; 6], start: [Choice; 6], placed: Int) -> Bool {
+  placed <= 6 and every face in 0..placed { whole[face] == start[face] }
+}
+
+spec fn Search.completes(self, whole: [Choice; 6], start: [Choice; 6], placed: Int) -> Bool {
+  @is_start(whole, 6) and continues(whole, start, placed)
+}
+
+// Whether it completes a start by way of one of the first `count` options for the next face.
+spec fn Search.is_tried(
+  self,
+  whole: [Choice; 6],
+  start: [Choice; 6],
+  placed: Int,
+  count: Int,
+) -> Bool {
+  0 <= placed < 6
+    and @completes(whole, start, placed)
+    and any i in 0..min(count, @options[placed].size) { @options[placed][i] == whole[placed] }
+}
+
+spec fn has_bits(used: Int, choices: [Choice; 6], placed: Int) -> Bool {
+  0 <= used < 64 and placed <= 6 and every tile in 0..6 {
+    (used & (1 << tile) != 0) == any face in 0..placed { choices[face].tile == tile }
+  }
+}
+
+spec fn Search.is_under_way(
+  self,
+  choices: [Choice; 6],
+  placed: Int,
+  used: Int,
+  mismatch: Int,
+) -> Bool {
+  @is_valid()
+    and @is_start(choices, placed)
+    and has_bits(used, choices, placed)
+    and mismatch == @mismatches.among(choices, placed)
+}
+
+// What follows from giving the next face its option i.
+proof fn tries_option(
+  search: Search,
+  start: [Choice; 6],
+  choices: [Choice; 6],
+  placed: Int,
+  used: Int,
+  mismatch: Int,
+  i: Int,
+) {
+  require 0 <= placed < 6,
+    search.is_under_way(start, placed, used, mismatch),
+    continues(choices, start, placed)
+  require 0 <= i < search.options[placed].size, choices[placed] == search.options[placed][i]
+
+  bit = 1 << choices[placed].tile
+  total = search.mismatches.among(choices, placed + 1)
+  claim search.mismatches.among(choices, placed) == mismatch
+  claim if used & bit == 0 { search.is_under_way(choices, placed + 1, used | bit, total) }
+  claim every other: [Choice; 6] {
+    search.is_tried(other, start, placed, i + 1)
+      == (search.is_tried(other, start, placed, i) or search.completes(other, choices, placed + 1))
+  }
+
+  claim every other: [Choice; 6] {
+    if search.completes(other, choices, placed + 1) {
+      used & bit == 0
+        and total <= search.total(other)
+        and search.completes(other, start, placed)
+        and not search.is_tried(other, start, placed, i)
+        and (placed < 5 or other == choices)
+    }
+  }
+
+  only_grows(search.mismatches, start, choices, placed)
+  sets_bit(used, choices[placed].tile)
+  prove every other: [Choice; 6] {
+    if search.completes(other, choices, placed + 1) { total <= search.total(other) }
+  } by {
+    only_grows(search.mismatches, choices, other, placed + 1)
+  }
+}
+
+proof fn sets_bit(used: Int, tile: Tile) {
+  require 0 <= used < 64
+
+  more = used | (1 << tile)
+  claim 0 <= more < 64
+  claim every other in 0..6 {
+    (more & (1 << other) != 0) == (used & (1 << other) != 0 or other == tile)
+  }
+}
+
+spec fn Tally.has(self, choices: [Choice; 6]) -> Bool { @added.has(choices) }
+
+spec fn Tally.has_seen(self, tile: Int, placement: Placement) -> Bool {
+  0 <= tile < 6 and @seen[tile][Int(placement.face)][Int(placement.orientation)]
+}
+
+// Nothing was counted twice, and `seen` has just what was counted.
+spec fn Tally.is_valid(self) -> Bool {
+  opaque
+
+  @count == @added.size and are_distinct(@added) and every tile in 0..6 {
+    every placement: Placement {
+      @has_seen(tile, placement) == any choices in @added { puts(choices, tile, placement) }
+    }
+  }
+}
+
+spec fn puts(choices: [Choice; 6], tile: Int, placement: Placement) -> Bool {
+  choice = choices[Int(placement.face)]
+  choice.tile == tile and choice.orientation == placement.orientation
+}
+
+spec fn Search.is_tallied(self, tally: Tally, limit: Int) -> Bool {
+  tally.is_valid() and every other: [Choice; 6] {
+    tally.has(other) == (@is_start(other, 6) and @total(other) <= limit)
+  }
+}
+
+spec fn is_placed(placements: [Placement; 6], choices: [Choice; 6], face: Int) -> Bool {
+  0 <= face < 6
+    and placements[choices[face].tile]
+      == Placement { face: Face.all[face], orientation: choices[face].orientation }
+}
+
+proof fn has_choices(arrangement: Arrangement, choices: [Choice; 6]) {
+  require every face in 0..6 { is_placed(arrangement.placements, choices, face) }
+  claim choices_of(arrangement) == choices
+
+  prove every face in 0..6 { choices_of(arrangement)[face] == choices[face] } by {
+    prove is_placed(arrangement.placements, choices, face)
+    has_each_face_once(arrangement, choices[face].tile)
+    prove choices_of(arrangement)[Int(Face.all[face])] == Choice.of(arrangement, Face.all[face])
+  }
+}
+
+// An arrangement's choices say what's in each of its tiles.
+proof fn choices_put(arrangement: Arrangement) {
+  choices = choices_of(arrangement)
+  claim has_distinct_tiles(choices, 6)
+  claim every face in 0..6 { is_placed(arrangement.placements, choices, face) }
+  claim every tile in 0..6 {
+    every placement: Placement {
+      puts(choices, tile, placement) == (arrangement.placements[tile] == placement)
+    }
+  }
+
+  prove every face in 0..6 { is_placed(arrangement.placements, choices, face) } by {
+    prove choices[Int(Face.all[face])] == Choice.of(arrangement, Face.all[face])
+  }
+
+  prove every tile in 0..6 { puts(choices, tile, arrangement.placements[tile]) } by {
+    has_each_face_once(arrangement, tile)
+  }
+}
+
+// The search and the claims agree on what's allowed, and on how well it fits.
+proof fn agrees(search: Search, tiles: Tiles, clues: Clues, arrangement: Arrangement) {
+  require search.is_for(tiles, clues)
+
+  choices = choices_of(arrangement)
+  claim search.is_start(choices, 6) == clues.allow(arrangement)
+  claim search.total(choices) == mismatch_of(tiles, arrangement)
+
+  measures_arrangement(search.mismatches, tiles, arrangement)
+  choices_put(arrangement)
+  prove every face in 0..6 {
+    search.options[face].has(choices[face])
+      == clues.allow_choice(Face.all[face], choices[face].tile, choices[face].orientation)
+  }
+
+  if clues.allow(arrangement) {
+    prove every face in 0..6 { search.options[face].has(choices[face]) } by {
+      prove is_placed(arrangement.placements, choices, face)
+    }
+  }
+
+  if search.is_start(choices, 6) {
+    prove every tile, placement in arrangement.placements {
+      clues.allow_choice(placement.face, tile, placement.orientation)
+    } by {
+      prove puts(choices, tile, placement)
+      prove search.options[Int(placement.face)].has(choices[Int(placement.face)])
+    }
+  }
+}
+
+// The clues always allow something, such as the other faces in the order of the tiles that are
+// left.
+proof fn has_a_solution(search: Search, tiles: Tiles, clues: Clues) {
+  require search.is_for(tiles, clues), clues.front != clues.top
+  claim any choices: [Choice; 6] { search.is_start(choices, 6) }
+
+  usual = clues.front_orientation else clues.top_orientation else Orientation.upright
+  choices: [Choice; 6] = [
+    Choice { tile: clues.front, orientation: usual },
+    Choice { tile: spare_tile(clues, 0), orientation: usual },
+    Choice { tile: spare_tile(clues, 1), orientation: usual },
+    Choice { tile: spare_tile(clues, 2), orientation: usual },
+    Choice { tile: clues.top, orientation: clues.top_orientation else usual },
+    Choice { tile: spare_tile(clues, 3), orientation: usual },
+  ]
+
+  prove every face in 0..6 {
+    clues.allow_choice(Face.all[face], choices[face].tile, choices[face].orientation)
+  } by {
+    cases face
+  }
+
+  prove search.is_start(choices, 6)
+}
+
+spec fn spare_tile(clues: Clues, index: Int) -> Tile {
+  require 0 <= index < 4
+
+  if index < min(clues.front, clues.top) {
+    index
+  } else if index + 1 < max(clues.front, clues.top) {
+    index + 1
+  } else {
+    index + 2
+  }
+}
+
+proof fn finds_the_best(
+  search: Search,
+  tiles: Tiles,
+  clues: Clues,
+  solution: Solution,
+  best: Arrangement,
+) {
+  require search.is_for(tiles, clues),
+    search.is_solution(solution),
+    choices_of(best) == solution.choices
+  require every other: [Choice; 6] {
+    if search.is_start(other, 6) { solution.mismatch <= search.total(other) }
+  }
+
+  claim clues.is_best(tiles, best) and solution.mismatch == mismatch_of(tiles, best)
+
+  agrees(search, tiles, clues, best)
+  prove every other: Arrangement {
+    if clues.allow(other) { mismatch_of(tiles, best) <= mismatch_of(tiles, other) }
+  } by {
+    agrees(search, tiles, clues, other)
+  }
+}
+
+// Whether the tally is of the best one's rivals.
+spec fn has_rivals(
+  search: Search,
+  tiles: Tiles,
+  clues: Clues,
+  best: Arrangement,
+  limit: Int,
+  tally: Tally,
+) -> Bool {
+  search.is_for(tiles, clues)
+    and search.is_tallied(tally, limit)
+    and clues.allow(best)
+    and 100 * limit
+      <= (100 + clues.tolerance_percent) * mismatch_of(tiles, best)
+      < 100 * (limit + 1)
+}
+
+proof fn counts_rival(
+  search: Search,
+  tiles: Tiles,
+  clues: Clues,
+  best: Arrangement,
+  limit: Int,
+  tally: Tally,
+  other: Arrangement,
+) {
+  require has_rivals(search, tiles, clues, best, limit, tally)
+  claim tally.has(choices_of(other)) == clues.is_rival(tiles, best, other)
+  claim tally.has(choices_of(best))
+
+  agrees(search, tiles, clues, best)
+  agrees(search, tiles, clues, other)
+  mul_nonnegative(clues.tolerance_percent, mismatch_of(tiles, best))
+}
+
+proof fn has_no_rival(
+  search: Search,
+  tiles: Tiles,
+  clues: Clues,
+  best: Arrangement,
+  limit: Int,
+  tally: Tally,
+) {
+  require has_rivals(search, tiles, clues, best, limit, tally), tally.count == 1
+  claim every other: Arrangement {
+    if clues.is_rival(tiles, best, other) { other == best }
+  }
+
+  unfold tally.is_valid()
+  prove every other: Arrangement {
+    if clues.is_rival(tiles, best, other) { other == best }
+  } by {
+    counts_rival(search, tiles, clues, best, limit, tally, other)
+    prove choices_of(other) == choices_of(best)
+    choices_put(best)
+    choices_put(other)
+    prove every tile in 0..6 { other.placements[tile] == best.placements[tile] } by {
+      prove puts(choices_of(best), tile, best.placements[tile])
+    }
+  }
+}
+
+proof fn has_a_rival(
+  search: Search,
+  tiles: Tiles,
+  clues: Clues,
+  best: Arrangement,
+  limit: Int,
+  tally: Tally,
+) {
+  require has_rivals(search, tiles, clues, best, limit, tally), tally.count != 1
+  claim tally.count > 1
+  claim any other: Arrangement { clues.is_rival(tiles, best, other) and other != best }
+
+  unfold tally.is_valid()
+  counts_rival(search, tiles, clues, best, limit, tally, best)
+  choices = if tally.added[0] == choices_of(best) { tally.added[1] } else { tally.added[0] }
+  prove tally.has(choices) and choices != choices_of(best)
+  rival = arranged(choices)
+  counts_rival(search, tiles, clues, best, limit, tally, rival)
+  prove clues.is_rival(tiles, best, rival) and rival != best
+}
+
+proof fn sees_rivals(
+  search: Search,
+  tiles: Tiles,
+  clues: Clues,
+  best: Arrangement,
+  limit: Int,
+  tally: Tally,
+) {
+  require has_rivals(search, tiles, clues, best, limit, tally)
+  claim every tile in 0..6 {
+    every placement: Placement {
+      tally.has_seen(tile, placement) == any other: Arrangement {
+        clues.is_rival(tiles, best, other) and other.placements[tile] == placement
+      }
+    }
+  } by {
+    sees_placement(search, tiles, clues, best, limit, tally, tile, placement)
+  }
+}
+
+proof fn sees_placement(
+  search: Search,
+  tiles: Tiles,
+  clues: Clues,
+  best: Arrangement,
+  limit: Int,
+  tally: Tally,
+  tile: Int,
+  placement: Placement,
+) {
+  require has_rivals(search, tiles, clues, best, limit, tally), 0 <= tile < 6
+  claim tally.has_seen(tile, placement) == any other: Arrangement {
+    clues.is_rival(tiles, best, other) and other.placements[tile] == placement
+  }
+
+  unfold tally.is_valid()
+  if tally.added.first_where(each => puts(each, tile, placement)) is some(choices) {
+    prove tally.has(choices)
+    rival = arranged(choices)
+    counts_rival(search, tiles, clues, best, limit, tally, rival)
+    choices_put(rival)
+    prove clues.is_rival(tiles, best, rival) and rival.placements[tile] == placement
+  } else {
+    prove every other: Arrangement {
+      if clues.is_rival(tiles, best, other) { other.placements[tile] != placement }
+    } by {
+      counts_rival(search, tiles, clues, best, limit, tally, other)
+      choices_put(other)
+      prove not puts(choices_of(other), tile, placement)
+    }
+  }
+}
