@@ -2,6 +2,9 @@
 
 pub module
 
+// Each index and each sum in the package has to be proved safe.
+must only panic explicitly
+
 part src/laws, src/proofs/round_trips, src/proofs/smoothing
 
 import ./src/arrangement

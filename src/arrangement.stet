@@ -1,7 +1,5 @@
 // Says which face each of six tiles holds, and how it's turned.
 
-must only panic explicitly
-
 import ./faces { Face }
 import ./orientation { Orientation }
 import ./problem { Problem }

@@ -6,8 +6,6 @@
 // They spend most of their time waiting for memory. The processor can't tell where the next row of
 // a window is, so each kernel prefetches the rows that it will need.
 
-must only panic explicitly
-
 part proofs/blit
 
 import ./window { Window, is_inside }
@@ -181,25 +179,16 @@ simd fn reverse_rows<size, lane, count>(
   claim paints(old target, target, goal, rows(source, size, stride, source.height))
 
   proof paints_nothing(target, goal, rows(source, size, stride, 0))
-  proof shows_row(goal, 0, stride, source, size, 0)
+  proof shows_backward<size>(goal, stride, source, 0)
   row_size: Size = source.width * size
   for y in 0..source.height {
     invariant paints(old target, target, goal, rows(source, size, stride, y))
 
     spec before = target
-    proof shows_row(goal, 0, stride, source, size, y)
-    proof {
-      is_inside(source, 0, y)
-      is_inside(source, source.width - 1, y)
-    }
-
+    proof shows_backward<size>(goal, stride, source, y)
     (from, to) = (source.offset(source.width - 1, y), y * stride)
     (next_from, next_to) = next_row(source, y, from, to, stride)
     row = source.bytes[from..from + row_size]
-    prove every at in to..to + row_size {
-      goal[at] == row[row_size - size - (at - to) / size * size + (at - to) % size]
-    }
-
     for next in 0..row_size by size * count {
       invariant writes(before, target, goal, to, next)
 
@@ -208,24 +197,33 @@ simd fn reverse_rows<size, lane, count>(
 
       // The last vector overlaps the one before it, so that no pixels are left over.
       at = min(next, row_size - size * count)
-      reverse_vector<size, lane, count>(row, row_size - size * count - at, edit target, to + at)
+      spec x = min(next / (size * count) * count, source.width - count)
+      prove at == x * size
+      proof reverses_part<size>(goal, to, row, source.width, x, count)
+      reverse_vector<size, lane, count>(
+        row,
+        row_size - size * count - at,
+        edit target,
+        to + at,
+        goal,
+      )
     }
 
     proof adds_row(old target, before, target, goal, rows(source, size, stride, y))
   }
 }
 
-inline fn reverse_vector<size, lane, count>(source: [u8], from: Int, edit target: [u8], to: Int) {
-  proved require 0 <= from <= source.size - size * count, 0 <= to <= target.size - size * count
-  claim every at in 0..target.size {
-    target[at]
-      == if to <= at < to + size * count {
-        source[from + (count - 1 - (at - to) / size) * size + (at - to) % size]
-      } else {
-        (old target)[at]
-      }
-  }
+inline fn reverse_vector<size, lane, count>(
+  source: [u8],
+  from: Int,
+  edit target: [u8],
+  to: Int,
+  goal: Goal,
+) {
+  proved require target.size == goal.size, is_reversed<size>(goal, to, source, from, count)
+  claim writes(old target, target, goal, to, size * count)
 
+  proof unfold is_reversed<size>(goal, to, source, from, count)
   pixels = load<size, lane, count>(source, from)
   var reversed = [u8(0); lane * count]
   for k in 0..lane * count {

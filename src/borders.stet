@@ -1,7 +1,5 @@
 // Finds the pixels that surround a face. Everything here is upright.
 
-must only panic explicitly
-
 import ./faces { Edge, Face, neighbor }
 import ./geometry { Spot }
 import ./window { Window }

@@ -1,7 +1,5 @@
 // A panorama whose faces are known, which can be written in any layout.
 
-must only panic explicitly
-
 part proofs/cube
 
 import parallel
@@ -64,6 +62,7 @@ pub fn Cube.to_sheet(self, layout: Layout, border: Size = 0) -> Image fails Prob
   claim succeeds == (border <= @tiles.side)
   claim if succeeds { @is_sheet(result, layout, border) }
 
+  @check_border(border)
   span = @span(border)
   (width, height) = (length(layout.grid.columns, span), length(layout.grid.rows, span))
   var patches = List<Patch>()
@@ -170,13 +169,22 @@ pub fn Cube.to_images(self, arrangement: Arrangement, border: Size = 0) -> List<
       and every tile, image in result { @is_face(image, arrangement.placements[tile], border) }
   }
 
-  parallel.map(arrangement.placements, placement => @to_image(placement, border))
+  @check_border(border)
+  parallel.map(arrangement.placements, placement => @drawn(placement, border))
 }
 
 // Returns one face.
 pub fn Cube.to_image(self, placement: Placement, border: Size = 0) -> Image fails Problem {
   claim succeeds == (border <= @tiles.side)
   claim if succeeds { @is_face(result, placement, border) }
+
+  @check_border(border)
+  @drawn(placement, border)
+}
+
+fn Cube.drawn(self, placement: Placement, border: Size) -> Image {
+  proved require border <= @tiles.side
+  claim @is_face(result, placement, border)
 
   span = @span(border)
   patches = @patches(placement, border, 0, 0)
@@ -210,10 +218,15 @@ pub fn Cube.mismatch(self) -> F64 {
   F64(mismatches.total(choices_of(@arrangement))) / F64(seams.size * @tiles.side * pixel_channels)
 }
 
+// A wider border would run off the far side of the adjoining face.
+fn Cube.check_border(self, border: Size) fails Problem {
+  if border > @tiles.side { fail Problem.border_too_wide(border, @tiles.side) }
+}
+
 // Returns the width of a face with its borders.
 fn Cube.span(self, border: Size) -> Size {
-  // A wider border would run off the far side of the adjoining face.
-  if border > @tiles.side { fail Problem.border_too_wide(border, @tiles.side) }
+  require border <= @tiles.side
+
   @tiles.side + 2 * border
 }
 

@@ -1,7 +1,5 @@
 // Pictures in memory.
 
-must only panic explicitly
-
 part proofs/image
 
 import ./blit { blit, has_room, painted }

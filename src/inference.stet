@@ -1,7 +1,5 @@
 // Works out an unknown arrangement, by finding the one whose seams match best.
 
-must only panic explicitly
-
 part proofs/inference
 
 import ./arrangement { Arrangement, Placement, Tile, has_each_face_once }
@@ -199,9 +197,14 @@ fn Clues.orientations(self, face: Face) -> List<Orientation> {
   // A panorama's mirror image has the same seams, so one face has to settle which is meant.
   given = [@front_orientation, @top_orientation].filter_map(each => each)
   if given.is_empty() and (face is :front or not @may_mix_mirrors) {
+    proof filter_is_distinct(Orientation.all, each => not each.is_mirrored)
     return Orientation.all.filter(each => not each.is_mirrored)
   }
 
+  proof filter_is_distinct(
+    Orientation.all,
+    each => @may_mix_mirrors or given.any(known => known.is_mirrored == each.is_mirrored),
+  )
   Orientation.all.filter(
     each => @may_mix_mirrors or given.any(known => known.is_mirrored == each.is_mirrored)
   )
@@ -225,18 +228,17 @@ fn Search.best(self, hoped_for: Int) -> Solution {
     if @is_start(other, 6) { result.mismatch <= @total(other) }
   }
 
-  claim terminates
-
   var choices = [Choice { tile: 0, orientation: :upright }; 6], limit = hoped_for
-  loop {
-    invariant 0 < limit <= 2 * max_total
-    decreases 2 * max_total - limit
+  for doublings in 0..63 {
+    invariant 1 << doublings <= limit <= 2 * max_total
 
     var best = Solution { choices, mismatch: limit + 1 }
     @improve(edit choices, 0, 0, 0, edit best)
     if best.mismatch <= limit { return best }
     limit *= 2
   }
+
+  never  // A limit of `max_total` lets in every arrangement.
 }
 
 // Tries each option for the next face, and keeps any solution that beats `best`. The first `placed`

@@ -1,7 +1,5 @@
 // A sheet is one picture that holds all six faces, such as a strip or a cross.
 
-must only panic explicitly
-
 import ./arrangement { Arrangement, Placement, parse_placement }
 import ./problem { Problem }
 
@@ -26,7 +24,7 @@ pub data Layout { grid: Grid, arrangement: Arrangement }
 // ". top . / left front right / . bottom . / . back:turned_180 .".
 pub fn Layout.parse(text: Str) -> Layout fails Problem {
   rows = text.split('/').map(row => row.words().list())
-  columns = (rows.first() else panic("a split has at least one part")).size
+  columns = (rows.first() else never).size
   var cells = List<Cell>(), placements = List<Placement>()
   for row, words in rows {
     invariant are_distinct(cells)

@@ -1,7 +1,5 @@
 // The eight ways that a square picture can be stored.
 
-must only panic explicitly
-
 // What was done to an upright face to store it. It's first mirrored left to right, if at all, and
 // then turned clockwise.
 pub table Orientation | is_mirrored: Bool | quarter_turns: Int {

@@ -1,7 +1,5 @@
 // Measures how badly tiles fit together along the cube's twelve seams.
 
-must only panic explicitly
-
 part proofs/seams
 
 import ./arrangement { Arrangement, Tile }
@@ -144,6 +142,7 @@ pub fn Mismatches.of(tiles: Tiles) -> Mismatches {
     invariant rims.size == rim_count
       and every rim in 0..min(start, rim_count) { is_rim(rims[rim], tiles, rim) }
 
+    prove start % 8 == 0 by { cases is_threaded }
     copy_rims(tiles, start, edit part)
   })
 

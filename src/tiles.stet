@@ -1,7 +1,5 @@
 // Finds the six squares in a panorama's pictures.
 
-must only panic explicitly
-
 import ./arrangement { Tile }
 import ./image { Format, Image }
 import ./layout { Grid }

@@ -1,8 +1,6 @@
 // A window is a rectangle of someone else's pixels, read in any direction. Turning, mirroring or
 // cropping one only changes its numbers, so a pixel moves just once, when the window is copied.
 
-must only panic explicitly
-
 import ./orientation { Orientation }
 
 pub type PixelSize = Int where it is 1 | 2 | 3 | 4 | 6 | 8

@@ -187,6 +187,51 @@ proof fn shows_run(goal: [u8], step: Int, source: Window, size: Int, y: Int) {
   shows_row(goal, 0, step, source, size, y)
 }
 
+// Whether the goal has `count` pixels at `to` that are those at `from`, in the opposite order.
+spec fn is_reversed<size>(goal: [u8], to: Int, source: [u8], from: Int, count: Int) -> Bool {
+  opaque
+
+  0 <= from <= source.size - size * count
+    and 0 <= to <= goal.size - size * count
+    and every at in to..to + size * count {
+      goal[at] == source[from + (count - 1 - (at - to) / size) * size + (at - to) % size]
+    }
+}
+
+// If a row runs backward, it's one run of pixels that's reversed.
+proof fn shows_backward<size>(goal: [u8], step: Int, source: Window, y: Int) {
+  require shows(goal, 0, step, source), size == source.pixel_size, source.across == -size
+  require source.width > 0, 0 <= y < source.height
+
+  (from, to, row_size) = (source.start(source.width - 1, y), y * step, source.width * size)
+  claim 0 <= from <= source.bytes.size - row_size and 0 <= to <= goal.size - row_size
+  claim is_reversed<size>(goal, to, source.bytes[from..from + row_size], 0, source.width)
+
+  is_inside(source, 0, y)
+  is_inside(source, source.width - 1, y)
+  shows_row(goal, 0, step, source, size, y)
+  unfold is_reversed<size>(goal, to, source.bytes[from..from + row_size], 0, source.width)
+}
+
+// The pixels from x on are those as far from the row's other end.
+proof fn reverses_part<size>(goal: [u8], to: Int, row: [u8], width: Int, x: Int, count: Int) {
+  require row.size == width * size,
+    is_reversed<size>(goal, to, row, 0, width),
+    0 <= x <= x + count <= width
+
+  (start, from) = (to + x * size, row.size - size * count - x * size)
+  claim is_reversed<size>(goal, start, row, from, count)
+
+  unfold is_reversed<size>(goal, to, row, 0, width)
+  prove every at in start..start + size * count {
+    goal[at] == row[from + (count - 1 - (at - start) / size) * size + (at - start) % size]
+  } by {
+    division_is_unique(at - to, size, x + (at - start) / size, (at - start) % size)
+  }
+
+  unfold is_reversed<size>(goal, start, row, from, count)
+}
+
 // A part of a window is shown where that part lies. Its rows start at `top`, and go the way of
 // the sign `down`.
 proof fn shows_part(

@@ -27,6 +27,8 @@ spec fn pixel_in(row: [u8], size: Int, x: Int) -> [u8] {
 }
 
 spec fn is_rim(row: [u8], tiles: Tiles, rim: Int) -> Bool {
+  opaque
+
   size = tiles.format.pixel_size
   row.size == tiles.side * size
     and every x in 0..tiles.side { pixel_in(row, size, x) == rim_pixel(tiles, rim, x) }
@@ -212,6 +214,8 @@ proof fn reverses(tiles: Tiles, a: Int, b: Int, c: Int, d: Int, count: Int) {
 spec fn is_measured(a: Int, b: Int) -> Bool { a % 8 < 4 and b < a / 8 * 8 }
 
 spec fn is_measured_row(row: [Mismatch; rim_count], tiles: Tiles, a: Int) -> Bool {
+  opaque
+
   every b in 0..rim_count {
     if is_measured(a, b) { row[b] == gap(tiles, a, b) }
   }
