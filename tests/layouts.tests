@@ -1,4 +1,6 @@
 import cubefaces { Arrangement, Cell, Layout, Placement }
+import random
+import ./pictures { any_arrangement }
 
 test "a layout's tiles are numbered in reading order" {
   Layout { grid, arrangement } = cubefaces.vertical_cross
@@ -7,6 +9,29 @@ test "a layout's tiles are numbered in reading order" {
   expect grid.cells[3] == Cell { column: 2, row: 1 }
   expect arrangement.tile_of(:right) == 3
   expect arrangement.placements[5] == Placement { face: :back, orientation: :turned_180 }
+}
+
+// The proofs start from a Layout, so this is what ties one to the words that asked for it.
+test "each word's face and orientation go in the cell where it's written" (seed: u64) {
+  var rng = random.new(seed), wanted = any_arrangement(seed).placements.map(each => some(each))
+  columns = 1 + rng.below(7)
+  rows = 6.ceil_div(columns) + rng.below(3)
+  wanted.grow_to(columns * rows, none)
+  rng.shuffle(edit wanted)
+  words = wanted.map(each => match each {
+    some(placement) => "{placement.face.name}:{placement.orientation.name}"
+    none => "."
+  })
+
+  layout = Layout.parse(words.chunks(columns).map(row => row.join(" ")).join(" / "))
+  expect (layout.grid.columns, layout.grid.rows) == (columns, rows)
+  expect layout.arrangement.placements.list() == wanted.filter_map(each => each)
+  for tile, cell in layout.grid.cells {
+    expect wanted[cell.row * columns + cell.column] == layout.arrangement.placements[tile]
+  }
+
+  expect Layout.parse("{layout}") == layout
+  expect Arrangement.parse(words.filter(word => word != ".").join(" ")) == layout.arrangement
 }
 
 test "a layout prints as it's written" {
