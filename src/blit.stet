@@ -5,6 +5,10 @@
 //
 // They spend most of their time waiting for memory. The processor can't tell where the next row of
 // a window is, so each kernel prefetches the rows that it will need.
+//
+// Each loop's invariant says which area of the target is done so far. `stet prove --prune` would
+// drop those and the steps around them, but the proofs then take long searches. `stet add` doesn't
+// copy the saved ones, so every user would have to repeat them.
 
 part proofs/blit
 
@@ -67,12 +71,6 @@ type Goal = ProofOnly<List<u8>>
 fn blit_sized<size, lane, count>(source: Window, edit target: [u8], stride: Size, goal: Goal) {
   proved require is_ready(source, size, target, stride, goal)
   claim paints(old target, target, goal, rows(source, size, stride, source.height))
-
-  proof {
-    is_inside(source, 0, 0)
-    is_inside(source, 1, 0)
-    is_inside(source, 0, 1)
-  }
 
   if source.across == size and source.width >= count {
     copy_rows(source, size, edit target, stride, goal)
@@ -146,11 +144,6 @@ simd fn copy_rows(source: Window, pixel_size: Size, edit target: [u8], stride: S
 inline fn next_row(source: Window, y: Int, from: Int, to: Size, stride: Size) -> (Int, Int) {
   proved require 0 <= y < source.height, 0 <= from <= source.bytes.size
   claim result.0.abs() <= (1 << 62) + source.bytes.size and 0 <= result.1 <= to + stride
-
-  proof {
-    is_inside(source, 0, 0)
-    is_inside(source, 0, 1)
-  }
 
   if y + 1 < source.height { (from + source.down, to + stride) } else { (from, to) }
 }
@@ -339,9 +332,6 @@ inline fn fill_stage<size>(square: Window, edit stage: [u8]) {
     proof {
       is_inside(square, x, 0)
       is_inside(square, x, square.height - 1)
-    }
-
-    proof {
       is_inside(square, 0, 0)
       is_inside(square, 1, 0)
     }

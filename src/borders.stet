@@ -92,9 +92,6 @@ proof fn neighbor_adjoins(face: Face, edge: Edge, side: Int, x: Int, y: Int) {
   spot = Spot { face, x: beyond(edge, side).0 + x, y: beyond(edge, side).1 + y }
   from = neighbor(face, edge).1.came_from(x, y, side, side)
   claim spot.shown(side) == Spot { face: neighbor(face, edge).0, x: from.0, y: from.1 }
-
-  unfold spot.shown(side)
-  cases face, edge
 }
 
 // No face lies diagonally across a corner. Smoothing only hides the three seams there if their
@@ -113,8 +110,6 @@ fn Upright.corner(self, face: Face, is_left: Bool, is_upper: Bool, border: Size)
       Spot { face, x: left + column, y: top + row }.shown(@side)
         == beside_corner(face, is_left, is_upper, @side).shown(@side)
     }
-  } by {
-    corner_is_plain(Spot { face, x: left + column, y: top + row }, @side)
   }
 
   last = @side - 1
@@ -136,15 +131,4 @@ spec fn beside_corner(face: Face, is_left: Bool, is_upper: Bool, side: Int) -> S
     x: if is_left { 0 } else { side - 1 },
     y: if is_upper { -outward } else { side - 1 + outward },
   }
-}
-
-proof fn corner_is_plain(spot: Spot, side: Int) {
-  require side > 0, not (0 <= spot.x < side), not (0 <= spot.y < side)
-
-  beside = beside_corner(spot.face, spot.x < 0, spot.y < 0, side)
-  claim spot.shown(side) == beside.shown(side)
-
-  unfold spot.shown(side)
-  unfold beside.shown(side)
-  cases spot.face, spot.x < 0, spot.y < 0
 }

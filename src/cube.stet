@@ -68,9 +68,6 @@ pub fn Cube.to_sheet(self, layout: Layout, border: Size = 0) -> Image fails Prob
   var patches = List<Patch>()
   for tile, cell in layout.grid.cells {
     invariant every patch in patches { patch.fits(@tiles.format.pixel_size, width, height) }
-    invariant every patch in patches {
-      any i in 0..tile { @draws_tile(patch, layout, border, i) }
-    }
 
     invariant every i in 0..tile {
       covers_square(
@@ -81,30 +78,10 @@ pub fn Cube.to_sheet(self, layout: Layout, border: Size = 0) -> Image fails Prob
       )
     }
 
-    proof {
-      mul_monotonic(cell.column + 1, layout.grid.columns, span)
-      mul_monotonic(cell.row + 1, layout.grid.rows, span)
-    }
+    proof { mul_monotonic(cell.column + 1, layout.grid.columns, span) }
 
     placement = layout.arrangement.placements[tile]
     more = @patches(placement, border, cell.column * span, cell.row * span)
-    prove every patch in more { @draws_tile(patch, layout, border, tile) }
-    prove every i in 0..tile + 1 {
-      covers_square(
-        patches + more,
-        layout.grid.cells[i].column * span,
-        layout.grid.cells[i].row * span,
-        span,
-      )
-    } by {
-      still_covers(
-        patches,
-        more,
-        layout.grid.cells[i].column * span,
-        layout.grid.cells[i].row * span,
-        span,
-      )
-    }
 
     patches.append(more)
   }
@@ -189,13 +166,9 @@ fn Cube.drawn(self, placement: Placement, border: Size) -> Image {
   span = @span(border)
   patches = @patches(placement, border, 0, 0)
   var image = Image.blank(@tiles.format, span, span)
-  spec blank = image
   image.draw(patches)
   prove every y in 0..span {
     every x in 0..span { image.color(x, y) == @placed(placement, border, x, y) }
-  } by {
-    prove is_drawn(image.color(x, y), blank.color(x, y), patches, x, y)
-    prove is_covered(patches, x, y)
   }
 
   image
@@ -245,12 +218,6 @@ fn Cube.patches(self, placement: Placement, border: Size, left: Size, top: Size)
   upright = @upright()
   var patches = List<Patch>()
   for row in 0..3 {
-    invariant patches.size == 3 * row
-    invariant every patch in patches { @draws(patch, placement, border, left, top) }
-    invariant every i, patch in patches {
-      is_piece(patch, i % 3, i / 3, @tiles.side, border, left, top)
-    }
-
     for column in 0..3 {
       invariant patches.size == 3 * row + column
       invariant every patch in patches { @draws(patch, placement, border, left, top) }
@@ -289,9 +256,7 @@ fn Cube.patch(
   source = piece.oriented(placement.orientation)
   starts = [0, border, border + @tiles.side]
   patch = Patch { source, left: left + starts[column], top: top + starts[row] }
-  prove is_piece(patch, column, row, @tiles.side, border, left, top) by {
-    cases placement.orientation
-  }
+  prove is_piece(patch, column, row, @tiles.side, border, left, top)
 
   prove every y in patch.top..patch.top + source.height {
     every x in patch.left..patch.left + source.width {

@@ -89,7 +89,4 @@ pub proof fn borders_adjoin(spot: Spot, side: Int) {
   } else {
     shown.face is :top | :bottom and shown.center(side) == spot.cornered(side)
   }
-
-  unfold spot.shown(side)
-  cases spot.face
 }

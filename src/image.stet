@@ -56,11 +56,6 @@ pub fn Image.blank(format: Format, width: Size, height: Size) -> Image {
   count = Size.of(i128(width) * height * format.pixel_size)
     else panic("{width} by {height} pixels don't fit in memory")
   image = Image { format, width, height, bytes: List.filled(count, 0) }
-  prove every y in 0..height {
-    every x in 0..width { image.color(x, y) == repeated_byte(0, format.pixel_size) }
-  } by {
-    has_pixel(image, x, y)
-  }
 
   image
 }
@@ -72,7 +67,6 @@ pub fn Image.pixel(self, x: Int, y: Int) -> [u8] {
   require 0 <= x < @width, 0 <= y < @height
   claim result == @color(x, y)
 
-  proof has_pixel(self, x, y)
   at = (y * @width + x) * @format.pixel_size
   @bytes[at..at + @format.pixel_size]
 }
@@ -145,7 +139,6 @@ internal fn Image.draw(edit self, patches: [Patch]) {
   proof has_pixel(self, @width - 1, 0)
   (pixel_size, stride) = (@format.pixel_size, @stride())
   @bytes.parallel_chunks(band_height * stride, (start, edit band) => {
-    invariant @bytes.size == before.bytes.size
     invariant every at in 0..@bytes.size {
       @bytes[at]
         == if at < start {
@@ -191,13 +184,7 @@ inline fn draw_band(
     band[at] == drawn_byte(patches, at % stride, band_top + at / stride, (old band)[at])
   }
 
-  for i, patch in patches {
-    invariant every at in 0..band.size {
-      band[at] == drawn_byte(patches[..i], at % stride, band_top + at / stride, (old band)[at])
-    }
-
-    draw_patch(edit band, band_top, pixel_size, stride, patch)
-  }
+  for patch in patches { draw_patch(edit band, band_top, pixel_size, stride, patch) }
 }
 
 inline fn draw_patch(
@@ -214,19 +201,12 @@ inline fn draw_patch(
 
   first = max(patch.top, band_top)
   end = min(patch.top + patch.source.height, band_top + band_height)
-  if first >= end or patch.source.width == 0 {
-    prove every at in 0..band.size { 0 <= at / stride < band_height } by {
-      quotient_bound(at, stride, band_height)
-    }
-
-    return
-  }
+  if first >= end or patch.source.width == 0 { return }
 
   rows = patch.source.cropped(0, first - patch.top, patch.source.width, end - first)
   proof lands_in_band(patch, rows, pixel_size, band.size, band_top, stride)
   start = (first - band_top) * stride + patch.left * pixel_size
   blit(rows, edit band[start..], stride)
-  prove every at in start..band.size { band[at] == band[start..][at - start] }
 }
 
 internal fn Image.window(self) -> Window {

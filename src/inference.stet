@@ -263,7 +263,7 @@ fn Search.improve(
   }
 
   for i, option in @options[placed] {
-    invariant continues(choices, start, placed)
+    // Nothing that's been tried or dropped beats the best, which is real if it has changed.
     invariant best == old best or (@is_solution(best) and best.mismatch < old best.mismatch)
     invariant every other: [Choice; 6] {
       if @is_tried(other, start, placed, i) { best.mismatch <= @total(other) }
@@ -318,7 +318,6 @@ fn Search.count(
   }
 
   for i, option in @options[placed] {
-    invariant continues(choices, start, placed) and tally.is_valid()
     invariant every other: [Choice; 6] {
       tally.has(other)
         == ((old tally).has(other)
@@ -373,9 +372,7 @@ fn Tally.candidates(self) -> List<List<Placement>> {
     every placement: Placement { result[tile].has(placement) == @has_seen(tile, placement) }
   }
 
-  prove every placement: Placement { every_placement.has(placement) } by {
-    cases placement.face, placement.orientation
-  }
+  prove every placement: Placement { every_placement.has(placement) }
 
   @seen.map(seen => every_placement.filter(each => seen[Int(each.face)][Int(each.orientation)]))
 }
@@ -389,13 +386,7 @@ fn arranged(choices: [Choice; 6]) -> Arrangement {
 
   var placements = [Placement { face: :front }; 6]
   for face, choice in choices {
-    invariant every earlier in 0..face { is_placed(placements, choices, earlier) }
-
     placements[choice.tile] = Placement { face: Face.all[face], orientation: choice.orientation }
-  }
-
-  prove every face: Face { placements.any(each => each.face == face) } by {
-    prove is_placed(placements, choices, Int(face))
   }
 
   arrangement = Arrangement(placements) catch _ { never }

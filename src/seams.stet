@@ -139,9 +139,7 @@ pub fn Mismatches.of(tiles: Tiles) -> Mismatches {
   rims_per_thread = if is_threaded { 8 } else { rim_count }
   var rims = List.filled(rim_count, List<u8>())
   rims.parallel_chunks(rims_per_thread, (start, edit part) => {
-    invariant rims.size == rim_count
-      and every rim in 0..min(start, rim_count) { is_rim(rims[rim], tiles, rim) }
-
+    // Each thread gets whole tiles, so it has a mirrored rim's forward one too.
     prove start % 8 == 0 by { cases is_threaded }
     copy_rims(tiles, start, edit part)
   })
@@ -149,9 +147,6 @@ pub fn Mismatches.of(tiles: Tiles) -> Mismatches {
   // Reading both rims backward gives the same sum, so only half of the pairs are measured.
   var sums = List.filled(rim_count, [Mismatch(0); rim_count])
   sums.parallel_chunks(rims_per_thread, (start, edit part) => {
-    invariant sums.size == rim_count
-      and every a in 0..min(start, rim_count) { is_measured_row(sums[a], tiles, a) }
-
     measure_rows(tiles, rims, start, edit part)
   })
 
@@ -189,11 +184,7 @@ pub fn Mismatches.total(self, choices: [Choice; 6]) -> Int {
   claim result == @among(choices, 6)
 
   var total = 0
-  for face in 0..6 {
-    invariant total == @among(choices, face)
-
-    total += @added_by(face, choices)
-  }
+  for face in 0..6 { total += @added_by(face, choices) }
 
   total
 }
@@ -240,12 +231,6 @@ pub proof fn only_grows(
   claim mismatches.among(start, count)
     == mismatches.among(whole, count)
     <= mismatches.among(whole, 6)
-
-  prove every seam in seams { Int(seam.earlier) < Int(seam.face) }
-
-  unfold mismatches.among(start, count)
-  unfold mismatches.among(whole, count)
-  unfold mismatches.among(whole, 6)
 }
 
 proof fn adds_face(mismatches: Mismatches, choices: [Choice; 6], face: Int) {
@@ -256,7 +241,6 @@ proof fn adds_face(mismatches: Mismatches, choices: [Choice; 6], face: Int) {
 
   unfold mismatches.among(choices, face)
   unfold mismatches.among(choices, face + 1)
-  cases face
 }
 
 // The table has the mismatch of the pixels themselves.
@@ -273,7 +257,6 @@ pub proof fn measures_arrangement(mismatches: Mismatches, tiles: Tiles, arrangem
       Choice.of(arrangement, seam.earlier),
     )
   } by {
-    prove seam.face != seam.earlier
     measures_pixels(
       mismatches,
       tiles,
@@ -282,9 +265,6 @@ pub proof fn measures_arrangement(mismatches: Mismatches, tiles: Tiles, arrangem
       Choice.of(arrangement, seam.earlier),
     )
   }
-
-  unfold mismatches.among(choices, 6)
-  unfold mismatch_of(tiles, arrangement)
 }
 
 proof fn measures_pixels(
@@ -301,11 +281,7 @@ proof fn measures_pixels(
   (a, b) = (choice.rim(seam.turn), earlier_choice.rim(seam.earlier_turn))
   restores(tiles, choice, seam.turn)
   restores(tiles, earlier_choice, seam.earlier_turn)
-  unfold mismatches.are_of(tiles)
-  unfold mismatches.between(seam, choice, earlier_choice)
   prove mismatches.between(seam, choice, earlier_choice) == gap(tiles, a, b)
-  unfold gap(tiles, a, b)
-  unfold seam.mismatch(tiles, choice, earlier_choice)
 }
 
 // Copies the rims of whole tiles, from `start` on.
@@ -351,11 +327,6 @@ fn top_row(window: Window) -> List<u8> {
   blit(edge, edit row, row_size)
   prove every x in 0..window.width { pixel_in(row, size, x) == window.pixel(x, 0) } by {
     is_inside(edge, x, 0)
-    mul_monotonic(x + 1, window.width, size)
-    prove every k in 0..size { row[x * size + k] == edge.pixel(x, 0)[k] } by {
-      index_splits(0, x * size + k, row_size)
-      index_splits(x, k, size)
-    }
   }
 
   row
@@ -368,8 +339,6 @@ fn measure_rows(tiles: Tiles, rims: [List<u8>], start: Size, edit sums: [[Mismat
   claim every i in 0..sums.size { is_measured_row(sums[i], tiles, start + i) }
 
   for i in 0..sums.size {
-    invariant every j in 0..i { is_measured_row(sums[j], tiles, start + j) }
-
     a = start + i
     if Orientation.all[a % 8].is_mirrored { continue }
     edit row = sums[i]
@@ -418,11 +387,7 @@ simd fn distance8(a: [u8], b: [u8]) -> Int {
   claim result == channel_differences(1, a, b, a.size)
 
   var sum = 0
-  for i in 0..a.size {
-    invariant 0 <= sum <= 255 * i and sum == channel_differences(1, a, b, i)
-
-    sum += (Int(a[i]) - Int(b[i])).abs()
-  }
+  for i in 0..a.size { sum += (Int(a[i]) - Int(b[i])).abs() }
 
   sum
 }
@@ -464,6 +429,4 @@ pub proof fn seams_are_complete(a: Face, b: Face) {
   claim seams.size == 12
   claim seams.count(seam => seam.face == a and seam.earlier == b)
     == if are_opposite { 0 } else { 1 }
-
-  cases a, b
 }

@@ -118,8 +118,6 @@ fn trimmed(format: Format, span: Size, windows: [Window; 6], border: Size) -> Ti
 
   var inner = windows
   for tile in 0..6 {
-    invariant every i in 0..tile { inner[i].is_part_of(windows[i], border, border, side, side) }
-
     inner[tile] = windows[tile].cropped(border, border, side, side)
   }
 

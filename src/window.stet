@@ -87,12 +87,6 @@ pub fn Window.offset(self, x: Int, y: Int) -> Int {
   proved require -1 <= x <= @width, -1 <= y <= @height
   claim result == @start(x, y)
 
-  proof {
-    is_inside(self, 0, 0)
-    is_inside(self, x, 0)
-    is_inside(self, x, y)
-  }
-
   @origin + x * @across + y * @down
 }
 
@@ -203,7 +197,6 @@ proof fn part_fits(
       start.abs() <= 1 << 61 and if 0 <= x < width and 0 <= y < height { 0 <= start <= last }
     }
   } by {
-    cases right == 1, down == 1
     is_inside(window, left + right * x, top + down * y)
   }
 }

@@ -88,8 +88,6 @@ proof fn pieces_turn(
   claim 0 <= in_piece.0 < width and 0 <= in_piece.1 < height
   claim in_whole.0 == border + piece_start(from.0, side, border) + in_piece.0
   claim in_whole.1 == border + piece_start(from.1, side, border) + in_piece.1
-
-  cases turn
 }
 
 spec fn is_covered(patches: [Patch], x: Int, y: Int) -> Bool {
@@ -118,34 +116,6 @@ proof fn pieces_cover(patches: [Patch], side: Int, border: Int, left: Int, top: 
     row = if y - top < border { 0 } else if y - top < border + side { 1 } else { 2 }
     prove patches[3 * row + column].covers(x, y)
   }
-}
-
-proof fn still_covers(patches: [Patch], more: [Patch], left: Int, top: Int, span: Int) {
-  require covers_square(patches, left, top, span) or covers_square(more, left, top, span)
-  claim covers_square(patches + more, left, top, span)
-
-  prove every y in top..top + span {
-    every x in left..left + span { is_covered(patches + more, x, y) }
-  } by {
-    prove is_covered(patches, x, y) or is_covered(more, x, y)
-  }
-}
-
-// A pixel is only in one tile.
-proof fn tiles_are_apart(grid: Grid, span: Int, tile: Int, other: Int, x: Int, y: Int) {
-  require 0 <= tile < 6, 0 <= other < 6
-
-  (a, b) = (grid.cells[tile], grid.cells[other])
-
-  require 0 <= x - a.column * span < span, 0 <= y - a.row * span < span
-  require 0 <= x - b.column * span < span, 0 <= y - b.row * span < span
-
-  claim tile == other
-
-  division_is_unique(x, span, a.column, x - a.column * span)
-  division_is_unique(x, span, b.column, x - b.column * span)
-  division_is_unique(y, span, a.row, y - a.row * span)
-  division_is_unique(y, span, b.row, y - b.row * span)
 }
 
 proof fn draws_sheet(
@@ -187,7 +157,6 @@ proof fn draws_sheet(
   } by {
     (left, top) = (cell.column * span, cell.row * span)
     mul_monotonic(cell.column + 1, grid.columns, span)
-    mul_monotonic(cell.row + 1, grid.rows, span)
     prove every y in 0..span {
       every x in 0..span {
         sheet.color(left + x, top + y)
@@ -218,7 +187,6 @@ proof fn draws_sheet(
       is_in_a_tile(grid, span, x, y) or sheet.color(x, y) == repeated_byte(0, format.pixel_size)
     }
   } by {
-    prove is_drawn(sheet.color(x, y), blank.color(x, y), patches, x, y)
     prove every patch in patches {
       if patch.covers(x, y) { is_in_a_tile(grid, span, x, y) }
     } by {
@@ -244,10 +212,5 @@ proof fn patch_of_tile(cube: Cube, layout: Layout, border: Int, patch: Patch, x:
   if range_list(0, 6).first_where(i => 0 <= i < 6 and cube.draws_tile(patch, layout, border, i))
       is some(own) {
     unfold cube.draws_tile(patch, layout, border, own)
-    prove every tile, cell in grid.cells {
-      if 0 <= x - cell.column * span < span and 0 <= y - cell.row * span < span { tile == own }
-    } by {
-      tiles_are_apart(grid, span, tile, own, x, y)
-    }
   }
 }

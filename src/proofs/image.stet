@@ -9,9 +9,6 @@ proof fn has_pixel(image: Image, x: Int, y: Int) {
   at = (y * image.width + x) * size
   claim 0 <= y * image.width <= at <= image.bytes.size - size
   claim image.color(x, y) == image.bytes[at..at + size]
-
-  mul_monotonic(y + 1, image.height, image.width)
-  mul_monotonic(y * image.width + x + 1, image.height * image.width, size)
 }
 
 // The byte that a patch puts `along` bytes into row y, if any.
@@ -41,14 +38,6 @@ proof fn is_a_band(start: Int, size: Int, stride: Int, height: Int) {
   }
 
   claim every end in 0..height + 1 { min(end - start / stride, band_height) * stride <= size }
-
-  top = start / (band_height * stride) * band_height
-  division_is_unique(start, stride, top, 0)
-  prove every at in start..start + size {
-    at % stride == (at - start) % stride and at / stride == top + (at - start) / stride
-  } by {
-    division_is_unique(at, stride, top + (at - start) / stride, (at - start) % stride)
-  }
 }
 
 // Drawing a patch's rows at their place in a band puts its bytes where they belong.
@@ -86,32 +75,11 @@ proof fn lands_in_band(
       == if at < start { none } else { rows.byte((at - start) % stride, (at - start) / stride) }
   } by {
     (along, y) = (at % stride, at / stride)
-    quotient_bound(at, stride, band_height)
-    quotient_bound(at, stride, top)
-    if at < start {
-      quotient_bound(at, stride, top + 1)
-      prove y < top or along < left
-    } else if along >= left {
+    if at >= start and along >= left {
       division_is_unique(at - start, stride, y - top, along - left)
-      quotient_bound(along - left, pixel_size, rows.width)
-    } else {
+    } else if at >= start {
       division_is_unique(at - start, stride, y - top - 1, stride + along - left)
     }
-  }
-}
-
-// A patch has all of a pixel's bytes, or none of them.
-proof fn patch_byte(patch: Patch, size: Int, x: Int, y: Int, k: Int) {
-  require patch.source.pixel_size == size, 0 <= k < size
-  claim if patch.covers(x, y) {
-    patch.color(x, y).size == size and patch.byte(x * size + k, y) == patch.color(x, y)[k]
-  } else {
-    patch.byte(x * size + k, y) is none
-  }
-
-  if patch.covers(x, y) {
-    is_inside(patch.source, x - patch.left, y - patch.top)
-    index_splits(x - patch.left, k, size)
   }
 }
 
@@ -124,22 +92,7 @@ proof fn drawn_bytes(color: [u8], under: [u8], patches: [Patch], size: Int, x: I
 
   if patches.last() is some(last) {
     rest = patches[..patches.size - 1]
-    if last.covers(x, y) {
-      patch_byte(last, size, x, y, 0)
-      prove every k in 0..size { color[k] == last.color(x, y)[k] } by {
-        patch_byte(last, size, x, y, k)
-      }
-
-      prove color == last.color(x, y)
-    } else {
-      prove every k in 0..size { color[k] == drawn_byte(rest, x * size + k, y, under[k]) } by {
-        patch_byte(last, size, x, y, k)
-      }
-
-      drawn_bytes(color, under, rest, size, x, y)
-    }
-  } else {
-    prove color == under
+    if not last.covers(x, y) { drawn_bytes(color, under, rest, size, x, y) }
   }
 }
 
@@ -156,12 +109,9 @@ proof fn draws_pixel(before: Image, after: Image, patches: [Patch], x: Int, y: I
 
   claim is_drawn(after.color(x, y), before.color(x, y), patches, x, y)
 
-  has_pixel(before, x, y)
-  has_pixel(after, x, y)
   prove every k in 0..size {
     after.color(x, y)[k] == drawn_byte(patches, x * size + k, y, before.color(x, y)[k])
   } by {
-    mul_monotonic(x + 1, before.width, size)
     division_is_unique((y * before.width + x) * size + k, stride, y, x * size + k)
   }
 

@@ -16,7 +16,6 @@ proof fn filter_is_distinct<T: Exact>(items: [T], keeps: fn(T) -> Bool) {
   if items.last() is some(last) {
     rest = items[..items.size - 1]
     filter_is_distinct(rest, keeps)
-    filter_join(rest, [last], keeps)
   }
 }
 
@@ -130,21 +129,10 @@ proof fn tries_option(
   }
 
   only_grows(search.mismatches, start, choices, placed)
-  sets_bit(used, choices[placed].tile)
   prove every other: [Choice; 6] {
     if search.completes(other, choices, placed + 1) { total <= search.total(other) }
   } by {
     only_grows(search.mismatches, choices, other, placed + 1)
-  }
-}
-
-proof fn sets_bit(used: Int, tile: Tile) {
-  require 0 <= used < 64
-
-  more = used | (1 << tile)
-  claim 0 <= more < 64
-  claim every other in 0..6 {
-    (more & (1 << other) != 0) == (used & (1 << other) != 0 or other == tile)
   }
 }
 
@@ -187,9 +175,7 @@ proof fn has_choices(arrangement: Arrangement, choices: [Choice; 6]) {
   claim choices_of(arrangement) == choices
 
   prove every face in 0..6 { choices_of(arrangement)[face] == choices[face] } by {
-    prove is_placed(arrangement.placements, choices, face)
     has_each_face_once(arrangement, choices[face].tile)
-    prove choices_of(arrangement)[Int(Face.all[face])] == Choice.of(arrangement, Face.all[face])
   }
 }
 
@@ -204,9 +190,7 @@ proof fn choices_put(arrangement: Arrangement) {
     }
   }
 
-  prove every face in 0..6 { is_placed(arrangement.placements, choices, face) } by {
-    prove choices[Int(Face.all[face])] == Choice.of(arrangement, Face.all[face])
-  }
+  prove every face in 0..6 { is_placed(arrangement.placements, choices, face) }
 
   prove every tile in 0..6 { puts(choices, tile, arrangement.placements[tile]) } by {
     has_each_face_once(arrangement, tile)
@@ -228,18 +212,9 @@ proof fn agrees(search: Search, tiles: Tiles, clues: Clues, arrangement: Arrange
       == clues.allow_choice(Face.all[face], choices[face].tile, choices[face].orientation)
   }
 
-  if clues.allow(arrangement) {
-    prove every face in 0..6 { search.options[face].has(choices[face]) } by {
-      prove is_placed(arrangement.placements, choices, face)
-    }
-  }
-
   if search.is_start(choices, 6) {
     prove every tile, placement in arrangement.placements {
       clues.allow_choice(placement.face, tile, placement.orientation)
-    } by {
-      prove puts(choices, tile, placement)
-      prove search.options[Int(placement.face)].has(choices[Int(placement.face)])
     }
   }
 }
@@ -262,11 +237,7 @@ proof fn has_a_solution(search: Search, tiles: Tiles, clues: Clues) {
 
   prove every face in 0..6 {
     clues.allow_choice(Face.all[face], choices[face].tile, choices[face].orientation)
-  } by {
-    cases face
   }
-
-  prove search.is_start(choices, 6)
 }
 
 spec fn spare_tile(clues: Clues, index: Int) -> Tile {
@@ -337,7 +308,6 @@ proof fn counts_rival(
 
   agrees(search, tiles, clues, best)
   agrees(search, tiles, clues, other)
-  mul_nonnegative(clues.tolerance_percent, mismatch_of(tiles, best))
 }
 
 proof fn has_no_rival(
@@ -358,12 +328,8 @@ proof fn has_no_rival(
     if clues.is_rival(tiles, best, other) { other == best }
   } by {
     counts_rival(search, tiles, clues, best, limit, tally, other)
-    prove choices_of(other) == choices_of(best)
     choices_put(best)
     choices_put(other)
-    prove every tile in 0..6 { other.placements[tile] == best.placements[tile] } by {
-      prove puts(choices_of(best), tile, best.placements[tile])
-    }
   }
 }
 
@@ -379,13 +345,10 @@ proof fn has_a_rival(
   claim tally.count > 1
   claim any other: Arrangement { clues.is_rival(tiles, best, other) and other != best }
 
-  unfold tally.is_valid()
   counts_rival(search, tiles, clues, best, limit, tally, best)
   choices = if tally.added[0] == choices_of(best) { tally.added[1] } else { tally.added[0] }
-  prove tally.has(choices) and choices != choices_of(best)
   rival = arranged(choices)
   counts_rival(search, tiles, clues, best, limit, tally, rival)
-  prove clues.is_rival(tiles, best, rival) and rival != best
 }
 
 proof fn sees_rivals(
@@ -425,18 +388,14 @@ proof fn sees_placement(
 
   unfold tally.is_valid()
   if tally.added.first_where(each => puts(each, tile, placement)) is some(choices) {
-    prove tally.has(choices)
     rival = arranged(choices)
     counts_rival(search, tiles, clues, best, limit, tally, rival)
-    choices_put(rival)
-    prove clues.is_rival(tiles, best, rival) and rival.placements[tile] == placement
   } else {
     prove every other: Arrangement {
       if clues.is_rival(tiles, best, other) { other.placements[tile] != placement }
     } by {
       counts_rival(search, tiles, clues, best, limit, tally, other)
       choices_put(other)
-      prove not puts(choices_of(other), tile, placement)
     }
   }
 }

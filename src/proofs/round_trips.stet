@@ -7,18 +7,10 @@ proof fn reads_sheet(original: Cube, sheet: Image, to: Layout, border: Size) {
   claim have_same_faces(Cube.from_sheet(sheet, to, border), original)
 
   (side, span) = (original.tiles.side, original.tiles.side + 2 * border)
-  index_splits(span, 0, to.grid.columns)
   back = Cube.from_sheet(sheet, to, border)
   prove back.tiles.side == side
   prove every tile in 0..6 { holds_face(back, original, tile, border) } by {
     cell = to.grid.cells[tile]
-    prove original.has_face(
-      sheet,
-      cell.column * span,
-      cell.row * span,
-      to.arrangement.placements[tile],
-      border,
-    )
     prove every y in 0..side {
       every x in 0..side {
         back.tiles.color(tile, x, y)
@@ -56,7 +48,6 @@ proof fn restores_tile(original: Cube, converted: Cube, tile: Tile, x: Int, y: I
 
   arrangement.has_each_face_once(original.arrangement, tile)
   (column, row) = placement.orientation.came_from(x, y, original.tiles.side, original.tiles.side)
-  inverse_restores(placement.orientation, x, y, original.tiles.side)
   places_inside(converted, placement, 0, x, y)
   prove converted.color(Spot { face: placement.face, x: column, y: row })
     == original.color(Spot { face: placement.face, x: column, y: row })
@@ -92,8 +83,6 @@ proof fn reads_faces(back: Cube, original: Cube, border: Int) {
     tile = back.arrangement.tile_of(face)
     placement = back.arrangement.placements[tile]
     (column, row) = placement.orientation.inverse().came_from(x, y, side, side)
-    inverse_restores(placement.orientation.inverse(), x, y, side)
-    prove holds_face(back, original, tile, border)
     places_inside(original, placement, border, column, row)
   }
 }
@@ -107,18 +96,4 @@ proof fn places_inside(whole: Cube, placement: Placement, border: Int, x: Int, y
   from = placement.orientation.came_from(x, y, side, side)
   claim whole.placed(placement, border, border + x, border + y)
     == whole.color(Spot { face: placement.face, x: from.0, y: from.1 })
-
-  geometry.borders_adjoin(Spot { face: placement.face, x: from.0, y: from.1 }, side)
-  unfold whole.placed(placement, border, border + x, border + y)
-  cases placement.orientation
-}
-
-// Undoing an orientation puts each pixel of a square back.
-proof fn inverse_restores(turn: Orientation, x: Int, y: Int, side: Int) {
-  require 0 <= x < side, 0 <= y < side
-
-  from = turn.came_from(x, y, side, side)
-  claim 0 <= from.0 < side and 0 <= from.1 < side
-  claim turn.inverse().came_from(from.0, from.1, side, side) == (x, y)
-  claim turn.inverse().inverse() == turn
 }

@@ -42,8 +42,6 @@ proof fn restores(tiles: Tiles, choice: Choice, turn: Orientation) {
     (x, y) = turn.came_from(along, 0, tiles.side, tiles.side)
     rim_pixel(tiles, rim, along) == choice.color(tiles, x, y)
   }
-
-  cases choice.orientation, turn
 }
 
 proof fn goes_backward(tiles: Tiles, rim: Rim) {
@@ -51,10 +49,6 @@ proof fn goes_backward(tiles: Tiles, rim: Rim) {
   claim every along in 0..tiles.side {
     rim_pixel(tiles, opposite(rim), tiles.side - 1 - along) == rim_pixel(tiles, rim, along)
   }
-
-  prove backward[rim] == opposite(rim) by { cases rim }
-
-  cases rim % 8
 }
 
 // What `backward` holds.
@@ -75,10 +69,7 @@ proof fn measures_rims(tiles: Tiles, first: [u8], a: Int, second: [u8], b: Int) 
 
   count = tiles.side * (tiles.format.pixel_size / size)
   adds_pixels(tiles, first, a, second, b, tiles.side)
-  prove count == (if size == 2 { first.size / 2 } else { first.size })
-      and count <= 4 * max_side by {
-    cases tiles.format
-  }
+  prove count == (if size == 2 { first.size / 2 } else { first.size }) and count <= 4 * max_side
 
   sum_bounds(
     range_list(0, count),
@@ -86,7 +77,6 @@ proof fn measures_rims(tiles: Tiles, first: [u8], a: Int, second: [u8], b: Int) 
     0,
     65_535,
   )
-  unfold gap(tiles, a, b)
 }
 
 proof fn adds_pixels(tiles: Tiles, first: [u8], a: Int, second: [u8], b: Int, count: Int) {
@@ -103,13 +93,7 @@ proof fn adds_pixels(tiles: Tiles, first: [u8], a: Int, second: [u8], b: Int, co
 
   if count > 0 {
     adds_pixels(tiles, first, a, second, b, count - 1)
-    mul_monotonic(count, tiles.side, format.pixel_size)
     adds_pixel(format, first, second, count - 1)
-    prove gap_at(tiles, a, b, count - 1) == difference(
-      format,
-      pixel_in(first, format.pixel_size, count - 1),
-      pixel_in(second, format.pixel_size, count - 1),
-    )
   }
 }
 
@@ -121,15 +105,7 @@ proof fn adds_pixel(format: Format, first: [u8], second: [u8], x: Int) {
   claim channel_differences(size, first, second, (x + 1) * channels)
     == channel_differences(size, first, second, x * channels) + difference(format, a, b)
 
-  prove every i in 0..channels {
-    channel(size, a, i) == channel(size, first, x * channels + i)
-      and channel(size, b, i) == channel(size, second, x * channels + i)
-  } by {
-    cases format
-  }
-
   adds_channels(size, first, second, x * channels, a, b, channels)
-  unfold difference(format, a, b)
 }
 
 proof fn adds_channels(
@@ -162,17 +138,9 @@ proof fn is_symmetric(tiles: Tiles, a: Rim, b: Rim) {
     and gap(tiles, c, d) == gap(tiles, a, b)
     and gap(tiles, d, c) == gap(tiles, a, b)
 
-  goes_backward(tiles, a)
-  goes_backward(tiles, b)
-  swaps(tiles, a, b)
   swaps(tiles, c, d)
-  prove every along in 0..tiles.side {
-    gap_at(tiles, c, d, tiles.side - 1 - along) == gap_at(tiles, a, b, along)
-  }
 
   reverses(tiles, a, b, c, d, tiles.side)
-  unfold gap(tiles, a, b)
-  unfold gap(tiles, c, d)
 }
 
 proof fn swaps(tiles: Tiles, a: Int, b: Int) {
@@ -183,16 +151,10 @@ proof fn swaps(tiles: Tiles, a: Int, b: Int) {
   } by {
     swaps_pixels(tiles.format, rim_pixel(tiles, a, along), rim_pixel(tiles, b, along))
   }
-
-  unfold gap(tiles, a, b)
-  unfold gap(tiles, b, a)
 }
 
 proof fn swaps_pixels(format: Format, a: [u8], b: [u8]) {
   claim difference(format, b, a) == difference(format, a, b)
-
-  unfold difference(format, a, b)
-  unfold difference(format, b, a)
 }
 
 proof fn reverses(tiles: Tiles, a: Int, b: Int, c: Int, d: Int, count: Int) {
@@ -205,10 +167,7 @@ proof fn reverses(tiles: Tiles, a: Int, b: Int, c: Int, d: Int, count: Int) {
   claim gap_between(tiles, a, b, 0, count)
     == gap_between(tiles, c, d, 0, tiles.side) - gap_between(tiles, c, d, 0, tiles.side - count)
 
-  if count > 0 {
-    reverses(tiles, a, b, c, d, count - 1)
-    prove gap_at(tiles, c, d, tiles.side - count) == gap_at(tiles, a, b, count - 1)
-  }
+  if count > 0 { reverses(tiles, a, b, c, d, count - 1) }
 }
 
 spec fn is_measured(a: Int, b: Int) -> Bool { a % 8 < 4 and b < a / 8 * 8 }

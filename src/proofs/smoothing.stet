@@ -39,8 +39,6 @@ proof fn smooths_shown(
   claim smoothed(picture, s, t, k) == shown_sum(panorama, face, s, t, k)
 
   (left, right, top, bottom) = (lower(s, side), upper(s, side), lower(t, side), upper(t, side))
-  prove lower(s, picture.width) == border + left and upper(s, picture.width) == border + right
-  prove lower(t, picture.height) == border + top and upper(t, picture.height) == border + bottom
   reads_shown(panorama, picture, border, Spot { face, x: left, y: top }, k)
   reads_shown(panorama, picture, border, Spot { face, x: right, y: top }, k)
   reads_shown(panorama, picture, border, Spot { face, x: left, y: bottom }, k)
@@ -55,12 +53,8 @@ proof fn reads_shown(panorama: Cube, picture: Image, border: Int, spot: Spot, k:
 
   claim level(picture.color(border + spot.x, border + spot.y), k) == shown_level(panorama, spot, k)
 
-  shown = spot.shown(side)
   geometry.borders_adjoin(spot, side)
-  prove geometry.spot_at(shown.center(side), side) == shown by { cases shown.face }
   unfold panorama.placed(Placement { face: spot.face }, border, border + spot.x, border + spot.y)
-  prove picture.color(0 + (border + spot.x), 0 + (border + spot.y)) == panorama.color(shown)
-  unfold level_at(panorama, shown.center(side), k)
 }
 
 // What's smoothed at a point on a seam, whichever face it's seen from.
@@ -232,11 +226,5 @@ proof fn shown_agree(panorama: Cube, a: Face, s: Int, t: Int, b: Face, u: Int, v
 
   claim shown_sum(panorama, a, s, t, k) == shown_sum(panorama, b, u, v, k)
 
-  if a == b {
-    prove s == u and t == v
-  } else {
-    prove max(s.abs(), t.abs()) == side and max(u.abs(), v.abs()) == side
-    on_a_seam(panorama, a, s, t, k)
-    on_a_seam(panorama, b, u, v, k)
-  }
+  if a != b { on_a_seam(panorama, a, s, t, k) }
 }
