@@ -3,7 +3,8 @@ A Stet package that converts panoramas among the layouts of a cube's six faces. 
 crosses and separate faces, works out an unknown arrangement from the faces' edges, and adds borders
 so that smoothing shows no seams. It works on pixels in memory, so decoding files is up to you.
 
-Add it with `stet add PATH/TO/THIS/FOLDER drone/cubefaces`.
+Add it with `stet add PATH/TO/THIS/FOLDER drone/cubefaces`. That proves the package again on your
+machine, which takes about two minutes on four cores.
 
 ## Converting
 ```stet
@@ -80,22 +81,50 @@ pictures: the largest strip, its cross and one more result. A cross takes twice 
 since its empty cells count. bench/odd.stet times tiny and unusual inputs.
 
 ## What's proved
-These hold for calls that return, at every size.
-- An arrangement has every face, and a layout's tiles are in different cells of its grid.
-- `Tiles` accepts pictures exactly when they make six like squares in the grid's shape, and the
-  border leaves a face.
-- Undoing an orientation picks out the same pixels, in the same order.
-- Given the upright faces, the pixel that's picked for each place along a border's edge is the one
-  that lies there when the border is folded onto the cube, by OpenGL's coordinates.
-- In the table of seams that inference uses, the rows that are paired touch, pixel for pixel.
+These hold for every format and size, on the vector code and the threads' shares of the work.
+- **Reading.** Pictures are accepted exactly when they make six like squares in the grid's shape,
+  and the border leaves a face. Each tile is then just its cell's pixels, inside that border.
+- **Writing.** `to_sheet`, `to_images` and `to_image` refuse only a border that's wider than a face.
+  Each face lands in the cell that the Layout gives, turned as it says, pixel for pixel. Empty cells
+  are zero. `Image.oriented` puts each pixel where its orientation says, too.
+- **Round trips.** Whatever `to_sheet` or `to_images` writes can be read back, and has every face
+  exactly. Converting a sheet to any layout and back restores each pixel of each tile, with any
+  border in between. Empty cells and old borders aren't kept.
+- **Borders.** Each pixel along an edge is the one that lies there when the border is folded onto
+  the cube. Each corner has the top's or the bottom's pixel at that corner of the cube.
+- **Smoothing.** On upright, bordered faces, bilinear smoothing gives one color from both sides of a
+  seam, and from all three faces at a corner. That's proved at every half pixel along the seam, and
+  the points between are blends of those. Nothing is claimed of wider filters.
+- **Inference.** `infer` always ends, and only refuses a front that's also the top. `:found` gives
+  the arrangement with the lowest mismatch of all that the clues allow, and no other is within the
+  tolerance. `:ambiguous` means that another really is. Its `best` has the lowest mismatch, and each
+  tile's `candidates` are exactly the placements that it has in those arrangements.
+- **The mismatch** that `infer` and `Cube.mismatch` use adds up the differences between the pixels
+  that touch, along each of the twelve seams once.
+- **No index is out of range, and no arithmetic overflows,** except for the count of ties, which is
+  checked at run time.
+
+The claims rest on a few definitions, which are worth reading: the cube in space, by OpenGL's
+coordinates (src/geometry.stet), what each orientation means (`Orientation.came_from`), and what the
+clues allow (`Clues.allow`). The laws for round trips and smoothing are in src/laws.stet, and the
+other claims are on the functions themselves. The proofs take it that a parallel loop gives a plain
+loop's result, and they stop at the source code.
 
 ## What's only tested
-- Copying the pixels that were picked, with vector code and threads, against a plain copy.
-- Whole conversions and round trips, against turning each face by hand, and with faces of 4,096
-  pixels a side in an optimized build. That includes finding the upright faces, and turning and
-  placing the borders.
-- The borders' corners, and that bilinear smoothing agrees on both sides of every seam.
-- Measuring seams, inference and its reports of ambiguity, against plain versions, against trying
-  every arrangement, and on painted landscapes with noise. No real drone photographs were at hand.
+- That a layout's text puts each word in its cell, and that the presets are what their names say.
+  The proofs start from a Layout or an Arrangement, which is proved to have each face once, and
+  no two tiles in one cell.
+- Which `Problem` a refusal gives. Its wording isn't tested.
+- An ambiguity's exact `count`, and which of several ties is called `best`, against a plain search
+  and against trying every arrangement.
+- That the lowest mismatch is the true arrangement, and that 10% suits a noisy sky, on painted
+  landscapes. No real drone photographs were at hand.
+- The built program, on real threads and vector instructions, with faces of up to 4,096 pixels
+  a side.
 
-Indexes and arithmetic that the compiler can't prove safe are checked at run time.
+The tests also check conversions, borders and seams against plain versions that share none of the
+claims' definitions.
+
+## What's checked at run time
+A picture that's too large for memory panics. So does `Image.pixel` outside its picture, and
+`Orientation.source` with a coordinate beyond 2^62.
