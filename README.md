@@ -4,7 +4,7 @@ crosses and separate faces, works out an unknown arrangement from the faces' edg
 so that smoothing shows no seams. It works on pixels in memory, so decoding files is up to you.
 
 Add it with `stet add PATH/TO/THIS/FOLDER drone/cubefaces`. That proves the package again on your
-machine, which takes about two minutes on four cores.
+machine, which takes two or three minutes on four cores.
 
 ## Converting
 ```stet
