@@ -63,6 +63,21 @@ test "one mirrored orientation says that all the faces are mirrored" (seed: u64)
   expect infer(Tiles.from_images(stored), clues) == :found(truth)
 }
 
+test "saying that the top is mirrored doesn't mirror the whole panorama" {
+  truth = Arrangement.parse("left front right bottom:turned_90 back top:mirrored")
+  clues = Clues { ..clues_for(truth), top_orientation: :mirrored }
+
+  // A blank top can't say whether the other five are mirrored too, but the front can.
+  blank = plainly_arranged(landscape(:rgb8, 0.3, 0, 1), truth)
+  tiles = Tiles.from_images(blank)
+  :ambiguous(doubt) = infer(tiles, clues) else panic("a mirror image was guessed")
+  expect doubt.count == 2
+  expect infer(tiles, Clues { ..clues, front_orientation: :upright }) == :found(truth)
+
+  cloudy = plainly_arranged(landscape(:rgb8, 2.0, 4, 1), truth)
+  expect infer(Tiles.from_images(cloudy), clues) == :found(truth)
+}
+
 test "a mix of mirrored faces is put right if the clues allow one" (seed: u64) {
   truth = any_arrangement(seed)
   stored = plainly_arranged(landscape(:rgb8, 2.0, 4, seed), truth)
