@@ -16,6 +16,7 @@ import ./src/inference
 import ./src/layout
 import ./src/orientation
 import ./src/problem
+import ./src/seams
 import ./src/tiles
 
 pub type Ambiguity = inference.Ambiguity

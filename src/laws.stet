@@ -134,3 +134,42 @@ pub proof fn smoothing_hides_seams(
     shown_agree(panorama, a, s, t, b, u, v, k)
   }
 }
+
+// Whether the clues are true of an arrangement, and it has no mirrored face that they leave out.
+pub spec fn tell_of(clues: Clues, truth: Arrangement) -> Bool {
+  every tile, placement in truth.placements {
+    told: Orientation? = match placement.face {
+      :front => clues.front_orientation
+      :top => clues.top_orientation
+      else => none
+    }
+
+    (tile == clues.front) == (placement.face is :front)
+      and (tile == clues.top) == (placement.face is :top)
+      and if told is some(turn) {
+        placement.orientation == turn
+      } else {
+        not placement.orientation.is_mirrored
+      }
+  }
+}
+
+// True clues never hide the truth. It's what's found, or it's among the candidates, unless another
+// arrangement fits better by more than the tolerance. This doesn't rest on `Clues.allow`.
+pub proof fn true_clues_keep_the_truth(squares: Tiles, clues: Clues, truth: Arrangement) {
+  require tell_of(clues, truth)
+
+  claim if infer(squares, clues) returns answer {
+    (best, has_truth) = match answer {
+      :found(only) => (only, only == truth)
+      :ambiguous(doubt) =>
+        (doubt.best, every tile in 0..6 { doubt.candidates[tile].has(truth.placements[tile]) })
+    }
+
+    has_truth
+      or 100 * seams.mismatch_of(squares, truth)
+        > (100 + clues.tolerance_percent) * seams.mismatch_of(squares, best)
+  }
+
+  prove clues.allow(truth)
+}

@@ -78,6 +78,37 @@ test "saying that the top is mirrored doesn't mirror the whole panorama" {
   expect infer(Tiles.from_images(cloudy), clues) == :found(truth)
 }
 
+test "true clues never rule out the truth, if they tell of any mirroring" (
+  seed: u64,
+  has_mirrors: Bool,
+  knows_front: Bool,
+  knows_top: Bool,
+  has_blank_sky: Bool,
+) {
+  truth = if has_mirrors { any_arrangement(seed) } else { any_arrangement(seed, turns) }
+  (front, top) = (orientation_of(truth, :front), orientation_of(truth, :top))
+  is_told = (knows_front and front.is_mirrored) or (knows_top and top.is_mirrored)
+  clues = Clues {
+    ..clues_for(truth),
+    front_orientation: if knows_front or (front.is_mirrored and not is_told) {
+      front
+    } else {
+      none
+    },
+    top_orientation: if knows_top { top } else { none },
+    may_mix_mirrors: has_mirrors and not is_told,
+  }
+
+  stored = plainly_arranged(landscape(:rgb8, if has_blank_sky { 0.3 } else { 2.0 }, 4, seed), truth)
+  match infer(Tiles.from_images(stored), clues) {
+    :found(arrangement) => expect arrangement == truth
+    :ambiguous(doubt) => {
+      expect has_blank_sky
+      for tile, placement in truth.placements { expect doubt.candidates[tile].has(placement) }
+    }
+  }
+}
+
 test "a mix of mirrored faces is put right if the clues allow one" (seed: u64) {
   truth = any_arrangement(seed)
   stored = plainly_arranged(landscape(:rgb8, 2.0, 4, seed), truth)
