@@ -60,10 +60,14 @@ fn main() {
 ```
 Say which tiles are the front and the top, and `infer` finds the arrangement whose seams differ
 least. If any other comes within 10% of it, you get `:ambiguous`, with each tile's `candidates`.
-`Clues` can change that `tolerance_percent`, and give a `front_orientation` or a `top_orientation`,
-which settles a blank sky. Mirrored faces are only tried if one of those is mirrored, or with
-`may_mix_mirrors: true`. `:found` means the best of what the clues allow, so if you doubt the clues,
-look at `cube.mismatch()`, the mean difference across the seams.
+`Clues` can change that `tolerance_percent`, and give a `front_orientation` and a `top_orientation`.
+The top's settles a blank sky.
+
+No face is taken to be mirrored, unless a given orientation is or you say `may_mix_mirrors: true`.
+Then any may be, and under a blank sky it takes both orientations to settle the panorama.
+
+`:found` means the best of what the clues allow, so if you doubt the clues, look at
+`cube.mismatch()`, the mean difference across the seams.
 
 ## The demo, and speed
 `stet build demo/main.stet -o tmp/demo && tmp/demo` paints a drone's shuffled strip, sorts it out,
@@ -98,7 +102,8 @@ These hold for every format and size, on the vector code and the threads' shares
 - **Inference.** `infer` always ends, and only refuses a front that's also the top. `:found` gives
   the arrangement with the lowest mismatch of all that the clues allow, and no other is within the
   tolerance. `:ambiguous` means that another really is. Its `best` has the lowest mismatch, and each
-  tile's `candidates` are exactly the placements that it has in those arrangements.
+  tile's `candidates` are exactly the placements that it has in those arrangements. Clues that are
+  true, and leave out no mirrored face, always allow the true arrangement.
 - **The mismatch** that `infer` and `Cube.mismatch` use adds up the differences between the pixels
   that touch, along each of the twelve seams once.
 - **No index is out of range, and no arithmetic overflows,** except for the count of ties, which is
@@ -106,9 +111,9 @@ These hold for every format and size, on the vector code and the threads' shares
 
 The claims rest on a few definitions, which are worth reading: the cube in space, by OpenGL's
 coordinates (src/geometry.stet), what each orientation means (`Orientation.came_from`), and what the
-clues allow (`Clues.allow`). The laws for round trips and smoothing are in src/laws.stet, and the
-other claims are on the functions themselves. The proofs take it that a parallel loop gives a plain
-loop's result, and they stop at the source code.
+clues allow (`Clues.allow`). The laws for round trips, smoothing and true clues are in
+src/laws.stet, and the other claims are on the functions themselves. The proofs take it that a
+parallel loop gives a plain loop's result, and they stop at the source code.
 
 ## What's only tested
 - That a layout's text puts each word in its cell, and that the presets are what their names say.

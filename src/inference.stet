@@ -20,8 +20,8 @@ pub data Clues {
   front_orientation: Orientation? = none,
   top_orientation: Orientation? = none,
 
-  // Whether some faces may be mirrored and others not. Otherwise they're all mirrored if a given
-  // orientation is, and else none are.
+  // Whether some faces may be mirrored and others not. A given orientation that's mirrored allows
+  // that too. Otherwise none are.
   may_mix_mirrors: Bool = false,
 
   // An arrangement is as good as the best if its mismatch is at most this much higher. With 0, only
@@ -45,13 +45,12 @@ spec fn Clues.allow_choice(self, face: Face, tile: Int, orientation: Orientation
 spec fn Clues.allow_orientation(self, face: Face, orientation: Orientation) -> Bool {
   if face is :front and @front_orientation is some(given) { return orientation == given }
   if face is :top and @top_orientation is some(given) { return orientation == given }
-  if @front_orientation is none and @top_orientation is none {
-    return not orientation.is_mirrored or (@may_mix_mirrors and face is not :front)
-  }
+  if not orientation.is_mirrored { return true }
+  if face is :front and @top_orientation is none { return false }
 
   @may_mix_mirrors
-    or (@front_orientation is some(front) and front.is_mirrored == orientation.is_mirrored)
-    or (@top_orientation is some(top) and top.is_mirrored == orientation.is_mirrored)
+    or (@front_orientation is some(front) and front.is_mirrored)
+    or (@top_orientation is some(top) and top.is_mirrored)
 }
 
 // Whether no arrangement that the clues allow fits better than this one.
@@ -194,20 +193,13 @@ fn Clues.orientations(self, face: Face) -> List<Orientation> {
   if face is :front and @front_orientation is some(given) { return [given] }
   if face is :top and @top_orientation is some(given) { return [given] }
 
-  // A panorama's mirror image has the same seams, so one face has to settle which is meant.
   given = [@front_orientation, @top_orientation].filter_map(each => each)
-  if given.is_empty() and (face is :front or not @may_mix_mirrors) {
-    proof filter_is_distinct(Orientation.all, each => not each.is_mirrored)
-    return Orientation.all.filter(each => not each.is_mirrored)
-  }
+  may_be_mirrored = @may_mix_mirrors or given.any(known => known.is_mirrored)
 
-  proof filter_is_distinct(
-    Orientation.all,
-    each => @may_mix_mirrors or given.any(known => known.is_mirrored == each.is_mirrored),
-  )
-  Orientation.all.filter(
-    each => @may_mix_mirrors or given.any(known => known.is_mirrored == each.is_mirrored)
-  )
+  // A panorama's mirror image has the same seams, so one face has to settle which is meant.
+  is_settling = face is :front and given.is_empty()
+  if may_be_mirrored and not is_settling { return Orientation.all.list() }
+  Orientation.all.filter(each => not each.is_mirrored)
 }
 
 // `options` has a list for each face, in the order of `Face.all`.

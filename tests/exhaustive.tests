@@ -76,17 +76,19 @@ fn check(seed: u64, levels: Int, clues: Clues, allowed: [Orientation]) {
 }
 
 test "with both orientations given, the result is that of trying everything" (seed: u64) {
+  set_time_limit(120s)
   var rng = random.new(seed)
-  allowed = Orientation.all.chunk(rng.below(2), 4)
+  given = Orientation.all.chunk(rng.below(2), 4)
   front = rng.below(6)
   clues = Clues {
     front,
     top: (front + 1 + rng.below(5)) % 6,
-    front_orientation: allowed[rng.below(4)],
-    top_orientation: allowed[rng.below(4)],
+    front_orientation: given[rng.below(4)],
+    top_orientation: given[rng.below(4)],
     tolerance_percent: [u16(0), 0, 10, 40][rng.below(4)],
   }
 
+  allowed = Orientation.all.first_items(if given[0].is_mirrored { 8 } else { 4 })
   check(seed, [2, 5, 256][rng.below(3)], clues, allowed)
 }
 

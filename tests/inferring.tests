@@ -56,7 +56,7 @@ test "a bordered cross is put right" (seed: u64) {
   expect infer(tiles, clues_for(layout.arrangement)) == :found(layout.arrangement)
 }
 
-test "one mirrored orientation says that all the faces are mirrored" (seed: u64) {
+test "faces that are all mirrored are put right, if the clues tell of one" (seed: u64) {
   truth = any_arrangement(seed, mirrors)
   stored = plainly_arranged(landscape(:rgb8, 2.0, 4, seed), truth)
   clues = Clues { ..clues_for(truth), top_orientation: orientation_of(truth, :top) }
