@@ -89,7 +89,7 @@ pub fn Ambiguity.uncertain_tiles(self) -> List<Int> {
 }
 
 // An arrangement is only found if it has no rival. Otherwise there really is one, and each tile's
-// candidates are exactly the placements that the rivals give it.
+// candidates are exactly the placements that the rivals give it, each listed once.
 pub spec fn Inference.is_right(self, tiles: Tiles, clues: Clues) -> Bool {
   match self {
     :found(best) => clues.is_best(tiles, best) and every other: Arrangement {
@@ -101,6 +101,7 @@ pub spec fn Inference.is_right(self, tiles: Tiles, clues: Clues) -> Bool {
         clues.is_rival(tiles, doubt.best, other) and other != doubt.best
       })
       and doubt.candidates.size == 6
+      and (every placements in doubt.candidates { are_distinct(placements) })
       and every tile in 0..6 {
         every placement: Placement {
           doubt.candidates[tile].has(placement) == any other: Arrangement {
@@ -364,7 +365,14 @@ fn Tally.candidates(self) -> List<List<Placement>> {
     every placement: Placement { result[tile].has(placement) == @has_seen(tile, placement) }
   }
 
+  claim every placements in result { are_distinct(placements) }
+
   prove every placement: Placement { every_placement.has(placement) }
+  prove every seen in @seen {
+    are_distinct(every_placement.filter(each => seen[Int(each.face)][Int(each.orientation)]))
+  } by {
+    filter_is_distinct(every_placement, each => seen[Int(each.face)][Int(each.orientation)])
+  }
 
   @seen.map(seen => every_placement.filter(each => seen[Int(each.face)][Int(each.orientation)]))
 }
