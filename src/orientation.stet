@@ -29,10 +29,13 @@ pub fn Orientation.then(self, next: Orientation) -> Orientation {
   Orientation.all[turns % 4 + if @is_mirrored == next.is_mirrored { 0 } else { 4 }]
 }
 
+// A coordinate that's further from zero could make `source` overflow.
+const reach = 1 << 62
+
 // Returns the column and row that the pixel at (x, y) came from, where the picture had this width
 // and height before it was oriented.
 pub fn Orientation.source(self, x: Int, y: Int, width: Size, height: Size) -> (Int, Int) {
-  require x.abs() <= 1 << 62, y.abs() <= 1 << 62  // Or the answer could overflow.
+  require -reach <= x <= reach, -reach <= y <= reach
   claim result == @came_from(x, y, width, height)
 
   (column, row) = match @quarter_turns {
