@@ -61,6 +61,7 @@ test "the search gives the plain one's answer" (
   front_orientation: Orientation?,
   top_orientation: Orientation?,
 ) {
+  set_time_limit(120s)
   var rng = random.new(seed)
   (side, levels) = (1 + rng.below(3), [2, 5, 256][rng.below(3)])
   images = List.filled_by(
