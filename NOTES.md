@@ -5,8 +5,20 @@
   they are, and may also say how either is turned. What isn't said is inferred.
 - **How close is "equally good"?** A real sky has noise, so exact ties would almost never happen.
   An arrangement counts if its mismatch is within 10% of the best, and the caller can change that.
+  It's enough for grain, but broad blotches in a blank sky can still pick the top's turn.
+- **Should `infer` refuse when even the best arrangement fits badly?** It doesn't. A wrong clue, or a
+  mirrored face that no clue allows for, can give a wrong `:found`. Refusing would need a limit
+  that's chosen from real photographs.
+- **Should mirrored faces be tried by default?** They aren't, since that's up to 30 times as slow,
+  and a blank sky would then need the front's orientation as well as the top's.
+- **Should a sheet be refused if its empty cells hold a picture?** They aren't looked at, since they
+  may have any fill or a logo. So a cross with its top over another column loses two faces if it's
+  read as `horizontal_cross`.
+- **Should a line break end a layout's row?** It counts as a space, and only a slash ends a row. So a
+  cross that's written on three lines without slashes is one row of twelve cells.
 - **What goes in a border's corners?** No face lies there, since only three meet at a cube's corner.
   All three get the top or bottom face's pixel at that corner, so that they smooth to one color.
+  That suits bilinear smoothing. Bicubic differs between the faces within two pixels of a corner.
 
 ## Rules that must always hold
 1. Converting to another layout and back gives me every face exactly as it was.

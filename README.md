@@ -4,7 +4,7 @@ crosses and separate faces, works out an unknown arrangement from the faces' edg
 so that smoothing shows no seams. It works on pixels in memory, so decoding files is up to you.
 
 Add it with `stet add PATH/TO/THIS/FOLDER drone/cubefaces`. That proves the package again on your
-machine, which takes two or three minutes on four cores.
+machine, which takes two to five minutes on four cores.
 
 ## Converting
 ```stet
@@ -36,7 +36,8 @@ and `rgba16`, whose low bytes come first. Input that doesn't fit fails with a `P
 
 Faces are seen from inside the cube, and are upright as in the horizontal cross. One may be stored
 `turned_90`, `turned_180` or `turned_270` clockwise, `mirrored` left to right, or mirrored and then
-turned, as in `mirrored_90`. A dot is an empty cell, whose bytes are written as zeros.
+turned, as in `mirrored_90`. A slash ends a row, and a line break doesn't. A dot is an empty cell,
+which is ignored when it's read, and is written as zeros.
 
 **Borders.** When you write, `border: n` adds n pixels on each side of every face, up to a face's
 width. When you read, it takes them off. Three faces meet at a corner of the cube, and all three fill
@@ -66,8 +67,9 @@ The top's settles a blank sky.
 No face is taken to be mirrored, unless a given orientation is or you say `may_mix_mirrors: true`.
 Then any may be, and under a blank sky it takes both orientations to settle the panorama.
 
-`:found` means the best of what the clues allow, so if you doubt the clues, look at
-`cube.mismatch()`, the mean difference across the seams.
+`:found` means the best of what the clues allow, even if that fits badly. If you doubt the clues,
+look at `cube.mismatch()`, the mean difference across the seams. It can't show that the whole
+panorama is mirrored or upside down, since the seams are then the same.
 
 ## The demo, and speed
 `stet build demo/main.stet -o tmp/demo && tmp/demo` paints a drone's shuffled strip, sorts it out,
@@ -110,10 +112,10 @@ These hold for every format and size, on the vector code and the threads' shares
   checked at run time.
 
 The claims rest on a few definitions, which are worth reading: the cube in space, by OpenGL's
-coordinates (src/geometry.stet), what each orientation means (`Orientation.came_from`), and what the
-clues allow (`Clues.allow`). The laws for round trips, smoothing and true clues are in
-src/laws.stet, and the other claims are on the functions themselves. The proofs take it that a
-parallel loop gives a plain loop's result, and they stop at the source code.
+coordinates (src/geometry.stet), what each orientation means (`Orientation.came_from`), each
+format's sizes (`Format`), and what the clues allow (`Clues.allow`). The laws for round trips,
+smoothing and true clues are in src/laws.stet, and the other claims are on the functions themselves.
+The proofs take it that a parallel loop gives a plain loop's result, and they stop at the source code.
 
 ## What's only tested
 - That a layout's text puts each word in its cell, and that the presets are what their names say.
@@ -131,5 +133,6 @@ The tests also check conversions, borders and seams against plain versions that 
 claims' definitions.
 
 ## What's checked at run time
-A picture that's too large for memory panics. So does `Image.pixel` outside its picture, and
-`Orientation.source` with a coordinate beyond 2^62.
+These stop the program, and don't give a `Problem`: a picture that's too large for memory, a negative
+size or border, a tile's number outside 0 to 5, `Image.pixel` outside its picture, and
+`Orientation.source` with a coordinate beyond 2^62. Check such numbers if they come from outside.
