@@ -1,24 +1,11 @@
 # Notes
 
 ## Open questions about the spec
-- **Does "given the front and top" include how they're turned?** The caller says which two tiles
-  they are, and may also say how either is turned. What isn't said is inferred.
-- **How close is "equally good"?** A real sky has noise, so exact ties would almost never happen.
-  An arrangement counts if its mismatch is within 10% of the best, and the caller can change that.
-  It's enough for grain, but broad blotches in a blank sky can still pick the top's turn.
-- **Should `infer` refuse when even the best arrangement fits badly?** It doesn't. A wrong clue, or a
-  mirrored face that no clue allows for, can give a wrong `:found`. Refusing would need a limit
-  that's chosen from real photographs.
-- **Should mirrored faces be tried by default?** They aren't, since that's up to 30 times as slow,
-  and a blank sky would then need the front's orientation as well as the top's.
 - **Should a sheet be refused if its empty cells hold a picture?** They aren't looked at, since they
   may have any fill or a logo. So a cross with its top over another column loses two faces if it's
   read as `horizontal_cross`.
 - **Should a line break end a layout's row?** It counts as a space, and only a slash ends a row. So a
   cross that's written on three lines without slashes is one row of twelve cells.
-- **What goes in a border's corners?** No face lies there, since only three meet at a cube's corner.
-  All three get the top or bottom face's pixel at that corner, so that they smooth to one color.
-  That suits bilinear smoothing. Bicubic differs between the faces within two pixels of a corner.
 
 ## Rules that must always hold
 1. Converting to another layout and back gives me every face exactly as it was.
@@ -31,6 +18,11 @@
 ## Other rules
 - A border is copied straight across the edge, as if the adjoining face were folded out flat. It isn't
   projected onto the face's plane, since that would need blended pixels.
+- A border's corners have the top or bottom face's pixel at that corner of the cube. Only bilinear
+  smoothing has to hide the seams. Bicubic differs between the faces within two pixels of a corner.
+- The front and the top are given as tiles, and their orientations are optional.
+- Arrangements are "equally good" if their mismatch is within 10% of the best, by default.
+- Inference doesn't refuse a best fit for being bad, and tries mirrors only when the clues allow them.
 - Edges can't tell a panorama from its mirror image. Unless an orientation is given, the front is
   taken not to be mirrored.
 - Edges are compared by their outermost pixels, with every channel counting equally, even alpha.

@@ -62,10 +62,12 @@ fn main() {
 Say which tiles are the front and the top, and `infer` finds the arrangement whose seams differ
 least. If any other comes within 10% of it, you get `:ambiguous`, with each tile's `candidates`.
 `Clues` can change that `tolerance_percent`, and give a `front_orientation` and a `top_orientation`.
-The top's settles a blank sky.
+The top's settles a blank sky. Grain in such a sky stays within the 10%, but broad blotches can pick
+the top's turn, and give a wrong `:found`. Giving the top's orientation prevents that.
 
 No face is taken to be mirrored, unless a given orientation is or you say `may_mix_mirrors: true`.
-Then any may be, and under a blank sky it takes both orientations to settle the panorama.
+Then any may be, and under a blank sky it takes both orientations to settle the panorama. Beware
+that a mirrored face that no clue allows for can give a wrong `:found`.
 
 `:found` means the best of what the clues allow, even if that fits badly. If you doubt the clues,
 look at `cube.mismatch()`, the mean difference across the seams. It can't show that the whole
