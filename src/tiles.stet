@@ -1,6 +1,7 @@
 // Finds the six squares in a panorama's pictures.
 
 import ./arrangement { Tile }
+import ./empty_cells { may_lose_a_face }
 import ./image { Format, Image }
 import ./layout { Grid }
 import ./problem { Problem }
@@ -23,11 +24,13 @@ pub spec fn Tiles.color(self, tile: Int, x: Int, y: Int) -> [u8] {
 
 // `border` is the width of a border that each tile already has, which is left out.
 pub fn Tiles.from_sheet(sheet: Image, grid: Grid, border: Size = 0) -> Tiles fails Problem {
-  // Exactly the sheets that divide into the grid's squares are read, if the border leaves a face.
+  // Exactly the sheets that divide into the grid's squares are read, if the border leaves a face
+  // and no face seems to lie in an empty cell.
   claim succeeds
     == (sheet.width % grid.columns == 0
       and sheet.height == sheet.width / grid.columns * grid.rows
-      and sheet.width / grid.columns > 2 * border)
+      and sheet.width / grid.columns > 2 * border
+      and not may_lose_a_face(sheet, grid, sheet.width / grid.columns))
   claim if succeeds { (result.side + 2 * border) * grid.columns == sheet.width }
 
   // Each tile is its cell's pixels, inside the border.
