@@ -1,9 +1,6 @@
 # Notes
 
 ## Open questions about the spec
-- **Should a sheet be refused if its empty cells hold a picture?** They aren't looked at, since they
-  may have any fill or a logo. So a cross with its top over another column loses two faces if it's
-  read as `horizontal_cross`.
 - **Should a line break end a layout's row?** It counts as a space, and only a slash ends a row. So a
   cross that's written on three lines without slashes is one row of twelve cells.
 
@@ -14,6 +11,10 @@
 4. Smoothing a bordered face gives the same color on both sides of every seam.
 5. I'm given one arrangement only if no other fits as well. Otherwise I'm told what's in doubt.
 6. Pictures that don't fit their layout are refused, and never cropped, stretched or half written.
+7. With the check on, a sheet that has the right shape and border is refused exactly when a tile is
+   blank in the same color as a blank empty cell, and some other empty cell isn't blank.
+8. Every sheet that the package writes reads back with the check on, with every face exact, even if
+   faces are all black.
 
 ## Other rules
 - A border is copied straight across the edge, as if the adjoining face were folded out flat. It isn't

@@ -37,7 +37,24 @@ and `rgba16`, whose low bytes come first. Input that doesn't fit fails with a `P
 Faces are seen from inside the cube, and are upright as in the horizontal cross. One may be stored
 `turned_90`, `turned_180` or `turned_270` clockwise, `mirrored` left to right, or mirrored and then
 turned, as in `mirrored_90`. A slash ends a row, and a line break doesn't. A dot is an empty cell,
-which is ignored when it's read, and is written as zeros.
+which is written as zeros.
+
+**Empty cells.** A sheet that's read by the wrong layout could lose faces in that layout's empty
+cells. So `Cube.from_sheet` and `Tiles.from_sheet` check them, by this rule:
+- A cell's *middle* leaves out a quarter of its width, rounded down, on all four sides. The width
+  includes any border.
+- A cell is *blank* if all the pixels of its middle are the same, in every channel.
+- A sheet is refused when a tile is blank in the same color as a blank empty cell, and some other
+  empty cell isn't blank.
+
+The Problem is `:picture_in_empty_cell(tile, column, row)`. It names the first such tile, and the
+first empty cell that isn't blank, in reading order and from 0. A wrong shape or border is refused
+before it. Pass `check_empty_cells: false` to turn the check off for one read.
+
+Pixels can't always tell a lost face from a logo. A noisy fill, as lossy compression may leave, can
+hide a lost face. So can a wrong layout whose empty cells all hold faces, since no fill shows in
+them, and a lost face that's blank itself isn't noticed. A sheet that has a logo in an empty cell,
+and a face in the fill's color, needs the check off.
 
 **Borders.** When you write, `border: n` adds n pixels on each side of every face, up to a face's
 width. When you read, it takes them off. Three faces meet at a corner of the cube, and all three fill
@@ -83,6 +100,9 @@ about 30 ms. One core takes three to four times as long. About 11 ms of either i
 the new picture's memory. Inference takes under a millisecond on a landscape. It's slowest on blank
 faces or pure noise, at about 3 ms, or 40 to 100 ms with mirrors mixed.
 
+Checking a cross's empty cells takes about a microsecond for a photograph. If a face has the fill's
+color, the check reads the cells' middles, which takes about 20 ms at that size.
+
 bench/batch.stet times a day's 370 panoramas, of up to that size. Each is inferred, written as a
 cross and as separate faces, and converted back, in about 5 s in all. The peak of 1.3 GB is just the
 pictures: the largest strip, its cross and one more result. A cross takes twice a strip's memory,
@@ -91,13 +111,15 @@ since its empty cells count. bench/odd.stet times tiny and unusual inputs.
 ## What's proved
 These hold for every format and size, on the vector code and the threads' shares of the work.
 - **Reading.** Pictures are accepted exactly when they make six like squares in the grid's shape,
-  and the border leaves a face. Each tile is then just its cell's pixels, inside that border.
+  the border leaves a face, and the check of empty cells is off or its rule doesn't refuse them.
+  Each tile is then just its cell's pixels, inside that border. A refusal for empty cells names the
+  first such tile and the first such cell.
 - **Writing.** `to_sheet`, `to_images` and `to_image` refuse only a border that's wider than a face.
   Each face lands in the cell that the Layout gives, turned as it says, pixel for pixel. Empty cells
   are zero. `Image.oriented` puts each pixel where its orientation says, too.
-- **Round trips.** Whatever `to_sheet` or `to_images` writes can be read back, and has every face
-  exactly. Converting a sheet to any layout and back restores each pixel of each tile, with any
-  border in between. Empty cells and old borders aren't kept.
+- **Round trips.** Whatever `to_sheet` or `to_images` writes can be read back, with the check on or
+  off, and has every face exactly. Converting a sheet to any layout and back restores each pixel of
+  each tile, with any border in between. Empty cells and old borders aren't kept.
 - **Borders.** Each pixel along an edge is the one that lies there when the border is folded onto
   the cube. Each corner has the top's or the bottom's pixel at that corner of the cube.
 - **Smoothing.** On upright, bordered faces, bilinear smoothing gives one color from both sides of a
@@ -115,15 +137,19 @@ These hold for every format and size, on the vector code and the threads' shares
 
 The claims rest on a few definitions, which are worth reading: the cube in space, by OpenGL's
 coordinates (src/geometry.stet), what each orientation means (`Orientation.came_from`), each
-format's sizes (`Format`), and what the clues allow (`Clues.allow`). The laws for round trips,
-smoothing and true clues are in src/laws.stet, and the other claims are on the functions themselves.
-The proofs take it that a parallel loop gives a plain loop's result, and they stop at the source code.
+format's sizes (`Format`), the rule for empty cells (`may_lose_a_face`), and what the clues allow
+(`Clues.allow`). The laws for round trips, smoothing and true clues are in src/laws.stet, and the
+other claims are on the functions themselves. The proofs take it that a parallel loop gives a plain
+loop's result, and they stop at the source code.
 
 ## What's only tested
 - That a layout's text puts each word in its cell, and that the presets are what their names say.
   The proofs start from a Layout or an Arrangement, which is proved to have each face once, and
   no two tiles in one cell.
-- Which `Problem` a refusal gives. Its wording isn't tested.
+- Which `Problem` any other refusal gives, and that those come before the one for empty cells. A
+  Problem's wording isn't tested.
+- That the rule for empty cells catches a sheet that's written by one layout and read by another,
+  if they have an empty cell in common and no face is blank.
 - An ambiguity's exact `count`, and which of several ties is called `best`, against a plain search
   and against trying every arrangement.
 - That the lowest mismatch is the true arrangement, and that 10% suits a noisy sky, on painted
@@ -131,8 +157,8 @@ The proofs take it that a parallel loop gives a plain loop's result, and they st
 - The built program, on real threads and vector instructions, with faces of up to 4,096 pixels
   a side.
 
-The tests also check conversions, borders and seams against plain versions that share none of the
-claims' definitions.
+The tests also check conversions, empty cells, borders and seams against plain versions that share
+none of the claims' definitions.
 
 ## What's checked at run time
 These stop the program, and don't give a `Problem`: a picture that's too large for memory, a negative

@@ -9,6 +9,7 @@ part src/laws, src/proofs/round_trips, src/proofs/smoothing
 
 import ./src/arrangement
 import ./src/cube
+import ./src/empty_cells
 import ./src/faces
 import ./src/geometry
 import ./src/image

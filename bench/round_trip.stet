@@ -39,6 +39,21 @@ fn check(format: Format, side: Size) {
   }
 }
 
+// Black faces make the check of empty cells read the most. One byte of the last cell's middle
+// decides.
+fn check_empty_cells(format: Format, side: Size) {
+  cross = cubefaces.horizontal_cross
+  black = Image.blank(format, 4 * side, 3 * side)
+  _ = Cube.from_sheet(black, cross)
+
+  var bytes = black.into_bytes()
+  (x, y) = (4 * side - side / 4 - 1, 3 * side - side / 4 - 1)
+  bytes[(y * 4 * side + x + 1) * format.pixel_size - 1] = 1
+  marked = Image(format, 4 * side, 3 * side, bytes)
+  _ = Cube.from_sheet(marked, cross) catch :picture_in_empty_cell(0, 3, 2) { return }
+  panic("a mark in an empty {format.name} cell was missed")
+}
+
 // Rims this long are measured on several threads.
 fn check_inference(format: Format, side: Size) {
   drone = Layout.parse("back:turned_180 bottom:turned_90 front left:turned_270 top:turned_90 right")
@@ -51,6 +66,8 @@ fn check_inference(format: Format, side: Size) {
 fn main() {
   for format in Format.all { check(format, 1001) }
   check(:rgb8, 4096)
+  for format in Format.all { check_empty_cells(format, 1001) }
+  check_empty_cells(:rgb8, 4096)
   check_inference(:rgb8, 1400)
   check_inference(:rgb16, 700)
 }

@@ -8,7 +8,7 @@ import ./borders { Upright, piece_length, piece_start }
 import ./faces { Face }
 import ./geometry { Spot, borders_adjoin }
 import ./image { Image, Patch, is_drawn }
-import ./layout { Grid, Layout }
+import ./layout { Layout, is_in_a_tile }
 import ./orientation { Orientation }
 import ./problem { Problem }
 import ./seams { Choice, Mismatches, choices_of, measures_arrangement, mismatch_of, seams }
@@ -35,15 +35,26 @@ pub spec fn Cube.placed(self, placement: Placement, border: Int, x: Int, y: Int)
 }
 
 // Reads a strip, a cross or any other sheet, without copying its pixels. `border` is the width of
-// a border that each face already has, which is left out.
-pub fn Cube.from_sheet(sheet: Image, layout: Layout, border: Size = 0) -> Cube fails Problem {
-  claim succeeds == (Tiles.from_sheet(sheet, layout.grid, border) succeeds)
-  claim if succeeds { result.arrangement == layout.arrangement }
-  claim if succeeds {
-    identical(result.tiles, Tiles.from_sheet(sheet, layout.grid, border))
+// a border that each face already has, which is left out. A sheet that seems to have a face in an
+// empty cell is refused, unless `check_empty_cells` is false.
+pub fn Cube.from_sheet(
+  sheet: Image,
+  layout: Layout,
+  border: Size = 0,
+  check_empty_cells: Bool = true,
+) -> Cube fails Problem {
+  claim succeeds == (Tiles.from_sheet(sheet, layout.grid, border, check_empty_cells) succeeds)
+  claim if Tiles.from_sheet(sheet, layout.grid, border, check_empty_cells) fails problem {
+    fails problem
   }
 
-  Cube { tiles: Tiles.from_sheet(sheet, layout.grid, border), arrangement: layout.arrangement }
+  claim if succeeds { result.arrangement == layout.arrangement }
+  claim if succeeds {
+    identical(result.tiles, Tiles.from_sheet(sheet, layout.grid, border, check_empty_cells))
+  }
+
+  tiles = Tiles.from_sheet(sheet, layout.grid, border, check_empty_cells)
+  Cube { tiles, arrangement: layout.arrangement }
 }
 
 // Reads six separate faces in the same way.
@@ -112,12 +123,6 @@ pub spec fn Cube.is_sheet(self, sheet: Image, layout: Layout, border: Int) -> Bo
           or sheet.color(x, y) == repeated_byte(0, @tiles.format.pixel_size)
       }
     }
-}
-
-spec fn is_in_a_tile(grid: Grid, span: Int, x: Int, y: Int) -> Bool {
-  any cell in grid.cells {
-    0 <= x - cell.column * span < span and 0 <= y - cell.row * span < span
-  }
 }
 
 // Whether a picture has a placed face, with its first pixel at (left, top).

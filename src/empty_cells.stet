@@ -1,46 +1,127 @@
 // Notices when a face seems to lie in a cell that a sheet's layout leaves empty. Throughout, `span`
 // is the width of a cell, including any border.
 
+part proofs/empty_cells
+
 import ./image { Image }
-import ./layout { Grid }
+import ./layout { Cell, Grid, is_in_a_tile }
+import ./problem { Problem }
 
 // Whether a tile is blank in the same color as a blank empty cell, and another empty cell isn't.
 pub spec fn may_lose_a_face(sheet: Image, grid: Grid, span: Int) -> Bool {
-  (any cell in grid.cells { looks_empty(sheet, grid, span, cell.column, cell.row) })
-    and any row in 0..grid.rows {
-      any column in 0..grid.columns { has_stray_picture(sheet, grid, span, column, row) }
-    }
+  (any tile in grid.cells { looks_empty(sheet, grid, span, tile) }) and any row in 0..grid.rows {
+    any column in 0..grid.columns { is_stray(sheet, grid, span, Cell { column, row }) }
+  }
 }
 
-// Whether the cell at (column, row) is blank, in the same color as a blank empty cell.
-pub spec fn looks_empty(sheet: Image, grid: Grid, span: Int, column: Int, row: Int) -> Bool {
-  is_blank(sheet, span, column, row) and any y in 0..grid.rows {
-    any x in 0..grid.columns {
-      is_empty(grid, x, y)
-        and is_blank(sheet, span, x, y)
-        and middle_color(sheet, span, x, y) == middle_color(sheet, span, column, row)
+// Whether a refusal names the first such tile, and the first such empty cell in reading order.
+pub spec fn names_the_first(problem: Problem, sheet: Image, grid: Grid, span: Int) -> Bool {
+  :picture_in_empty_cell(tile, column, row) = problem else return false
+  0 <= tile < 6
+    and looks_empty(sheet, grid, span, grid.cells[tile])
+    and (every earlier in 0..tile { not looks_empty(sheet, grid, span, grid.cells[earlier]) })
+    and is_stray(sheet, grid, span, Cell { column, row })
+    and no_stray_before(sheet, grid, span, Cell { column, row })
+}
+
+// Whether a tile is blank, in the same color as a blank empty cell.
+spec fn looks_empty(sheet: Image, grid: Grid, span: Int, tile: Cell) -> Bool {
+  opaque
+
+  is_blank(sheet, span, tile) and any row in 0..grid.rows {
+    any column in 0..grid.columns {
+      cell = Cell { column, row }
+      grid.is_empty_at(cell)
+        and is_blank(sheet, span, cell)
+        and middle_color(sheet, span, cell) == middle_color(sheet, span, tile)
     }
   }
 }
 
-pub spec fn has_stray_picture(sheet: Image, grid: Grid, span: Int, column: Int, row: Int) -> Bool {
-  is_empty(grid, column, row) and not is_blank(sheet, span, column, row)
+spec fn is_stray(sheet: Image, grid: Grid, span: Int, cell: Cell) -> Bool {
+  grid.is_empty_at(cell) and not is_blank(sheet, span, cell)
 }
 
-spec fn is_empty(grid: Grid, column: Int, row: Int) -> Bool {
-  not any cell in grid.cells { cell.column == column and cell.row == row }
+spec fn no_stray_before(sheet: Image, grid: Grid, span: Int, end: Cell) -> Bool {
+  every row in 0..grid.rows {
+    every column in 0..grid.columns {
+      cell = Cell { column, row }
+      if cell.is_before(end) { not is_stray(sheet, grid, span, cell) }
+    }
+  }
 }
 
 // Whether a cell's middle has one color. That leaves out a quarter of its width on every side.
-spec fn is_blank(sheet: Image, span: Int, column: Int, row: Int) -> Bool {
+spec fn is_blank(sheet: Image, span: Int, cell: Cell) -> Bool {
+  opaque
+
   every y in span / 4..span - span / 4 {
     every x in span / 4..span - span / 4 {
-      sheet.color(column * span + x, row * span + y) == middle_color(sheet, span, column, row)
+      sheet.color(cell.column * span + x, cell.row * span + y) == middle_color(sheet, span, cell)
     }
   }
 }
 
 // The first pixel of a cell's middle.
-spec fn middle_color(sheet: Image, span: Int, column: Int, row: Int) -> [u8] {
-  sheet.color(column * span + span / 4, row * span + span / 4)
+spec fn middle_color(sheet: Image, span: Int, cell: Cell) -> [u8] {
+  opaque
+
+  sheet.color(cell.column * span + span / 4, cell.row * span + span / 4)
+}
+
+// Refuses a sheet that may lose a face.
+pub fn check(sheet: Image, grid: Grid, span: Size) fails Problem {
+  proved require divides_into(sheet, grid, span)
+  claim fails == may_lose_a_face(sheet, grid, span)
+  claim if fails problem { names_the_first(problem, sheet, grid, span) }
+
+  prove grid.columns <= sheet.width and grid.rows <= sheet.height
+  prove grid.columns * grid.rows <= sheet.width * sheet.height <= sheet.bytes.size
+  empty = grid.empty_cells()
+
+  // The tiles come first, since a photograph's are settled within a few pixels.
+  tile = grid.cells.find_where(cell => matches_a_fill(sheet, grid, span, empty, cell)) else return
+  stray = first_stray(sheet, grid, span, empty) else return
+  fail Problem.picture_in_empty_cell(tile, stray.column, stray.row)
+}
+
+fn matches_a_fill(sheet: Image, grid: Grid, span: Size, empty: [Cell], tile: Cell) -> Bool {
+  proved require divides_into(sheet, grid, span), grid.has_empty_cells(empty), grid.has(tile)
+  claim result == looks_empty(sheet, grid, span, tile)
+
+  // The first test only saves time. It settles a white sky without reading all of it.
+  color = first_pixel(sheet, grid, span, tile)
+  empty.any(cell => first_pixel(sheet, grid, span, cell) == color)
+    and is_filled(sheet, grid, span, tile, color)
+    and empty.any(cell => is_filled(sheet, grid, span, cell, color))
+}
+
+// Returns the first empty cell that isn't blank.
+fn first_stray(sheet: Image, grid: Grid, span: Size, empty: [Cell]) -> Cell? {
+  proved require divides_into(sheet, grid, span), grid.has_empty_cells(empty)
+  claim if result is some(cell) { is_stray(sheet, grid, span, cell) }
+  claim no_stray_before(sheet, grid, span, result else Cell { column: 0, row: grid.rows })
+
+  empty.first_where(
+    cell => not is_filled(sheet, grid, span, cell, first_pixel(sheet, grid, span, cell))
+  )
+}
+
+// Returns the first pixel of a cell's middle.
+fn first_pixel(sheet: Image, grid: Grid, span: Size, cell: Cell) -> [u8] {
+  proved require divides_into(sheet, grid, span), grid.has(cell)
+  claim result == middle_color(sheet, span, cell)
+
+  proof is_inside(sheet, grid, span, cell)
+  sheet.pixel(cell.column * span + span / 4, cell.row * span + span / 4)
+}
+
+// Whether a cell is blank in this color.
+fn is_filled(sheet: Image, grid: Grid, span: Size, cell: Cell, color: [u8]) -> Bool {
+  proved require divides_into(sheet, grid, span), grid.has(cell)
+  claim result == (is_blank(sheet, span, cell) and middle_color(sheet, span, cell) == color)
+
+  proof is_inside(sheet, grid, span, cell)
+  margin = span / 4
+  sheet.is_filled(cell.column * span + margin, cell.row * span + margin, span - 2 * margin, color)
 }

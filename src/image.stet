@@ -83,6 +83,36 @@ pub spec fn Image.has_shape(self, format: Format, width: Int, height: Int) -> Bo
   @format == format and @width == width and @height == height
 }
 
+// Whether every pixel of a square has this color. It stops at the first row where one doesn't.
+internal fn Image.is_filled(self, left: Size, top: Size, side: Size, color: [u8]) -> Bool {
+  proved require left + side <= @width, top + side <= @height
+  claim result == every y in top..top + side {
+    every x in left..left + side { @color(x, y) == color }
+  }
+
+  // Only the first row is read a pixel at a time, since comparing whole rows is much faster.
+  for x in left..left + side {
+    if @pixel(x, top) != color { return false }
+  }
+
+  for y in top + 1..top + side {
+    if not @rows_match(left, side, top, y) { return false }
+  }
+
+  true
+}
+
+// Whether two rows have the same `count` pixels, from column `left` on.
+fn Image.rows_match(self, left: Size, count: Size, y: Size, other_y: Size) -> Bool {
+  proved require left + count <= @width, y < @height, other_y < @height
+  claim result == every x in left..left + count { @color(x, y) == @color(x, other_y) }
+
+  size = @format.pixel_size
+  (at, other_at) = ((y * @width + left) * size, (other_y * @width + left) * size)
+  proof runs_match(self, left, count, y, other_y)
+  @bytes[at..at + count * size] == @bytes[other_at..other_at + count * size]
+}
+
 // Returns a copy that's turned or mirrored.
 pub fn Image.oriented(self, orientation: Orientation) -> Image {
   claim if orientation.is_sideways() {

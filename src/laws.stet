@@ -12,14 +12,22 @@ pub spec fn have_same_faces(a: Cube, b: Cube) -> Bool {
   }
 }
 
-// Any sheet that's written can be read, and has every face exactly as it was.
-pub proof fn a_sheet_keeps_faces(original: Cube, to: Layout, border: Size) {
+// Any sheet that's written can be read, with the check on or off, and has every face exactly as it
+// was.
+pub proof fn a_sheet_keeps_faces(
+  original: Cube,
+  to: Layout,
+  border: Size,
+  check_empty_cells: Bool,
+) {
   require border <= original.tiles.side
   claim if original.to_sheet(to, border) returns sheet {
-    have_same_faces(Cube.from_sheet(sheet, to, border), original)
+    have_same_faces(Cube.from_sheet(sheet, to, border, check_empty_cells), original)
   }
 
-  if original.to_sheet(to, border) returns sheet { reads_sheet(original, sheet, to, border) }
+  if original.to_sheet(to, border) returns sheet {
+    reads_sheet(original, sheet, to, border, check_empty_cells)
+  }
 }
 
 // So do separate faces.
@@ -33,16 +41,18 @@ pub proof fn images_keep_faces(original: Cube, to: Arrangement, border: Size) {
 }
 
 // Converting a sheet to any layout and back, with any border, restores each pixel of each tile.
+// That holds whether or not the first sheet's empty cells are checked.
 pub proof fn converting_back_restores(
   sheet: Image,
   from: Layout,
+  check_empty_cells: Bool,
   to: Layout,
   border: Size,
   tile: Tile,
   x: Int,
   y: Int,
 ) {
-  claim if Cube.from_sheet(sheet, from) returns original
+  claim if Cube.from_sheet(sheet, from, 0, check_empty_cells) returns original
       and original.to_sheet(to, border) returns converted
       and Cube.from_sheet(converted, to, border).to_sheet(from) returns back {
     (side, cell) = (original.tiles.side, from.grid.cells[tile])
@@ -51,9 +61,9 @@ pub proof fn converting_back_restores(
       and if 0 <= x < side and 0 <= y < side { back.color(column, row) == sheet.color(column, row) }
   }
 
-  if Cube.from_sheet(sheet, from) returns original
+  if Cube.from_sheet(sheet, from, 0, check_empty_cells) returns original
       and original.to_sheet(to, border) returns converted {
-    reads_sheet(original, converted, to, border)
+    reads_sheet(original, converted, to, border, true)
     (side, cell) = (original.tiles.side, from.grid.cells[tile])
     index_splits(side, 0, from.grid.columns)
     again = Cube.from_sheet(converted, to, border)

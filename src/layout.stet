@@ -5,6 +5,10 @@ import ./problem { Problem }
 
 pub data Cell { column: Size, row: Size }
 
+pub spec fn Cell.is_before(self, other: Cell) -> Bool {
+  @row < other.row or (@row == other.row and @column < other.column)
+}
+
 // The square cells of a sheet, and which six of them are tiles.
 pub type Grid { pub readonly columns: Size, pub readonly rows: Size, pub readonly cells: [Cell; 6] }
   claim every cell in @cells { cell.column < @columns and cell.row < @rows }
@@ -14,6 +18,56 @@ spec fn are_distinct(cells: [Cell]) -> Bool {
   every tile in 0..cells.size {
     every other in 0..tile { cells[other] != cells[tile] }
   }
+}
+
+// Whether the pixel at (x, y) is in a tile, if cells are `span` pixels wide.
+pub spec fn is_in_a_tile(grid: Grid, span: Int, x: Int, y: Int) -> Bool {
+  any cell in grid.cells {
+    0 <= x - cell.column * span < span and 0 <= y - cell.row * span < span
+  }
+}
+
+pub spec fn Grid.has(self, cell: Cell) -> Bool { cell.column < @columns and cell.row < @rows }
+
+pub spec fn Grid.is_empty_at(self, cell: Cell) -> Bool { @has(cell) and not @cells.has(cell) }
+
+// Returns the cells that aren't tiles, in reading order.
+internal fn Grid.empty_cells(self) -> List<Cell> {
+  proved require @columns * @rows <= 1 << 48  // So the list has room, and the call always returns.
+  claim @has_empty_cells(result)
+
+  var empty = List<Cell>()
+  for row in 0..@rows {
+    invariant @lists_empty_cells(empty, Cell { column: 0, row })
+    invariant empty.size <= row * @columns
+
+    proof mul_monotonic(row + 1, @rows, @columns)
+    for column in 0..@columns {
+      invariant @lists_empty_cells(empty, Cell { column, row })
+      invariant empty.size <= row * @columns + column
+
+      if not @cells.has(Cell { column, row }) { empty.push(Cell { column, row }) }
+    }
+  }
+
+  empty
+}
+
+pub spec fn Grid.has_empty_cells(self, listed: [Cell]) -> Bool {
+  @lists_empty_cells(listed, Cell { column: 0, row: @rows })
+}
+
+// Whether a list has just the empty cells that come before `end`, in reading order.
+spec fn Grid.lists_empty_cells(self, listed: [Cell], end: Cell) -> Bool {
+  (every i, cell in listed {
+    @is_empty_at(cell) and cell.is_before(end) and every j in 0..i { listed[j].is_before(cell) }
+  })
+    and every row in 0..@rows {
+      every column in 0..@columns {
+        cell = Cell { column, row }
+        if @is_empty_at(cell) and cell.is_before(end) { listed.has(cell) }
+      }
+    }
 }
 
 pub Grid is Equal

@@ -8,6 +8,7 @@ pub type Problem =
   | unknown_word(Text)
   | uneven_rows
   | wrong_sheet_shape(width: Size, height: Size, columns: Size, rows: Size)
+  | picture_in_empty_cell(blank_tile: Int, column: Size, row: Size)
   | not_square(tile: Int)
   | unlike_first(tile: Int)
   | border_too_wide(border: Size, widest: Size)
@@ -25,6 +26,10 @@ pub Problem is Shown {
       :uneven_rows => "a layout's rows need the same number of cells, with a dot for an empty one"
       :wrong_sheet_shape(width, height, columns, rows) => {
         "{width} by {height} pixels don't divide into {columns} by {rows} squares"
+      }
+      :picture_in_empty_cell(tile, column, row) => {
+        "tile {tile} looks empty, and the empty cell in column {column} of row {row} doesn't, "
+          + "so the sheet may have another layout"
       }
       :not_square(tile) => "tile {tile} isn't a square of pixels"
       :unlike_first(tile) => "tile {tile} differs from tile 0 in size or format"

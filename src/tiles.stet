@@ -1,7 +1,7 @@
 // Finds the six squares in a panorama's pictures.
 
 import ./arrangement { Tile }
-import ./empty_cells { may_lose_a_face }
+import ./empty_cells { may_lose_a_face, names_the_first }
 import ./image { Format, Image }
 import ./layout { Grid }
 import ./problem { Problem }
@@ -22,15 +22,25 @@ pub spec fn Tiles.color(self, tile: Int, x: Int, y: Int) -> [u8] {
   if 0 <= tile < 6 { @windows[tile].pixel(x, y) } else { [] }
 }
 
-// `border` is the width of a border that each tile already has, which is left out.
-pub fn Tiles.from_sheet(sheet: Image, grid: Grid, border: Size = 0) -> Tiles fails Problem {
+// `border` is the width of a border that each tile already has, which is left out. A sheet that
+// seems to have a face in an empty cell is refused, unless `check_empty_cells` is false.
+pub fn Tiles.from_sheet(
+  sheet: Image,
+  grid: Grid,
+  border: Size = 0,
+  check_empty_cells: Bool = true,
+) -> Tiles fails Problem {
+  spec width = sheet.width / grid.columns
+  spec fits =
+    sheet.width % grid.columns == 0 and sheet.height == width * grid.rows and width > 2 * border
+
   // Exactly the sheets that divide into the grid's squares are read, if the border leaves a face
   // and no face seems to lie in an empty cell.
-  claim succeeds
-    == (sheet.width % grid.columns == 0
-      and sheet.height == sheet.width / grid.columns * grid.rows
-      and sheet.width / grid.columns > 2 * border
-      and not may_lose_a_face(sheet, grid, sheet.width / grid.columns))
+  claim succeeds == (fits and not (check_empty_cells and may_lose_a_face(sheet, grid, width)))
+
+  // If the empty cells are the only reason, the refusal says which tile and cell are in doubt.
+  claim if fails problem and fits { names_the_first(problem, sheet, grid, width) }
+
   claim if succeeds { (result.side + 2 * border) * grid.columns == sheet.width }
 
   // Each tile is its cell's pixels, inside the border.
@@ -68,7 +78,9 @@ pub fn Tiles.from_sheet(sheet: Image, grid: Grid, border: Size = 0) -> Tiles fai
     windows[tile] = whole.cropped(cell.column * span, cell.row * span, span, span)
   }
 
-  trimmed(sheet.format, span, windows, border)
+  tiles = trimmed(sheet.format, span, windows, border)
+  if check_empty_cells { empty_cells.check(sheet, grid, span) }
+  tiles
 }
 
 pub fn Tiles.from_images(images: [Image], border: Size = 0) -> Tiles fails Problem {

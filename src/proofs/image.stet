@@ -117,3 +117,35 @@ proof fn draws_pixel(before: Image, after: Image, patches: [Patch], x: Int, y: I
 
   drawn_bytes(after.color(x, y), before.color(x, y), patches, size, x, y)
 }
+
+// Two runs of pixels have the same bytes exactly when they have the same colors.
+proof fn runs_match(image: Image, left: Int, count: Int, y: Int, other_y: Int) {
+  require 0 <= left, 0 <= count, left + count <= image.width
+  require 0 <= y < image.height, 0 <= other_y < image.height
+
+  size = image.format.pixel_size
+  (at, other_at) = ((y * image.width + left) * size, (other_y * image.width + left) * size)
+  claim 0 <= at <= image.bytes.size - count * size
+    and 0 <= other_at <= image.bytes.size - count * size
+  claim (image.bytes[at..at + count * size] == image.bytes[other_at..other_at + count * size])
+    == every x in left..left + count { image.color(x, y) == image.color(x, other_y) }
+
+  decreases count
+
+  mul_monotonic(y + 1, image.height, image.width)
+  mul_monotonic(other_y + 1, image.height, image.width)
+  if count > 0 {
+    runs_match(image, left, count - 1, y, other_y)
+    has_pixel(image, left + count - 1, y)
+    has_pixel(image, left + count - 1, other_y)
+    runs_split(image.bytes, at, other_at, (count - 1) * size, size)
+  }
+}
+
+// Two runs of bytes are the same if their first `n` are, and so are the rest.
+proof fn runs_split(bytes: [u8], a: Int, b: Int, n: Int, more: Int) {
+  require 0 <= n, 0 <= more, 0 <= a <= bytes.size - n - more, 0 <= b <= bytes.size - n - more
+  claim (bytes[a..a + n + more] == bytes[b..b + n + more])
+    == (bytes[a..a + n] == bytes[b..b + n]
+      and bytes[a + n..a + n + more] == bytes[b + n..b + n + more])
+}

@@ -2,12 +2,32 @@
 
 part of cubefaces
 
-proof fn reads_sheet(original: Cube, sheet: Image, to: Layout, border: Size) {
+proof fn reads_sheet(
+  original: Cube,
+  sheet: Image,
+  to: Layout,
+  border: Size,
+  check_empty_cells: Bool,
+) {
   require original.is_sheet(sheet, to, border)
-  claim have_same_faces(Cube.from_sheet(sheet, to, border), original)
+  claim have_same_faces(Cube.from_sheet(sheet, to, border, check_empty_cells), original)
 
   (side, span) = (original.tiles.side, original.tiles.side + 2 * border)
-  back = Cube.from_sheet(sheet, to, border)
+  division_is_unique(sheet.width, to.grid.columns, span, 0)
+  prove every y in 0..sheet.height {
+    every x in 0..sheet.width {
+      layout.is_in_a_tile(to.grid, span, x, y)
+        or sheet.color(x, y) == repeated_byte(0, sheet.format.pixel_size)
+    }
+  }
+
+  empty_cells.one_fill_loses_nothing(
+    sheet,
+    to.grid,
+    span,
+    repeated_byte(0, sheet.format.pixel_size),
+  )
+  back = Cube.from_sheet(sheet, to, border, check_empty_cells)
   prove back.tiles.side == side
   prove every tile in 0..6 { holds_face(back, original, tile, border) } by {
     cell = to.grid.cells[tile]
