@@ -34,6 +34,13 @@ test "each word's face and orientation go in the cell where it's written" (seed:
   expect Arrangement.parse(words.filter(word => word != ".").join(" ")) == layout.arrangement
 }
 
+test "a cross on three lines is the horizontal cross" {
+  layout = Layout.parse(". top . .\nleft front right back\n. bottom . .")
+  expect (layout.grid.columns, layout.grid.rows) == (4, 3)
+  expect layout == cubefaces.horizontal_cross
+  expect "{layout}" == ". top . . / left front right back / . bottom . ."
+}
+
 test "a layout prints as it's written" {
   text = each(
     "back left:mirrored top:turned_270 / bottom front:mirrored_90 right",
