@@ -1,6 +1,6 @@
 import cubefaces { Arrangement, Cell, Layout, Placement }
 import random
-import ./pictures { any_arrangement }
+import ./pictures { any_arrangement, any_layout }
 
 test "a layout's tiles are numbered in reading order" {
   Layout { grid, arrangement } = cubefaces.vertical_cross
@@ -39,6 +39,44 @@ test "a cross on three lines is the horizontal cross" {
   expect (layout.grid.columns, layout.grid.rows) == (4, 3)
   expect layout == cubefaces.horizontal_cross
   expect "{layout}" == ". top . . / left front right back / . bottom . ."
+}
+
+// Returns white space, which may be empty, and may have line breaks and lines without words.
+fn any_gap(edit rng: random.Rng) -> Text {
+  pieces = [" ", "\t", "\u{c}", "\n", "\r", "\r\n"]
+  List.filled_by(rng.below(4), _ => pieces[rng.below(pieces.size)]).join("")
+}
+
+// Writes rows with a slash, line breaks or both between them, and any gap at each end. A row
+// without words can only be written with slashes.
+fn divided_any_way(rows: [Str], edit rng: random.Rng) -> Text {
+  var text = any_gap(edit rng)
+  for i, row in rows {
+    if i > 0 {
+      needs_slash = row.is_empty() or rows[i - 1].is_empty()
+      text.add(if needs_slash { "/" } else { ["/", "\n", "\r"][rng.below(3)] })
+    }
+
+    text.add(any_gap(edit rng) + row + any_gap(edit rng))
+  }
+
+  text
+}
+
+test "rows mean the same whether slashes, line breaks or both divide them" (seed: u64) {
+  var rng = random.new(seed)
+  layout = any_layout(seed)
+  printed = "{layout}".replace(" ", [" ", "\t", " \u{c} "][rng.below(3)])
+  rows = printed.split('/').map(row => row.trim())
+  expect Layout.parse(divided_any_way(rows, edit rng)) == layout
+
+  // One more row is refused wherever it goes, if it's too wide or has no cells at all.
+  for width in [0, layout.grid.columns + 1] {
+    extra = ". ".repeat(width)
+    at = rng.below(rows.size + 1)
+    uneven = rows[..at] + [extra[..]] + rows[at..]
+    expect Layout.parse(divided_any_way(uneven, edit rng)) fails :uneven_rows
+  }
 }
 
 test "a layout prints as it's written" {
