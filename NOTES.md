@@ -1,8 +1,7 @@
 # Notes
 
 ## Open questions about the spec
-- **Should a line break end a layout's row?** It counts as a space, and only a slash ends a row. So a
-  cross that's written on three lines without slashes is one row of twelve cells.
+None.
 
 ## Rules that must always hold
 1. Converting to another layout and back gives me every face exactly as it was.
@@ -15,6 +14,7 @@
    blank in the same color as a blank empty cell, and some other empty cell isn't blank.
 8. Every sheet that the package writes reads back with the check on, with every face exact, even if
    faces are all black.
+9. A layout's rows mean the same whether slashes, line breaks or both divide them.
 
 ## Other rules
 - A border is copied straight across the edge, as if the adjoining face were folded out flat. It isn't

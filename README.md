@@ -36,8 +36,12 @@ and `rgba16`, whose low bytes come first. Input that doesn't fit fails with a `P
 
 Faces are seen from inside the cube, and are upright as in the horizontal cross. One may be stored
 `turned_90`, `turned_180` or `turned_270` clockwise, `mirrored` left to right, or mirrored and then
-turned, as in `mirrored_90`. A slash ends a row, and a line break doesn't. A dot is an empty cell,
-which is written as zeros.
+turned, as in `mirrored_90`. A dot is an empty cell, which is written as zeros.
+
+**Rows.** A slash ends a row, and so does a line break (a line feed, a carriage return or both).
+Lines without words are ignored, and a slash with line breaks beside it ends just one row. Uneven
+rows are refused, and so is a slash with no row on one side. A layout prints with slashes. An
+arrangement of separate faces has no rows, so a line break there is a space.
 
 **Empty cells.** A sheet that's read by the wrong layout could lose faces in that layout's empty
 cells. So `Cube.from_sheet` and `Tiles.from_sheet` check them, by this rule:
@@ -143,9 +147,9 @@ other claims are on the functions themselves. The proofs take it that a parallel
 loop's result, and they stop at the source code.
 
 ## What's only tested
-- That a layout's text puts each word in its cell, and that the presets are what their names say.
-  The proofs start from a Layout or an Arrangement, which is proved to have each face once, and
-  no two tiles in one cell.
+- That a layout's text puts each word in its cell, whether slashes, line breaks or both divide its
+  rows, and that the presets are what their names say. The proofs start from a Layout or an
+  Arrangement, which is proved to have each face once, and no two tiles in one cell.
 - Which `Problem` any other refusal gives, and that those come before the one for empty cells. A
   Problem's wording isn't tested.
 - That the rule for empty cells catches a sheet that's written by one layout and read by another,

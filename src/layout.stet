@@ -74,10 +74,10 @@ pub Grid is Equal
 
 pub data Layout { grid: Grid, arrangement: Arrangement }
 
-// Reads a layout's rows, with a slash between them and a dot for each empty cell, as in
-// ". top . / left front right / . bottom . / . back:turned_180 .".
+// Reads a layout's rows, with a slash or a line break between them and a dot for each empty cell,
+// as in ". top . / left front right / . bottom . / . back:turned_180 .".
 pub fn Layout.parse(text: Str) -> Layout fails Problem {
-  rows = text.split('/').map(row => row.words().list())
+  rows = words_by_row(text)
   columns = (rows.first() else never).size
   var cells = List<Cell>(), placements = List<Placement>()
   for row, words in rows {
@@ -100,6 +100,20 @@ pub fn Layout.parse(text: Str) -> Layout fails Problem {
     grid: Grid { columns, rows: rows.size, cells: [a, b, c, d, e, f] },
     arrangement: Arrangement(placements),
   }
+}
+
+const line_breaks = ascii_set("\n\r")
+
+// Lines without words are left out. But if a slash has no words on one side, that's kept as a row
+// without cells, so that it's refused.
+fn words_by_row(text: Str) -> List<List<Str>> {
+  claim result.size > 0
+
+  text.split('/').list().flat_map(part => {
+    lines = part.split_in(line_breaks).map(line => line.words().list())
+    rows = lines.filter(words => not words.is_empty())
+    if rows.is_empty() { [List<Str>()] } else { rows }
+  })
 }
 
 // Writes what `parse` reads.

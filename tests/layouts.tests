@@ -41,6 +41,43 @@ test "a cross on three lines is the horizontal cross" {
   expect "{layout}" == ". top . . / left front right back / . bottom . ."
 }
 
+test "lines without words are ignored, and a slash beside a line break ends just one row" {
+  text = each(
+    "\nright left top\r\n\r\nbottom front back\r\n",
+    "right left top /\nbottom front back",
+    "right left top\n/ bottom front back",
+    "right left top\n/\nbottom front back",
+    "right left top\rbottom front back",
+  )
+
+  expect Layout.parse(text) == cubefaces.three_by_two
+}
+
+test "an arrangement has no rows, so a line break there is a space" {
+  expect Arrangement.parse("right left top\nbottom front back") == cubefaces.opengl_order
+}
+
+test "uneven lines are refused, and so is a slash with no row on one side" {
+  text = each(
+    "top\nleft front right back\nbottom",
+    "right left\ntop / bottom front back",
+    "right left top bottom front back /",
+    "\n/ right left top bottom front back",
+    "right left top /\n/ bottom front back",
+  )
+
+  expect Layout.parse(text) fails :uneven_rows
+}
+
+test "a no-break space is a word, whatever divides the rows" {
+  text = ["right", "\u{a0}", "left", "top", "bottom", "front", "back"].join(each("/", "\n"))
+  expect Layout.parse(text) fails :unknown_word("\u{a0}")
+}
+
+test "a layout without words has no faces" {
+  expect Layout.parse(each(" ", "/", "\r\n", "\n/\n")) fails :wrong_face_count(0)
+}
+
 // Returns white space, which may be empty, and may have line breaks and lines without words.
 fn any_gap(edit rng: random.Rng) -> Text {
   pieces = [" ", "\t", "\u{c}", "\n", "\r", "\r\n"]
