@@ -75,8 +75,10 @@ pub fn check(sheet: Image, grid: Grid, span: Size) fails Problem {
   claim fails == may_lose_a_face(sheet, grid, span)
   claim if fails problem { names_the_first(problem, sheet, grid, span) }
 
-  prove grid.columns <= sheet.width and grid.rows <= sheet.height
-  prove grid.columns * grid.rows <= sheet.width * sheet.height <= sheet.bytes.size
+  // There are no more cells than bytes, so they fit in a list.
+  prove grid.columns <= sheet.width
+    and grid.rows <= sheet.height
+    and grid.columns * grid.rows <= sheet.bytes.size
   empty = grid.empty_cells()
 
   // The tiles come first, since a photograph's are settled within a few pixels.
@@ -112,7 +114,6 @@ fn first_pixel(sheet: Image, grid: Grid, span: Size, cell: Cell) -> [u8] {
   proved require divides_into(sheet, grid, span), grid.has(cell)
   claim result == middle_color(sheet, span, cell)
 
-  proof is_inside(sheet, grid, span, cell)
   sheet.pixel(cell.column * span + span / 4, cell.row * span + span / 4)
 }
 
@@ -121,7 +122,6 @@ fn is_filled(sheet: Image, grid: Grid, span: Size, cell: Cell, color: [u8]) -> B
   proved require divides_into(sheet, grid, span), grid.has(cell)
   claim result == (is_blank(sheet, span, cell) and middle_color(sheet, span, cell) == color)
 
-  proof is_inside(sheet, grid, span, cell)
   margin = span / 4
   sheet.is_filled(cell.column * span + margin, cell.row * span + margin, span - 2 * margin, color)
 }

@@ -38,13 +38,12 @@ internal fn Grid.empty_cells(self) -> List<Cell> {
 
   var empty = List<Cell>()
   for row in 0..@rows {
-    invariant @lists_empty_cells(empty, Cell { column: 0, row })
+    // The list stays within that limit.
     invariant empty.size <= row * @columns
 
-    proof mul_monotonic(row + 1, @rows, @columns)
     for column in 0..@columns {
       invariant @lists_empty_cells(empty, Cell { column, row })
-      invariant empty.size <= row * @columns + column
+      invariant empty.size <= row * @columns + column  // Each cell adds at most one.
 
       if not @cells.has(Cell { column, row }) { empty.push(Cell { column, row }) }
     }

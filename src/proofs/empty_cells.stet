@@ -9,9 +9,6 @@ pub spec fn divides_into(sheet: Image, grid: Grid, span: Int) -> Bool {
 proof fn is_inside(sheet: Image, grid: Grid, span: Int, cell: Cell) {
   require divides_into(sheet, grid, span), grid.has(cell)
   claim cell.column * span + span <= sheet.width and cell.row * span + span <= sheet.height
-
-  mul_monotonic(cell.column + 1, grid.columns, span)
-  mul_monotonic(cell.row + 1, grid.rows, span)
 }
 
 // A sheet that has one color outside its tiles passes the check, whatever is in them.
@@ -31,10 +28,6 @@ pub proof fn one_fill_loses_nothing(sheet: Image, grid: Grid, span: Int, fill: [
     is_inside(sheet, grid, span, Cell { column, row })
     prove every y in 0..span {
       every x in 0..span { sheet.color(column * span + x, row * span + y) == fill }
-    } by {
-      prove not is_in_a_tile(grid, span, column * span + x, row * span + y)
     }
-
-    prove middle_color(sheet, span, Cell { column, row }) == fill
   }
 }

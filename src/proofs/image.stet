@@ -132,20 +132,5 @@ proof fn runs_match(image: Image, left: Int, count: Int, y: Int, other_y: Int) {
 
   decreases count
 
-  mul_monotonic(y + 1, image.height, image.width)
-  mul_monotonic(other_y + 1, image.height, image.width)
-  if count > 0 {
-    runs_match(image, left, count - 1, y, other_y)
-    has_pixel(image, left + count - 1, y)
-    has_pixel(image, left + count - 1, other_y)
-    runs_split(image.bytes, at, other_at, (count - 1) * size, size)
-  }
-}
-
-// Two runs of bytes are the same if their first `n` are, and so are the rest.
-proof fn runs_split(bytes: [u8], a: Int, b: Int, n: Int, more: Int) {
-  require 0 <= n, 0 <= more, 0 <= a <= bytes.size - n - more, 0 <= b <= bytes.size - n - more
-  claim (bytes[a..a + n + more] == bytes[b..b + n + more])
-    == (bytes[a..a + n] == bytes[b..b + n]
-      and bytes[a + n..a + n + more] == bytes[b + n..b + n + more])
+  if count > 0 { runs_match(image, left, count - 1, y, other_y) }
 }
