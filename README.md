@@ -83,8 +83,8 @@ fn main() {
 Say which tiles are the front and the top, and `infer` finds the arrangement whose seams differ
 least. If any other comes within 10% of it, you get `:ambiguous`, with each tile's `candidates`.
 `Clues` can change that `tolerance_percent`, and give a `front_orientation` and a `top_orientation`.
-The top's settles a blank sky. Grain in such a sky stays within the 10%, but broad blotches can pick
-the top's turn, and give a wrong `:found`. Giving the top's orientation prevents that.
+The top's settles a blank sky. Broad blotches in such a sky can pick the top's turn, and so give a
+wrong `:found`. Giving the top's orientation prevents that.
 
 No face is taken to be mirrored, unless a given orientation is or you say `may_mix_mirrors: true`.
 Then any may be, and under a blank sky it takes both orientations to settle the panorama. Beware
