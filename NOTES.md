@@ -1,7 +1,10 @@
 # Notes
 
 ## Open questions about the spec
-None.
+- A survey's best guess, among those with the most backers, "has the lowest mismatch in the most
+  panoramas". I took that as the lowest of all the arrangements that the clues allow, as in
+  inference, and not the lowest among just those that tie. So a panorama whose own best isn't among
+  them doesn't help to break the tie. Is that what's meant? The ticket's cases fit both readings.
 
 ## Rules that must always hold
 1. Converting to another layout and back gives me every face exactly as it was.
@@ -15,6 +18,12 @@ None.
 8. Every sheet that the package writes reads back with the check on, with every face exact, even if
    faces are all black.
 9. A layout's rows mean the same whether slashes, line breaks or both divide them.
+10. A survey says found exactly when more than half of its panoramas back one arrangement, and every
+    other arrangement that the clues allow trails it by at least the lead.
+11. The order in which I add panoramas to a survey changes nothing but the dissenters' numbers.
+12. With a lead of 1, a survey of one panorama has the verdict, count and placements that inference
+    gives it.
+13. A survey doesn't hold on to my pictures, and what it keeps doesn't grow with their size.
 
 ## Other rules
 - A border is copied straight across the edge, as if the adjoining face were folded out flat. It isn't
@@ -28,3 +37,8 @@ None.
   taken not to be mirrored.
 - Edges are compared by their outermost pixels, with every channel counting equally, even alpha.
 - Arrangements that tie are reported even if they'd give the same pixels, as a flat blue top does.
+- A panorama backs exactly the arrangements that inference finds for it, or counts as equally good.
+  Each has the same say, and counts again if it's added again.
+- A survey is split if nothing is backed by more than half of it, even if there's one contender.
+- Asking an empty survey with a lead below 1 is refused for being empty.
+- Surveying 370 landscapes and asking once takes at most a few times as long as inferring each.
