@@ -26,6 +26,7 @@ pub type Cell = layout.Cell
 pub type Clues = inference.Clues
 pub type Cube = cube.Cube
 pub type Face = faces.Face
+pub type Findings = inference.Findings
 pub type Format = image.Format
 pub type Grid = layout.Grid
 pub type Image = image.Image
@@ -34,6 +35,7 @@ pub type Layout = layout.Layout
 pub type Orientation = orientation.Orientation
 pub type Placement = arrangement.Placement
 pub type Problem = problem.Problem
+pub type Survey = inference.Survey
 pub type Tile = arrangement.Tile
 pub type Tiles = tiles.Tiles
 

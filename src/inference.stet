@@ -1,6 +1,6 @@
 // Works out an unknown arrangement, by finding the one whose seams match best.
 
-part proofs/inference
+part survey, proofs/inference
 
 import ./arrangement { Arrangement, Placement, Tile, has_each_face_once }
 import ./faces { Face }

@@ -13,6 +13,7 @@ pub type Problem =
   | unlike_first(tile: Int)
   | border_too_wide(border: Size, widest: Size)
   | front_is_top
+  | empty_survey
 
 pub Problem is Shown {
   fn text(self) -> Text {
@@ -35,6 +36,7 @@ pub Problem is Shown {
       :unlike_first(tile) => "tile {tile} differs from tile 0 in size or format"
       :border_too_wide(border, widest) => "a border here can be up to {widest} pixels, not {border}"
       :front_is_top => "the front and the top can't be the same tile"
+      :empty_survey => "the survey has no panoramas yet"
     }
   }
 }

@@ -1,0 +1,109 @@
+// Settles one arrangement for a batch of panoramas, by counting those that back each.
+
+part of inference
+
+// Panoramas that were all stored the same way. It doesn't borrow or copy their pictures.
+pub type Survey { clues: Clues, ballots: List<Ballot> }
+
+// All that's kept of a panorama. It backs each arrangement whose mismatch is within `limit`. There
+// may be millions of those, so they aren't listed.
+data Ballot { mismatches: Mismatches, lowest: Int, limit: Int }
+
+pub data Findings {
+  best: Arrangement,      // The best guess, which has the most backers.
+  backers: Int,           // How many panoramas back it.
+  panoramas: Int,         // How many there are in all.
+  dissenters: List<Int>,  // The numbers of those that don't back it, in rising order.
+}
+
+// The clues apply to every panorama that's added.
+pub fn Survey.new(clues: Clues) -> Survey fails Problem {
+  if clues.front == clues.top { fail Problem.front_is_top }
+  Survey { clues, ballots: [] }
+}
+
+// Panoramas are numbered from 0, in the order that they're added.
+pub fn Survey.add(edit self, tiles: Tiles) {
+  search = Search {
+    mismatches: Mismatches.of(tiles),
+    options: Face.all.map(face => @clues.options(face)),
+  }
+
+  lowest = search.best(seams.size * tiles.side).mismatch
+  limit = highest_as_good(lowest, @clues.tolerance_percent)
+  @ballots.push(Ballot { mismatches: search.mismatches, lowest, limit })
+}
+
+pub fn Survey.ask(self) -> Findings fails Problem {
+  if @ballots.is_empty() { fail Problem.empty_survey }
+
+  options = Face.all.map(face => @clues.options(face))
+  everyone = @ballots.map(ballot => Backer { ballot, mismatch: 0 })
+  var choices = [Choice { tile: 0, orientation: :upright }; 6]
+  var leader = Leader { choices, support: (0, 0) }
+  find_leader(options, edit choices, 0, 0, everyone, edit leader)
+  Findings {
+    best: arranged(leader.choices),
+    backers: leader.support.0,
+    panoramas: @ballots.size,
+    dissenters: @dissenters(leader.choices),
+  }
+}
+
+fn Survey.dissenters(self, choices: [Choice; 6]) -> List<Int> {
+  var numbers = List<Int>()
+  for number, ballot in @ballots {
+    if ballot.mismatches.total(choices) > ballot.limit { numbers.push(number) }
+  }
+
+  numbers
+}
+
+// A panorama that may still back the arrangement that's being tried. `mismatch` is that of the
+// seams between the faces that have been placed.
+data Backer { ballot: read Ballot, mismatch: Int }
+
+// Returns those that are left once `face` has been placed too.
+fn still_backing(backers: [Backer], face: Size, choices: [Choice; 6]) -> List<Backer> {
+  var left = List<Backer>()
+  for backer in backers {
+    mismatch = backer.mismatch + backer.ballot.mismatches.added_by(face, choices)
+    if mismatch <= backer.ballot.limit { left.push(Backer { ballot: backer.ballot, mismatch }) }
+  }
+
+  left
+}
+
+// `support` is how many panoramas back the choices, and then in how many they have the lowest
+// mismatch.
+data Leader { choices: [Choice; 6], support: (Int, Int) }
+
+// Goes through the options as `Search.improve` does, but for all the panoramas at once. Each drops
+// out where its own search would, so this is no more work than searching them one by one. Support
+// only falls as faces are placed, so a start that can't beat the leader is dropped. A tie goes to
+// the one that's tried first, which depends only on the clues.
+fn find_leader(
+  options: [List<Choice>],
+  edit choices: [Choice; 6],
+  placed: Size,
+  used: Int,
+  backers: [Backer],
+  edit leader: Leader,
+) {
+  require placed < 6
+  decreases 6 - placed
+
+  for option in options[placed] {
+    choices[placed] = option
+    bit = 1 << option.tile
+    if used & bit != 0 { continue }
+    left = still_backing(backers, placed, choices)
+    support: (Int, Int) = (left.size, left.count(each => each.mismatch <= each.ballot.lowest))
+    if support <= leader.support { continue }
+    if placed == 5 {
+      leader = Leader { choices, support }
+    } else {
+      find_leader(options, edit choices, placed + 1, used | bit, left, edit leader)
+    }
+  }
+}
