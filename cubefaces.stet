@@ -38,6 +38,7 @@ pub type Problem = problem.Problem
 pub type Survey = inference.Survey
 pub type Tile = arrangement.Tile
 pub type Tiles = tiles.Tiles
+pub type Verdict = inference.Verdict
 
 // These are only for claims.
 pub type Point = geometry.Point

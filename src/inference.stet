@@ -80,8 +80,12 @@ pub fn Ambiguity.uncertain_tiles(self) -> List<Int> {
     result.has(tile) == (0 <= tile < @candidates.size and @candidates[tile].size > 1)
   }
 
+  tiles_in_doubt(@candidates)
+}
+
+fn tiles_in_doubt(candidates: [List<Placement>]) -> List<Int> {
   var uncertain = List<Int>()
-  for tile, placements in @candidates {
+  for tile, placements in candidates {
     if placements.size > 1 { uncertain.push(tile) }
   }
 
@@ -331,7 +335,7 @@ fn Search.count(
   }
 }
 
-// The arrangements that are as good as the best. `seen` is by tile, face and orientation.
+// The arrangements that have been counted. `seen` is by tile, face and orientation.
 data Tally {
   count: Int = 0,
   seen: [[[Bool; 8]; 6]; 6] = [[[false; 8]; 6]; 6],

@@ -14,6 +14,7 @@ pub type Problem =
   | border_too_wide(border: Size, widest: Size)
   | front_is_top
   | empty_survey
+  | lead_below_one(lead: Int)
 
 pub Problem is Shown {
   fn text(self) -> Text {
@@ -37,6 +38,7 @@ pub Problem is Shown {
       :border_too_wide(border, widest) => "a border here can be up to {widest} pixels, not {border}"
       :front_is_top => "the front and the top can't be the same tile"
       :empty_survey => "the survey has no panoramas yet"
+      :lead_below_one(lead) => "a lead has to be at least 1, not {lead}"
     }
   }
 }

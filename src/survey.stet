@@ -9,12 +9,23 @@ pub type Survey { clues: Clues, ballots: List<Ballot> }
 // may be millions of those, so they aren't listed.
 data Ballot { mismatches: Mismatches, lowest: Int, limit: Int }
 
+pub type Verdict =
+  | found      // More than half back the best guess, and it's the only contender.
+  | ambiguous  // More than half back the best guess, but there are other contenders.
+  | split      // Nothing is backed by more than half, as when two drones are mixed.
+
 pub data Findings {
-  best: Arrangement,      // The best guess, which has the most backers.
-  backers: Int,           // How many panoramas back it.
-  panoramas: Int,         // How many there are in all.
-  dissenters: List<Int>,  // The numbers of those that don't back it, in rising order.
+  verdict: Verdict,
+  best: Arrangement,                  // The best guess, which has the most backers.
+  backers: Int,                       // How many panoramas back it.
+  panoramas: Int,                     // How many there are in all.
+  dissenters: List<Int>,              // The numbers of those that don't back it, in rising order.
+  count: Int,                         // How many contenders there are.
+  candidates: List<List<Placement>>,  // For each tile, the placements that it has in any of them.
 }
+
+// Returns the tiles whose face or orientation is in doubt.
+pub fn Findings.uncertain_tiles(self) -> List<Int> { tiles_in_doubt(@candidates) }
 
 // The clues apply to every panorama that's added.
 pub fn Survey.new(clues: Clues) -> Survey fails Problem {
@@ -34,20 +45,32 @@ pub fn Survey.add(edit self, tiles: Tiles) {
   @ballots.push(Ballot { mismatches: search.mismatches, lowest, limit })
 }
 
-pub fn Survey.ask(self) -> Findings fails Problem {
+// A contender is an arrangement that the clues allow, and that trails the most backers by less than
+// `lead`. Each call searches all the panoramas again.
+pub fn Survey.ask(self, lead: Int = 1) -> Findings fails Problem {
   if @ballots.is_empty() { fail Problem.empty_survey }
+  if lead < 1 { fail Problem.lead_below_one(lead) }
 
   options = Face.all.map(face => @clues.options(face))
   everyone = @ballots.map(ballot => Backer { ballot, mismatch: 0 })
   var choices = [Choice { tile: 0, orientation: :upright }; 6]
-  var leader = Leader { choices, support: (0, 0) }
+  var leader = Leader { choices, support: (0, 0) }, contenders = Tally {}
   find_leader(options, edit choices, 0, 0, everyone, edit leader)
+  most = leader.support.0
+  count_backed(options, edit choices, 0, 0, everyone, most - lead + 1, edit contenders)
   Findings {
+    verdict: verdict_for(most, @ballots.size, contenders.count),
     best: arranged(leader.choices),
-    backers: leader.support.0,
+    backers: most,
     panoramas: @ballots.size,
     dissenters: @dissenters(leader.choices),
+    count: contenders.count,
+    candidates: contenders.candidates(),
   }
+}
+
+fn verdict_for(backers: Int, panoramas: Int, contenders: Int) -> Verdict {
+  if 2 * backers <= panoramas { :split } else if contenders == 1 { :found } else { :ambiguous }
 }
 
 fn Survey.dissenters(self, choices: [Choice; 6]) -> List<Int> {
@@ -104,6 +127,34 @@ fn find_leader(
       leader = Leader { choices, support }
     } else {
       find_leader(options, edit choices, placed + 1, used | bit, left, edit leader)
+    }
+  }
+}
+
+// Goes through the options as `find_leader` does, and counts each arrangement that has at least
+// `fewest` backers. If that's 0 or less, it goes on where no panorama is left.
+fn count_backed(
+  options: [List<Choice>],
+  edit choices: [Choice; 6],
+  placed: Size,
+  used: Int,
+  backers: [Backer],
+  fewest: Int,
+  edit tally: Tally,
+) {
+  require placed < 6
+  decreases 6 - placed
+
+  for option in options[placed] {
+    choices[placed] = option
+    bit = 1 << option.tile
+    if used & bit != 0 { continue }
+    left = still_backing(backers, placed, choices)
+    if left.size < fewest { continue }
+    if placed == 5 {
+      tally.add(choices)
+    } else {
+      count_backed(options, edit choices, placed + 1, used | bit, left, fewest, edit tally)
     }
   }
 }

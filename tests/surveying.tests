@@ -1,6 +1,8 @@
 // Surveys small panoramas whose answers were worked out by hand.
 
-import cubefaces { Arrangement, Clues, Image, Survey, Tiles }
+import cubefaces {
+  Arrangement, Clues, Face, Findings, Image, Orientation, Placement, Survey, Tiles,
+}
 import ./pictures { painted }
 
 // Each is a horizontal strip of 12 by 2 pixels.
@@ -36,13 +38,63 @@ fn surveyed(scenes: [Scene]) -> Survey {
   survey
 }
 
-test "a dissenter is outvoted, and named" {
-  findings = surveyed([:clear, :top_turned, :clear]).ask()
-  expect findings.best == plain() and findings.backers == 2 and findings.panoramas == 3
-  expect findings.dissenters == [1]
+fn turns_of(face: Face) -> List<Placement> {
+  Orientation.all[..4].map(orientation => Placement { face, orientation })
+}
 
-  reordered = surveyed([:top_turned, :clear, :clear]).ask()
-  expect reordered == cubefaces.Findings { ..findings, dissenters: [0] }
+fn plain_is_found(backers: Int, dissenters: [Int]) -> Findings {
+  Findings {
+    verdict: :found,
+    best: plain(),
+    backers,
+    panoramas: backers + dissenters.size,
+    dissenters,
+    count: 1,
+    candidates: plain().placements.map(each => [each]),
+  }
+}
+
+fn is_plain_or_turned(findings: Findings) -> Bool {
+  var candidates: List<List<Placement>> = plain().placements.map(each => [each])
+  candidates[2].push(turned().placements[2])
+  findings.count == 2 and findings.candidates == candidates and findings.uncertain_tiles() == [2]
+}
+
+test "two doubts settle each other" {
+  var survey = surveyed([:blank_sky])
+  doubt = survey.ask()
+  expect doubt.verdict == :ambiguous and doubt.count == 4
+  expect doubt.uncertain_tiles() == [2] and doubt.candidates[2] == turns_of(:top)
+
+  add_strip(edit survey, Scene.blank_ground.strip())
+  expect survey.ask() == plain_is_found(2, [])
+  expect survey.ask().uncertain_tiles().is_empty()
+}
+
+test "a larger lead lets in arrangements with fewer backers" {
+  findings = surveyed([:blank_sky, :blank_ground]).ask(lead: 2)
+  expect findings.verdict == :ambiguous and findings.best == plain() and findings.count == 7
+  expect findings.uncertain_tiles() == [2, 3]
+  expect findings.candidates[2] == turns_of(:top) and findings.candidates[3] == turns_of(:bottom)
+}
+
+test "a lead above the most backers lets in all that the clues allow" {
+  findings = surveyed([:blank_sky, :blank_ground]).ask(lead: each(3, Int.max_value()))
+  expect findings.verdict == :ambiguous and findings.best == plain() and findings.count == 98_304
+  expect findings.uncertain_tiles() == [0, 1, 2, 3, 4, 5]
+  expect findings.candidates.map(each => each.size) == [16, 16, 4, 16, 4, 16]
+}
+
+test "a dissenter is outvoted, and named" {
+  dissenter = each(0, 1)
+  var scenes: List<Scene> = [:clear, :clear]
+  scenes.insert(dissenter, :top_turned)
+  survey = surveyed(scenes)
+  expect survey.ask() == plain_is_found(2, [dissenter])
+
+  close = survey.ask(lead: 2)
+  expect close.verdict == :ambiguous and is_plain_or_turned(close)
+  expect close.best == plain() and close.backers == 2 and close.dissenters == [dissenter]
 }
 
 test "a large, deep picture has no more say than a small one" {
@@ -51,11 +103,14 @@ test "a large, deep picture has no more say than a small one" {
   var survey = surveyed([:clear])
   add_strip(edit survey, large)
   add_strip(edit survey, Scene.clear.strip())
-  expect survey.ask() == surveyed([:clear, :top_turned, :clear]).ask()
+  for lead in [1, 2] {
+    expect survey.ask(lead) == surveyed([:clear, :top_turned, :clear]).ask(lead)
+  }
 }
 
-test "two drones tie, and the order of adding doesn't choose between them" {
+test "two drones split a survey, and the order of adding doesn't choose between them" {
   findings = surveyed([:clear, :clear, :top_turned, :top_turned]).ask()
+  expect findings.verdict == :split and is_plain_or_turned(findings)
   expect findings.backers == 2 and findings.panoramas == 4
   expect [(plain(), [2, 3]), (turned(), [0, 1])].any(
     ((best, dissenters)) => findings.best == best and findings.dissenters == dissenters
@@ -64,14 +119,32 @@ test "two drones tie, and the order of adding doesn't choose between them" {
   expect surveyed([:top_turned, :top_turned, :clear, :clear]).ask().best == findings.best
 }
 
+test "blank panoramas back everything" {
+  expect surveyed([Scene.clear] + List.filled(20, Scene.black)).ask() == plain_is_found(21, [])
+
+  findings = surveyed([:clear, :top_turned, :black]).ask()
+  expect findings.verdict == :ambiguous and is_plain_or_turned(findings)
+  expect findings.backers == 2 and findings.panoramas == 3
+}
+
 test "among equals, the best guess has the lowest mismatch most often" {
   scenes: [Scene; 2] = each([:blank_sky, :faint_sky], [:faint_sky, :blank_sky])
   findings = surveyed(scenes).ask()
+  expect findings.verdict == :ambiguous and findings.count == 4
+  expect findings.uncertain_tiles() == [2] and findings.candidates[2] == turns_of(:top)
   expect findings.best == plain() and findings.backers == 2 and findings.panoramas == 2
   expect findings.dissenters.is_empty()
 }
 
-test "a front that's the top is refused, and so is asking an empty survey" {
+test "a front that's the top is refused, and so are an empty survey and a lead below 1" {
   expect Survey(Clues { front: 2, top: 2 }) fails :front_is_top
-  expect Survey(clues).ask() fails :empty_survey
+
+  var survey = Survey(clues)
+  expect survey.ask() fails :empty_survey
+  expect survey.ask(lead: 0) fails :empty_survey
+
+  add_strip(edit survey, Scene.clear.strip())
+  expect survey.ask(lead: 0) fails :lead_below_one(0)
+  expect survey.ask(lead: Int.min_value()) fails :lead_below_one(_)
+  expect survey.ask(lead: 1) == plain_is_found(1, [])
 }
