@@ -1,6 +1,6 @@
-// Compares inference with trying every arrangement, on tiny tiles where ties are common.
+// Compares inference and surveys with trying everything, on tiny tiles where ties are common.
 
-import cubefaces { Arrangement, Clues, Face, Image, Orientation, Placement, Tiles, infer }
+import cubefaces { Arrangement, Clues, Face, Image, Orientation, Placement, Survey, Tiles, infer }
 import random
 import ./pictures { painted, plainly_oriented }
 import ./space { contacts }
@@ -111,4 +111,142 @@ test "with mirrors mixed, the result is that of trying everything" {
   }
 
   check(2, 256, clues, Orientation.all)
+}
+
+// Returns panoramas that are mostly touched-up copies of one, so that they partly agree.
+fn any_batch(edit rng: random.Rng, count: Size) -> List<List<Image>> {
+  levels = [2, 5, 256][rng.below(3)]
+  usual = List.filled_by(24, _ => u8(rng.below(levels)))
+  List.filled_by(count, _ => {
+    var pixels = copy usual
+    for _ in 0..[0, 2, 4, 24][rng.below(4)] { pixels[rng.below(24)] = u8(rng.below(levels)) }
+    pixels.chunks(4).map(tile => Image(:gray8, 2, 2, tile))
+  })
+}
+
+fn surveyed(batch: [List<Image>], clues: Clues) -> Survey {
+  var survey = Survey(clues)
+  for images in batch { survey.add(Tiles.from_images(images)) }
+  survey
+}
+
+// Which panoramas back an arrangement, and in how many it has the lowest mismatch.
+data Votes { backers: List<Int> = [], lowest_in: Int = 0 }
+
+fn check_survey(batch: [List<Image>], clues: Clues, allowed: [Orientation], leads: [Int]) {
+  trials = batch.map(images => every_trial(images, clues, allowed))
+  var votes = List.filled(trials[0].size, Votes {})
+  for number, own in trials {
+    lowest = own.map(trial => trial.mismatch).min() else panic("no trials")
+    for i, trial in own {
+      excess = trial.mismatch - lowest
+      if excess <= lowest * clues.tolerance_percent / 100 { votes[i].backers.push(number) }
+      if excess == 0 { votes[i].lowest_in += 1 }
+    }
+  }
+
+  arrangements = trials[0].map(trial => arrangement_of(trial))
+  most = votes.map(each => each.backers.size).max() else panic("no trials")
+  survey = surveyed(batch, clues)
+  for lead in leads {
+    findings = survey.ask(lead)
+    guess = votes[arrangements.find(findings.best) else panic("the clues rule out the best guess")]
+    expect guess.backers.size == most and findings.backers == most
+    expect votes.all(each => each.backers.size < most or each.lowest_in <= guess.lowest_in)
+    expect findings.panoramas == batch.size
+    expect findings.dissenters
+      == List.filled_by(batch.size, number => number).filter(each => not guess.backers.has(each))
+
+    var contenders = List<Arrangement>()
+    for i, arrangement in arrangements {
+      if most - votes[i].backers.size < lead { contenders.push(arrangement) }
+    }
+
+    expect findings.count == contenders.size
+    for tile in 0..6 {
+      placements = Set.of(contenders.map(each => each.placements[tile]))
+      expect Set.of(findings.candidates[tile]) == placements
+      expect findings.candidates[tile].size == placements.size
+      expect findings.uncertain_tiles().has(tile) == (placements.size > 1)
+    }
+
+    has_majority = most > batch.size - most
+    expect (findings.verdict == :split) == not has_majority
+    expect (findings.verdict == :found) == (has_majority and contenders == [findings.best])
+  }
+}
+
+test "a survey's findings are those of trying everything" (seed: u64) {
+  set_time_limit(120s)
+  var rng = random.new(seed)
+  front = rng.below(6)
+  clues = Clues {
+    front,
+    top: (front + 1 + rng.below(5)) % 6,
+    front_orientation: Orientation.all[rng.below(4)],
+    top_orientation: Orientation.all[rng.below(4)],
+    tolerance_percent: [u16(0), 0, 10, 40][rng.below(4)],
+  }
+
+  count = 1 + rng.below(5)
+  check_survey(any_batch(edit rng, count), clues, Orientation.all[..4], [1, 2, 3, 6])
+}
+
+test "with mirrors mixed, a survey's findings are those of trying everything" {
+  set_time_limit(120s)
+  var rng = random.new(3)
+  clues = Clues { front: 2, top: 0, front_orientation: :turned_180, top_orientation: :mirrored_270 }
+  check_survey(any_batch(edit rng, 3), clues, Orientation.all, [1, 2, 4])
+}
+
+fn any_clues(edit rng: random.Rng, front: Orientation?, top: Orientation?) -> Clues {
+  tile = rng.below(6)
+  Clues {
+    front: tile,
+    top: (tile + 1 + rng.below(5)) % 6,
+    front_orientation: front,
+    top_orientation: top,
+    may_mix_mirrors: rng.below(4) == 0,
+    tolerance_percent: [u16(0), 0, 10, 40][rng.below(4)],
+  }
+}
+
+test "the order of adding changes only the dissenters' numbers" (
+  seed: u64,
+  front: Orientation?,
+  top: Orientation?,
+) {
+  set_time_limit(120s)
+  var rng = random.new(seed)
+  clues = any_clues(edit rng, front, top)
+  (count, lead) = (2 + rng.below(4), 1 + rng.below(2))
+  batch = any_batch(edit rng, count)
+  var order = List.filled_by(count, number => number)
+  rng.shuffle(edit order)
+
+  shuffled = surveyed(order.map(number => batch[number]), clues).ask(lead)
+  dissenters = shuffled.dissenters.map(number => order[number]).sorted()
+  expect surveyed(batch, clues).ask(lead) == cubefaces.Findings { ..shuffled, dissenters }
+}
+
+test "a survey of one panorama says what inference does" (
+  seed: u64,
+  front: Orientation?,
+  top: Orientation?,
+) {
+  set_time_limit(120s)
+  var rng = random.new(seed)
+  clues = any_clues(edit rng, front, top)
+  batch = any_batch(edit rng, 1)
+  findings = surveyed(batch, clues).ask()
+  match infer(Tiles.from_images(batch[0]), clues) {
+    :found(only) => {
+      expect findings.verdict == :found and findings.best == only and findings.count == 1
+      for tile, placement in only.placements { expect findings.candidates[tile] == [placement] }
+    }
+    :ambiguous(doubt) => {
+      expect findings.verdict == :ambiguous and findings.count == doubt.count
+      expect findings.candidates == doubt.candidates
+    }
+  }
 }
