@@ -1,7 +1,7 @@
 // Converts large panoramas in a built program, on real threads and vector instructions.
 
-import cubefaces { Clues, Cube, Format, Image, Layout, Tiles }
-import ./landscape { painted_strip }
+import cubefaces { Clues, Cube, Format, Image, Layout, Survey, Tiles }
+import ./landscape { Sky, painted_strip }
 
 fn pattern(format: Format, width: Size, height: Size) -> Image {
   count = width * height * format.pixel_size
@@ -63,6 +63,33 @@ fn check_inference(format: Format, side: Size) {
   if found != :found(drone.arrangement) { panic("a {format.name} strip wasn't put right") }
 }
 
+// Only the cloudy one can settle the top's turn, and the last is from another drone.
+fn check_survey(may_mix_mirrors: Bool) {
+  drone = Layout.parse("back:turned_180 bottom:turned_90 front left:turned_270 top:turned_90 right")
+  other = Layout.parse("right left front back top bottom")
+  var survey = Survey(Clues { front: 2, top: 4, may_mix_mirrors })
+  add_landscape(edit survey, :rgb8, 4096, :blank, drone)
+  if survey.ask().uncertain_tiles() != [4] { panic("a blank sky didn't leave the top in doubt") }
+
+  add_landscape(edit survey, :rgb16, 700, :cloudy, drone)
+  add_landscape(edit survey, :gray8, 1001, :cloudy, other)
+  findings = survey.ask()
+  if findings.verdict != :found
+      or findings.best != drone.arrangement
+      or findings.dissenters != [2] {
+    panic("a survey didn't find its drone")
+  }
+
+  allowed = 24 * 4 * (if may_mix_mirrors { 8 } else { 4 }).pow(5)
+  if survey.ask(lead: 3).count != allowed { panic("a large lead left out some arrangements") }
+}
+
+fn add_landscape(edit survey: Survey, format: Format, side: Size, sky: Sky, drone: Layout) {
+  upright = painted_strip(format, side, sky)
+  strip = Cube.from_sheet(upright, cubefaces.horizontal_strip).to_sheet(drone)
+  survey.add(Tiles.from_sheet(strip, drone.grid))
+}
+
 fn main() {
   for format in Format.all { check(format, 1001) }
   check(:rgb8, 4096)
@@ -70,4 +97,5 @@ fn main() {
   check_empty_cells(:rgb8, 4096)
   check_inference(:rgb8, 1400)
   check_inference(:rgb16, 700)
+  for may_mix_mirrors in [false, true] { check_survey(may_mix_mirrors) }
 }

@@ -1,0 +1,48 @@
+// Times a survey of a day's 370 panoramas, against inferring each. They're painted beforehand.
+
+import cubefaces { Clues, Cube, Image, Layout, Survey, Tiles }
+import ./landscape { Sky, painted_strip }
+
+const batch_size = 370
+
+fn compare(name: Str, strips: [Image], may_mix_mirrors: Bool, lead: Int) {
+  clues = Clues { front: 2, top: 4, may_mix_mirrors }
+  tiles = strips.map(strip => Tiles.from_sheet(strip, cubefaces.horizontal_strip.grid))
+  start = Clock.monotonic()
+  var ambiguous = 0
+  for number in 0..batch_size {
+    if cubefaces.infer(tiles[number % tiles.size], clues) is :ambiguous(_) { ambiguous += 1 }
+  }
+
+  inferred = Clock.monotonic()
+  var survey = Survey(clues)
+  for number in 0..batch_size { survey.add(tiles[number % tiles.size]) }
+  added = Clock.monotonic()
+  findings = survey.ask(lead)
+  asked = Clock.monotonic()
+  Console.print(
+    "{name}, {if may_mix_mirrors { "mirrors" } else { "no mirrors" }}, lead {lead}: "
+      + "infer {(inferred - start).ms()} ms ({ambiguous} ambiguous), "
+      + "add {(added - inferred).ms()} ms, ask {(asked - added).ms()} ms "
+      + "({findings.verdict.name}, {findings.count})"
+  )
+}
+
+fn from_drone(side: Size, sky: Sky) -> Image {
+  drone = Layout.parse("back:turned_180 bottom:turned_90 front left:turned_270 top:turned_90 right")
+  Cube.from_sheet(painted_strip(:rgb8, side, sky), cubefaces.horizontal_strip).to_sheet(drone)
+}
+
+fn main() {
+  for side in [32, 512, 4096] {
+    strips = [from_drone(side, :cloudy), from_drone(side, :blank)]
+    for may_mix_mirrors in [false, true] {
+      for lead in [1, 1000] { compare("side {side}", strips, may_mix_mirrors, lead) }
+    }
+  }
+
+  // Nothing can be ruled out in fog.
+  for may_mix_mirrors in [false, true] {
+    compare("fog", [Image.blank(:rgb8, 6 * 32, 32)], may_mix_mirrors, 1)
+  }
+}
