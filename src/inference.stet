@@ -121,14 +121,11 @@ pub fn infer(tiles: Tiles, clues: Clues) -> Inference fails Problem {
   claim if succeeds { result.is_right(tiles, clues) }
 
   if clues.front == clues.top { fail Problem.front_is_top }
-  search = Search {
-    mismatches: Mismatches.of(tiles),
-    options: Face.all.map(face => clues.options(face)),
-  }
+  search = Search { mismatches: Mismatches.of(tiles), options: Options.of(clues) }
 
   // Rivals can only be counted once the best is known, so the first passes just find that.
   prove search.is_for(tiles, clues)
-  proof has_a_solution(search, tiles, clues)
+  proof has_a_solution(search.options, clues)
   solution = search.best(seams.size * tiles.side)
   limit = highest_as_good(solution.mismatch, clues.tolerance_percent)
   tally = search.tally(limit)
@@ -207,8 +204,17 @@ fn Clues.orientations(self, face: Face) -> List<Orientation> {
   Orientation.all.filter(each => not each.is_mirrored)
 }
 
-// `options` has a list for each face, in the order of `Face.all`.
-data Search { mismatches: Mismatches, options: List<List<Choice>> }
+// What the clues allow. There's a list for each face, in the order of `Face.all`.
+data Options { by_face: List<List<Choice>> }
+
+fn Options.of(clues: Clues) -> Options {
+  proved require clues.front != clues.top
+  claim result.are_for(clues)
+
+  Options { by_face: Face.all.map(face => clues.options(face)) }
+}
+
+data Search { mismatches: Mismatches, options: Options }
 
 data Solution { choices: [Choice; 6], mismatch: Int }
 
@@ -218,11 +224,11 @@ const max_total = 12 * max_mismatch
 // Returns the first solution with the lowest mismatch. A low limit drops nearly every start at
 // once, so it begins with a hopeful one, and doubles that until something fits.
 fn Search.best(self, hoped_for: Int) -> Solution {
-  proved require @is_valid(), 0 < hoped_for <= max_total
-  proved require any choices: [Choice; 6] { @is_start(choices, 6) }
+  proved require @options.are_valid(), 0 < hoped_for <= max_total
+  proved require any choices: [Choice; 6] { @options.is_start(choices, 6) }
   claim @is_solution(result)
   claim every other: [Choice; 6] {
-    if @is_start(other, 6) { result.mismatch <= @total(other) }
+    if @options.is_start(other, 6) { result.mismatch <= @total(other) }
   }
 
   var choices = [Choice { tile: 0, orientation: :upright }; 6], limit = hoped_for
@@ -256,18 +262,19 @@ fn Search.improve(
   claim continues(choices, start, placed)
   claim best == old best or (@is_solution(best) and best.mismatch < old best.mismatch)
   claim every other: [Choice; 6] {
-    if @completes(other, start, placed) { best.mismatch <= @total(other) }
+    if @options.completes(other, start, placed) { best.mismatch <= @total(other) }
   }
 
-  for i, option in @options[placed] {
+  for i, option in @options.by_face[placed] {
     // Nothing that's been tried or dropped beats the best, which is real if it has changed.
     invariant best == old best or (@is_solution(best) and best.mismatch < old best.mismatch)
     invariant every other: [Choice; 6] {
-      if @is_tried(other, start, placed, i) { best.mismatch <= @total(other) }
+      if @options.is_tried(other, start, placed, i) { best.mismatch <= @total(other) }
     }
 
     choices[placed] = option
-    proof tries_option(self, start, choices, placed, used, mismatch, i)
+    proof takes_option(@options, start, choices, placed, used, i)
+    proof adds_mismatch(self, start, choices, placed)
     bit = 1 << option.tile
     if used & bit != 0 { continue }
     total = mismatch + @mismatches.added_by(placed, choices)
@@ -282,7 +289,7 @@ fn Search.improve(
 
 // Counts each arrangement whose mismatch is within the limit.
 fn Search.tally(self, limit: Int) -> Tally {
-  proved require @is_valid()
+  proved require @options.are_valid()
   claim @is_tallied(result, limit)
 
   var choices = [Choice { tile: 0, orientation: :upright }; 6], tally = Tally {}
@@ -303,7 +310,7 @@ fn Search.count(
   require placed < 6
   proved require @is_under_way(choices, placed, used, mismatch), tally.is_valid()
   proved require every other: [Choice; 6] {
-    if tally.has(other) { not @completes(other, choices, placed) }
+    if tally.has(other) { not @options.completes(other, choices, placed) }
   }
 
   decreases 6 - placed
@@ -311,18 +318,20 @@ fn Search.count(
   claim continues(choices, start, placed) and tally.is_valid()
   claim every other: [Choice; 6] {
     tally.has(other)
-      == ((old tally).has(other) or (@completes(other, start, placed) and @total(other) <= limit))
+      == ((old tally).has(other)
+        or (@options.completes(other, start, placed) and @total(other) <= limit))
   }
 
-  for i, option in @options[placed] {
+  for i, option in @options.by_face[placed] {
     invariant every other: [Choice; 6] {
       tally.has(other)
         == ((old tally).has(other)
-          or (@is_tried(other, start, placed, i) and @total(other) <= limit))
+          or (@options.is_tried(other, start, placed, i) and @total(other) <= limit))
     }
 
     choices[placed] = option
-    proof tries_option(self, start, choices, placed, used, mismatch, i)
+    proof takes_option(@options, start, choices, placed, used, i)
+    proof adds_mismatch(self, start, choices, placed)
     bit = 1 << option.tile
     if used & bit != 0 { continue }
     total = mismatch + @mismatches.added_by(placed, choices)

@@ -4,6 +4,7 @@ part of inference
 
 // Panoramas that were all stored the same way. It doesn't borrow or copy their pictures.
 pub type Survey { clues: Clues, ballots: List<Ballot> }
+  claim @clues.front != @clues.top
 
 // All that's kept of a panorama. It backs each arrangement whose mismatch is within `limit`. There
 // may be millions of those, so they aren't listed.
@@ -35,11 +36,7 @@ pub fn Survey.new(clues: Clues) -> Survey fails Problem {
 
 // Panoramas are numbered from 0, in the order that they're added.
 pub fn Survey.add(edit self, tiles: Tiles) {
-  search = Search {
-    mismatches: Mismatches.of(tiles),
-    options: Face.all.map(face => @clues.options(face)),
-  }
-
+  search = Search { mismatches: Mismatches.of(tiles), options: Options.of(@clues) }
   lowest = search.best(seams.size * tiles.side).mismatch
   limit = highest_as_good(lowest, @clues.tolerance_percent)
   @ballots.push(Ballot { mismatches: search.mismatches, lowest, limit })
@@ -51,7 +48,7 @@ pub fn Survey.ask(self, lead: Int = 1) -> Findings fails Problem {
   if @ballots.is_empty() { fail Problem.empty_survey }
   if lead < 1 { fail Problem.lead_below_one(lead) }
 
-  options = Face.all.map(face => @clues.options(face))
+  options = Options.of(@clues)
   everyone = @ballots.map(ballot => Backer { ballot, mismatch: 0 })
   var choices = [Choice { tile: 0, orientation: :upright }; 6]
   var leader = Leader { choices, support: (0, 0) }, contenders = Tally {}
@@ -106,7 +103,7 @@ data Leader { choices: [Choice; 6], support: (Int, Int) }
 // only falls as faces are placed, so a start that can't beat the leader is dropped. A tie goes to
 // the one that's tried first, which depends only on the clues.
 fn find_leader(
-  options: [List<Choice>],
+  options: Options,
   edit choices: [Choice; 6],
   placed: Size,
   used: Int,
@@ -116,7 +113,7 @@ fn find_leader(
   require placed < 6
   decreases 6 - placed
 
-  for option in options[placed] {
+  for option in options.by_face[placed] {
     choices[placed] = option
     bit = 1 << option.tile
     if used & bit != 0 { continue }
@@ -134,7 +131,7 @@ fn find_leader(
 // Goes through the options as `find_leader` does, and counts each arrangement that has at least
 // `fewest` backers. If that's 0 or less, it goes on where no panorama is left.
 fn count_backed(
-  options: [List<Choice>],
+  options: Options,
   edit choices: [Choice; 6],
   placed: Size,
   used: Int,
@@ -145,7 +142,7 @@ fn count_backed(
   require placed < 6
   decreases 6 - placed
 
-  for option in options[placed] {
+  for option in options.by_face[placed] {
     choices[placed] = option
     bit = 1 << option.tile
     if used & bit != 0 { continue }

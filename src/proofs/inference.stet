@@ -25,14 +25,16 @@ spec fn Clues.are_options(self, face: Face, options: [Choice]) -> Bool {
   }
 }
 
-spec fn Search.is_valid(self) -> Bool {
-  @options.size == 6 and every options in @options { are_distinct(options) }
+spec fn Options.are_valid(self) -> Bool {
+  @by_face.size == 6 and every options in @by_face { are_distinct(options) }
+}
+
+spec fn Options.are_for(self, clues: Clues) -> Bool {
+  @are_valid() and every face in 0..6 { clues.are_options(Face.all[face], @by_face[face]) }
 }
 
 spec fn Search.is_for(self, tiles: Tiles, clues: Clues) -> Bool {
-  @mismatches.are_of(tiles)
-    and @is_valid()
-    and every face in 0..6 { clues.are_options(Face.all[face], @options[face]) }
+  @mismatches.are_of(tiles) and @options.are_for(clues)
 }
 
 spec fn Search.total(self, choices: [Choice; 6]) -> Int { @mismatches.among(choices, 6) }
@@ -44,26 +46,26 @@ spec fn has_distinct_tiles(choices: [Choice; 6], placed: Int) -> Bool {
 }
 
 // Whether the first `placed` choices are allowed, and are of different tiles.
-spec fn Search.is_start(self, choices: [Choice; 6], placed: Int) -> Bool {
-  @options.size == 6
+spec fn Options.is_start(self, choices: [Choice; 6], placed: Int) -> Bool {
+  @by_face.size == 6
     and has_distinct_tiles(choices, placed)
-    and every face in 0..placed { @options[face].has(choices[face]) }
+    and every face in 0..placed { @by_face[face].has(choices[face]) }
 }
 
 spec fn Search.is_solution(self, solution: Solution) -> Bool {
-  @is_start(solution.choices, 6) and solution.mismatch == @total(solution.choices)
+  @options.is_start(solution.choices, 6) and solution.mismatch == @total(solution.choices)
 }
 
 spec fn continues(whole: [Choice; 6], start: [Choice; 6], placed: Int) -> Bool {
   placed <= 6 and every face in 0..placed { whole[face] == start[face] }
 }
 
-spec fn Search.completes(self, whole: [Choice; 6], start: [Choice; 6], placed: Int) -> Bool {
+spec fn Options.completes(self, whole: [Choice; 6], start: [Choice; 6], placed: Int) -> Bool {
   @is_start(whole, 6) and continues(whole, start, placed)
 }
 
 // Whether it completes a start by way of one of the first `count` options for the next face.
-spec fn Search.is_tried(
+spec fn Options.is_tried(
   self,
   whole: [Choice; 6],
   start: [Choice; 6],
@@ -72,13 +74,17 @@ spec fn Search.is_tried(
 ) -> Bool {
   0 <= placed < 6
     and @completes(whole, start, placed)
-    and any i in 0..min(count, @options[placed].size) { @options[placed][i] == whole[placed] }
+    and any i in 0..min(count, @by_face[placed].size) { @by_face[placed][i] == whole[placed] }
 }
 
 spec fn has_bits(used: Int, choices: [Choice; 6], placed: Int) -> Bool {
   0 <= used < 64 and placed <= 6 and every tile in 0..6 {
     (used & (1 << tile) != 0) == any face in 0..placed { choices[face].tile == tile }
   }
+}
+
+spec fn Options.is_under_way(self, choices: [Choice; 6], placed: Int, used: Int) -> Bool {
+  @are_valid() and @is_start(choices, placed) and has_bits(used, choices, placed)
 }
 
 spec fn Search.is_under_way(
@@ -88,52 +94,54 @@ spec fn Search.is_under_way(
   used: Int,
   mismatch: Int,
 ) -> Bool {
-  @is_valid()
-    and @is_start(choices, placed)
-    and has_bits(used, choices, placed)
-    and mismatch == @mismatches.among(choices, placed)
+  @options.is_under_way(choices, placed, used) and mismatch == @mismatches.among(choices, placed)
 }
 
 // What follows from giving the next face its option i.
-proof fn tries_option(
-  search: Search,
+proof fn takes_option(
+  options: Options,
   start: [Choice; 6],
   choices: [Choice; 6],
   placed: Int,
   used: Int,
-  mismatch: Int,
   i: Int,
 ) {
   require 0 <= placed < 6,
-    search.is_under_way(start, placed, used, mismatch),
+    options.is_under_way(start, placed, used),
     continues(choices, start, placed)
-  require 0 <= i < search.options[placed].size, choices[placed] == search.options[placed][i]
+  require 0 <= i < options.by_face[placed].size, choices[placed] == options.by_face[placed][i]
 
   bit = 1 << choices[placed].tile
-  total = search.mismatches.among(choices, placed + 1)
-  claim search.mismatches.among(choices, placed) == mismatch
-  claim if used & bit == 0 { search.is_under_way(choices, placed + 1, used | bit, total) }
+  claim if used & bit == 0 { options.is_under_way(choices, placed + 1, used | bit) }
   claim every other: [Choice; 6] {
-    search.is_tried(other, start, placed, i + 1)
-      == (search.is_tried(other, start, placed, i) or search.completes(other, choices, placed + 1))
+    options.is_tried(other, start, placed, i + 1)
+      == (options.is_tried(other, start, placed, i)
+        or options.completes(other, choices, placed + 1))
   }
 
   claim every other: [Choice; 6] {
-    if search.completes(other, choices, placed + 1) {
+    if options.completes(other, choices, placed + 1) {
       used & bit == 0
-        and total <= search.total(other)
-        and search.completes(other, start, placed)
-        and not search.is_tried(other, start, placed, i)
+        and options.completes(other, start, placed)
+        and not options.is_tried(other, start, placed, i)
         and (placed < 5 or other == choices)
     }
   }
+}
 
-  only_grows(search.mismatches, start, choices, placed)
-  prove every other: [Choice; 6] {
-    if search.completes(other, choices, placed + 1) { total <= search.total(other) }
+// What placing the next face does to the mismatch.
+proof fn adds_mismatch(search: Search, start: [Choice; 6], choices: [Choice; 6], placed: Int) {
+  require 0 <= placed < 6, continues(choices, start, placed)
+
+  total = search.mismatches.among(choices, placed + 1)
+  claim search.mismatches.among(choices, placed) == search.mismatches.among(start, placed)
+  claim every other: [Choice; 6] {
+    if continues(other, choices, placed + 1) { total <= search.total(other) }
   } by {
     only_grows(search.mismatches, choices, other, placed + 1)
   }
+
+  only_grows(search.mismatches, start, choices, placed)
 }
 
 spec fn Tally.has(self, choices: [Choice; 6]) -> Bool { @added.has(choices) }
@@ -160,7 +168,7 @@ spec fn puts(choices: [Choice; 6], tile: Int, placement: Placement) -> Bool {
 
 spec fn Search.is_tallied(self, tally: Tally, limit: Int) -> Bool {
   tally.is_valid() and every other: [Choice; 6] {
-    tally.has(other) == (@is_start(other, 6) and @total(other) <= limit)
+    tally.has(other) == (@options.is_start(other, 6) and @total(other) <= limit)
   }
 }
 
@@ -197,33 +205,43 @@ proof fn choices_put(arrangement: Arrangement) {
   }
 }
 
-// The search and the claims agree on what's allowed, and on how well it fits.
-proof fn agrees(search: Search, tiles: Tiles, clues: Clues, arrangement: Arrangement) {
-  require search.is_for(tiles, clues)
+// The options and the claims agree on what's allowed.
+proof fn allows_alike(options: Options, clues: Clues, arrangement: Arrangement) {
+  require options.are_for(clues)
 
   choices = choices_of(arrangement)
-  claim search.is_start(choices, 6) == clues.allow(arrangement)
-  claim search.total(choices) == mismatch_of(tiles, arrangement)
+  claim options.is_start(choices, 6) == clues.allow(arrangement)
 
-  measures_arrangement(search.mismatches, tiles, arrangement)
   choices_put(arrangement)
   prove every face in 0..6 {
-    search.options[face].has(choices[face])
+    options.by_face[face].has(choices[face])
       == clues.allow_choice(Face.all[face], choices[face].tile, choices[face].orientation)
   }
 
-  if search.is_start(choices, 6) {
+  if options.is_start(choices, 6) {
     prove every tile, placement in arrangement.placements {
       clues.allow_choice(placement.face, tile, placement.orientation)
     }
   }
 }
 
+// The search and the claims agree on what's allowed, and on how well it fits.
+proof fn agrees(search: Search, tiles: Tiles, clues: Clues, arrangement: Arrangement) {
+  require search.is_for(tiles, clues)
+
+  choices = choices_of(arrangement)
+  claim search.options.is_start(choices, 6) == clues.allow(arrangement)
+  claim search.total(choices) == mismatch_of(tiles, arrangement)
+
+  measures_arrangement(search.mismatches, tiles, arrangement)
+  allows_alike(search.options, clues, arrangement)
+}
+
 // The clues always allow something, such as the other faces in the order of the tiles that are
 // left.
-proof fn has_a_solution(search: Search, tiles: Tiles, clues: Clues) {
-  require search.is_for(tiles, clues), clues.front != clues.top
-  claim any choices: [Choice; 6] { search.is_start(choices, 6) }
+proof fn has_a_solution(options: Options, clues: Clues) {
+  require options.are_for(clues), clues.front != clues.top
+  claim any choices: [Choice; 6] { options.is_start(choices, 6) }
 
   usual = clues.front_orientation else clues.top_orientation else Orientation.upright
   choices: [Choice; 6] = [
@@ -263,7 +281,7 @@ proof fn finds_the_best(
     search.is_solution(solution),
     choices_of(best) == solution.choices
   require every other: [Choice; 6] {
-    if search.is_start(other, 6) { solution.mismatch <= search.total(other) }
+    if search.options.is_start(other, 6) { solution.mismatch <= search.total(other) }
   }
 
   claim clues.is_best(tiles, best) and solution.mismatch == mismatch_of(tiles, best)
