@@ -1,6 +1,6 @@
 // Works out an unknown arrangement, by finding the one whose seams match best.
 
-part survey, proofs/inference
+part survey, proofs/inference, proofs/survey
 
 import ./arrangement { Arrangement, Placement, Tile, has_each_face_once }
 import ./faces { Face }

@@ -3,12 +3,25 @@
 part of inference
 
 // Panoramas that were all stored the same way. It doesn't borrow or copy their pictures.
-pub type Survey { clues: Clues, ballots: List<Ballot> }
+pub type Survey { pub readonly clues: Clues, ballots: List<Ballot> }
   claim @clues.front != @clues.top
+  claim every ballot in @ballots { ballot.is_for(@clues) }
 
 // All that's kept of a panorama. It backs each arrangement whose mismatch is within `limit`. There
 // may be millions of those, so they aren't listed.
-data Ballot { mismatches: Mismatches, lowest: Int, limit: Int }
+data Ballot { mismatches: Mismatches, lowest: Int, limit: Int, tiles: ProofOnly<Tiles> }
+  where lowest <= limit
+
+// The panoramas that have been added, in order. Only claims can see them.
+pub spec fn Survey.panoramas(self) -> [Tiles] { @ballots.map(ballot => ballot.tiles) }
+
+// Whether a panorama backs an arrangement: the clues allow it, and nothing that they allow fits
+// better by more than the tolerance.
+pub spec fn Clues.backs(self, tiles: Tiles, arrangement: Arrangement) -> Bool {
+  @allow(arrangement) and every other: Arrangement {
+    if @allow(other) { @is_rival(tiles, other, arrangement) }
+  }
+}
 
 pub type Verdict =
   | found      // More than half back the best guess, and it's the only contender.
@@ -30,16 +43,39 @@ pub fn Findings.uncertain_tiles(self) -> List<Int> { tiles_in_doubt(@candidates)
 
 // The clues apply to every panorama that's added.
 pub fn Survey.new(clues: Clues) -> Survey fails Problem {
+  claim succeeds == (clues.front != clues.top)
+  claim if succeeds { result.clues == clues and result.panoramas().size == 0 }
+
   if clues.front == clues.top { fail Problem.front_is_top }
   Survey { clues, ballots: [] }
 }
 
 // Panoramas are numbered from 0, in the order that they're added.
 pub fn Survey.add(edit self, tiles: Tiles) {
-  search = Search { mismatches: Mismatches.of(tiles), options: Options.of(@clues) }
-  lowest = search.best(seams.size * tiles.side).mismatch
-  limit = highest_as_good(lowest, @clues.tolerance_percent)
-  @ballots.push(Ballot { mismatches: search.mismatches, lowest, limit })
+  claim @clues == old @clues and identical(@panoramas(), (old self).panoramas() + [tiles])
+  claim terminates
+
+  @ballots.push(Ballot.of(tiles, @clues))
+}
+
+fn Ballot.of(tiles: Tiles, clues: Clues) -> Ballot {
+  proved require clues.front != clues.top
+  claim result.is_for(clues) and identical(result.tiles, tiles)
+
+  search = Search { mismatches: Mismatches.of(tiles), options: Options.of(clues) }
+  proof has_a_solution(search.options, clues)
+  solution = search.best(seams.size * tiles.side)
+  spec best = arranged(solution.choices)
+  proof finds_the_best(search, tiles, clues, solution, best)
+  ballot = Ballot {
+    mismatches: search.mismatches,
+    lowest: solution.mismatch,
+    limit: highest_as_good(solution.mismatch, clues.tolerance_percent),
+    tiles: proof_only(tiles),
+  }
+
+  proof votes_truly(ballot, clues, best)
+  ballot
 }
 
 // A contender is an arrangement that the clues allow, and that trails the most backers by less than
