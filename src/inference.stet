@@ -274,7 +274,7 @@ fn Search.improve(
 
     choices[placed] = option
     proof takes_option(@options, start, choices, placed, used, i)
-    proof adds_mismatch(self, start, choices, placed)
+    proof adds_mismatch(@mismatches, start, choices, placed)
     bit = 1 << option.tile
     if used & bit != 0 { continue }
     total = mismatch + @mismatches.added_by(placed, choices)
@@ -331,7 +331,7 @@ fn Search.count(
 
     choices[placed] = option
     proof takes_option(@options, start, choices, placed, used, i)
-    proof adds_mismatch(self, start, choices, placed)
+    proof adds_mismatch(@mismatches, start, choices, placed)
     bit = 1 << option.tile
     if used & bit != 0 { continue }
     total = mismatch + @mismatches.added_by(placed, choices)

@@ -39,7 +39,64 @@ pub data Findings {
 }
 
 // Returns the tiles whose face or orientation is in doubt.
-pub fn Findings.uncertain_tiles(self) -> List<Int> { tiles_in_doubt(@candidates) }
+pub fn Findings.uncertain_tiles(self) -> List<Int> {
+  claim every tile: Int {
+    result.has(tile) == (0 <= tile < @candidates.size and @candidates[tile].size > 1)
+  }
+
+  tiles_in_doubt(@candidates)
+}
+
+// How many panoramas back an arrangement.
+pub spec fn Survey.backers(self, arrangement: Arrangement) -> Int {
+  @panoramas().count(tiles => @clues.backs(tiles, arrangement))
+}
+
+// In how many panoramas an arrangement has the lowest mismatch, or shares it.
+pub spec fn Survey.lowest_in(self, arrangement: Arrangement) -> Int {
+  @panoramas().count(tiles => @clues.is_best(tiles, arrangement))
+}
+
+// Whether nothing has more backers, or as many and the lowest mismatch in more panoramas.
+pub spec fn Survey.is_best_guess(self, best: Arrangement) -> Bool {
+  @clues.allow(best) and every other: Arrangement {
+    if @clues.allow(other) {
+      @backers(other) < @backers(best)
+        or (@backers(other) == @backers(best) and @lowest_in(other) <= @lowest_in(best))
+    }
+  }
+}
+
+pub spec fn Survey.is_contender(self, best: Arrangement, lead: Int, other: Arrangement) -> Bool {
+  @clues.allow(other) and @backers(best) - @backers(other) < lead
+}
+
+// Whether the findings have the best guess, and say truly which panoramas back it.
+pub spec fn Findings.have_best_guess(self, survey: Survey) -> Bool {
+  panoramas = survey.panoramas()
+  survey.is_best_guess(@best)
+    and @backers == survey.backers(@best)
+    and @panoramas == panoramas.size
+    and @dissenters
+      == range_list(0, panoramas.size).filter(i => not survey.clues.backs(panoramas[i], @best))
+}
+
+// Whether the count is 1 just when the best guess is the only contender, and each tile's candidates
+// are exactly the placements that the contenders give it, each listed once.
+pub spec fn Findings.have_contenders(self, survey: Survey, lead: Int) -> Bool {
+  @count >= 1
+    and (@count > 1)
+      == (any other: Arrangement { survey.is_contender(@best, lead, other) and other != @best })
+    and @candidates.size == 6
+    and (every placements in @candidates { are_distinct(placements) })
+    and every tile in 0..6 {
+      every placement: Placement {
+        @candidates[tile].has(placement) == any other: Arrangement {
+          survey.is_contender(@best, lead, other) and other.placements[tile] == placement
+        }
+      }
+    }
+}
 
 // The clues apply to every panorama that's added.
 pub fn Survey.new(clues: Clues) -> Survey fails Problem {
@@ -81,6 +138,23 @@ fn Ballot.of(tiles: Tiles, clues: Clues) -> Ballot {
 // A contender is an arrangement that the clues allow, and that trails the most backers by less than
 // `lead`. Each call searches all the panoramas again.
 pub fn Survey.ask(self, lead: Int = 1) -> Findings fails Problem {
+  claim succeeds == (@panoramas().size > 0 and lead >= 1)
+  claim if fails problem {
+    problem == if @panoramas().size == 0 { :empty_survey } else { :lead_below_one(lead) }
+  }
+
+  claim if succeeds {
+    result.have_best_guess(self) and result.have_contenders(self, lead)
+  }
+
+  claim if succeeds {
+    has_majority = 2 * result.backers > result.panoramas
+    (result.verdict is :split) == not has_majority
+      and (result.verdict is :found) == (has_majority and result.count == 1)
+  }
+
+  claim terminates
+
   if @ballots.is_empty() { fail Problem.empty_survey }
   if lead < 1 { fail Problem.lead_below_one(lead) }
 
@@ -89,26 +163,38 @@ pub fn Survey.ask(self, lead: Int = 1) -> Findings fails Problem {
   var choices = [Choice { tile: 0, orientation: :upright }; 6]
   var leader = Leader { choices, support: (0, 0) }, contenders = Tally {}
   find_leader(options, edit choices, 0, 0, everyone, edit leader)
-  most = leader.support.0
+  proof has_a_leader(self, options, everyone, leader)
+  (best, most) = (arranged(leader.choices), leader.support.0)
+  proof guesses_best(self, options, everyone, leader, best)
   count_backed(options, edit choices, 0, 0, everyone, most - lead + 1, edit contenders)
+  proof counts_contenders(self, options, everyone, best, lead, contenders)
+  proof sees_contenders(self, options, everyone, best, lead, contenders)
   Findings {
     verdict: verdict_for(most, @ballots.size, contenders.count),
-    best: arranged(leader.choices),
+    best,
     backers: most,
     panoramas: @ballots.size,
-    dissenters: @dissenters(leader.choices),
+    dissenters: @dissenters(best),
     count: contenders.count,
     candidates: contenders.candidates(),
   }
 }
 
-fn verdict_for(backers: Int, panoramas: Int, contenders: Int) -> Verdict {
+fn verdict_for(backers: Size, panoramas: Size, contenders: Int) -> Verdict {
   if 2 * backers <= panoramas { :split } else if contenders == 1 { :found } else { :ambiguous }
 }
 
-fn Survey.dissenters(self, choices: [Choice; 6]) -> List<Int> {
+fn Survey.dissenters(self, best: Arrangement) -> List<Int> {
+  proved require @clues.allow(best)
+  spec panoramas = @panoramas()
+  claim result == range_list(0, panoramas.size).filter(i => not @clues.backs(panoramas[i], best))
+
+  choices = choices_of(best)
   var numbers = List<Int>()
   for number, ballot in @ballots {
+    invariant numbers == range_list(0, number).filter(i => not @clues.backs(panoramas[i], best))
+
+    prove ballot.is_true_of(@clues, best)
     if ballot.mismatches.total(choices) > ballot.limit { numbers.push(number) }
   }
 
@@ -121,8 +207,22 @@ data Backer { ballot: read Ballot, mismatch: Int }
 
 // Returns those that are left once `face` has been placed too.
 fn still_backing(backers: [Backer], face: Size, choices: [Choice; 6]) -> List<Backer> {
+  proved require face < 6, are_measured(backers, choices, face)
+  claim are_measured(result, choices, face + 1)
+    and every each in result { each.mismatch <= each.ballot.limit }
+  claim every whole: [Choice; 6] {
+    if continues(whole, choices, face + 1) { vote_alike(result, backers, whole) }
+  }
+
   var left = List<Backer>()
-  for backer in backers {
+  for i, backer in backers {
+    invariant are_measured(left, choices, face + 1)
+      and every each in left { each.mismatch <= each.ballot.limit }
+    invariant every whole: [Choice; 6] {
+      if continues(whole, choices, face + 1) { vote_alike(left, backers[..i], whole) }
+    }
+
+    proof adds_mismatch(backer.ballot.mismatches, choices, choices, face)
     mismatch = backer.mismatch + backer.ballot.mismatches.added_by(face, choices)
     if mismatch <= backer.ballot.limit { left.push(Backer { ballot: backer.ballot, mismatch }) }
   }
@@ -132,7 +232,7 @@ fn still_backing(backers: [Backer], face: Size, choices: [Choice; 6]) -> List<Ba
 
 // `support` is how many panoramas back the choices, and then in how many they have the lowest
 // mismatch.
-data Leader { choices: [Choice; 6], support: (Int, Int) }
+data Leader { choices: [Choice; 6], support: (Size, Size) }
 
 // Goes through the options as `Search.improve` does, but for all the panoramas at once. Each drops
 // out where its own search would, so this is no more work than searching them one by one. Support
@@ -147,14 +247,31 @@ fn find_leader(
   edit leader: Leader,
 ) {
   require placed < 6
+  proved require options.is_under_way(choices, placed, used), are_measured(backers, choices, placed)
   decreases 6 - placed
+  spec start = old choices
+  claim continues(choices, start, placed)
+  claim leader == old leader or leader.replaces(old leader, options, start, placed, backers)
+  claim every other: [Choice; 6] {
+    if options.completes(other, start, placed) { leader.holds_off(backers, other) }
+  }
 
-  for option in options.by_face[placed] {
+  for i, option in options.by_face[placed] {
+    // Nothing that's been tried or dropped beats the leader, which is real if it has changed.
+    invariant continues(choices, start, placed)
+    invariant leader == old leader or leader.replaces(old leader, options, start, placed, backers)
+    invariant every other: [Choice; 6] {
+      if options.is_tried(other, start, placed, i) { leader.holds_off(backers, other) }
+    }
+
     choices[placed] = option
+    proof takes_option(options, start, choices, placed, used, i)
+    proof stay_measured(backers, start, choices, placed)
     bit = 1 << option.tile
     if used & bit != 0 { continue }
     left = still_backing(backers, placed, choices)
-    support: (Int, Int) = (left.size, left.count(each => each.mismatch <= each.ballot.lowest))
+    support: (Size, Size) = (left.size, left.count(each => each.mismatch <= each.ballot.lowest))
+    proof bound_support(left, choices, placed + 1)
     if support <= leader.support { continue }
     if placed == 5 {
       leader = Leader { choices, support }
@@ -176,13 +293,36 @@ fn count_backed(
   edit tally: Tally,
 ) {
   require placed < 6
-  decreases 6 - placed
+  proved require options.is_under_way(choices, placed, used), are_measured(backers, choices, placed)
+  proved require tally.is_valid(),
+    every other: [Choice; 6] {
+      if tally.has(other) { not options.completes(other, choices, placed) }
+    }
 
-  for option in options.by_face[placed] {
+  decreases 6 - placed
+  spec start = old choices
+  claim continues(choices, start, placed) and tally.is_valid()
+  claim every other: [Choice; 6] {
+    tally.has(other)
+      == ((old tally).has(other)
+        or (options.completes(other, start, placed) and backing(backers, other) >= fewest))
+  }
+
+  for i, option in options.by_face[placed] {
+    invariant continues(choices, start, placed) and tally.is_valid()
+    invariant every other: [Choice; 6] {
+      tally.has(other)
+        == ((old tally).has(other)
+          or (options.is_tried(other, start, placed, i) and backing(backers, other) >= fewest))
+    }
+
     choices[placed] = option
+    proof takes_option(options, start, choices, placed, used, i)
+    proof stay_measured(backers, start, choices, placed)
     bit = 1 << option.tile
     if used & bit != 0 { continue }
     left = still_backing(backers, placed, choices)
+    proof bound_support(left, choices, placed + 1)
     if left.size < fewest { continue }
     if placed == 5 {
       tally.add(choices)

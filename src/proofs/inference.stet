@@ -130,18 +130,23 @@ proof fn takes_option(
 }
 
 // What placing the next face does to the mismatch.
-proof fn adds_mismatch(search: Search, start: [Choice; 6], choices: [Choice; 6], placed: Int) {
+proof fn adds_mismatch(
+  mismatches: Mismatches,
+  start: [Choice; 6],
+  choices: [Choice; 6],
+  placed: Int,
+) {
   require 0 <= placed < 6, continues(choices, start, placed)
 
-  total = search.mismatches.among(choices, placed + 1)
-  claim search.mismatches.among(choices, placed) == search.mismatches.among(start, placed)
+  total = mismatches.among(choices, placed + 1)
+  claim mismatches.among(choices, placed) == mismatches.among(start, placed)
   claim every other: [Choice; 6] {
-    if continues(other, choices, placed + 1) { total <= search.total(other) }
+    if continues(other, choices, placed + 1) { total <= mismatches.among(other, 6) }
   } by {
-    only_grows(search.mismatches, choices, other, placed + 1)
+    only_grows(mismatches, choices, other, placed + 1)
   }
 
-  only_grows(search.mismatches, start, choices, placed)
+  only_grows(mismatches, start, choices, placed)
 }
 
 spec fn Tally.has(self, choices: [Choice; 6]) -> Bool { @added.has(choices) }

@@ -45,3 +45,236 @@ pub proof fn backs_rivals(clues: Clues, tiles: Tiles, best: Arrangement, other: 
   require clues.is_best(tiles, best)
   claim clues.backs(tiles, other) == clues.is_rival(tiles, best, other)
 }
+
+// How many of these panoramas back a whole arrangement's choices.
+spec fn backing(backers: [Backer], whole: [Choice; 6]) -> Int {
+  backers.count(each => each.ballot.backs(whole))
+}
+
+// In how many of them those choices have the lowest mismatch.
+spec fn favoring(backers: [Backer], whole: [Choice; 6]) -> Int {
+  backers.count(each => each.ballot.is_lowest(whole))
+}
+
+spec fn vote_alike(a: [Backer], b: [Backer], whole: [Choice; 6]) -> Bool {
+  backing(a, whole) == backing(b, whole) and favoring(a, whole) == favoring(b, whole)
+}
+
+spec fn are_measured(backers: [Backer], choices: [Choice; 6], placed: Int) -> Bool {
+  every each in backers {
+    each.mismatch == each.ballot.mismatches.among(choices, placed)
+  }
+}
+
+proof fn stay_measured(backers: [Backer], start: [Choice; 6], choices: [Choice; 6], placed: Int) {
+  require 0 <= placed <= 6, are_measured(backers, start, placed), continues(choices, start, placed)
+  claim every each in backers {
+    each.mismatch == each.ballot.mismatches.among(choices, placed)
+  } by {
+    only_grows(each.ballot.mismatches, start, choices, placed)
+  }
+}
+
+// Those that are left are the most that a start can end up with, and all that a whole has.
+proof fn bound_support(left: [Backer], choices: [Choice; 6], placed: Int) {
+  require 0 <= placed <= 6, are_measured(left, choices, placed)
+  require every each in left { each.mismatch <= each.ballot.limit }
+
+  hopeful = left.count(each => each.mismatch <= each.ballot.lowest)
+  claim if placed == 6 {
+    backing(left, choices) == left.size and favoring(left, choices) == hopeful
+  }
+
+  claim every whole: [Choice; 6] {
+    if continues(whole, choices, placed) {
+      backing(left, whole) <= left.size and favoring(left, whole) <= hopeful
+    }
+  } by {
+    prove every each in left { each.mismatch <= each.ballot.mismatches.among(whole, 6) } by {
+      only_grows(each.ballot.mismatches, choices, whole, placed)
+    }
+  }
+}
+
+// Whether the leader has at least as much support as some other choices.
+spec fn Leader.holds_off(self, backers: [Backer], other: [Choice; 6]) -> Bool {
+  backing(backers, other) < @support.0
+    or (backing(backers, other) == @support.0 and favoring(backers, other) <= @support.1)
+}
+
+// Whether the leader completes a start, and really has more support than an earlier one.
+spec fn Leader.replaces(
+  self,
+  earlier: Leader,
+  options: Options,
+  start: [Choice; 6],
+  placed: Int,
+  backers: [Backer],
+) -> Bool {
+  options.completes(@choices, start, placed)
+    and @support.0 == backing(backers, @choices)
+    and @support.1 == favoring(backers, @choices)
+    and @support > earlier.support
+}
+
+// Whether a search begins with the survey's clues and all of its panoramas.
+spec fn Survey.starts(self, options: Options, everyone: [Backer]) -> Bool {
+  options.are_for(@clues)
+    and everyone.size == @ballots.size
+    and every i in 0..everyone.size { identical(everyone[i].ballot, @ballots[i]) }
+}
+
+// The searches and the claims agree on what's allowed, and on who backs it.
+proof fn votes_agree(survey: Survey, options: Options, everyone: [Backer], other: Arrangement) {
+  require survey.starts(options, everyone)
+
+  choices = choices_of(other)
+  claim options.is_start(choices, 6) == survey.clues.allow(other)
+  claim if survey.clues.allow(other) {
+    backing(everyone, choices) == survey.backers(other)
+      and favoring(everyone, choices) == survey.lowest_in(other)
+  }
+
+  allows_alike(options, survey.clues, other)
+  if survey.clues.allow(other) {
+    prove every ballot in survey.ballots { ballot.is_true_of(survey.clues, other) }
+    prove everyone.map(each => each.ballot.backs(choices))
+      == survey.panoramas().map(tiles => survey.clues.backs(tiles, other))
+    prove everyone.map(each => each.ballot.is_lowest(choices))
+      == survey.panoramas().map(tiles => survey.clues.is_best(tiles, other))
+  }
+}
+
+spec fn Leader.leads(self, options: Options, everyone: [Backer]) -> Bool {
+  every other: [Choice; 6] {
+    if options.is_start(other, 6) { @holds_off(everyone, other) }
+  }
+}
+
+// The first panorama backs something, so the search can't end with no leader.
+proof fn has_a_leader(survey: Survey, options: Options, everyone: [Backer], leader: Leader) {
+  require survey.starts(options, everyone), everyone.size > 0, leader.leads(options, everyone)
+  claim leader.support.0 > 0
+
+  first = survey.ballots[0]
+  unfold first.is_for(survey.clues)
+  prove every other: Arrangement {
+    if survey.clues.allow(other) and first.backs(choices_of(other)) { leader.support.0 > 0 }
+  } by {
+    allows_alike(options, survey.clues, other)
+    prove everyone[0].ballot.backs(choices_of(other))
+  }
+}
+
+proof fn guesses_best(
+  survey: Survey,
+  options: Options,
+  everyone: [Backer],
+  leader: Leader,
+  best: Arrangement,
+) {
+  require survey.starts(options, everyone), leader.leads(options, everyone)
+  require choices_of(best) == leader.choices, options.is_start(leader.choices, 6)
+  require leader.support.0 == backing(everyone, leader.choices),
+    leader.support.1 == favoring(everyone, leader.choices)
+  claim survey.is_best_guess(best) and leader.support.0 == survey.backers(best)
+
+  votes_agree(survey, options, everyone, best)
+  prove every other: Arrangement {
+    if survey.clues.allow(other) {
+      survey.backers(other) < survey.backers(best)
+        or (survey.backers(other) == survey.backers(best)
+          and survey.lowest_in(other) <= survey.lowest_in(best))
+    }
+  } by {
+    votes_agree(survey, options, everyone, other)
+  }
+}
+
+// Whether the tally is of the best guess's contenders.
+spec fn has_contenders(
+  survey: Survey,
+  options: Options,
+  everyone: [Backer],
+  best: Arrangement,
+  lead: Int,
+  tally: Tally,
+) -> Bool {
+  survey.starts(options, everyone)
+    and survey.clues.allow(best)
+    and lead >= 1
+    and tally.is_valid()
+    and every other: [Choice; 6] {
+      tally.has(other)
+        == (options.is_start(other, 6) and survey.backers(best) - backing(everyone, other) < lead)
+    }
+}
+
+proof fn counts_contenders(
+  survey: Survey,
+  options: Options,
+  everyone: [Backer],
+  best: Arrangement,
+  lead: Int,
+  tally: Tally,
+) {
+  require has_contenders(survey, options, everyone, best, lead, tally)
+  claim tally.count >= 1
+  claim (tally.count > 1)
+    == any other: Arrangement { survey.is_contender(best, lead, other) and other != best }
+
+  unfold tally.is_valid()
+  votes_agree(survey, options, everyone, best)
+  prove tally.has(choices_of(best))
+  if tally.count > 1 {
+    choices = if tally.added[0] == choices_of(best) { tally.added[1] } else { tally.added[0] }
+    prove tally.has(choices)
+    rival = arranged(choices)
+    votes_agree(survey, options, everyone, rival)
+    prove survey.is_contender(best, lead, rival) and rival != best
+  } else {
+    prove every other: Arrangement {
+      if survey.is_contender(best, lead, other) { other == best }
+    } by {
+      votes_agree(survey, options, everyone, other)
+      prove tally.has(choices_of(other))
+      choices_put(best)
+      choices_put(other)
+    }
+  }
+}
+
+proof fn sees_contenders(
+  survey: Survey,
+  options: Options,
+  everyone: [Backer],
+  best: Arrangement,
+  lead: Int,
+  tally: Tally,
+) {
+  require has_contenders(survey, options, everyone, best, lead, tally)
+  claim every tile in 0..6 {
+    every placement: Placement {
+      tally.has_seen(tile, placement) == any other: Arrangement {
+        survey.is_contender(best, lead, other) and other.placements[tile] == placement
+      }
+    }
+  } by {
+    unfold tally.is_valid()
+    if tally.added.first_where(each => puts(each, tile, placement)) is some(choices) {
+      prove tally.has(choices)
+      rival = arranged(choices)
+      votes_agree(survey, options, everyone, rival)
+      choices_put(rival)
+      prove survey.is_contender(best, lead, rival) and rival.placements[tile] == placement
+    } else {
+      prove every other: Arrangement {
+        if survey.is_contender(best, lead, other) { other.placements[tile] != placement }
+      } by {
+        votes_agree(survey, options, everyone, other)
+        prove tally.has(choices_of(other))
+        choices_put(other)
+      }
+    }
+  }
+}
