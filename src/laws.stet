@@ -183,3 +183,86 @@ pub proof fn true_clues_keep_the_truth(squares: Tiles, clues: Clues, truth: Arra
 
   prove clues.allow(truth)
 }
+
+// A survey says found exactly when more than half of its panoramas back one arrangement, and every
+// other that the clues allow trails it by at least the lead. That one is then the best guess.
+pub proof fn found_takes_a_clear_lead(survey: Survey, lead: Int, winner: Arrangement) {
+  claim if survey.ask(lead) returns findings {
+    (findings.verdict is :found and findings.best == winner)
+      == (2 * survey.backers(winner) > survey.panoramas().size and every other: Arrangement {
+        if survey.clues.allow(other) and other != winner {
+          survey.backers(winner) - survey.backers(other) >= lead
+        }
+      })
+  }
+
+  prove if survey.backers(winner) > 0 { survey.clues.allow(winner) }
+}
+
+// With a lead of 1, a survey of one panorama has the verdict and placements that inference gives.
+pub proof fn one_panorama_is_inferred(survey: Survey, squares: Tiles) {
+  require identical(survey.panoramas(), [squares])
+
+  claim if survey.ask() returns findings and infer(squares, survey.clues) returns answer {
+    match answer {
+      :found(only) => findings.verdict is :found and findings.best == only
+      :ambiguous(doubt) =>
+        findings.verdict is :ambiguous and are_alike(findings.candidates, doubt.candidates)
+    }
+  }
+
+  if survey.ask() returns findings and infer(squares, survey.clues) returns answer {
+    best = match answer {
+      :found(only) => only
+      :ambiguous(doubt) => doubt.best
+    }
+
+    prove every other: Arrangement {
+      survey.backers(other) == Int(survey.clues.is_rival(squares, best, other))
+    } by {
+      inference.backs_rivals(survey.clues, squares, best, other)
+    }
+
+    prove survey.clues.is_rival(squares, best, findings.best)
+    prove survey.clues.is_rival(squares, best, best)
+    prove every other: Arrangement {
+      survey.is_contender(findings.best, 1, other) == survey.clues.is_rival(squares, best, other)
+    }
+  }
+}
+
+// Whether each tile has the same candidates in both.
+pub spec fn are_alike(a: [List<Placement>], b: [List<Placement>]) -> Bool {
+  a.size == 6 and b.size == 6 and every tile in 0..6 {
+    every placement: Placement { a[tile].has(placement) == b[tile].has(placement) }
+  }
+}
+
+// A survey never outvotes a truth that's within the tolerance in every panorama. Nothing else is
+// found, no panorama is blamed, and the truth is among the candidates. This doesn't rest on
+// `Clues.allow` or `Clues.backs`.
+pub proof fn a_survey_keeps_the_truth(survey: Survey, lead: Int, truth: Arrangement) {
+  require tell_of(survey.clues, truth)
+  require every squares in survey.panoramas() {
+    every other: Arrangement {
+      100 * seams.mismatch_of(squares, truth)
+        <= (100 + survey.clues.tolerance_percent) * seams.mismatch_of(squares, other)
+    }
+  }
+
+  claim if survey.ask(lead) returns findings {
+    findings.verdict is not :split
+      and (findings.verdict is not :found or findings.best == truth)
+      and findings.dissenters.size == 0
+      and every tile in 0..6 { findings.candidates[tile].has(truth.placements[tile]) }
+  }
+
+  prove survey.clues.allow(truth)
+  prove every squares in survey.panoramas() { survey.clues.backs(squares, truth) }
+
+  if survey.ask(lead) returns findings {
+    prove survey.backers(findings.best) == survey.backers(truth) == survey.panoramas().size
+    prove every squares in survey.panoramas() { survey.clues.backs(squares, findings.best) }
+    prove survey.is_contender(findings.best, lead, truth)
+  }
+}

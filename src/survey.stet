@@ -75,7 +75,7 @@ pub spec fn Survey.is_contender(self, best: Arrangement, lead: Int, other: Arran
 pub spec fn Findings.have_best_guess(self, survey: Survey) -> Bool {
   panoramas = survey.panoramas()
   survey.is_best_guess(@best)
-    and @backers == survey.backers(@best)
+    and 1 <= @backers == survey.backers(@best)
     and @panoramas == panoramas.size
     and @dissenters
       == range_list(0, panoramas.size).filter(i => not survey.clues.backs(panoramas[i], @best))
