@@ -153,7 +153,7 @@ fn highest_as_good(best: Int, tolerance_percent: u16) -> Int {
 // Returns every way of storing a face that the clues allow.
 fn Clues.options(self, face: Face) -> List<Choice> {
   proved require @front != @top
-  claim @are_options(face, result)
+  claim @are_options(face, result) and are_rising(result)
 
   tiles: List<Tile> = match face {
     :front => [@front]
@@ -164,14 +164,18 @@ fn Clues.options(self, face: Face) -> List<Choice> {
 
   orientations = @orientations(face)
   var options = List<Choice>()
+  prove every i in 0..tiles.size {
+    every j in 0..i { tiles[j] < tiles[i] }
+  }
+
   for i, tile in tiles {
-    invariant are_distinct(options)
+    invariant are_rising(options)
     invariant every choice: Choice {
       options.has(choice) == (tiles[..i].has(choice.tile) and orientations.has(choice.orientation))
     }
 
     for j, orientation in orientations {
-      invariant are_distinct(options)
+      invariant are_rising(options)
       invariant every choice: Choice {
         options.has(choice)
           == ((tiles[..i].has(choice.tile) and orientations.has(choice.orientation))
@@ -190,7 +194,9 @@ fn Clues.orientations(self, face: Face) -> List<Orientation> {
     result.has(orientation) == @allow_orientation(face, orientation)
   }
 
-  claim are_distinct(result)
+  claim every i in 0..result.size {
+    every j in 0..i { Int(result[j]) < Int(result[i]) }
+  }
 
   if face is :front and @front_orientation is some(given) { return [given] }
   if face is :top and @top_orientation is some(given) { return [given] }
@@ -209,7 +215,7 @@ data Options { by_face: List<List<Choice>> }
 
 fn Options.of(clues: Clues) -> Options {
   proved require clues.front != clues.top
-  claim result.are_for(clues)
+  claim result.are_for(clues) and result.are_in_order()
 
   Options { by_face: Face.all.map(face => clues.options(face)) }
 }

@@ -199,6 +199,34 @@ pub proof fn found_takes_a_clear_lead(survey: Survey, lead: Int, winner: Arrange
   prove if survey.backers(winner) > 0 { survey.clues.allow(winner) }
 }
 
+// The order of adding changes neither the verdict, the best guess, its backers nor the candidates.
+pub proof fn order_is_ignored(a: Survey, b: Survey, lead: Int) {
+  require a.clues == b.clues, is_permutation(a.panoramas(), b.panoramas())
+
+  claim if a.ask(lead) returns first and b.ask(lead) returns second {
+    first.verdict == second.verdict
+      and first.best == second.best
+      and first.backers == second.backers
+      and first.panoramas == second.panoramas
+      and are_alike(first.candidates, second.candidates)
+  }
+
+  prove every other: Arrangement {
+    a.backers(other) == b.backers(other) and a.lowest_in(other) == b.lowest_in(other)
+  }
+
+  if a.ask(lead) returns first and b.ask(lead) returns second {
+    prove not (a.prefers(first.best, second.best) and b.prefers(second.best, first.best))
+    prove first.best == second.best
+    prove every other: Arrangement {
+      a.is_contender(first.best, lead, other) == b.is_contender(second.best, lead, other)
+    }
+
+    prove first.backers == second.backers and first.panoramas == second.panoramas
+    inference.have_like_contenders(a, first, b, second, lead)
+  }
+}
+
 // With a lead of 1, a survey of one panorama has the verdict and placements that inference gives.
 pub proof fn one_panorama_is_inferred(survey: Survey, squares: Tiles) {
   require identical(survey.panoramas(), [squares])

@@ -57,14 +57,18 @@ pub spec fn Survey.lowest_in(self, arrangement: Arrangement) -> Int {
   @panoramas().count(tiles => @clues.is_best(tiles, arrangement))
 }
 
-// Whether nothing has more backers, or as many and the lowest mismatch in more panoramas.
+// Whether it beats each other arrangement: by its backers, or else by having the lowest mismatch in
+// more panoramas, or else by coming first in a fixed order.
 pub spec fn Survey.is_best_guess(self, best: Arrangement) -> Bool {
   @clues.allow(best) and every other: Arrangement {
-    if @clues.allow(other) {
-      @backers(other) < @backers(best)
-        or (@backers(other) == @backers(best) and @lowest_in(other) <= @lowest_in(best))
-    }
+    if @clues.allow(other) and other != best { @prefers(best, other) }
   }
+}
+
+pub spec fn Survey.prefers(self, a: Arrangement, b: Arrangement) -> Bool {
+  if @backers(a) != @backers(b) { return @backers(a) > @backers(b) }
+  if @lowest_in(a) != @lowest_in(b) { return @lowest_in(a) > @lowest_in(b) }
+  rank(choices_of(a)) < rank(choices_of(b))
 }
 
 pub spec fn Survey.is_contender(self, best: Arrangement, lead: Int, other: Arrangement) -> Bool {
@@ -248,6 +252,11 @@ fn find_leader(
 ) {
   require placed < 6
   proved require options.is_under_way(choices, placed, used), are_measured(backers, choices, placed)
+  proved require options.are_in_order(),
+    every other: [Choice; 6] {
+      if options.completes(other, choices, placed) { leader.wins_a_tie(other) }
+    }
+
   decreases 6 - placed
   spec start = old choices
   claim continues(choices, start, placed)
@@ -264,8 +273,16 @@ fn find_leader(
       if options.is_tried(other, start, placed, i) { leader.holds_off(backers, other) }
     }
 
+    // It comes before all that's still to be tried.
+    invariant every other: [Choice; 6] {
+      if options.completes(other, start, placed) and not options.is_tried(other, start, placed, i) {
+        leader.wins_a_tie(other)
+      }
+    }
+
     choices[placed] = option
     proof takes_option(options, start, choices, placed, used, i)
+    proof goes_in_order(options, start, choices, placed, i)
     proof stay_measured(backers, start, choices, placed)
     bit = 1 << option.tile
     if used & bit != 0 { continue }

@@ -29,6 +29,18 @@ spec fn Options.are_valid(self) -> Bool {
   @by_face.size == 6 and every options in @by_face { are_distinct(options) }
 }
 
+spec fn number_of(choice: Choice) -> Int { 8 * choice.tile + Int(choice.orientation) }
+
+spec fn are_rising(options: [Choice]) -> Bool {
+  every i in 0..options.size {
+    every j in 0..i { number_of(options[j]) < number_of(options[i]) }
+  }
+}
+
+spec fn Options.are_in_order(self) -> Bool {
+  every options in @by_face { are_rising(options) }
+}
+
 spec fn Options.are_for(self, clues: Clues) -> Bool {
   @are_valid() and every face in 0..6 { clues.are_options(Face.all[face], @by_face[face]) }
 }

@@ -96,10 +96,54 @@ proof fn bound_support(left: [Backer], choices: [Choice; 6], placed: Int) {
   }
 }
 
-// Whether the leader has at least as much support as some other choices.
+// Where some choices come in the order that the searches try them.
+spec fn rank(choices: [Choice; 6]) -> Int {
+  opaque
+
+  range_list(0, 6).sum(face => number_of(choices[face]) * 48.power(5 - face))
+}
+
+proof fn ranks_by_first_difference(a: [Choice; 6], b: [Choice; 6], placed: Int) {
+  require 0 <= placed < 6, continues(a, b, placed), number_of(a[placed]) < number_of(b[placed])
+  claim rank(a) < rank(b) by { cases placed }
+}
+
+// All that goes by way of option i comes before all that's tried after it.
+proof fn goes_in_order(
+  options: Options,
+  start: [Choice; 6],
+  choices: [Choice; 6],
+  placed: Int,
+  i: Int,
+) {
+  require 0 <= placed < 6,
+    options.are_valid(),
+    options.are_in_order(),
+    continues(choices, start, placed)
+  require 0 <= i < options.by_face[placed].size, choices[placed] == options.by_face[placed][i]
+  claim every whole: [Choice; 6] {
+    every later: [Choice; 6] {
+      if continues(whole, choices, placed + 1)
+          and options.completes(later, start, placed)
+          and not options.is_tried(later, start, placed, i + 1) {
+        rank(whole) < rank(later)
+      }
+    }
+  } by {
+    ranks_by_first_difference(whole, later, placed)
+  }
+}
+
+// Until something with a backer is found, there's no real leader, and so no tie to settle.
+spec fn Leader.wins_a_tie(self, other: [Choice; 6]) -> Bool {
+  @support.0 == 0 or other == @choices or rank(@choices) < rank(other)
+}
+
+// Whether some other choices fail to beat the leader.
 spec fn Leader.holds_off(self, backers: [Backer], other: [Choice; 6]) -> Bool {
-  backing(backers, other) < @support.0
-    or (backing(backers, other) == @support.0 and favoring(backers, other) <= @support.1)
+  if backing(backers, other) != @support.0 { return backing(backers, other) < @support.0 }
+  if favoring(backers, other) != @support.1 { return favoring(backers, other) < @support.1 }
+  @wins_a_tie(other)
 }
 
 // Whether the leader completes a start, and really has more support than an earlier one.
@@ -174,20 +218,20 @@ proof fn guesses_best(
   best: Arrangement,
 ) {
   require survey.starts(options, everyone), leader.leads(options, everyone)
-  require choices_of(best) == leader.choices, options.is_start(leader.choices, 6)
+  require choices_of(best) == leader.choices,
+    options.is_start(leader.choices, 6),
+    leader.support.0 > 0
   require leader.support.0 == backing(everyone, leader.choices),
     leader.support.1 == favoring(everyone, leader.choices)
   claim survey.is_best_guess(best) and leader.support.0 == survey.backers(best)
 
   votes_agree(survey, options, everyone, best)
   prove every other: Arrangement {
-    if survey.clues.allow(other) {
-      survey.backers(other) < survey.backers(best)
-        or (survey.backers(other) == survey.backers(best)
-          and survey.lowest_in(other) <= survey.lowest_in(best))
-    }
+    if survey.clues.allow(other) and other != best { survey.prefers(best, other) }
   } by {
     votes_agree(survey, options, everyone, other)
+    choices_put(best)
+    choices_put(other)
   }
 }
 
@@ -275,6 +319,27 @@ proof fn sees_contenders(
         prove tally.has(choices_of(other))
         choices_put(other)
       }
+    }
+  }
+}
+
+// Findings that have the same best guess and contenders say the same of them.
+pub proof fn have_like_contenders(
+  a: Survey,
+  first: Findings,
+  b: Survey,
+  second: Findings,
+  lead: Int,
+) {
+  require first.have_contenders(a, lead), second.have_contenders(b, lead), first.best == second.best
+  require every other: Arrangement {
+    a.is_contender(first.best, lead, other) == b.is_contender(second.best, lead, other)
+  }
+
+  claim (first.count == 1) == (second.count == 1)
+  claim every tile in 0..6 {
+    every placement: Placement {
+      first.candidates[tile].has(placement) == second.candidates[tile].has(placement)
     }
   }
 }
