@@ -1,7 +1,8 @@
 # cubefaces
 A Stet package that converts panoramas among the layouts of a cube's six faces. It reads strips,
-crosses and separate faces, works out an unknown arrangement from the faces' edges, and adds borders
-so that smoothing shows no seams. It works on pixels in memory, so decoding files is up to you.
+crosses and separate faces, works out an unknown arrangement from the edges of one panorama or a
+whole batch, and adds borders so that smoothing shows no seams. It works on pixels in memory, so
+decoding files is up to you.
 
 Add it with `stet add PATH/TO/THIS/FOLDER drone/cubefaces`. That proves the package again on your
 machine, which takes two to five minutes on four cores.
@@ -94,6 +95,62 @@ that a mirrored face that no clue allows for can give a wrong `:found`.
 look at `cube.mismatch()`, the mean difference across the seams. It can't show that the whole
 panorama is mirrored or upside down, since the seams are then the same.
 
+## Surveying a batch
+A drone stores every panorama the same way, so a batch can settle what one panorama can't.
+```stet
+import drone/cubefaces { Clues, Cube, Image, Survey, Tiles }
+
+fn decode(_name: Str) -> Image { Image.blank(:rgb8, 6 * 512, 512) }  // Your decoder goes here.
+
+fn main() {
+  names = ["dawn.jpg", "noon.jpg", "dusk.jpg"]
+  grid = cubefaces.horizontal_strip.grid
+  var survey = Survey(Clues { front: 2, top: 4 })
+  for name in names {
+    strip = decode(name)  // It's freed before the next is decoded.
+    survey.add(Tiles.from_sheet(strip, grid))
+  }
+
+  findings = survey.ask(lead: 2)
+  match findings.verdict {
+    :found => Console.print("{findings.backers} of {findings.panoramas} back {findings.best}")
+    :ambiguous => return Console.print("Tiles {findings.uncertain_tiles()} are unsure")
+    :split => return Console.print("These may be from two drones")
+  }
+
+  for number, name in names {
+    if findings.dissenters.has(number) { Console.print("Check {name}, which disagrees") }
+    strip = decode(name)
+    cube = Cube { tiles: Tiles.from_sheet(strip, grid), arrangement: findings.best }
+    cross = cube.to_sheet(cubefaces.horizontal_cross)
+    Console.print("{name} makes a cross {cross.width} pixels wide")
+  }
+}
+```
+The clues apply to every panorama. Panoramas are numbered from 0 as you add them, and may differ in
+size and format. A survey keeps about 20 KB for each, whatever its size, and none of its pixels.
+
+A panorama *backs* the arrangements that `infer` would find for it, or count as equally good, so a
+blank one backs them all. Each has the same say. A *contender* is an arrangement that the clues
+allow, and that trails the most backers by less than the `lead`, which is 1 by default. With a large
+enough lead, that includes those that nothing backs. You can `ask` at any time, and go on adding.
+
+| In the `Findings` | What it is |
+|-|-|
+| `verdict` | `:split` if nothing is backed by more than half. Otherwise `:found` if there's one contender, and `:ambiguous` if there are more |
+| `best` | The best guess, which has the most backers. Among several, it has the lowest mismatch of all that the clues allow in the most panoramas. The order of adding never breaks a tie |
+| `backers`, `panoramas` | How many panoramas back the best guess, and how many there are |
+| `dissenters` | The numbers of those that don't back it, in rising order |
+| `count`, `candidates`, `uncertain_tiles()` | The contenders, described as an ambiguity describes its arrangements |
+
+The refusals are `:front_is_top` at the start, and `:empty_survey` or `:lead_below_one` on asking.
+
+**Limits.** Wrong clues can mislead a whole batch. Every panorama is judged by the same ones, so
+they may all agree on a wrong arrangement, and no lead guards against that. With a lead of 1, a
+single panorama can decide among blank skies: they back all four turns of the top, so one blotchy
+sky settles it, rightly or wrongly, and it's `:found` with no dissenters. Give a larger lead to need
+more than one. A picture that's added twice counts twice.
+
 ## The demo, and speed
 `stet build demo/main.stet -o tmp/demo && tmp/demo` paints a drone's shuffled strip, sorts it out,
 and saves strip.ppm and cross.ppm. Then it tries a blank sky.
@@ -111,6 +168,11 @@ bench/batch.stet times a day's 370 panoramas, of up to that size. Each is inferr
 cross and as separate faces, and converted back, in about 5 s in all. The peak of 1.3 GB is just the
 pictures: the largest strip, its cross and one more result. A cross takes twice a strip's memory,
 since its empty cells count. bench/odd.stet times tiny and unusual inputs.
+
+bench/survey.stet times a survey of 370 landscapes. Adding one takes about as long as inferring it,
+and asking takes 1 to 4 ms, or about 25 ms if mirrors are mixed and the lead lets in everything.
+Each `ask` searches all the panoramas again, so on blank faces or pure noise it takes about as long
+as inferring them all. That's up to a second for 370, or 15 to 30 s with mirrors mixed.
 
 ## What's proved
 These hold for every format and size, on the vector code and the threads' shares of the work.
@@ -134,17 +196,29 @@ These hold for every format and size, on the vector code and the threads' shares
   tolerance. `:ambiguous` means that another really is. Its `best` has the lowest mismatch, and each
   tile's `candidates` are exactly the placements that it has in those arrangements. Clues that are
   true, and leave out no mirrored face, always allow the true arrangement.
-- **The mismatch** that `infer` and `Cube.mismatch` use adds up the differences between the pixels
-  that touch, along each of the twelve seams once.
-- **No index is out of range, and no arithmetic overflows,** except for the count of ties, which is
-  checked at run time.
+- **Surveys.** Adding and asking always end, and refuse only a front that's also the top, an empty
+  survey or a lead below 1. Asking says which. A panorama backs exactly what `infer` finds or counts
+  as equally good. The verdict, the best guess, its backers, the dissenters and each tile's
+  `candidates` are as the table above says, and `count` is 1 exactly when there's one contender.
+  - It's `:found` exactly when more than half back one arrangement, and every other that the clues
+    allow trails it by at least the lead.
+  - The order of adding doesn't change the verdict, the best guess, how many back it, or which
+    placements are candidates.
+  - With a lead of 1, a survey of one panorama has the verdict and placements that `infer` gives.
+  - Given true clues that leave out no mirrored face, if no arrangement at all beats the true one
+    by more than the tolerance in any panorama, nothing else is found and it's among the candidates.
+- **The mismatch** that `infer`, surveys and `Cube.mismatch` use adds up the differences between the
+  pixels that touch, along each of the twelve seams once.
+- **No index is out of range, and no arithmetic overflows,** except for the count of ties or
+  contenders, which is checked at run time.
 
 The claims rest on a few definitions, which are worth reading: the cube in space, by OpenGL's
 coordinates (src/geometry.stet), what each orientation means (`Orientation.came_from`), each
-format's sizes (`Format`), the rule for empty cells (`may_lose_a_face`), and what the clues allow
-(`Clues.allow`). The laws for round trips, smoothing and true clues are in src/laws.stet, and the
-other claims are on the functions themselves. The proofs take it that a parallel loop gives a plain
-loop's result, and they stop at the source code.
+format's sizes (`Format`), the rule for empty cells (`may_lose_a_face`), what the clues allow
+(`Clues.allow`), and what a panorama backs (`Clues.backs`). The laws for round trips, smoothing,
+true clues and surveys are in src/laws.stet, and the other claims are on the functions themselves.
+The proofs take it that a parallel loop gives a plain loop's result, and they stop at the source
+code.
 
 ## What's only tested
 - That a layout's text puts each word in its cell, whether slashes, line breaks or both divide its
@@ -156,6 +230,8 @@ loop's result, and they stop at the source code.
   if they have an empty cell in common and no face is blank.
 - An ambiguity's exact `count`, and which of several ties is called `best`, against a plain search
   and against trying every arrangement.
+- A survey's exact `count` when it's above 1, against trying every arrangement, against `infer` and
+  in shuffled orders. So is the order in which it lists each tile's candidates.
 - That the lowest mismatch is the true arrangement, and that 10% suits a noisy sky, on painted
   landscapes. No real drone photographs were at hand.
 - The built program, on real threads and vector instructions, with faces of up to 4,096 pixels
