@@ -211,18 +211,14 @@ pub proof fn order_is_ignored(a: Survey, b: Survey, lead: Int) {
       and are_alike(first.candidates, second.candidates)
   }
 
+  // Both surveys give each arrangement the same counts.
   prove every other: Arrangement {
     a.backers(other) == b.backers(other) and a.lowest_in(other) == b.lowest_in(other)
   }
 
   if a.ask(lead) returns first and b.ask(lead) returns second {
+    // If their best guesses differed, each would have to beat the other.
     prove not (a.prefers(first.best, second.best) and b.prefers(second.best, first.best))
-    prove first.best == second.best
-    prove every other: Arrangement {
-      a.is_contender(first.best, lead, other) == b.is_contender(second.best, lead, other)
-    }
-
-    prove first.backers == second.backers and first.panoramas == second.panoramas
     inference.have_like_contenders(a, first, b, second, lead)
   }
 }

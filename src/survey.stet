@@ -135,6 +135,7 @@ fn Ballot.of(tiles: Tiles, clues: Clues) -> Ballot {
     tiles: proof_only(tiles),
   }
 
+  // This is why the pixels are no longer needed.
   proof votes_truly(ballot, clues, best)
   ballot
 }
@@ -219,13 +220,7 @@ fn still_backing(backers: [Backer], face: Size, choices: [Choice; 6]) -> List<Ba
   }
 
   var left = List<Backer>()
-  for i, backer in backers {
-    invariant are_measured(left, choices, face + 1)
-      and every each in left { each.mismatch <= each.ballot.limit }
-    invariant every whole: [Choice; 6] {
-      if continues(whole, choices, face + 1) { vote_alike(left, backers[..i], whole) }
-    }
-
+  for backer in backers {
     proof adds_mismatch(backer.ballot.mismatches, choices, choices, face)
     mismatch = backer.mismatch + backer.ballot.mismatches.added_by(face, choices)
     if mismatch <= backer.ballot.limit { left.push(Backer { ballot: backer.ballot, mismatch }) }
@@ -267,8 +262,8 @@ fn find_leader(
 
   for i, option in options.by_face[placed] {
     // Nothing that's been tried or dropped beats the leader, which is real if it has changed.
-    invariant continues(choices, start, placed)
     invariant leader == old leader or leader.replaces(old leader, options, start, placed, backers)
+    invariant continues(choices, start, placed)
     invariant every other: [Choice; 6] {
       if options.is_tried(other, start, placed, i) { leader.holds_off(backers, other) }
     }
@@ -326,7 +321,6 @@ fn count_backed(
   }
 
   for i, option in options.by_face[placed] {
-    invariant continues(choices, start, placed) and tally.is_valid()
     invariant every other: [Choice; 6] {
       tally.has(other)
         == ((old tally).has(other)

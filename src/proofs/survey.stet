@@ -31,6 +31,7 @@ proof fn votes_truly(ballot: Ballot, clues: Clues, best: Arrangement) {
     < 100 * (ballot.limit + 1)
   claim ballot.is_for(clues)
 
+  // The table has the pixels' mismatches, and the limit lets in just the best one's rivals.
   measures_arrangement(ballot.mismatches, ballot.tiles, best)
   prove every other: Arrangement {
     if clues.allow(other) { ballot.is_true_of(clues, other) }
@@ -70,8 +71,6 @@ proof fn stay_measured(backers: [Backer], start: [Choice; 6], choices: [Choice; 
   require 0 <= placed <= 6, are_measured(backers, start, placed), continues(choices, start, placed)
   claim every each in backers {
     each.mismatch == each.ballot.mismatches.among(choices, placed)
-  } by {
-    only_grows(each.ballot.mismatches, start, choices, placed)
   }
 }
 
@@ -182,10 +181,6 @@ proof fn votes_agree(survey: Survey, options: Options, everyone: [Backer], other
   allows_alike(options, survey.clues, other)
   if survey.clues.allow(other) {
     prove every ballot in survey.ballots { ballot.is_true_of(survey.clues, other) }
-    prove everyone.map(each => each.ballot.backs(choices))
-      == survey.panoramas().map(tiles => survey.clues.backs(tiles, other))
-    prove everyone.map(each => each.ballot.is_lowest(choices))
-      == survey.panoramas().map(tiles => survey.clues.is_best(tiles, other))
   }
 }
 
@@ -267,7 +262,6 @@ proof fn counts_contenders(
   claim (tally.count > 1)
     == any other: Arrangement { survey.is_contender(best, lead, other) and other != best }
 
-  unfold tally.is_valid()
   votes_agree(survey, options, everyone, best)
   prove tally.has(choices_of(best))
   if tally.count > 1 {
@@ -275,7 +269,6 @@ proof fn counts_contenders(
     prove tally.has(choices)
     rival = arranged(choices)
     votes_agree(survey, options, everyone, rival)
-    prove survey.is_contender(best, lead, rival) and rival != best
   } else {
     prove every other: Arrangement {
       if survey.is_contender(best, lead, other) { other == best }
@@ -306,11 +299,8 @@ proof fn sees_contenders(
   } by {
     unfold tally.is_valid()
     if tally.added.first_where(each => puts(each, tile, placement)) is some(choices) {
-      prove tally.has(choices)
       rival = arranged(choices)
       votes_agree(survey, options, everyone, rival)
-      choices_put(rival)
-      prove survey.is_contender(best, lead, rival) and rival.placements[tile] == placement
     } else {
       prove every other: Arrangement {
         if survey.is_contender(best, lead, other) { other.placements[tile] != placement }
