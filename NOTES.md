@@ -1,10 +1,10 @@
 # Notes
 
 ## Open questions about the spec
-- A survey's best guess, among those with the most backers, "has the lowest mismatch in the most
-  panoramas". I took that as the lowest of all the arrangements that the clues allow, as in
-  inference, and not the lowest among just those that tie. So a panorama whose own best isn't among
-  them doesn't help to break the tie. Is that what's meant? The ticket's cases fit both readings.
+- On zeros, a logo and a black face can make a sheet that rule 7 refuses to read, which rule 8
+  forbids. The ticket asks for "one flat background", says that zeros suit you, and wants one logo
+  for a whole batch. So just those sheets get a nearly black background, and aren't refused. In a
+  format with alpha, it's nearly transparent. Would you rather have such a write refused?
 
 ## Rules that must always hold
 1. Converting to another layout and back gives me every face exactly as it was.
@@ -24,6 +24,8 @@
 12. With a lead of 1, a survey of one panorama has the verdict, count and placements that inference
     gives it.
 13. A survey doesn't hold on to my pictures, and what it keeps doesn't grow with their size.
+14. A logo changes neither the sheet's size nor any pixel of a face or its border.
+15. Each pixel of my logo is in the cell that I named, exactly as I gave it, or the write is refused.
 
 ## Other rules
 - A border is copied straight across the edge, as if the adjoining face were folded out flat. It isn't
@@ -39,6 +41,10 @@
 - Arrangements that tie are reported even if they'd give the same pixels, as a flat blue top does.
 - A panorama backs exactly the arrangements that inference finds for it, or counts as equally good.
   Each has the same say, and counts again if it's added again.
+- A survey's best guess goes by the lowest mismatch of all that the clues allow, and not the lowest
+  among those that tie. So a panorama whose own best isn't among them doesn't help to break the tie.
+  The owner has settled this.
 - A survey is split if nothing is backed by more than half of it, even if there's one contender.
 - Asking an empty survey with a lead below 1 is refused for being empty.
 - Surveying 370 landscapes and asking once takes at most a few times as long as inferring each.
+- A logo's negative column or row is outside the layout, and is refused as that.
