@@ -15,6 +15,7 @@ import ./src/geometry
 import ./src/image
 import ./src/inference
 import ./src/layout
+import ./src/logo
 import ./src/orientation
 import ./src/problem
 import ./src/seams
@@ -32,6 +33,7 @@ pub type Grid = layout.Grid
 pub type Image = image.Image
 pub type Inference = inference.Inference
 pub type Layout = layout.Layout
+pub type Logo = logo.Logo
 pub type Orientation = orientation.Orientation
 pub type Placement = arrangement.Placement
 pub type Problem = problem.Problem

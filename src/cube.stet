@@ -9,6 +9,7 @@ import ./faces { Face }
 import ./geometry { Spot, borders_adjoin }
 import ./image { Image, Patch, is_drawn }
 import ./layout { Layout, is_in_a_tile }
+import ./logo { Logo }
 import ./orientation { Orientation }
 import ./problem { Problem }
 import ./seams { Choice, Mismatches, choices_of, measures_arrangement, mismatch_of, seams }
@@ -69,12 +70,16 @@ pub fn Cube.from_images(images: [Image], arrangement: Arrangement, border: Size 
 
 // Returns one picture with all of the faces. Its empty cells are zero, so black or transparent.
 // Each face gets `border` more pixels on every side, which are copied from the faces around it.
-pub fn Cube.to_sheet(self, layout: Layout, border: Size = 0) -> Image fails Problem {
-  claim succeeds == (border <= @tiles.side)
-  claim if succeeds { @is_sheet(result, layout, border) }
+// A `logo` is copied as it is into the middle of the empty cell that it names.
+pub fn Cube.to_sheet(self, layout: Layout, border: Size = 0, logo: Logo? = none) -> Image
+    fails Problem {
+  claim if logo is none { succeeds == (border <= @tiles.side) }
+  claim if succeeds and logo is none { @is_sheet(result, layout, border) }
 
   @check_border(border)
   span = @span(border)
+  if logo is some(given) { given.check(layout.grid, @tiles.format, span) }
+
   (width, height) = (length(layout.grid.columns, span), length(layout.grid.rows, span))
   var patches = List<Patch>()
   for tile, cell in layout.grid.cells {
@@ -101,6 +106,7 @@ pub fn Cube.to_sheet(self, layout: Layout, border: Size = 0) -> Image fails Prob
   spec blank = sheet
   sheet.draw(patches)
   proof draws_sheet(self, layout, border, patches, blank, sheet)
+  if logo is some(given) { sheet.draw([given.patch(span)]) }
   sheet
 }
 

@@ -12,6 +12,10 @@ pub type Problem =
   | not_square(tile: Int)
   | unlike_first(tile: Int)
   | border_too_wide(border: Size, widest: Size)
+  | logo_outside_layout(column: Int, row: Int)
+  | logo_on_face(column: Int, row: Int)
+  | wrong_logo_format
+  | wrong_logo_size(width: Size, height: Size, widest: Size)
   | front_is_top
   | empty_survey
   | lead_below_one(lead: Int)
@@ -36,6 +40,14 @@ pub Problem is Shown {
       :not_square(tile) => "tile {tile} isn't a square of pixels"
       :unlike_first(tile) => "tile {tile} differs from tile 0 in size or format"
       :border_too_wide(border, widest) => "a border here can be up to {widest} pixels, not {border}"
+      :logo_outside_layout(column, row) => {
+        "the logo's cell, in column {column} of row {row}, is outside the layout"
+      }
+      :logo_on_face(column, row) => "the logo's cell, in column {column} of row {row}, holds a face"
+      :wrong_logo_format => "the logo's pixel format isn't the panorama's"
+      :wrong_logo_size(width, height, widest) => {
+        "a logo here can be 1 to {widest} pixels each way, not {width} by {height}"
+      }
       :front_is_top => "the front and the top can't be the same tile"
       :empty_survey => "the survey has no panoramas yet"
       :lead_below_one(lead) => "a lead has to be at least 1, not {lead}"

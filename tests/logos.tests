@@ -1,0 +1,95 @@
+import cubefaces { Cube, Image, Layout, Logo, Problem }
+import ./pictures { painted }
+
+const cross = cubefaces.horizontal_cross
+
+// Reads rows of gray pixels, with a slash between them.
+fn gray(text: Str) -> Image {
+  rows = text.split('/').map(row => row.words().map(word => u8(word.to_int() else panic("{word}"))))
+  painted(:gray8, rows[0].size, rows.size, (x, y) => [rows[y][x]])
+}
+
+fn square() -> Image { gray("101 102 / 103 104") }
+
+fn numbered_strip() -> Image {
+  gray("1 2 3 4 5 6 7 8 9 10 11 12 / 13 14 15 16 17 18 19 20 21 22 23 24")
+}
+
+fn written(layout: Layout, picture: Image, column: Int, row: Int, border: Size = 0) -> Image {
+  Cube.from_sheet(numbered_strip(), cubefaces.horizontal_strip)
+    .to_sheet(layout, border, Logo { picture, column, row })
+}
+
+fn part(image: Image, left: Size, top: Size, width: Size, height: Size) -> Image {
+  painted(image.format, width, height, (x, y) => copy image.pixel(left + x, top + y))
+}
+
+test "a logo may fill its cell" {
+  expect written(cross, square(), 3, 2) == gray("""
+     0  0  5  6  0  0   0   0 /
+     0  0 17 18  0  0   0   0 /
+     3  4  9 10  1  2  11  12 /
+    15 16 21 22 13 14  23  24 /
+     0  0  7  8  0  0 101 102 /
+     0  0 19 20  0  0 103 104
+    """)
+}
+
+test "an odd pixel of room goes to a logo's right, or below it" {
+  (picture, cell) = each(("101 / 102", "101 0 / 102 0"), ("101 102", "101 102 / 0 0"))
+  plain = Cube.from_sheet(numbered_strip(), cubefaces.horizontal_strip).to_sheet(cross)
+  sheet = written(cross, gray(picture), 0, 0)
+  expect part(sheet, 0, 0, 2, 2) == gray(cell)
+  expect part(sheet, 2, 0, 6, 2) == part(plain, 2, 0, 6, 2)
+  expect part(sheet, 0, 2, 8, 4) == part(plain, 0, 2, 8, 4)
+}
+
+test "a logo's cell includes the border" {
+  sheet = written(cross, gray("101 102 103 / 104 105 106"), 2, 0, border: 1)
+  expect (sheet.width, sheet.height) == (16, 12)
+  expect part(sheet, 8, 0, 4, 4) == gray("0 0 0 0 / 101 102 103 0 / 104 105 106 0 / 0 0 0 0")
+  expect part(sheet, 4, 0, 4, 4) == gray("5 12 11 6 / 3 5 6 2 / 4 17 18 1 / 17 9 10 18")
+}
+
+test "a logo beside a turned face isn't turned" {
+  sheet = written(cubefaces.vertical_cross, square(), 2, 3)
+  expect (sheet.width, sheet.height) == (6, 8)
+  expect part(sheet, 0, 6, 6, 2) == gray("0 0 24 23 101 102 / 0 0 12 11 103 104")
+}
+
+test "a logo's alpha is copied, and not blended" {
+  strip = painted(:rgba16, 12, 2, (x, y) => List.filled(4, u16(1 + 12 * y + x)).flat_map(low_first))
+  picture = Image(:rgba16, 1, 1, [u16(1000), 2000, 3000, 0].flat_map(low_first))
+  sheet = Cube.from_sheet(strip, cubefaces.horizontal_strip)
+    .to_sheet(cross, logo: Logo { picture, column: 3, row: 2 })
+  expect part(sheet, 6, 4, 2, 2) == Image(:rgba16, 2, 2, picture.bytes + List.filled(3 * 8, 0))
+}
+
+fn low_first(channel: u16) -> List<u8> { channel.le_bytes().list() }
+
+test "a logo's cell has to be an empty one of the layout" {
+  expect written(cross, square(), 1, 1) fails :logo_on_face(1, 1)
+  expect written(cubefaces.horizontal_strip, square(), 0, 0) fails :logo_on_face(0, 0)
+
+  (column, row) = each((4, 0), (0, 3), (-1, 0), (0, -1), (Int.max_value(), Int.min_value()))
+  expect written(cross, square(), column, row) fails Problem.logo_outside_layout(column, row)
+}
+
+test "a logo needs some pixels, and has to fit in its cell" {
+  (width, height) = each((3, 1), (1, 3), (0, 0), (0, 1), (1, 0))
+  picture = Image.blank(:gray8, width, height)
+  expect written(cross, picture, 0, 0) fails Problem.wrong_logo_size(width, height, 2)
+  expect (written(cross, picture, 0, 0, border: 1) succeeds) == (width * height > 0)
+}
+
+test "a logo needs the panorama's format" {
+  expect written(cross, Image.blank(:rgb8, 1, 1), 0, 0) fails :wrong_logo_format
+}
+
+test "a logo is refused for the border, then the cell, then its format, and then its size" {
+  picture = Image.blank(:rgb8, 9, 9)
+  expect written(cross, picture, 1, 1, border: 3) fails :border_too_wide(3, 2)
+  expect written(cross, picture, 1, 1) fails :logo_on_face(1, 1)
+  expect written(cross, picture, 4, 0) fails :logo_outside_layout(4, 0)
+  expect written(cross, picture, 0, 0) fails :wrong_logo_format
+}
