@@ -5,6 +5,7 @@ part proofs/cube
 import parallel
 import ./arrangement { Arrangement, Placement }
 import ./borders { Upright, piece_length, piece_start }
+import ./empty_cells
 import ./faces { Face }
 import ./geometry { Spot, borders_adjoin }
 import ./image { Image, Patch, is_drawn }
@@ -70,7 +71,8 @@ pub fn Cube.from_images(images: [Image], arrangement: Arrangement, border: Size 
 
 // Returns one picture with all of the faces. Its empty cells are zero, so black or transparent.
 // Each face gets `border` more pixels on every side, which are copied from the faces around it.
-// A `logo` is copied as it is into the middle of the empty cell that it names.
+// A `logo` is copied as it is into the middle of the empty cell that it names. If zeros around it
+// would keep the sheet from being read back, the empty space is nearly black instead.
 pub fn Cube.to_sheet(self, layout: Layout, border: Size = 0, logo: Logo? = none) -> Image
     fails Problem {
   claim if logo is none { succeeds == (border <= @tiles.side) }
@@ -78,8 +80,27 @@ pub fn Cube.to_sheet(self, layout: Layout, border: Size = 0, logo: Logo? = none)
 
   @check_border(border)
   span = @span(border)
-  if logo is some(given) { given.check(layout.grid, @tiles.format, span) }
+  given = logo else return @drawn_sheet(layout, border, none, 0)
+  given.check(layout.grid, @tiles.format, span)
+  sheet = @drawn_sheet(layout, border, logo, 0)
 
+  // To a reader, a black face may look like an empty cell, and the logo like the face that was
+  // lost. That can't happen on a background that no face is blank in.
+  empty_cells.check(sheet, layout.grid, span) catch _ {
+    shade = empty_cells.unused_shade(sheet, layout.grid, span)
+    _ = take sheet  // So that two sheets aren't in memory at once.
+    return @drawn_sheet(layout, border, logo, shade)
+  }
+
+  sheet
+}
+
+// Draws the faces and any logo, on a background whose bytes are all `shade`.
+fn Cube.drawn_sheet(self, layout: Layout, border: Size, logo: Logo?, shade: u8) -> Image {
+  proved require border <= @tiles.side
+  claim if logo is none and shade == 0 { @is_sheet(result, layout, border) }
+
+  span = @span(border)
   (width, height) = (length(layout.grid.columns, span), length(layout.grid.rows, span))
   var patches = List<Patch>()
   for tile, cell in layout.grid.cells {
@@ -102,7 +123,7 @@ pub fn Cube.to_sheet(self, layout: Layout, border: Size = 0, logo: Logo? = none)
     patches.append(more)
   }
 
-  var sheet = Image.blank(@tiles.format, width, height)
+  var sheet = Image.filled(@tiles.format, width, height, shade)
   spec blank = sheet
   sheet.draw(patches)
   proof draws_sheet(self, layout, border, patches, blank, sheet)

@@ -87,6 +87,18 @@ pub fn check(sheet: Image, grid: Grid, span: Size) fails Problem {
   fail Problem.picture_in_empty_cell(tile, stray.column, stray.row)
 }
 
+// Returns the darkest shade that no tile is blank in. A shade is the value of each byte of a pixel.
+pub fn unused_shade(sheet: Image, grid: Grid, span: Size) -> u8 {
+  proved require divides_into(sheet, grid, span)
+
+  for shade in 0..6 {
+    color = List.filled(sheet.format.pixel_size, u8(shade))
+    if not grid.cells.any(tile => is_filled(sheet, grid, span, tile, color)) { return u8(shade) }
+  }
+
+  6  // Each of the six tiles has taken one of the others.
+}
+
 fn matches_a_fill(sheet: Image, grid: Grid, span: Size, empty: [Cell], tile: Cell) -> Bool {
   proved require divides_into(sheet, grid, span), grid.has_empty_cells(empty), grid.has(tile)
   claim result == looks_empty(sheet, grid, span, tile)

@@ -93,3 +93,30 @@ test "a logo is refused for the border, then the cell, then its format, and then
   expect written(cross, picture, 4, 0) fails :logo_outside_layout(4, 0)
   expect written(cross, picture, 0, 0) fails :wrong_logo_format
 }
+
+// Returns six faces of 2 by 2, each in one shade of gray.
+fn flat_faces(shades: [u8]) -> List<Image> {
+  shades.map(shade => Image(:gray8, 2, 2, List.filled(4, shade)))
+}
+
+test "a sheet with a logo and black faces reads back, on the darkest gray that no face has" {
+  (shades, background) = each(([9, 9, 0, 9, 9, 9], 1), ([0; 6], 1), ([5, 3, 0, 1, 4, 2], 6))
+  faces = flat_faces(shades.map(shade => u8(shade)))
+  picture = gray("101 / 102")
+  sheet = Cube.from_images(faces, cubefaces.opengl_order)
+    .to_sheet(cross, logo: Logo { picture, column: 3, row: 2 })
+  expect Cube.from_sheet(sheet, cross).to_images(cubefaces.opengl_order) == faces
+  expect part(sheet, 4, 4, 4, 2) == gray("b b 101 b / b b 102 b".replace("b", "{background}"))
+}
+
+test "the background stays zero beside a black face, if the sheet reads back that way" {
+  cube = Cube.from_images(flat_faces([9, 9, 0, 9, 9, 9]), cubefaces.opengl_order)
+  (flat, dot) = (gray("7 7 / 7 7"), gray("7"))
+  sheet = cube.to_sheet(cross, logo: Logo { picture: flat, column: 3, row: 2 })
+  expect part(sheet, 4, 4, 4, 2) == gray("0 0 7 7 / 0 0 7 7")
+
+  // No other empty cell shows the background here.
+  one_gap = Layout.parse("right left top bottom front back .")
+  strip = cube.to_sheet(one_gap, logo: Logo { picture: dot, column: 6, row: 0 })
+  expect part(strip, 12, 0, 2, 2) == gray("7 0 / 0 0")
+}
