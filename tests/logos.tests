@@ -1,5 +1,8 @@
-import cubefaces { Cube, Image, Layout, Logo, Problem }
-import ./pictures { painted }
+import cubefaces { Cell, Cube, Format, Image, Layout, Logo, Problem }
+import random
+import ./pictures { any_layout, noise, painted }
+
+type Side = Int where 1 <= it <= 8
 
 const cross = cubefaces.horizontal_cross
 
@@ -119,4 +122,62 @@ test "the background stays zero beside a black face, if the sheet reads back tha
   one_gap = Layout.parse("right left top bottom front back .")
   strip = cube.to_sheet(one_gap, logo: Logo { picture: dot, column: 6, row: 0 })
   expect part(strip, 12, 0, 2, 2) == gray("7 0 / 0 0")
+}
+
+// Pastes a logo by hand into a sheet that was written without one, and fills the other empty space.
+fn pasted(plain: Image, layout: Layout, logo: Logo, shade: u8) -> Image {
+  span = plain.width / layout.grid.columns
+  var left = 0, top = 0
+  while left + 2 <= span - logo.picture.width - left { left += 1 }
+  while top + 2 <= span - logo.picture.height - top { top += 1 }
+  painted(plain.format, plain.width, plain.height, (x, y) => {
+    (u, v) = (x - logo.column * span - left, y - logo.row * span - top)
+    if layout.grid.cells.has(Cell { column: x / span, row: y / span }) {
+      copy plain.pixel(x, y)
+    } else if 0 <= u < logo.picture.width and 0 <= v < logo.picture.height {
+      copy logo.picture.pixel(u, v)
+    } else {
+      List.filled(plain.format.pixel_size, shade)
+    }
+  })
+}
+
+// Returns noise, or one of the darkest shades, which are the ones that a background could match.
+fn any_picture(edit rng: random.Rng, format: Format, width: Size, height: Size) -> Image {
+  shade = u8(rng.below(4))
+  if shade == 3 { return noise(format, width, height, u64(rng.below(1000))) }
+  painted(format, width, height, (_, _) => List.filled(format.pixel_size, shade))
+}
+
+test "one logo is pasted into each empty cell as it would be by hand, and the sheet reads back" (
+  format: Format,
+  side: Side,
+  seed: u64,
+) {
+  var rng = random.new(seed), faces = List<Image>()
+  for _ in 0..6 { faces.push(any_picture(edit rng, format, side, side)) }
+  (layout, border) = (any_layout(seed), rng.below(min(side, 2) + 1))
+  (width, height) = (1 + rng.below(side + 2 * border), 1 + rng.below(side + 2 * border))
+  picture = any_picture(edit rng, format, width, height)
+  cube = Cube.from_images(faces, cubefaces.opengl_order)
+  plain = cube.to_sheet(layout, border)
+  for i in 0..layout.grid.columns * layout.grid.rows {
+    (column, row) = (i % layout.grid.columns, i / layout.grid.columns)
+    logo = Logo { picture, column, row }
+    if layout.grid.cells.has(Cell { column, row }) {
+      expect cube.to_sheet(layout, border, logo) fails Problem.logo_on_face(column, row)
+      continue
+    }
+
+    sheet = cube.to_sheet(layout, border, logo)
+    expect Cube.from_sheet(sheet, layout, border).to_images(cubefaces.opengl_order) == faces
+
+    // The background is zero, unless that sheet would be refused.
+    on_zeros = pasted(plain, layout, logo, 0)
+    if Cube.from_sheet(on_zeros, layout, border) succeeds {
+      expect sheet == on_zeros
+    } else {
+      expect [u8(1), 2, 3].any(shade => sheet == pasted(plain, layout, logo, shade))
+    }
+  }
 }
