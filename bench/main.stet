@@ -1,6 +1,6 @@
 // Times the package on faces of 4,096 pixels a side.
 
-import cubefaces { Clues, Cube, Format, Image, Layout, Tiles }
+import cubefaces { Clues, Cube, Format, Image, Layout, Logo, Tiles }
 
 const side = 4096
 
@@ -22,6 +22,18 @@ fn time<E>(name: Str, work: fn() -> Size fails E) fails E {
   Console.print("{name.pad_end(28)}{"{best.ms()}".pad_start(5)} ms  {speed.to_fixed(1)} GB/s")
 }
 
+// A black face makes a sheet with a logo be drawn twice, the second time on gray.
+fn time_logos() {
+  (from, cross) = (cubefaces.horizontal_strip, cubefaces.horizontal_cross)
+  picture = pattern(:rgb8, side, side)
+  logo = Logo { picture, column: 0, row: 0 }
+  (strip, black) = (pattern(:rgb8, 6 * side, side), Image.blank(:rgb8, 6 * side, side))
+  (cube, dark) = (Cube.from_sheet(strip, from), Cube.from_sheet(black, from))
+  time("rgb8 cross", () => cube.to_sheet(cross).bytes.size)
+  time("rgb8 cross, logo", () => cube.to_sheet(cross, logo: logo).bytes.size)
+  time("rgb8 black cross, logo", () => dark.to_sheet(cross, logo: logo).bytes.size)
+}
+
 fn main() {
   from = cubefaces.horizontal_strip
   for format in Format.all {
@@ -34,6 +46,8 @@ fn main() {
       time("{format.name} {turn}", () => cube.to_sheet(to, border: 2).bytes.size)
     }
   }
+
+  time_logos()
 
   // The search is slowest on blank tiles, where it can't rule anything out.
   blank = Image.blank(:rgb8, 6 * side, side)

@@ -1,6 +1,6 @@
 // Converts large panoramas in a built program, on real threads and vector instructions.
 
-import cubefaces { Clues, Cube, Format, Image, Layout, Survey, Tiles }
+import cubefaces { Clues, Cube, Format, Image, Layout, Logo, Survey, Tiles }
 import ./landscape { Sky, painted_strip }
 
 fn pattern(format: Format, width: Size, height: Size) -> Image {
@@ -54,6 +54,34 @@ fn check_empty_cells(format: Format, side: Size) {
   panic("a mark in an empty {format.name} cell was missed")
 }
 
+// The logo nearly fills its cell. Black faces make the sheet need a gray background.
+fn check_logo(format: Format, side: Size, is_black: Bool) {
+  (from, cross) = (cubefaces.horizontal_strip, cubefaces.horizontal_cross)
+  strip = if is_black {
+    Image.blank(format, 6 * side, side)
+  } else {
+    pattern(format, 6 * side, side)
+  }
+
+  span = side + 4
+  picture = pattern(format, span - 3, span - 5)
+  sheet = Cube.from_sheet(strip, from).to_sheet(cross, 2, Logo { picture, column: 3, row: 2 })
+  if Cube.from_sheet(sheet, cross, border: 2).to_sheet(from) != strip {
+    panic("a {format.name} strip of side {side} didn't come back from beside a logo")
+  }
+
+  background = List.filled(format.pixel_size, u8(if is_black { 1 } else { 0 }))
+  for y in -2..span - 2 {
+    for x in -1..span - 1 {
+      is_logo = 0 <= x < picture.width and 0 <= y < picture.height
+      expected = if is_logo { picture.pixel(x, y) } else { background[..] }
+      if sheet.pixel(3 * span + 1 + x, 2 * span + 2 + y) != expected {
+        panic("a {format.name} logo is wrong at ({x}, {y})")
+      }
+    }
+  }
+}
+
 // Rims this long are measured on several threads.
 fn check_inference(format: Format, side: Size) {
   drone = Layout.parse("back:turned_180 bottom:turned_90 front left:turned_270 top:turned_90 right")
@@ -95,6 +123,11 @@ fn main() {
   check(:rgb8, 4096)
   for format in Format.all { check_empty_cells(format, 1001) }
   check_empty_cells(:rgb8, 4096)
+  for is_black in [false, true] {
+    for format in Format.all { check_logo(format, 1001, is_black) }
+    check_logo(:rgb8, 4096, is_black)
+  }
+
   check_inference(:rgb8, 1400)
   check_inference(:rgb16, 700)
   for may_mix_mirrors in [false, true] { check_survey(may_mix_mirrors) }
