@@ -1,15 +1,15 @@
 // A panorama whose faces are known, which can be written in any layout.
 
-part proofs/cube
+part proofs/cube, proofs/logo
 
 import parallel
 import ./arrangement { Arrangement, Placement }
 import ./borders { Upright, piece_length, piece_start }
-import ./empty_cells
+import ./empty_cells { has_blank_tile, may_lose_a_face }
 import ./faces { Face }
 import ./geometry { Spot, borders_adjoin }
-import ./image { Image, Patch, is_drawn }
-import ./layout { Layout, is_in_a_tile }
+import ./image { Format, Image, Patch, is_drawn }
+import ./layout { Cell, Layout, is_in_a_tile }
 import ./logo { Logo }
 import ./orientation { Orientation }
 import ./problem { Problem }
@@ -75,12 +75,48 @@ pub fn Cube.from_images(images: [Image], arrangement: Arrangement, border: Size 
 // would keep the sheet from being read back, the empty space is nearly black instead.
 pub fn Cube.to_sheet(self, layout: Layout, border: Size = 0, logo: Logo? = none) -> Image
     fails Problem {
-  claim if logo is none { succeeds == (border <= @tiles.side) }
-  claim if succeeds and logo is none { @is_sheet(result, layout, border) }
+  spec width = @tiles.side + 2 * border
+  claim succeeds == (border <= @tiles.side and @has_place_for(logo, layout, border))
+
+  // A refusal gives the first reason that applies.
+  claim if fails problem {
+    if border > @tiles.side {
+      problem == :border_too_wide(border, @tiles.side)
+    } else {
+      logo is some(given) and given.is_refused_for(problem, layout.grid, @tiles.format, width)
+    }
+  }
+
+  claim if succeeds and logo is none { @is_sheet(result, layout, border, none, 0) }
+
+  // The background is zero, unless the same sheet on zeros couldn't be read back.
+  claim if succeeds {
+    @is_sheet(result, layout, border, logo, 0)
+      or ((any shade: u8 {
+        shade <= 6 and @is_sheet(result, layout, border, logo, shade)
+      })
+        and any on_zeros: Image {
+          @is_sheet(on_zeros, layout, border, logo, 0)
+            and may_lose_a_face(on_zeros, layout.grid, width)
+        })
+  }
+
+  // The check of empty cells accepts every sheet that's written.
+  claim if succeeds { not may_lose_a_face(result, layout.grid, width) }
 
   @check_border(border)
   span = @span(border)
-  given = logo else return @drawn_sheet(layout, border, none, 0)
+  given = logo else {
+    plain = @drawn_sheet(layout, border, none, 0)
+    proof empty_cells.one_fill_loses_nothing(
+      plain,
+      layout.grid,
+      span,
+      repeated_byte(0, @tiles.format.pixel_size),
+    )
+    return plain
+  }
+
   given.check(layout.grid, @tiles.format, span)
   sheet = @drawn_sheet(layout, border, logo, 0)
 
@@ -88,8 +124,11 @@ pub fn Cube.to_sheet(self, layout: Layout, border: Size = 0, logo: Logo? = none)
   // lost. That can't happen on a background that no face is blank in.
   empty_cells.check(sheet, layout.grid, span) catch _ {
     shade = empty_cells.unused_shade(sheet, layout.grid, span)
+    spec on_zeros = sheet
     _ = take sheet  // So that two sheets aren't in memory at once.
-    return @drawn_sheet(layout, border, logo, shade)
+    on_gray = @drawn_sheet(layout, border, logo, shade)
+    proof gray_loses_nothing(self, layout, border, given, shade, on_zeros, on_gray)
+    return on_gray
   }
 
   sheet
@@ -98,7 +137,8 @@ pub fn Cube.to_sheet(self, layout: Layout, border: Size = 0, logo: Logo? = none)
 // Draws the faces and any logo, on a background whose bytes are all `shade`.
 fn Cube.drawn_sheet(self, layout: Layout, border: Size, logo: Logo?, shade: u8) -> Image {
   proved require border <= @tiles.side
-  claim if logo is none and shade == 0 { @is_sheet(result, layout, border) }
+  proved require @has_place_for(logo, layout, border)
+  claim @is_sheet(result, layout, border, logo, shade)
 
   span = @span(border)
   (width, height) = (length(layout.grid.columns, span), length(layout.grid.rows, span))
@@ -126,13 +166,48 @@ fn Cube.drawn_sheet(self, layout: Layout, border: Size, logo: Logo?, shade: u8) 
   var sheet = Image.filled(@tiles.format, width, height, shade)
   spec blank = sheet
   sheet.draw(patches)
-  proof draws_sheet(self, layout, border, patches, blank, sheet)
-  if logo is some(given) { sheet.draw([given.patch(span)]) }
+  proof draws_sheet(self, layout, border, patches, shade, blank, sheet)
+  if logo is some(given) {
+    spec plain = sheet
+    proof logo_is_apart(given, layout, @tiles.format, span)
+    patch = given.patch(span)
+    sheet.draw([patch])
+    proof draws_logo(self, layout, border, given, patch, shade, plain, sheet)
+  }
+
   sheet
 }
 
-// Each tile is in its cell, and every other pixel is zero.
-pub spec fn Cube.is_sheet(self, sheet: Image, layout: Layout, border: Int) -> Bool {
+// Whether there's no logo, or one that can be used.
+pub spec fn Cube.has_place_for(self, logo: Logo?, layout: Layout, border: Int) -> Bool {
+  if logo is some(given) {
+    given.suits(layout.grid, @tiles.format, @tiles.side + 2 * border)
+  }
+}
+
+// Each tile is in its cell, any logo is in its place, and every other byte is `shade`.
+pub spec fn Cube.is_sheet(
+  self,
+  sheet: Image,
+  layout: Layout,
+  border: Int,
+  logo: Logo?,
+  shade: u8,
+) -> Bool {
+  span = @tiles.side + 2 * border
+  @has_tiles(sheet, layout, border)
+    and (if logo is some(given) { given.is_at(sheet, given.left(span), given.top(span)) })
+    and every y in 0..sheet.height {
+      every x in 0..sheet.width {
+        is_in_a_tile(layout.grid, span, x, y)
+          or (logo is some(given) and given.covers(span, x, y))
+          or sheet.color(x, y) == repeated_byte(shade, @tiles.format.pixel_size)
+      }
+    }
+}
+
+// The sheet has the layout's shape, and each tile is in its cell.
+pub spec fn Cube.has_tiles(self, sheet: Image, layout: Layout, border: Int) -> Bool {
   (grid, span) = (layout.grid, @tiles.side + 2 * border)
   sheet.has_shape(@tiles.format, grid.columns * span, grid.rows * span)
     and (every tile, cell in grid.cells {
@@ -144,12 +219,6 @@ pub spec fn Cube.is_sheet(self, sheet: Image, layout: Layout, border: Int) -> Bo
         border,
       )
     })
-    and every y in 0..sheet.height {
-      every x in 0..sheet.width {
-        is_in_a_tile(grid, span, x, y)
-          or sheet.color(x, y) == repeated_byte(0, @tiles.format.pixel_size)
-      }
-    }
 }
 
 // Whether a picture has a placed face, with its first pixel at (left, top).

@@ -62,6 +62,13 @@ spec fn is_blank(sheet: Image, span: Int, cell: Cell) -> Bool {
   }
 }
 
+// Whether a tile is blank in this color.
+pub spec fn has_blank_tile(sheet: Image, grid: Grid, span: Int, color: [u8]) -> Bool {
+  any tile in grid.cells {
+    is_blank(sheet, span, tile) and middle_color(sheet, span, tile) == color
+  }
+}
+
 // The first pixel of a cell's middle.
 spec fn middle_color(sheet: Image, span: Int, cell: Cell) -> [u8] {
   opaque
@@ -90,12 +97,19 @@ pub fn check(sheet: Image, grid: Grid, span: Size) fails Problem {
 // Returns the darkest shade that no tile is blank in. A shade is the value of each byte of a pixel.
 pub fn unused_shade(sheet: Image, grid: Grid, span: Size) -> u8 {
   proved require divides_into(sheet, grid, span)
+  spec size = sheet.format.pixel_size
+  claim result <= 6 and not has_blank_tile(sheet, grid, span, repeated_byte(result, size))
 
   for shade in 0..6 {
+    invariant every darker in 0..shade {
+      has_blank_tile(sheet, grid, span, repeated_byte(u8(darker), size))
+    }
+
     color = List.filled(sheet.format.pixel_size, u8(shade))
     if not grid.cells.any(tile => is_filled(sheet, grid, span, tile, color)) { return u8(shade) }
   }
 
+  proof six_shades_take_every_tile(sheet, grid, span, size)
   6  // Each of the six tiles has taken one of the others.
 }
 

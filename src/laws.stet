@@ -12,20 +12,21 @@ pub spec fn have_same_faces(a: Cube, b: Cube) -> Bool {
   }
 }
 
-// Any sheet that's written can be read, with the check on or off, and has every face exactly as it
-// was.
+// Any sheet that's written, with or without a logo, can be read with the check on or off, and has
+// every face exactly as it was.
 pub proof fn a_sheet_keeps_faces(
   original: Cube,
   to: Layout,
   border: Size,
+  logo: Logo?,
   check_empty_cells: Bool,
 ) {
   require border <= original.tiles.side
-  claim if original.to_sheet(to, border) returns sheet {
+  claim if original.to_sheet(to, border, logo) returns sheet {
     have_same_faces(Cube.from_sheet(sheet, to, border, check_empty_cells), original)
   }
 
-  if original.to_sheet(to, border) returns sheet {
+  if original.to_sheet(to, border, logo) returns sheet {
     reads_sheet(original, sheet, to, border, check_empty_cells)
   }
 }

@@ -31,3 +31,81 @@ pub proof fn one_fill_loses_nothing(sheet: Image, grid: Grid, span: Int, fill: [
     }
   }
 }
+
+// So does one with anything in one more cell, if no tile is blank in the fill's color. Only that
+// cell can fail to be blank, and if it does, the blank empty cells all have the fill's color.
+pub proof fn unused_fill_loses_nothing(sheet: Image, grid: Grid, span: Int, fill: [u8], odd: Cell) {
+  require divides_into(sheet, grid, span), not has_blank_tile(sheet, grid, span, fill)
+  require every y in 0..sheet.height {
+    every x in 0..sheet.width {
+      is_in_a_tile(grid, span, x, y)
+        or (0 <= x - odd.column * span < span and 0 <= y - odd.row * span < span)
+        or sheet.color(x, y) == fill
+    }
+  }
+
+  claim not may_lose_a_face(sheet, grid, span)
+
+  prove every row in 0..grid.rows {
+    every column in 0..grid.columns {
+      cell = Cell { column, row }
+      if grid.is_empty_at(cell) and cell != odd {
+        is_blank(sheet, span, cell) and middle_color(sheet, span, cell) == fill
+      }
+    }
+  } by {
+    is_inside(sheet, grid, span, Cell { column, row })
+    prove every y in 0..span {
+      every x in 0..span { sheet.color(column * span + x, row * span + y) == fill }
+    }
+  }
+
+  prove every tile in grid.cells {
+    if is_stray(sheet, grid, span, odd) { not looks_empty(sheet, grid, span, tile) }
+  } by {
+    unfold looks_empty(sheet, grid, span, tile)
+  }
+}
+
+// Sheets with the same tiles have the same blank ones.
+pub proof fn tiles_stay_blank(a: Image, b: Image, grid: Grid, span: Int, color: [u8]) {
+  require span > 0, have_same_tiles(a, b, grid, span)
+  claim has_blank_tile(a, grid, span, color) == has_blank_tile(b, grid, span, color)
+
+  prove every tile in grid.cells {
+    middle_color(a, span, tile) == middle_color(b, span, tile)
+      and is_blank(a, span, tile) == is_blank(b, span, tile)
+  }
+}
+
+pub spec fn have_same_tiles(a: Image, b: Image, grid: Grid, span: Int) -> Bool {
+  every tile in grid.cells {
+    every y in 0..span {
+      every x in 0..span {
+        a.color(tile.column * span + x, tile.row * span + y)
+          == b.color(tile.column * span + x, tile.row * span + y)
+      }
+    }
+  }
+}
+
+// Six tiles can't be blank in seven shades.
+proof fn six_shades_take_every_tile(sheet: Image, grid: Grid, span: Int, size: Int) {
+  require size > 0
+  require every shade in 0..6 {
+    has_blank_tile(sheet, grid, span, repeated_byte(u8(shade), size))
+  }
+
+  claim not has_blank_tile(sheet, grid, span, repeated_byte(6, size))
+
+  firsts = grid.cells.map(tile => Int(middle_color(sheet, span, tile).get(0) else 0))
+  prove every shade in 0..7 {
+    if has_blank_tile(sheet, grid, span, repeated_byte(u8(shade), size)) { firsts.has(shade) }
+  }
+
+  prove not (every shade in 0..7 { firsts.has(shade) }) by {
+    if every shade in 0..7 { firsts.has(shade) } {
+      pigeonhole(range_list(0, 7), shade => shade, firsts)
+    }
+  }
+}

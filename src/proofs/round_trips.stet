@@ -9,18 +9,11 @@ proof fn reads_sheet(
   border: Size,
   check_empty_cells: Bool,
 ) {
-  require original.is_sheet(sheet, to, border)
+  require original.has_tiles(sheet, to, border)
+  require not empty_cells.may_lose_a_face(sheet, to.grid, original.tiles.side + 2 * border)
   claim have_same_faces(Cube.from_sheet(sheet, to, border, check_empty_cells), original)
 
   (side, span) = (original.tiles.side, original.tiles.side + 2 * border)
-
-  // The empty cells are all zero, so the check accepts the sheet.
-  empty_cells.one_fill_loses_nothing(
-    sheet,
-    to.grid,
-    span,
-    repeated_byte(0, sheet.format.pixel_size),
-  )
   back = Cube.from_sheet(sheet, to, border, check_empty_cells)
   prove back.tiles.side == side
   prove every tile in 0..6 { holds_face(back, original, tile, border) } by {

@@ -1,0 +1,89 @@
+// Lemmas for adding a logo to a sheet.
+
+part of cube
+
+// A logo that can be used lies inside the sheet, and outside every tile.
+proof fn logo_is_apart(logo: Logo, layout: Layout, format: Format, span: Int) {
+  grid = layout.grid
+
+  require logo.suits(grid, format, span)
+
+  claim 0 <= logo.column * span and logo.column * span + span <= grid.columns * span
+  claim 0 <= logo.row * span and logo.row * span + span <= grid.rows * span
+  claim every cell in grid.cells {
+    (cell.column * span - logo.column * span).abs() >= span
+      or (cell.row * span - logo.row * span).abs() >= span
+  }
+}
+
+proof fn draws_logo(
+  cube: Cube,
+  layout: Layout,
+  border: Int,
+  logo: Logo,
+  patch: Patch,
+  shade: u8,
+  plain: Image,
+  sheet: Image,
+) {
+  (grid, span) = (layout.grid, cube.tiles.side + 2 * border)
+
+  require logo.suits(grid, cube.tiles.format, span), logo.is_patch(patch, span)
+  require cube.is_sheet(plain, layout, border, none, shade)
+  require sheet.has_shape(plain.format, plain.width, plain.height)
+  require every y in 0..sheet.height {
+    every x in 0..sheet.width {
+      is_drawn(sheet.color(x, y), plain.color(x, y), [patch], x, y)
+    }
+  }
+
+  claim cube.is_sheet(sheet, layout, border, logo, shade)
+
+  logo_is_apart(logo, layout, cube.tiles.format, span)
+  prove every y in 0..sheet.height {
+    every x in 0..sheet.width {
+      sheet.color(x, y)
+        == if logo.covers(span, x, y) { patch.color(x, y) } else { plain.color(x, y) }
+    }
+  }
+
+  prove logo.is_at(sheet, logo.left(span), logo.top(span))
+  prove every tile, cell in grid.cells {
+    cube.has_face(
+      sheet,
+      cell.column * span,
+      cell.row * span,
+      layout.arrangement.placements[tile],
+      border,
+    )
+  } by {
+    mul_monotonic(cell.column + 1, grid.columns, span)
+    mul_monotonic(cell.row + 1, grid.rows, span)
+  }
+}
+
+// A sheet passes the check of empty cells if no face is blank in its background's shade.
+proof fn gray_loses_nothing(
+  cube: Cube,
+  layout: Layout,
+  border: Int,
+  logo: Logo,
+  shade: u8,
+  on_zeros: Image,
+  on_gray: Image,
+) {
+  (grid, span) = (layout.grid, cube.tiles.side + 2 * border)
+  fill = repeated_byte(shade, cube.tiles.format.pixel_size)
+
+  require border >= 0, logo.suits(grid, cube.tiles.format, span)
+  require cube.has_tiles(on_zeros, layout, border), not has_blank_tile(on_zeros, grid, span, fill)
+  require cube.is_sheet(on_gray, layout, border, logo, shade)
+
+  claim not may_lose_a_face(on_gray, grid, span)
+
+  empty_cells.tiles_stay_blank(on_zeros, on_gray, grid, span, fill)
+  empty_cells.unused_fill_loses_nothing(on_gray, grid, span, fill, Cell {
+    column: logo.column,
+    row: logo.row,
+  })
+}
