@@ -5,7 +5,7 @@ part proofs/cube, proofs/logo
 import parallel
 import ./arrangement { Arrangement, Placement }
 import ./borders { Upright, piece_length, piece_start }
-import ./empty_cells { has_blank_tile, may_lose_a_face }
+import ./empty_cells { has_blank_tile, have_same_tiles, may_lose_a_face }
 import ./faces { Face }
 import ./geometry { Spot, borders_adjoin }
 import ./image { Format, Image, Patch, is_drawn }

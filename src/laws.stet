@@ -81,6 +81,44 @@ pub proof fn converting_back_restores(
   }
 }
 
+// A logo changes neither the sheet's size nor any pixel of a face or its border.
+pub proof fn a_logo_spares_faces(panorama: Cube, to: Layout, border: Size, logo: Logo) {
+  span = panorama.tiles.side + 2 * border
+  claim if panorama.to_sheet(to, border) returns plain
+      and panorama.to_sheet(to, border, logo) returns marked {
+    marked.has_shape(plain.format, plain.width, plain.height)
+      and empty_cells.have_same_tiles(marked, plain, to.grid, span)
+  }
+
+  if panorama.to_sheet(to, border) returns plain
+      and panorama.to_sheet(to, border, logo) returns marked {
+    cube.tiles_agree(panorama, to, border, marked, plain)
+  }
+}
+
+// All of a logo is inside the cell that it names, exactly as it was given. Its margins are equal,
+// or one pixel more at the right or below. This doesn't rest on `Logo.suits`, `left` or `top`.
+pub proof fn a_logo_is_whole(panorama: Cube, to: Layout, border: Size, logo: Logo) {
+  span = panorama.tiles.side + 2 * border
+  claim if panorama.to_sheet(to, border, logo) returns sheet {
+    0 <= logo.column * span < sheet.width
+      and 0 <= logo.row * span < sheet.height
+      and any left in 0..span {
+        any top in 0..span {
+          (right, below) = (span - left - logo.picture.width, span - top - logo.picture.height)
+          left <= right <= left + 1
+            and top <= below <= top + 1
+            and logo.is_at(sheet, logo.column * span + left, logo.row * span + top)
+        }
+      }
+  }
+
+  if panorama.to_sheet(to, border, logo) returns sheet {
+    (left, top) = ((span - logo.picture.width) / 2, (span - logo.picture.height) / 2)
+    prove logo.is_at(sheet, logo.column * span + left, logo.row * span + top)
+  }
+}
+
 // Turning a picture and undoing that gives the same pixels, whatever its shape.
 pub proof fn undoing_restores(picture: Image, turn: Orientation, x: Int, y: Int) {
   require 0 <= x < picture.width, 0 <= y < picture.height

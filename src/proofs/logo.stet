@@ -62,6 +62,12 @@ proof fn draws_logo(
   }
 }
 
+// Any two sheets of one panorama have the same tiles, if they have the same layout and border.
+pub proof fn tiles_agree(cube: Cube, layout: Layout, border: Int, a: Image, b: Image) {
+  require cube.has_tiles(a, layout, border), cube.has_tiles(b, layout, border)
+  claim have_same_tiles(a, b, layout.grid, cube.tiles.side + 2 * border)
+}
+
 // A sheet passes the check of empty cells if no face is blank in its background's shade.
 proof fn gray_loses_nothing(
   cube: Cube,
@@ -81,6 +87,7 @@ proof fn gray_loses_nothing(
 
   claim not may_lose_a_face(on_gray, grid, span)
 
+  tiles_agree(cube, layout, border, on_zeros, on_gray)
   empty_cells.tiles_stay_blank(on_zeros, on_gray, grid, span, fill)
   empty_cells.unused_fill_loses_nothing(on_gray, grid, span, fill, Cell {
     column: logo.column,
