@@ -58,12 +58,43 @@ before it. Pass `check_empty_cells: false` to turn the check off for one read.
 
 Pixels can't always tell a lost face from a logo. A noisy fill, as lossy compression may leave, can
 hide a lost face. So can a wrong layout whose empty cells all hold faces, since no fill shows in
-them, and a lost face that's blank itself isn't noticed. A sheet that has a logo in an empty cell,
-and a face in the fill's color, needs the check off.
+them, or one that takes a logo for a face. A lost face that's blank itself isn't noticed. A sheet
+that has a logo pasted in by other means, and a face in the fill's color, needs the check off.
 
 **Borders.** When you write, `border: n` adds n pixels on each side of every face, up to a face's
 width. When you read, it takes them off. Three faces meet at a corner of the cube, and all three fill
 their border's corner with the top or bottom face's pixel there.
+
+## Adding a logo
+```stet
+import drone/cubefaces { Cube, Image, Logo }
+
+fn main() {
+  picture = Image(:rgb8, 300, 100, List.filled(300 * 100 * 3, 255))  // Your decoded logo.
+  logo = Logo { picture, column: 3, row: 2 }  // The cross's bottom right cell.
+  for side in [512, 1024] {
+    strip = Image.blank(:rgb8, 6 * side, side)  // Your decoded panorama.
+    cube = Cube.from_sheet(strip, cubefaces.horizontal_strip)
+    cross = cube.to_sheet(cubefaces.horizontal_cross, logo: logo)
+    Console.print("{cross.width} by {cross.height}")  // 2048 by 1536, then 4096 by 3072
+  }
+}
+```
+A Logo borrows its picture, and names an empty cell by its column and row, from 0. It's centered in
+that cell, whose width includes any border, and an odd pixel of room goes to its right or below it.
+It's copied as it is, alpha included, and is never scaled, turned or blended. Reading ignores it.
+
+A write is refused for the first of these that applies:
+1. `:border_too_wide`.
+2. `:logo_outside_layout`, or `:logo_on_face` if the cell holds one.
+3. `:wrong_logo_format`, if its pixel format isn't the panorama's.
+4. `:wrong_logo_size`, if it has no pixels, or is wider or taller than the cell.
+
+**The background.** The rest of the empty space is zeros, with one exception. If a face is blank and
+all zeros, as a night sky may be, the check of empty cells could take the logo for a lost face. Just
+when it would, every byte of the background is 1 instead, or the next number up to 6 that no face
+is blank in. That's nearly black, or nearly transparent with alpha, and the sheet reads back with
+the check on.
 
 ## Inferring an arrangement
 ```stet
@@ -164,6 +195,9 @@ faces or pure noise, at about 3 ms, or 40 to 100 ms with mirrors mixed.
 Checking a cross's empty cells takes about a microsecond for a photograph. If a face has the fill's
 color, the check reads the cells' middles, which takes about 20 ms at that size.
 
+A logo that fills its cell adds about a tenth to a cross's time. If the background can't be zeros,
+the cross is drawn twice, and takes about four times as long in all.
+
 bench/batch.stet times a day's 370 panoramas, of up to that size. Each is inferred, written as a
 cross and as separate faces, and converted back, in about 5 s in all. The peak of 1.3 GB is just the
 pictures: the largest strip, its cross and one more result. A cross takes twice a strip's memory,
@@ -180,12 +214,18 @@ These hold for every format and size, on the vector code and the threads' shares
   the border leaves a face, and the check of empty cells is off or its rule doesn't refuse them.
   Each tile is then just its cell's pixels, inside that border. A refusal for empty cells names the
   first such tile and the first such cell.
-- **Writing.** `to_sheet`, `to_images` and `to_image` refuse only a border that's wider than a face.
-  Each face lands in the cell that the Layout gives, turned as it says, pixel for pixel. Empty cells
-  are zero. `Image.oriented` puts each pixel where its orientation says, too.
-- **Round trips.** Whatever `to_sheet` or `to_images` writes can be read back, with the check on or
-  off, and has every face exactly. Converting a sheet to any layout and back restores each pixel of
-  each tile, with any border in between. Empty cells and old borders aren't kept.
+- **Writing.** `to_sheet`, `to_images` and `to_image` refuse only a border that's wider than a face,
+  or a logo that can't be used. Each face lands in the cell that the Layout gives, turned as it
+  says, pixel for pixel. Without a logo, empty cells are zero. `Image.oriented` puts each pixel
+  where its orientation says, too.
+- **Logos.** `to_sheet` refuses exactly for the four reasons above, and gives the first that
+  applies. Otherwise every pixel of the logo is in its cell, centered and unchanged, and the sheet's
+  size, faces and borders are as without it. The rest is zeros, unless the check of empty cells
+  would refuse that sheet. Then all of its bytes are one number, of at most 6.
+- **Round trips.** Whatever `to_sheet` or `to_images` writes can be read back, with or without a
+  logo and with the check on or off, and has every face exactly. Converting a sheet to any layout
+  and back restores each pixel of each tile, with any border in between. Empty cells, logos and old
+  borders aren't kept.
 - **Borders.** Each pixel along an edge is the one that lies there when the border is folded onto
   the cube. Each corner has the top's or the bottom's pixel at that corner of the cube.
 - **Smoothing.** On upright, bordered faces, bilinear smoothing gives one color from both sides of a
@@ -215,10 +255,10 @@ These hold for every format and size, on the vector code and the threads' shares
 The claims rest on a few definitions, which are worth reading: the cube in space, by OpenGL's
 coordinates (src/geometry.stet), what each orientation means (`Orientation.came_from`), each
 format's sizes (`Format`), the rule for empty cells (`may_lose_a_face`), what the clues allow
-(`Clues.allow`), and what a panorama backs (`Clues.backs`). The laws for round trips, smoothing,
-true clues and surveys are in src/laws.stet, and the other claims are on the functions themselves.
-The proofs take it that a parallel loop gives a plain loop's result, and they stop at the source
-code.
+(`Clues.allow`), and what a panorama backs (`Clues.backs`). The laws for round trips, logos,
+smoothing, true clues and surveys are in src/laws.stet, and the other claims are on the functions
+themselves. The proofs take it that a parallel loop gives a plain loop's result, and they stop at
+the source code.
 
 ## What's only tested
 - That a layout's text puts each word in its cell, whether slashes, line breaks or both divide its
@@ -227,7 +267,8 @@ code.
 - Which `Problem` any other refusal gives, and that those come before the one for empty cells. A
   Problem's wording isn't tested.
 - That the rule for empty cells catches a sheet that's written by one layout and read by another,
-  if they have an empty cell in common and no face is blank.
+  if they have an empty cell in common, no face is blank and there's no logo.
+- That a background that isn't zeros has the lowest number that no face is blank in.
 - An ambiguity's exact `count`, and which of several ties is called `best`, against a plain search
   and against trying every arrangement.
 - A survey's exact `count` when it's above 1, against trying every arrangement, against `infer` and
@@ -237,8 +278,8 @@ code.
 - The built program, on real threads and vector instructions, with faces of up to 4,096 pixels
   a side.
 
-The tests also check conversions, empty cells, borders and seams against plain versions that share
-none of the claims' definitions.
+The tests also check conversions, empty cells, logos, borders and seams against plain versions that
+share none of the claims' definitions.
 
 ## What's checked at run time
 These stop the program, and don't give a `Problem`: a picture that's too large for memory, a negative
