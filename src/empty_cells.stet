@@ -101,6 +101,7 @@ pub fn unused_shade(sheet: Image, grid: Grid, span: Size) -> u8 {
   claim result <= 6 and not has_blank_tile(sheet, grid, span, repeated_byte(result, size))
 
   for shade in 0..6 {
+    // Each darker shade has taken a tile, so the tiles run out before a seventh.
     invariant every darker in 0..shade {
       has_blank_tile(sheet, grid, span, repeated_byte(u8(darker), size))
     }
@@ -110,7 +111,7 @@ pub fn unused_shade(sheet: Image, grid: Grid, span: Size) -> u8 {
   }
 
   proof six_shades_take_every_tile(sheet, grid, span, size)
-  6  // Each of the six tiles has taken one of the others.
+  6
 }
 
 fn matches_a_fill(sheet: Image, grid: Grid, span: Size, empty: [Cell], tile: Cell) -> Bool {

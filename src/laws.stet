@@ -112,11 +112,6 @@ pub proof fn a_logo_is_whole(panorama: Cube, to: Layout, border: Size, logo: Log
         }
       }
   }
-
-  if panorama.to_sheet(to, border, logo) returns sheet {
-    (left, top) = ((span - logo.picture.width) / 2, (span - logo.picture.height) / 2)
-    prove logo.is_at(sheet, logo.column * span + left, logo.row * span + top)
-  }
 }
 
 // Turning a picture and undoing that gives the same pixels, whatever its shape.

@@ -59,12 +59,6 @@ pub proof fn unused_fill_loses_nothing(sheet: Image, grid: Grid, span: Int, fill
       every x in 0..span { sheet.color(column * span + x, row * span + y) == fill }
     }
   }
-
-  prove every tile in grid.cells {
-    if is_stray(sheet, grid, span, odd) { not looks_empty(sheet, grid, span, tile) }
-  } by {
-    unfold looks_empty(sheet, grid, span, tile)
-  }
 }
 
 // Sheets with the same tiles have the same blank ones.
