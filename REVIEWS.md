@@ -1,0 +1,45 @@
+# Reviews
+
+## 2027-01-08, at fae1e6a
+**No bug found.**
+
+### What was tried
+All of it ran in optimized builds, from callers that aren't committed.
+- 20,618 random sheets, pixel for pixel against a separate model of the cube, and then read back.
+  They had every format and orientation, faces of 1 to 2,049 pixels, borders up to a face's width,
+  and logos from one pixel to a whole cell. 851 had a gray background, each the darkest that's free.
+  `Cube.mismatch` agreed with the model too.
+- 960 shuffled, turned and mirrored landscapes with a known answer. The 480 cloudy ones were found.
+  The 480 with a blank sky were ambiguous, with the truth among the candidates.
+- Surveys of 370, at several tolerances and leads, with and without mirrors. Adding and asking took
+  at most about three times as long as inferring each. With faces of 2,048 pixels, the peak was 81 MB.
+- Odd layout text, extreme cells and borders, empty pictures, and 200 parallel writes of one logo.
+- In a new project: `stet add`, README.md's four examples, and a 4.4 GB cross there and back.
+  `stet add` took six and a half minutes, but the benchmark was slower here than in README.md too.
+
+### For the owner to decide
+README.md or NOTES.md names each of these gaps, so none is counted as a bug. The worst is first.
+Each was seen with a painted `rgb8` landscape, with faces of 64 pixels.
+
+1. **`may_mix_mirrors` gives the whole panorama's mirror image if the front is mirrored.** Store it
+   as `right left top bottom front:mirrored back`, and infer with front 4, top 2 and
+   `may_mix_mirrors: true`. It's `:found`, as
+   `left:mirrored right:mirrored top:mirrored bottom:mirrored front back:mirrored`, with just the
+   truth's mismatch. A survey of ten finds the same, with a lead of 5. NOTES.md allows that, but
+   README.md said that any face may then be mirrored. Giving the front's or the top's orientation
+   finds the truth. Should mixing mirrors with neither be ambiguous, or refused?
+2. **A face can still be lost without a word.** Each of these is accepted as the horizontal cross,
+   and the real top is gone. Should a stricter check be on offer?
+   - `. . top . / left front right back / . bottom . .`, with an all-white top, as an overcast sky
+     may be. The top comes back black.
+   - The same layout with any top, and a logo in column 1 of row 0. The logo's cell becomes the top.
+   - `. . top . / back left front right / . . bottom .`, with one byte of 1 in the middle of each of
+     the two empty cells in column 1.
+3. **One blotch can turn a whole batch's sky.** Take a blank sky, and add 8 to the first 16 rows of
+   the top and of the right face. It's `:found` with `top:turned_270`, though the top is upright.
+   Added to 20 blank skies, it makes the survey `:found` with that turn, backed by 21 of 21. A lead
+   of 2 makes it ambiguous. Is 1 the right default?
+4. **A mirrored face that no clue allows for is found wrongly.** With `back:mirrored`, it's `:found`
+   with `back:turned_90`, and a mismatch of 15.6 against the truth's 3.1. You've accepted this.
+5. **A black face changes a logo's background.** With an all-zero top, every byte of it is 1, so one
+   sheet of a batch can differ from the rest. That's the open question in NOTES.md.
