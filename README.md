@@ -4,8 +4,8 @@ crosses and separate faces, works out an unknown arrangement from the edges of o
 whole batch, and adds borders so that smoothing shows no seams. It works on pixels in memory, so
 decoding files is up to you.
 
-Add it with `stet add PATH/TO/THIS/FOLDER drone/cubefaces`. That proves the package again on your
-machine, which takes two to five minutes on four cores.
+Add it with `stet add PATH/TO/THIS/FOLDER drone/cubefaces`. That takes two to seven minutes on four
+cores, since it runs some of the package's proofs again. `stet prove deps` runs them all.
 
 ## Converting
 ```stet
@@ -119,8 +119,10 @@ The top's settles a blank sky. Broad blotches in such a sky can pick the top's t
 wrong `:found`. Giving the top's orientation prevents that.
 
 No face is taken to be mirrored, unless a given orientation is or you say `may_mix_mirrors: true`.
-Then any may be, and under a blank sky it takes both orientations to settle the panorama. Beware
-that a mirrored face that no clue allows for can give a wrong `:found`.
+Then any may be, except that the front is taken not to be unless you give its orientation or the
+top's. If it really is mirrored, you get the whole panorama's mirror image as `:found`. Any other
+mirrored face that no clue allows for can give a wrong `:found` too. With mirrors allowed, it takes
+both orientations to settle a panorama under a blank sky.
 
 `:found` means the best of what the clues allow, even if that fits badly. If you doubt the clues,
 look at `cube.mismatch()`, the mean difference across the seams. It can't show that the whole
@@ -220,8 +222,8 @@ These hold for every format and size, on the vector code and the threads' shares
   where its orientation says, too.
 - **Logos.** `to_sheet` refuses exactly for the four reasons above, and gives the first that
   applies. Otherwise every pixel of the logo is in its cell, centered and unchanged, and the sheet's
-  size, faces and borders are as without it. The rest is zeros, unless the check of empty cells
-  would refuse that sheet. Then all of its bytes are one number, of at most 6.
+  size, faces and borders are as without it. The background is zeros, unless the check of empty
+  cells would refuse that sheet. Then every byte of the background is the same number, at most 6.
 - **Round trips.** Whatever `to_sheet` or `to_images` writes can be read back, with or without a
   logo and with the check on or off, and has every face exactly. Converting a sheet to any layout
   and back restores each pixel of each tile, with any border in between. Empty cells, logos and old
@@ -233,9 +235,8 @@ These hold for every format and size, on the vector code and the threads' shares
   the points between are blends of those. Nothing is claimed of wider filters.
 - **Inference.** `infer` always ends, and only refuses a front that's also the top. `:found` gives
   the arrangement with the lowest mismatch of all that the clues allow, and no other is within the
-  tolerance. `:ambiguous` means that another really is. Its `best` has the lowest mismatch, and each
-  tile's `candidates` are exactly the placements that it has in those arrangements. Clues that are
-  true, and leave out no mirrored face, always allow the true arrangement.
+  tolerance. `:ambiguous` means that another is within it. Then `best` has the lowest mismatch, and
+  each tile's `candidates` are exactly the placements that it has in the equally good arrangements.
 - **Surveys.** Adding and asking always end, and refuse only a front that's also the top, an empty
   survey or a lead below 1. Asking says which. A panorama backs exactly what `infer` finds or counts
   as equally good. The verdict, the best guess, its backers, the dissenters and each tile's
@@ -245,8 +246,10 @@ These hold for every format and size, on the vector code and the threads' shares
   - The order of adding doesn't change the verdict, the best guess, how many back it, or which
     placements are candidates.
   - With a lead of 1, a survey of one panorama has the verdict and placements that `infer` gives.
-  - Given true clues that leave out no mirrored face, if no arrangement at all beats the true one
-    by more than the tolerance in any panorama, nothing else is found and it's among the candidates.
+- **True clues keep the truth.** Say that your clues are true, and that no arrangement beats the true
+  one by more than the tolerance in any panorama. Then `infer` and surveys either find the true
+  one, or say that it's ambiguous and list its placements among the candidates. That's proved where
+  no face is mirrored, apart from a front or a top whose orientation you give.
 - **The mismatch** that `infer`, surveys and `Cube.mismatch` use adds up the differences between the
   pixels that touch, along each of the twelve seams once.
 - **No index is out of range, and no arithmetic overflows,** except for the count of ties or
@@ -266,8 +269,10 @@ the source code.
   Arrangement, which is proved to have each face once, and no two tiles in one cell.
 - Which `Problem` any other refusal gives, and that those come before the one for empty cells. A
   Problem's wording isn't tested.
-- That the rule for empty cells catches a sheet that's written by one layout and read by another,
-  if they have an empty cell in common, no face is blank and there's no logo.
+- That the rule for empty cells catches a face that would be lost by reading with the wrong layout,
+  if the two layouts have the same shape and an empty cell in common, no face is blank and there's no
+  logo. A wrong layout that has all the same empty cells is never caught.
+- That `infer` keeps the truth when other faces are mirrored and the clues allow for that.
 - That a background that isn't zeros has the lowest number that no face is blank in.
 - An ambiguity's exact `count`, and which of several ties is called `best`, against a plain search
   and against trying every arrangement.
