@@ -43,3 +43,45 @@ Each was seen with a painted `rgb8` landscape, with faces of 64 pixels.
    with `back:turned_90`, and a mismatch of 15.6 against the truth's 3.1. You've accepted this.
 5. **A black face changes a logo's background.** With an all-zero top, every byte of it is 1, so one
    sheet of a batch can differ from the rest. That's the open question in NOTES.md.
+
+## 2027-01-08, at c044c44
+**No bug found.** This second review looked where the first didn't.
+
+### What was tried
+All of it ran from callers that aren't committed.
+- 720 sets of separate faces, with borders taken off and put on, and 984 rectangles in all eight
+  orientations, from empty to 3 by 400,001 pixels. All matched a separate model, in every format.
+- The same in `--dev`, `--min`, `--no-avx512`, JavaScript and Wasm builds, with identical output.
+  Node 22's own WASI host crashed partway, and finished with `--no-turbo-fast-api-calls`. ARM, Mac
+  and Windows weren't tried, since their runtimes aren't installed.
+- 12,800 painted scenes with a known answer, and 240 surveys of 370. They had clouds, clear and
+  blank skies, sea, snow and night, with grain, and with faces that differ in exposure. With even
+  exposure, `infer` never found a wrong arrangement.
+- 500 conversions in a chain, with changing borders and a face as the logo. A layout of a million
+  cells. The wording of refusals for separate faces and layouts. The demo, and `stet release`.
+- Reading 300 MB of separate faces copied nothing. A survey of 100,003 kept 20 KB for each, and
+  asking took 1.6 s. A copy of a survey went on apart from the original.
+- 16-bit landscapes with the high byte first, as PNG has it, were ambiguous, and not found wrongly.
+
+### For the owner to decide
+Each of these follows a rule in README.md or NOTES.md, so none is counted as a bug. The worst is
+first. All were seen in `rgb8`, with the default tolerance.
+
+1. **A survey can find a wrong turn for a sky that's flat in every panorama.** README.md warns of a
+   blotchy sky, but no blotch is needed. Take 370 views of a faintly rippled sea under a flat sky,
+   with faces of 64 pixels, grain of up to 2 levels, and each face's brightness off by up to 2%.
+   `infer` calls every one ambiguous. Yet 3 of 12 such surveys were `:found` with a wrong top, as in
+   `top:turned_180`, backed by 369 of 370. With brightness off by up to 2%, 5% or 10%, and faces of
+   64 or 256 pixels, 12 of 48 were. With a lead of 2, none was found wrongly. This adds to the
+   first review's third question: is 1 the right default?
+2. **Uneven exposure can make `infer` find a wrong top.** Take the demo's overcast scene, with faces
+   of 256 pixels, and make its sky rise evenly from 170 on the left face to 190 on the right. Add 20
+   to every byte of the left face, and take 20 from the right. It's `:found` with `top:turned_180`,
+   and a mismatch of 11.8 against the truth's 13.4. Under a clear sky, with each face's brightness
+   off by up to 10%, 104 of 1,123 `:found` answers were wrong, and none at 5%. Surveys of those were
+   all right. README.md says that `:found` may fit badly, but doesn't mention exposure. Does your
+   drone expose each face by itself, and if so, should inference allow for that?
+3. **Blank frames can turn a split survey into a found one.** Four cloudy panoramas from one drone
+   and three from each of two others are `:split`. Add three all-black frames, and it's `:found`,
+   backed by 7 of 13, though 6 of the 10 that show anything dissent. They're still listed as
+   dissenters. Should a panorama that backs everything count toward the majority?
