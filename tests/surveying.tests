@@ -1,7 +1,7 @@
 // Surveys small panoramas whose answers were worked out by hand.
 
 import cubefaces {
-  Arrangement, Clues, Face, Findings, Image, Orientation, Placement, Survey, Tiles,
+  Arrangement, Clues, Face, Findings, Image, Orientation, Placement, Survey, Tiles, infer,
 }
 import ./pictures { painted }
 
@@ -12,6 +12,8 @@ table Scene    | pixels: Str {
   blank_sky    | "90 90 90 90 90 90 10 20 90 90 90 90 / 20 30 40 10 90 90 40 30 10 20 30 40"
   blank_ground | "60 70 80 50 80 70 10 10 50 60 70 80 / 10 10 10 10 50 60 10 10 10 10 10 10"
   faint_sky    | "90 90 91 90 91 90 16 26 90 90 90 91 / 20 30 40 10 90 90 46 36 10 20 30 40"
+  grainy_sky   | "90 90 90 90 90 90 10 20 90 91 90 90 / 20 30 40 10 91 91 40 30 10 20 30 40"
+  other_grain  | "90 90 90 90 91 90 10 20 90 91 90 90 / 20 30 40 10 91 90 40 30 10 20 30 40"
   black        | "0 0 0 0 0 0 0 0 0 0 0 0 / 0 0 0 0 0 0 0 0 0 0 0 0"
 }
 
@@ -27,9 +29,9 @@ fn Scene.strip(self) -> Image {
   Image(:gray8, 12, 2, @pixels.words().filter_map(word => u8.of(try word.to_int())))
 }
 
-fn add_strip(edit survey: Survey, strip: Image) {
-  survey.add(Tiles.from_sheet(strip, cubefaces.horizontal_strip.grid))
-}
+fn tiles_of(strip: Image) -> Tiles { Tiles.from_sheet(strip, cubefaces.horizontal_strip.grid) }
+
+fn add_strip(edit survey: Survey, strip: Image) { survey.add(tiles_of(strip)) }
 
 // Each picture is freed before the next is made, so this only compiles if the survey borrows none.
 fn surveyed(scenes: [Scene]) -> Survey {
@@ -134,6 +136,30 @@ test "among equals, the best guess has the lowest mismatch most often" {
   expect findings.uncertain_tiles() == [2] and findings.candidates[2] == turns_of(:top)
   expect findings.best == plain() and findings.backers == 2 and findings.panoramas == 2
   expect findings.dissenters.is_empty()
+}
+
+test "grain doesn't pick a turn for a sky that's flat throughout" {
+  for scene in [Scene.blank_sky, :grainy_sky, :other_grain] {
+    expect infer(tiles_of(scene.strip()), clues) is :ambiguous(_)
+  }
+
+  survey = surveyed(List.filled(20, Scene.blank_sky) + [:grainy_sky, :other_grain])
+  findings = survey.ask()
+  expect findings.verdict == :ambiguous and findings.count == 3
+  expect findings.uncertain_tiles() == [2] and findings.candidates[2] == turns_of(:top)[..3]
+  expect findings.best == turned() and findings.backers == 22 and findings.panoramas == 22
+
+  hasty = survey.ask(lead: 1)
+  expect hasty.verdict == :found and hasty.best == turned()
+}
+
+test "by default, two panoramas can be found and one can't" {
+  expect surveyed([:clear, :clear]).ask() == plain_is_found(2, [])
+
+  alone = surveyed([:clear])
+  findings = alone.ask()
+  expect findings.verdict == :ambiguous and findings.best == plain() and findings.count == 98_304
+  expect alone.ask(lead: 1) == plain_is_found(1, [])
 }
 
 test "a front that's the top is refused, and so are an empty survey and a lead below 1" {
