@@ -233,6 +233,28 @@ pub proof fn found_takes_a_clear_lead(survey: Survey, lead: Int, winner: Arrange
   prove if survey.backers(winner) > 0 { survey.clues.allow(winner) }
 }
 
+// By default, no one panorama decides. Whatever else the clues allow, at least two panoramas rule
+// it out and back what's found. So one alone is never found.
+pub proof fn no_panorama_decides_alone(survey: Survey) {
+  (clues, panoramas) = (survey.clues, survey.panoramas())
+  claim if survey.ask() returns findings and findings.verdict is :found {
+    panoramas.size >= 2 and every other: Arrangement {
+      if clues.allow(other) and other != findings.best {
+        panoramas.count(each => clues.backs(each, findings.best) and not clues.backs(each, other))
+          >= 2
+      }
+    }
+  }
+
+  if survey.ask() returns findings {
+    inference.allows_another(clues, findings.best)
+    prove every other: Arrangement {
+      panoramas.count(each => clues.backs(each, findings.best) and not clues.backs(each, other))
+        >= survey.backers(findings.best) - survey.backers(other)
+    }
+  }
+}
+
 // The order of adding changes neither the verdict, the best guess, its backers nor the candidates.
 pub proof fn order_is_ignored(a: Survey, b: Survey, lead: Int) {
   require a.clues == b.clues, is_permutation(a.panoramas(), b.panoramas())

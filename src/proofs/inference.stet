@@ -275,6 +275,19 @@ proof fn has_a_solution(options: Options, clues: Clues) {
   }
 }
 
+// The clues never allow just one arrangement, since they say nothing of the bottom's turn.
+pub proof fn allows_another(clues: Clues, one: Arrangement) {
+  require clues.allow(one)
+  claim any other: Arrangement { clues.allow(other) and other != one }
+
+  choices_put(one)
+  [front, right, back, left, top, bottom] = choices_of(one)
+  orientation: Orientation = if bottom.orientation is :upright { :turned_90 } else { :upright }
+  other = arranged([front, right, back, left, top, Choice { ..bottom, orientation }])
+  choices_put(other)
+  prove clues.allow(other) and other != one
+}
+
 spec fn spare_tile(clues: Clues, index: Int) -> Tile {
   require 0 <= index < 4
 
