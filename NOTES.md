@@ -44,6 +44,7 @@
 - A survey's best guess goes by the lowest mismatch of all that the clues allow, and not the lowest
   among those that tie. So a panorama whose own best isn't among them doesn't help to break the tie.
   The owner has settled this.
+- A survey's default lead is 2. That's the only guard against grain, which isn't told from detail.
 - A survey is split if nothing is backed by more than half of it, even if there's one contender.
 - Asking an empty survey with a lead below 1 is refused for being empty.
 - Surveying 370 landscapes and asking once takes at most a few times as long as inferring each.

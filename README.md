@@ -144,7 +144,7 @@ fn main() {
     survey.add(Tiles.from_sheet(strip, grid))
   }
 
-  findings = survey.ask(lead: 2)
+  findings = survey.ask()
   match findings.verdict {
     :found => Console.print("{findings.backers} of {findings.panoramas} back {findings.best}")
     :ambiguous => return Console.print("Tiles {findings.uncertain_tiles()} are unsure")
@@ -165,7 +165,7 @@ size and format. A survey keeps about 20 KB for each, whatever its size, and non
 
 A panorama *backs* the arrangements that `infer` would find for it, or count as equally good, so a
 blank one backs them all. Each has the same say. A *contender* is an arrangement that the clues
-allow, and that trails the most backers by less than the `lead`, which is 1 by default. With a large
+allow, and that trails the most backers by less than the `lead`, which is 2 by default. With a large
 enough lead, that includes those that nothing backs. You can `ask` at any time, and go on adding.
 
 | In the `Findings` | What it is |
@@ -178,11 +178,11 @@ enough lead, that includes those that nothing backs. You can `ask` at any time, 
 
 The refusals are `:front_is_top` at the start, and `:empty_survey` or `:lead_below_one` on asking.
 
-**Limits.** Wrong clues can mislead a whole batch. Every panorama is judged by the same ones, so
-they may all agree on a wrong arrangement, and no lead guards against that. With a lead of 1, a
-single panorama can decide among blank skies: they back all four turns of the top, so one blotchy
-sky settles it, rightly or wrongly, and it's `:found` with no dissenters. Give a larger lead to need
-more than one. A picture that's added twice counts twice.
+**Limits.** No lead rules out a wrong answer. Wrong clues can mislead a whole batch, since every
+panorama is judged by the same ones. And blank skies back all four turns of the top, so a few with
+grain or blotches can settle it, rightly or wrongly, with no dissenters. With `ask(lead: 1)`, a
+single one can. By default it takes at least two, so one panorama alone is never found. A picture
+that's added twice counts twice.
 
 ## The demo, and speed
 `stet build demo/main.stet -o tmp/demo && tmp/demo` paints a drone's shuffled strip, sorts it out,
@@ -243,6 +243,8 @@ These hold for every format and size, on the vector code and the threads' shares
   `candidates` are as the table above says, and `count` is 1 exactly when there's one contender.
   - It's `:found` exactly when more than half back one arrangement, and every other that the clues
     allow trails it by at least the lead.
+  - By default, each of those others is ruled out by at least two panoramas that back what's found.
+    So one panorama alone is never found.
   - The order of adding doesn't change the verdict, the best guess, how many back it, or which
     placements are candidates.
   - With a lead of 1, a survey of one panorama has the verdict and placements that `infer` gives.

@@ -97,11 +97,13 @@ fn check_survey(may_mix_mirrors: Bool) {
   other = Layout.parse("right left front back top bottom")
   var survey = Survey(Clues { front: 2, top: 4, may_mix_mirrors })
   add_landscape(edit survey, :rgb8, 4096, :blank, drone)
-  if survey.ask().uncertain_tiles() != [4] { panic("a blank sky didn't leave the top in doubt") }
+  if survey.ask(lead: 1).uncertain_tiles() != [4] {
+    panic("a blank sky didn't leave the top in doubt")
+  }
 
   add_landscape(edit survey, :rgb16, 700, :cloudy, drone)
   add_landscape(edit survey, :gray8, 1001, :cloudy, other)
-  findings = survey.ask()
+  findings = survey.ask(lead: 1)
   if findings.verdict != :found
       or findings.best != drone.arrangement
       or findings.dissenters != [2] {

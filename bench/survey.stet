@@ -37,12 +37,12 @@ fn main() {
   for side in [32, 512, 4096] {
     strips = [from_drone(side, :cloudy), from_drone(side, :blank)]
     for may_mix_mirrors in [false, true] {
-      for lead in [1, 1000] { compare("side {side}", strips, may_mix_mirrors, lead) }
+      for lead in [2, 1000] { compare("side {side}", strips, may_mix_mirrors, lead) }
     }
   }
 
   // Nothing can be ruled out in fog.
   for may_mix_mirrors in [false, true] {
-    compare("fog", [Image.blank(:rgb8, 6 * 32, 32)], may_mix_mirrors, 1)
+    compare("fog", [Image.blank(:rgb8, 6 * 32, 32)], may_mix_mirrors, 2)
   }
 }

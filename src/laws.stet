@@ -283,7 +283,7 @@ pub proof fn order_is_ignored(a: Survey, b: Survey, lead: Int) {
 pub proof fn one_panorama_is_inferred(survey: Survey, squares: Tiles) {
   require identical(survey.panoramas(), [squares])
 
-  claim if survey.ask() returns findings and infer(squares, survey.clues) returns answer {
+  claim if survey.ask(lead: 1) returns findings and infer(squares, survey.clues) returns answer {
     match answer {
       :found(only) => findings.verdict is :found and findings.best == only
       :ambiguous(doubt) =>
@@ -291,7 +291,7 @@ pub proof fn one_panorama_is_inferred(survey: Survey, squares: Tiles) {
     }
   }
 
-  if survey.ask() returns findings and infer(squares, survey.clues) returns answer {
+  if survey.ask(lead: 1) returns findings and infer(squares, survey.clues) returns answer {
     best = match answer {
       :found(only) => only
       :ambiguous(doubt) => doubt.best

@@ -141,8 +141,9 @@ fn Ballot.of(tiles: Tiles, clues: Clues) -> Ballot {
 }
 
 // A contender is an arrangement that the clues allow, and that trails the most backers by less than
-// `lead`. Each call searches all the panoramas again.
-pub fn Survey.ask(self, lead: Int = 1) -> Findings fails Problem {
+// `lead`. With a lead of 1, the grain in a single flat sky can decide. Each call searches all the
+// panoramas again.
+pub fn Survey.ask(self, lead: Int = 2) -> Findings fails Problem {
   claim succeeds == (@panoramas().size > 0 and lead >= 1)
   claim if fails problem {
     problem == if @panoramas().size == 0 { :empty_survey } else { :lead_below_one(lead) }

@@ -229,7 +229,7 @@ test "the order of adding changes only the dissenters' numbers" (
   expect surveyed(batch, clues).ask(lead) == cubefaces.Findings { ..shuffled, dissenters }
 }
 
-test "a survey of one panorama says what inference does" (
+test "with a lead of 1, a survey of one panorama says what inference does" (
   seed: u64,
   front: Orientation?,
   top: Orientation?,
@@ -238,7 +238,7 @@ test "a survey of one panorama says what inference does" (
   var rng = random.new(seed)
   clues = any_clues(edit rng, front, top)
   batch = any_batch(edit rng, 1)
-  findings = surveyed(batch, clues).ask()
+  findings = surveyed(batch, clues).ask(lead: 1)
   match infer(Tiles.from_images(batch[0]), clues) {
     :found(only) => {
       expect findings.verdict == :found and findings.best == only and findings.count == 1

@@ -64,13 +64,13 @@ fn is_plain_or_turned(findings: Findings) -> Bool {
 
 test "two doubts settle each other" {
   var survey = surveyed([:blank_sky])
-  doubt = survey.ask()
+  doubt = survey.ask(lead: 1)
   expect doubt.verdict == :ambiguous and doubt.count == 4
   expect doubt.uncertain_tiles() == [2] and doubt.candidates[2] == turns_of(:top)
 
   add_strip(edit survey, Scene.blank_ground.strip())
-  expect survey.ask() == plain_is_found(2, [])
-  expect survey.ask().uncertain_tiles().is_empty()
+  expect survey.ask(lead: 1) == plain_is_found(2, [])
+  expect survey.ask(lead: 1).uncertain_tiles().is_empty()
 }
 
 test "a larger lead lets in arrangements with fewer backers" {
@@ -92,7 +92,7 @@ test "a dissenter is outvoted, and named" {
   var scenes: List<Scene> = [:clear, :clear]
   scenes.insert(dissenter, :top_turned)
   survey = surveyed(scenes)
-  expect survey.ask() == plain_is_found(2, [dissenter])
+  expect survey.ask(lead: 1) == plain_is_found(2, [dissenter])
 
   close = survey.ask(lead: 2)
   expect close.verdict == :ambiguous and is_plain_or_turned(close)
@@ -111,27 +111,28 @@ test "a large, deep picture has no more say than a small one" {
 }
 
 test "two drones split a survey, and the order of adding doesn't choose between them" {
-  findings = surveyed([:clear, :clear, :top_turned, :top_turned]).ask()
+  findings = surveyed([:clear, :clear, :top_turned, :top_turned]).ask(lead: 1)
   expect findings.verdict == :split and is_plain_or_turned(findings)
   expect findings.backers == 2 and findings.panoramas == 4
   expect [(plain(), [2, 3]), (turned(), [0, 1])].any(
     ((best, dissenters)) => findings.best == best and findings.dissenters == dissenters
   )
 
-  expect surveyed([:top_turned, :top_turned, :clear, :clear]).ask().best == findings.best
+  expect surveyed([:top_turned, :top_turned, :clear, :clear]).ask(lead: 1).best == findings.best
 }
 
 test "blank panoramas back everything" {
-  expect surveyed([Scene.clear] + List.filled(20, Scene.black)).ask() == plain_is_found(21, [])
+  expect surveyed([Scene.clear] + List.filled(20, Scene.black)).ask(lead: 1)
+    == plain_is_found(21, [])
 
-  findings = surveyed([:clear, :top_turned, :black]).ask()
+  findings = surveyed([:clear, :top_turned, :black]).ask(lead: 1)
   expect findings.verdict == :ambiguous and is_plain_or_turned(findings)
   expect findings.backers == 2 and findings.panoramas == 3
 }
 
 test "among equals, the best guess has the lowest mismatch most often" {
   scenes: [Scene; 2] = each([:blank_sky, :faint_sky], [:faint_sky, :blank_sky])
-  findings = surveyed(scenes).ask()
+  findings = surveyed(scenes).ask(lead: 1)
   expect findings.verdict == :ambiguous and findings.count == 4
   expect findings.uncertain_tiles() == [2] and findings.candidates[2] == turns_of(:top)
   expect findings.best == plain() and findings.backers == 2 and findings.panoramas == 2
