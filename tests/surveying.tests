@@ -1,4 +1,4 @@
-// Surveys small panoramas whose answers were worked out by hand.
+// Surveys and infers small panoramas whose answers were worked out by hand.
 
 import cubefaces {
   Arrangement, Clues, Face, Findings, Image, Orientation, Placement, Survey, Tiles, infer,
@@ -6,23 +6,34 @@ import cubefaces {
 import ./pictures { painted }
 
 // Each is a horizontal strip of 12 by 2 pixels.
-table Scene    | pixels: Str {
-  clear        | "60 70 80 50 80 70 10 20 50 60 70 80 / 20 30 40 10 50 60 40 30 10 20 30 40"
-  top_turned   | "60 70 80 50 50 80 10 20 50 60 70 80 / 20 30 40 10 60 70 40 30 10 20 30 40"
-  blank_sky    | "90 90 90 90 90 90 10 20 90 90 90 90 / 20 30 40 10 90 90 40 30 10 20 30 40"
-  blank_ground | "60 70 80 50 80 70 10 10 50 60 70 80 / 10 10 10 10 50 60 10 10 10 10 10 10"
-  faint_sky    | "90 90 91 90 91 90 16 26 90 90 90 91 / 20 30 40 10 90 90 46 36 10 20 30 40"
-  grainy_sky   | "90 90 90 90 90 90 10 20 90 91 90 90 / 20 30 40 10 91 91 40 30 10 20 30 40"
-  other_grain  | "90 90 90 90 91 90 10 20 90 91 90 90 / 20 30 40 10 91 90 40 30 10 20 30 40"
-  black        | "0 0 0 0 0 0 0 0 0 0 0 0 / 0 0 0 0 0 0 0 0 0 0 0 0"
+table Scene      | pixels: Str {
+  clear          | "60 70 80 50 80 70 10 20 50 60 70 80 / 20 30 40 10 50 60 40 30 10 20 30 40"
+  top_turned     | "60 70 80 50 50 80 10 20 50 60 70 80 / 20 30 40 10 60 70 40 30 10 20 30 40"
+  front_mirrored | "60 70 80 50 80 70 10 20 60 50 70 80 / 20 30 40 10 50 60 40 30 20 10 30 40"
+  blank_sky      | "90 90 90 90 90 90 10 20 90 90 90 90 / 20 30 40 10 90 90 40 30 10 20 30 40"
+  blank_ground   | "60 70 80 50 80 70 10 10 50 60 70 80 / 10 10 10 10 50 60 10 10 10 10 10 10"
+  faint_sky      | "90 90 91 90 91 90 16 26 90 90 90 91 / 20 30 40 10 90 90 46 36 10 20 30 40"
+  grainy_sky     | "90 90 90 90 90 90 10 20 90 91 90 90 / 20 30 40 10 91 91 40 30 10 20 30 40"
+  other_grain    | "90 90 90 90 91 90 10 20 90 91 90 90 / 20 30 40 10 91 90 40 30 10 20 30 40"
+  black          | "0 0 0 0 0 0 0 0 0 0 0 0 / 0 0 0 0 0 0 0 0 0 0 0 0"
 }
 
 const clues = Clues { front: 4, top: 2 }
+const mixed = Clues { ..clues, may_mix_mirrors: true }
 
 fn plain() -> Arrangement { Arrangement.parse("right left top bottom front back") }
 
 fn turned() -> Arrangement {
   Arrangement.parse("right left top:turned_90 bottom front back")
+}
+
+fn front_mirrored() -> Arrangement {
+  Arrangement.parse("right left top bottom front:mirrored back")
+}
+
+// That one's mirror image.
+fn rest_mirrored() -> Arrangement {
+  Arrangement.parse("left:mirrored right:mirrored top:mirrored bottom:mirrored front back:mirrored")
 }
 
 fn Scene.strip(self) -> Image {
@@ -34,8 +45,8 @@ fn tiles_of(strip: Image) -> Tiles { Tiles.from_sheet(strip, cubefaces.horizonta
 fn add_strip(edit survey: Survey, strip: Image) { survey.add(tiles_of(strip)) }
 
 // Each picture is freed before the next is made, so this only compiles if the survey borrows none.
-fn surveyed(scenes: [Scene]) -> Survey {
-  var survey = Survey(clues)
+fn surveyed(scenes: [Scene], given: Clues = clues) -> Survey {
+  var survey = Survey(given)
   for scene in scenes { add_strip(edit survey, scene.strip()) }
   survey
 }
@@ -60,6 +71,12 @@ fn is_plain_or_turned(findings: Findings) -> Bool {
   var candidates: List<List<Placement>> = plain().placements.map(each => [each])
   candidates[2].push(turned().placements[2])
   findings.count == 2 and findings.candidates == candidates and findings.uncertain_tiles() == [2]
+}
+
+// Whether each tile's candidates are just its placements in two arrangements.
+fn are_either(candidates: [List<Placement>], a: Arrangement, b: Arrangement) -> Bool {
+  candidates.map(each => Set.of(each))
+    == List.filled_by(6, tile => Set.of([a.placements[tile], b.placements[tile]]))
 }
 
 test "two doubts settle each other" {
@@ -161,6 +178,47 @@ test "by default, two panoramas can be found and one can't" {
   findings = alone.ask()
   expect findings.verdict == :ambiguous and findings.best == plain() and findings.count == 98_304
   expect alone.ask(lead: 1) == plain_is_found(1, [])
+}
+
+test "with mirrors mixed, a mirrored front is as good as the whole panorama's mirror image" {
+  (truth, image) = (front_mirrored(), rest_mirrored())
+  answer = infer(tiles_of(Scene.front_mirrored.strip()), mixed)
+  :ambiguous(doubt) = answer else panic("a mirror image was guessed")
+  expect doubt.count == 2 and doubt.best == image and are_either(doubt.candidates, truth, image)
+  expect doubt.uncertain_tiles() == [0, 1, 2, 3, 4, 5]
+}
+
+test "a survey can't tell them apart either" {
+  (truth, image) = (front_mirrored(), rest_mirrored())
+  findings = surveyed(List.filled(3, Scene.front_mirrored), mixed).ask()
+  expect findings.verdict == :ambiguous and findings.count == 2
+  expect findings.best == image and are_either(findings.candidates, truth, image)
+  expect findings.backers == 3 and findings.panoramas == 3
+}
+
+test "either orientation tells a panorama from its mirror image" {
+  told = each(
+    Clues { ..mixed, top_orientation: :upright },
+    Clues { ..mixed, front_orientation: :mirrored },
+  )
+  expect infer(tiles_of(Scene.front_mirrored.strip()), told) == :found(front_mirrored())
+}
+
+test "with mirrors mixed, even a panorama that has none may be its mirror image" {
+  image = Arrangement.parse(
+    "left:mirrored right:mirrored top:mirrored bottom:mirrored front:mirrored back:mirrored"
+  )
+
+  strip = Scene.clear.strip()
+  :ambiguous(doubt) = infer(tiles_of(strip), mixed) else panic("a mirror image was ruled out")
+  expect doubt.count == 2 and doubt.best == plain() and are_either(doubt.candidates, plain(), image)
+  expect infer(tiles_of(strip), clues) == :found(plain())
+}
+
+test "with mirrors mixed, a black frame's count includes the mirror images" {
+  set_time_limit(120s)
+  expect infer(tiles_of(Scene.black.strip()), mixed) is :ambiguous(doubt)
+    and doubt.count == 6_291_456
 }
 
 test "a front that's the top is refused, and so are an empty survey and a lead below 1" {
