@@ -1,5 +1,6 @@
 // Says which face each of six tiles holds, and how it's turned.
 
+import arrays
 import ./faces { Face }
 import ./orientation { Orientation }
 import ./problem { Problem }
@@ -56,6 +57,20 @@ pub proof fn has_each_face_once(arrangement: Arrangement, tile: Tile) {
   faces = arrangement.placements.map(each => each.face)
   prove faces.has(:front) and faces.has(:right) and faces.has(:back)
   prove faces.has(:left) and faces.has(:top) and faces.has(:bottom)
+}
+
+// The arrangement that reads the same tiles as the whole panorama's mirror image. The front and the
+// top keep their tiles, the left and the right change places, and each face is mirrored.
+pub spec fn Arrangement.mirror_image(self) -> Arrangement {
+  opaque
+
+  claim every tile in 0..6 { result.placements[tile] == @placements[tile].mirror_image() }
+
+  Arrangement { placements: arrays.map(@placements, each => each.mirror_image()) }
+}
+
+pub spec fn Placement.mirror_image(self) -> Placement {
+  Placement { face: @face.mirror_image(), orientation: Orientation.mirrored.then(@orientation) }
 }
 
 pub Arrangement is Equal

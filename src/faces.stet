@@ -10,6 +10,15 @@ import ./orientation { Orientation }
 
 pub type Face = front | right | back | left | top | bottom
 
+// Where a face is in the whole panorama's mirror image.
+pub spec fn Face.mirror_image(self) -> Face {
+  match self {
+    :right => :left
+    :left => :right
+    :front | :back | :top | :bottom => self
+  }
+}
+
 pub type Edge = upper | right | lower | left
 
 // The face across an edge, and how to turn it from upright so that it continues the picture there.

@@ -7,8 +7,8 @@ import ./faces { Face }
 import ./orientation { Orientation }
 import ./problem { Problem }
 import ./seams {
-  Choice, Mismatches, choices_of, max_mismatch, measures_arrangement, mismatch_of, only_grows,
-  seams,
+  Choice, Mismatches, choices_of, max_mismatch, measures_arrangement, mirror_image_fits_alike,
+  mismatch_of, only_grows, seams,
 }
 import ./tiles { Tiles }
 
@@ -51,6 +51,11 @@ spec fn Clues.allow_orientation(self, face: Face, orientation: Orientation) -> B
   @may_mix_mirrors
     or (@front_orientation is some(front) and front.is_mirrored)
     or (@top_orientation is some(top) and top.is_mirrored)
+}
+
+// Whether mirrors may be mixed, and no orientation tells a panorama from its mirror image.
+pub spec fn Clues.leave_mirroring_open(self) -> Bool {
+  @may_mix_mirrors and @front_orientation is none and @top_orientation is none
 }
 
 // Whether no arrangement that the clues allow fits better than this one.

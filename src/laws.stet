@@ -193,7 +193,7 @@ pub spec fn tell_of(clues: Clues, truth: Arrangement) -> Bool {
       and if told is some(turn) {
         placement.orientation == turn
       } else {
-        not placement.orientation.is_mirrored
+        clues.may_mix_mirrors or not placement.orientation.is_mirrored
       }
   }
 }
@@ -216,6 +216,77 @@ pub proof fn true_clues_keep_the_truth(squares: Tiles, clues: Clues, truth: Arra
   }
 
   prove clues.allow(truth)
+}
+
+// With mirrors mixed and no orientation given, inference never finds an arrangement, and each
+// candidate's mirror image is a candidate too.
+pub proof fn inference_keeps_mirror_images(squares: Tiles, clues: Clues) {
+  require clues.leave_mirroring_open()
+
+  claim if infer(squares, clues) returns answer {
+    answer is :ambiguous(doubt) and have_mirror_images(doubt.candidates)
+  }
+
+  if infer(squares, clues) returns answer {
+    best = match answer {
+      :found(only) => only
+      :ambiguous(doubt) => doubt.best
+    }
+
+    inference.allows_mirror_image(clues, best)
+    seams.mirror_image_fits_alike(squares, best)
+    seams.is_not_negative(squares, best)
+    prove clues.is_rival(squares, best, best.mirror_image())
+    if answer is :ambiguous(doubt) {
+      prove every one: Arrangement {
+        if clues.is_rival(squares, best, one) {
+          every tile in 0..6 {
+            doubt.candidates[tile].has(one.placements[tile].mirror_image())
+          }
+        }
+      } by {
+        inference.allows_mirror_image(clues, one)
+        seams.mirror_image_fits_alike(squares, one)
+        prove clues.is_rival(squares, best, one.mirror_image())
+      }
+    }
+  }
+}
+
+// Nor does a survey, with any lead. Its best guess is one whose front isn't mirrored.
+pub proof fn a_survey_keeps_mirror_images(survey: Survey, lead: Int) {
+  require survey.clues.leave_mirroring_open()
+
+  claim if survey.ask(lead) returns findings {
+    findings.verdict is not :found
+      and have_mirror_images(findings.candidates)
+      and not findings.best.placements[survey.clues.front].orientation.is_mirrored
+  }
+
+  if survey.ask(lead) returns findings {
+    inference.allows_mirror_image(survey.clues, findings.best)
+    inference.supports_mirror_image(survey, findings.best)
+    inference.tries_unmirrored_front_first(survey.clues, findings.best)
+    prove every one: Arrangement {
+      if survey.is_contender(findings.best, lead, one) {
+        every tile in 0..6 {
+          findings.candidates[tile].has(one.placements[tile].mirror_image())
+        }
+      }
+    } by {
+      inference.allows_mirror_image(survey.clues, one)
+      inference.supports_mirror_image(survey, one)
+      prove survey.is_contender(findings.best, lead, one.mirror_image())
+    }
+  }
+}
+
+pub spec fn have_mirror_images(candidates: [List<Placement>]) -> Bool {
+  candidates.size == 6 and every tile in 0..6 {
+    every placement: Placement {
+      if candidates[tile].has(placement) { candidates[tile].has(placement.mirror_image()) }
+    }
+  }
 }
 
 // A survey says found exactly when more than half of its panoramas back one arrangement, and every

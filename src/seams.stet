@@ -2,7 +2,7 @@
 
 part proofs/seams
 
-import ./arrangement { Arrangement, Tile }
+import ./arrangement { Arrangement, Tile, has_each_face_once }
 import ./blit { blit }
 import ./faces { Edge, Face, neighbor }
 import ./geometry { Spot, in_space }
@@ -419,6 +419,27 @@ pub proof fn seams_touch(index: Size, side: Size, along: Size) {
   q = Spot { face: seam.earlier, x: b.0, y: b.1 }.center(side)
   claim seam.face != seam.earlier
   claim (p.x - q.x).abs() + (p.y - q.y).abs() + (p.z - q.z).abs() == 2
+}
+
+pub proof fn is_not_negative(tiles: Tiles, arrangement: Arrangement) {
+  claim mismatch_of(tiles, arrangement) >= 0
+
+  measures_arrangement(Mismatches.of(tiles), tiles, arrangement)
+}
+
+// Edges can't tell a panorama from its mirror image.
+pub proof fn mirror_image_fits_alike(tiles: Tiles, arrangement: Arrangement) {
+  image = arrangement.mirror_image()
+  claim mismatch_of(tiles, image) == mismatch_of(tiles, arrangement)
+
+  prove every index in 0..12 {
+    seams[twins[index]].mismatch_in(tiles, image) == seams[index].mismatch_in(tiles, arrangement)
+  } by {
+    twin_fits_alike(tiles, arrangement, index)
+  }
+
+  unfold mismatch_of(tiles, image)
+  unfold mismatch_of(tiles, arrangement)
 }
 
 // There's one seam for each pair of faces that aren't opposite each other.

@@ -1,6 +1,8 @@
 // Compares inference and surveys with trying everything, on tiny tiles where ties are common.
 
-import cubefaces { Arrangement, Clues, Face, Image, Orientation, Placement, Survey, Tiles, infer }
+import cubefaces {
+  Arrangement, Clues, Cube, Face, Image, Orientation, Placement, Survey, Tiles, infer,
+}
 import random
 import ./pictures { painted, plainly_oriented }
 import ./space { contacts }
@@ -209,6 +211,29 @@ fn any_clues(edit rng: random.Rng, front: Orientation?, top: Orientation?) -> Cl
     may_mix_mirrors: rng.below(4) == 0,
     tolerance_percent: [u16(0), 0, 10, 40][rng.below(4)],
   }
+}
+
+// There are too many arrangements to try them all here, so only the front's orientations are.
+test "with mirrors mixed and no orientation, the ties are those of every front" (seed: u64) {
+  set_time_limit(120s)
+  var rng = random.new(seed)
+  clues = Clues { ..any_clues(edit rng, none, none), may_mix_mirrors: true, tolerance_percent: 0 }
+  batch = any_batch(edit rng, 1)
+  tiles = Tiles.from_images(batch[0])
+  answers = Orientation.all.map(front_orientation => {
+    (arrangement, count) = match infer(tiles, Clues { ..clues, front_orientation }) {
+      :found(only) => (only, 1)
+      :ambiguous(doubt) => (doubt.best, doubt.count)
+    }
+
+    (Cube { tiles, arrangement }.mismatch(), count)
+  })
+
+  lowest = answers.map(answer => answer.0).min() else panic("no answers")
+  :ambiguous(doubt) = infer(tiles, clues) else panic("a mirror image was ruled out")
+  expect doubt.count == answers.filter(answer => answer.0 == lowest).sum(answer => answer.1)
+  expect Cube { tiles, arrangement: doubt.best }.mismatch() == lowest
+  expect not doubt.best.placements[clues.front].orientation.is_mirrored
 }
 
 test "the order of adding changes only the dissenters' numbers" (

@@ -90,11 +90,7 @@ test "true clues never rule out the truth, if they tell of any mirroring" (
   is_told = (knows_front and front.is_mirrored) or (knows_top and top.is_mirrored)
   clues = Clues {
     ..clues_for(truth),
-    front_orientation: if knows_front or (front.is_mirrored and not is_told) {
-      front
-    } else {
-      none
-    },
+    front_orientation: if knows_front { front } else { none },
     top_orientation: if knows_top { top } else { none },
     may_mix_mirrors: has_mirrors and not is_told,
   }
@@ -104,18 +100,25 @@ test "true clues never rule out the truth, if they tell of any mirroring" (
     :found(arrangement) => expect arrangement == truth
     :ambiguous(doubt) => {
       expect has_blank_sky
+        or (has_mirrors and not knows_front and not knows_top and doubt.count == 2)
       for tile, placement in truth.placements { expect doubt.candidates[tile].has(placement) }
     }
   }
 }
 
-test "a mix of mirrored faces is put right if the clues allow one" (seed: u64) {
+test "a mix of mirrored faces is put right if the clues allow one, and give an orientation" (
+  seed: u64,
+) {
   truth = any_arrangement(seed)
   stored = plainly_arranged(landscape(:rgb8, 2.0, 4, seed), truth)
-  front = orientation_of(truth, :front)
-  front_orientation = if front.is_mirrored { front } else { none }
-  clues = Clues { ..clues_for(truth), front_orientation, may_mix_mirrors: true }
-  expect infer(Tiles.from_images(stored), clues) == :found(truth)
+  tiles = Tiles.from_images(stored)
+  clues = Clues { ..clues_for(truth), may_mix_mirrors: true }
+  (front, top) = (orientation_of(truth, :front), orientation_of(truth, :top))
+  expect infer(tiles, Clues { ..clues, front_orientation: front }) == :found(truth)
+  expect infer(tiles, Clues { ..clues, top_orientation: top }) == :found(truth)
+
+  :ambiguous(doubt) = infer(tiles, clues) else panic("a mirror image was ruled out")
+  expect doubt.count == 2 and (doubt.best == truth) == not front.is_mirrored
 }
 
 test "a blank sky leaves just the top's turn in doubt, even with noise" (

@@ -288,6 +288,17 @@ pub proof fn allows_another(clues: Clues, one: Arrangement) {
   prove clues.allow(other) and other != one
 }
 
+pub proof fn allows_mirror_image(clues: Clues, one: Arrangement) {
+  require clues.leave_mirroring_open()
+
+  image = one.mirror_image()
+  claim image != one and clues.allow(image) == clues.allow(one)
+
+  prove every tile in 0..6 {
+    image.placements[tile] == one.placements[tile].mirror_image()
+  }
+}
+
 spec fn spare_tile(clues: Clues, index: Int) -> Tile {
   require 0 <= index < 4
 

@@ -214,3 +214,59 @@ spec fn is_filled(sums: [[Mismatch; rim_count]], tiles: Tiles, a: Int, b: Int) -
     }
   }
 }
+
+spec fn Seam.mismatch_in(self, tiles: Tiles, arrangement: Arrangement) -> Int {
+  @mismatch(tiles, Choice.of(arrangement, @face), Choice.of(arrangement, @earlier))
+}
+
+// For each seam, the one that it becomes in the whole panorama's mirror image.
+const twins: [Int; 12] = [2, 3, 0, 1, 4, 7, 6, 5, 8, 11, 10, 9]
+
+spec fn Choice.mirror_image(self) -> Choice {
+  Choice { tile: @tile, orientation: Orientation.mirrored.then(@orientation) }
+}
+
+proof fn mirrors_choice(arrangement: Arrangement, face: Face) {
+  image = arrangement.mirror_image()
+  claim Choice.of(image, face.mirror_image()) == Choice.of(arrangement, face).mirror_image()
+
+  has_each_face_once(image, arrangement.tile_of(face))
+}
+
+proof fn is_a_gap(tiles: Tiles, seam: Seam, choice: Choice, earlier_choice: Choice) {
+  claim seam.mismatch(tiles, choice, earlier_choice)
+    == gap(tiles, choice.rim(seam.turn), earlier_choice.rim(seam.earlier_turn))
+
+  restores(tiles, choice, seam.turn)
+  restores(tiles, earlier_choice, seam.earlier_turn)
+}
+
+// A seam's twin compares the same two rims, though they may be swapped, or both read backward.
+proof fn twin_has_same_rims(index: Int, choice: Choice, earlier_choice: Choice) {
+  require 0 <= index < 12
+
+  (seam, twin) = (seams[index], seams[twins[index]])
+  (a, b) = (choice.rim(seam.turn), earlier_choice.rim(seam.earlier_turn))
+  (first, second) = (choice.mirror_image(), earlier_choice.mirror_image())
+  is_swapped = twin.face != seam.face.mirror_image()
+  c = first.rim(if is_swapped { twin.earlier_turn } else { twin.turn })
+  d = second.rim(if is_swapped { twin.turn } else { twin.earlier_turn })
+  claim (seam.face.mirror_image(), seam.earlier.mirror_image())
+    == if is_swapped { (twin.earlier, twin.face) } else { (twin.face, twin.earlier) }
+  claim (c, d) == (a, b) or (c, d) == (opposite(a), opposite(b)) by { cases index }
+}
+
+proof fn twin_fits_alike(tiles: Tiles, arrangement: Arrangement, index: Int) {
+  require 0 <= index < 12
+
+  (seam, twin, image) = (seams[index], seams[twins[index]], arrangement.mirror_image())
+  claim twin.mismatch_in(tiles, image) == seam.mismatch_in(tiles, arrangement)
+
+  (choice, earlier) = (Choice.of(arrangement, seam.face), Choice.of(arrangement, seam.earlier))
+  mirrors_choice(arrangement, seam.face)
+  mirrors_choice(arrangement, seam.earlier)
+  twin_has_same_rims(index, choice, earlier)
+  is_a_gap(tiles, seam, choice, earlier)
+  is_a_gap(tiles, twin, Choice.of(image, twin.face), Choice.of(image, twin.earlier))
+  is_symmetric(tiles, choice.rim(seam.turn), earlier.rim(seam.earlier_turn))
+}

@@ -333,3 +333,33 @@ pub proof fn have_like_contenders(
     }
   }
 }
+
+// Each panorama says of an arrangement's mirror image what it says of the arrangement.
+pub proof fn supports_mirror_image(survey: Survey, one: Arrangement) {
+  require survey.clues.leave_mirroring_open()
+
+  (clues, image) = (survey.clues, one.mirror_image())
+  claim survey.backers(image) == survey.backers(one)
+    and survey.lowest_in(image) == survey.lowest_in(one)
+
+  allows_mirror_image(clues, one)
+  prove every tiles in survey.panoramas() {
+    clues.backs(tiles, image) == clues.backs(tiles, one)
+      and clues.is_best(tiles, image) == clues.is_best(tiles, one)
+  } by {
+    mirror_image_fits_alike(tiles, one)
+  }
+}
+
+pub proof fn tries_unmirrored_front_first(clues: Clues, one: Arrangement) {
+  require clues.allow(one)
+
+  (own, image) = (choices_of(one), choices_of(one.mirror_image()))
+  claim if one.placements[clues.front].orientation.is_mirrored { rank(image) < rank(own) }
+
+  choices_put(one)
+  choices_put(one.mirror_image())
+  if one.placements[clues.front].orientation.is_mirrored {
+    ranks_by_first_difference(image, own, 0)
+  }
+}
