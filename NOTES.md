@@ -26,6 +26,8 @@
 13. A survey doesn't hold on to my pictures, and what it keeps doesn't grow with their size.
 14. A logo changes neither the sheet's size nor any pixel of a face or its border.
 15. Each pixel of my logo is in the cell that I named, exactly as I gave it, or the write is refused.
+16. If I allow mixed mirrors, I'm never given one arrangement when its mirror image fits as well,
+    unless an orientation that I gave rules that out.
 
 ## Other rules
 - A border is copied straight across the edge, as if the adjoining face were folded out flat. It isn't
@@ -35,8 +37,6 @@
 - The front and the top are given as tiles, and their orientations are optional.
 - Arrangements are "equally good" if their mismatch is within 10% of the best, by default.
 - Inference doesn't refuse a best fit for being bad, and tries mirrors only when the clues allow them.
-- Edges can't tell a panorama from its mirror image. Unless an orientation is given, the front is
-  taken not to be mirrored.
 - Edges are compared by their outermost pixels, with every channel counting equally, even alpha.
 - Arrangements that tie are reported even if they'd give the same pixels, as a flat blue top does.
 - A panorama backs exactly the arrangements that inference finds for it, or counts as equally good.

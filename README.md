@@ -119,10 +119,11 @@ The top's settles a blank sky. Broad blotches in such a sky can pick the top's t
 wrong `:found`. Giving the top's orientation prevents that.
 
 No face is taken to be mirrored, unless a given orientation is or you say `may_mix_mirrors: true`.
-Then any may be, except that the front is taken not to be unless you give its orientation or the
-top's. If it really is mirrored, you get the whole panorama's mirror image as `:found`. Any other
-mirrored face that no clue allows for can give a wrong `:found` too. With mirrors allowed, it takes
-both orientations to settle a panorama under a blank sky.
+Then any may be, and the whole panorama's mirror image fits just as well as the truth. **Either
+orientation, the front's or the top's, tells a panorama from its mirror image,** though under a blank
+sky it takes both to settle one. With neither, nothing is ever found, by `infer` or a survey. Counts
+and candidates then include the mirror images, and `best` is one whose front isn't mirrored. A
+mirrored face that no clue allows for can give a wrong `:found`.
 
 `:found` means the best of what the clues allow, even if that fits badly. If you doubt the clues,
 look at `cube.mismatch()`, the mean difference across the seams. It can't show that the whole
@@ -251,7 +252,11 @@ These hold for every format and size, on the vector code and the threads' shares
 - **True clues keep the truth.** Say that your clues are true, and that no arrangement beats the true
   one by more than the tolerance in any panorama. Then `infer` and surveys either find the true
   one, or say that it's ambiguous and list its placements among the candidates. That's proved where
-  no face is mirrored, apart from a front or a top whose orientation you give.
+  you say that mirrors may be mixed, and where no face is mirrored apart from a front or a top whose
+  orientation you give.
+- **Mirror images.** An arrangement and its mirror image always have the same mismatch. With mixed
+  mirrors and no orientation, neither `infer` nor a survey ever says `:found`, each candidate's
+  mirror image is a candidate too, and a survey's best guess has a front that isn't mirrored.
 - **The mismatch** that `infer`, surveys and `Cube.mismatch` use adds up the differences between the
   pixels that touch, along each of the twelve seams once.
 - **No index is out of range, and no arithmetic overflows,** except for the count of ties or
@@ -260,10 +265,10 @@ These hold for every format and size, on the vector code and the threads' shares
 The claims rest on a few definitions, which are worth reading: the cube in space, by OpenGL's
 coordinates (src/geometry.stet), what each orientation means (`Orientation.came_from`), each
 format's sizes (`Format`), the rule for empty cells (`may_lose_a_face`), what the clues allow
-(`Clues.allow`), and what a panorama backs (`Clues.backs`). The laws for round trips, logos,
-smoothing, true clues and surveys are in src/laws.stet, and the other claims are on the functions
-themselves. The proofs take it that a parallel loop gives a plain loop's result, and they stop at
-the source code.
+(`Clues.allow`), what a mirror image is (`Arrangement.mirror_image`), and what a panorama backs
+(`Clues.backs`). The laws for round trips, logos, smoothing, true clues, mirror images and surveys
+are in src/laws.stet, and the other claims are on the functions themselves. The proofs take it that
+a parallel loop gives a plain loop's result, and they stop at the source code.
 
 ## What's only tested
 - That a layout's text puts each word in its cell, whether slashes, line breaks or both divide its
@@ -274,10 +279,12 @@ the source code.
 - That the rule for empty cells catches a face that would be lost by reading with the wrong layout,
   if the two layouts have the same shape and an empty cell in common, no face is blank and there's no
   logo. A wrong layout that has all the same empty cells is never caught.
-- That `infer` keeps the truth when other faces are mirrored and the clues allow for that.
+- That `infer` keeps the truth when other faces are mirrored, and only a mirrored orientation that
+  you give allows for that.
 - That a background that isn't zeros has the lowest number that no face is blank in.
 - An ambiguity's exact `count`, and which of several ties is called `best`, against a plain search
-  and against trying every arrangement.
+  and against trying every arrangement. So is that its front isn't mirrored, with mixed mirrors and
+  no orientation.
 - A survey's exact `count` when it's above 1, against trying every arrangement, against `infer` and
   in shuffled orders. So is the order in which it lists each tile's candidates.
 - That the lowest mismatch is the true arrangement, and that 10% suits a noisy sky, on painted

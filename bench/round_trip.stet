@@ -91,26 +91,29 @@ fn check_inference(format: Format, side: Size) {
   if found != :found(drone.arrangement) { panic("a {format.name} strip wasn't put right") }
 }
 
-// Only the cloudy one can settle the top's turn, and the last is from another drone.
+// Only the cloudy one can settle the top's turn, and the last is from another drone. If mirrors
+// may be mixed, nothing settles the whole panorama's mirror image.
 fn check_survey(may_mix_mirrors: Bool) {
   drone = Layout.parse("back:turned_180 bottom:turned_90 front left:turned_270 top:turned_90 right")
   other = Layout.parse("right left front back top bottom")
   var survey = Survey(Clues { front: 2, top: 4, may_mix_mirrors })
   add_landscape(edit survey, :rgb8, 4096, :blank, drone)
-  if survey.ask(lead: 1).uncertain_tiles() != [4] {
+  uncertain: List<Int> = if may_mix_mirrors { [0, 1, 2, 3, 4, 5] } else { [4] }
+  if survey.ask(lead: 1).uncertain_tiles() != uncertain {
     panic("a blank sky didn't leave the top in doubt")
   }
 
   add_landscape(edit survey, :rgb16, 700, :cloudy, drone)
   add_landscape(edit survey, :gray8, 1001, :cloudy, other)
   findings = survey.ask(lead: 1)
-  if findings.verdict != :found
+  if findings.verdict != (if may_mix_mirrors { :ambiguous } else { :found })
+      or findings.count != (if may_mix_mirrors { 2 } else { 1 })
       or findings.best != drone.arrangement
       or findings.dissenters != [2] {
     panic("a survey didn't find its drone")
   }
 
-  allowed = 24 * 4 * (if may_mix_mirrors { 8 } else { 4 }).pow(5)
+  allowed = 24 * (if may_mix_mirrors { 8 } else { 4 }).pow(6)
   if survey.ask(lead: 3).count != allowed { panic("a large lead left out some arrangements") }
 }
 

@@ -21,7 +21,8 @@ pub data Clues {
   top_orientation: Orientation? = none,
 
   // Whether some faces may be mirrored and others not. A given orientation that's mirrored allows
-  // that too. Otherwise none are.
+  // that too. Otherwise none are. It then takes an orientation to tell a panorama from its mirror
+  // image, so nothing is found without one.
   may_mix_mirrors: Bool = false,
 
   // An arrangement is as good as the best if its mismatch is at most this much higher. With 0, only
@@ -46,7 +47,6 @@ spec fn Clues.allow_orientation(self, face: Face, orientation: Orientation) -> B
   if face is :front and @front_orientation is some(given) { return orientation == given }
   if face is :top and @top_orientation is some(given) { return orientation == given }
   if not orientation.is_mirrored { return true }
-  if face is :front and @top_orientation is none { return false }
 
   @may_mix_mirrors
     or (@front_orientation is some(front) and front.is_mirrored)
@@ -207,11 +207,10 @@ fn Clues.orientations(self, face: Face) -> List<Orientation> {
   if face is :top and @top_orientation is some(given) { return [given] }
 
   given = [@front_orientation, @top_orientation].filter_map(each => each)
-  may_be_mirrored = @may_mix_mirrors or given.any(known => known.is_mirrored)
 
-  // A panorama's mirror image has the same seams, so one face has to settle which is meant.
-  is_settling = face is :front and given.is_empty()
-  if may_be_mirrored and not is_settling { return Orientation.all.list() }
+  // A panorama's mirror image has the same seams. A tie goes to what's tried first, so it matters
+  // that the mirrored orientations come last.
+  if @may_mix_mirrors or given.any(known => known.is_mirrored) { return Orientation.all.list() }
   Orientation.all.filter(each => not each.is_mirrored)
 }
 
