@@ -9,6 +9,7 @@ import ./pictures { painted }
 table Scene      | pixels: Str {
   clear          | "60 70 80 50 80 70 10 20 50 60 70 80 / 20 30 40 10 50 60 40 30 10 20 30 40"
   top_turned     | "60 70 80 50 50 80 10 20 50 60 70 80 / 20 30 40 10 60 70 40 30 10 20 30 40"
+  top_half_turn  | "60 70 80 50 60 50 10 20 50 60 70 80 / 20 30 40 10 70 80 40 30 10 20 30 40"
   front_mirrored | "60 70 80 50 80 70 10 20 60 50 70 80 / 20 30 40 10 50 60 40 30 20 10 30 40"
   blank_sky      | "90 90 90 90 90 90 10 20 90 90 90 90 / 20 30 40 10 90 90 40 30 10 20 30 40"
   blank_ground   | "60 70 80 50 80 70 10 10 50 60 70 80 / 10 10 10 10 50 60 10 10 10 10 10 10"
@@ -16,6 +17,7 @@ table Scene      | pixels: Str {
   grainy_sky     | "90 90 90 90 90 90 10 20 90 91 90 90 / 20 30 40 10 91 91 40 30 10 20 30 40"
   other_grain    | "90 90 90 90 91 90 10 20 90 91 90 90 / 20 30 40 10 91 90 40 30 10 20 30 40"
   black          | "0 0 0 0 0 0 0 0 0 0 0 0 / 0 0 0 0 0 0 0 0 0 0 0 0"
+  nearly_black   | "1 1 1 1 1 1 1 1 1 1 1 1 / 1 1 1 1 1 1 1 1 1 1 1 0"
 }
 
 const clues = Clues { front: 4, top: 2 }
@@ -219,6 +221,25 @@ test "with mirrors mixed, a black frame's count includes the mirror images" {
   set_time_limit(120s)
   expect infer(tiles_of(Scene.black.strip()), mixed) is :ambiguous(doubt)
     and doubt.count == 6_291_456
+}
+
+fn three_drones() -> List<Scene> {
+  List.filled(6, Scene.clear)
+    + List.filled(4, Scene.top_turned)
+    + List.filled(4, Scene.top_half_turn)
+}
+
+test "black frames don't turn a split survey into a found one" {
+  dissenters = [6, 7, 8, 9, 10, 11, 12, 13]
+  expect surveyed(three_drones()).ask()
+    == Findings { ..plain_is_found(6, dissenters), verdict: :split }
+  expect surveyed(three_drones() + [:black, :nearly_black, :black]).ask()
+    == Findings { ..plain_is_found(9, dissenters), verdict: :split }
+}
+
+test "a blank sky over visible ground counts toward the majority" {
+  expect surveyed(three_drones() + List.filled(3, Scene.blank_sky)).ask()
+    == plain_is_found(9, [6, 7, 8, 9, 10, 11, 12, 13])
 }
 
 test "a front that's the top is refused, and so are an empty survey and a lead below 1" {
