@@ -350,6 +350,30 @@ pub proof fn order_is_ignored(a: Survey, b: Survey, lead: Int) {
   }
 }
 
+// Adding a panorama that abstains changes neither the verdict nor the contenders.
+pub proof fn abstaining_changes_nothing(a: Survey, b: Survey, squares: Tiles, lead: Int) {
+  require a.clues == b.clues, identical(b.panoramas(), a.panoramas() + [squares])
+  require a.clues.abstains(squares)
+
+  claim if a.ask(lead) returns first and b.ask(lead) returns second {
+    first.verdict == second.verdict
+      and are_alike(first.candidates, second.candidates)
+      and every other: Arrangement {
+        a.is_contender(first.best, lead, other) == b.is_contender(second.best, lead, other)
+      }
+  }
+
+  // Everything that the clues allow gains one backer.
+  prove every other: Arrangement {
+    if a.clues.allow(other) { b.backers(other) == a.backers(other) + 1 }
+  }
+
+  if a.ask(lead) returns first and b.ask(lead) returns second {
+    prove b.backers(second.best) == a.backers(first.best) + 1
+    inference.have_like_contenders(a, first, b, second, lead)
+  }
+}
+
 // With a lead of 1, a survey of one panorama has the verdict and placements that inference gives.
 pub proof fn one_panorama_is_inferred(survey: Survey, squares: Tiles) {
   require identical(survey.panoramas(), [squares])

@@ -23,6 +23,13 @@ pub spec fn Clues.backs(self, tiles: Tiles, arrangement: Arrangement) -> Bool {
   }
 }
 
+// Whether a panorama backs every arrangement that the clues allow, as a black frame does.
+pub spec fn Clues.abstains(self, tiles: Tiles) -> Bool {
+  every arrangement: Arrangement {
+    if @allow(arrangement) { @backs(tiles, arrangement) }
+  }
+}
+
 pub type Verdict =
   | found      // More than half back the best guess, and it's the only contender.
   | ambiguous  // More than half back the best guess, but there are other contenders.

@@ -254,6 +254,25 @@ test "the order of adding changes only the dissenters' numbers" (
   expect surveyed(batch, clues).ask(lead) == cubefaces.Findings { ..shuffled, dissenters }
 }
 
+test "flat frames change neither the verdict nor the contenders, wherever they're added" (
+  seed: u64,
+  level: u8,
+) {
+  set_time_limit(120s)
+  var rng = random.new(seed)
+  (front, top) = (Orientation.all[rng.below(4)], Orientation.all[rng.below(4)])
+  clues = Clues { ..any_clues(edit rng, front, top), may_mix_mirrors: false }
+  (count, lead) = (1 + rng.below(5), 1 + rng.below(2))
+  var batch = any_batch(edit rng, count)
+  before = surveyed(batch, clues).ask(lead)
+  for _ in 0..4 {
+    batch.insert(rng.below(batch.size + 1), List.filled(6, Image(:gray8, 1, 1, [level])))
+    after = surveyed(batch, clues).ask(lead)
+    expect after.verdict == before.verdict
+    expect after.count == before.count and after.candidates == before.candidates
+  }
+}
+
 test "with a lead of 1, a survey of one panorama says what inference does" (
   seed: u64,
   front: Orientation?,

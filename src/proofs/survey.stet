@@ -313,7 +313,7 @@ proof fn sees_contenders(
   }
 }
 
-// Findings that have the same best guess and contenders say the same of them.
+// Findings that have the same contenders say the same of them.
 pub proof fn have_like_contenders(
   a: Survey,
   first: Findings,
@@ -321,7 +321,8 @@ pub proof fn have_like_contenders(
   second: Findings,
   lead: Int,
 ) {
-  require first.have_contenders(a, lead), second.have_contenders(b, lead), first.best == second.best
+  require first.have_contenders(a, lead), second.have_contenders(b, lead)
+  require a.is_contender(first.best, lead, first.best), b.is_contender(second.best, lead, second.best)
   require every other: Arrangement {
     a.is_contender(first.best, lead, other) == b.is_contender(second.best, lead, other)
   }
