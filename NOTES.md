@@ -18,8 +18,8 @@
 8. Every sheet that the package writes reads back with the check on, with every face exact, even if
    faces are all black.
 9. A layout's rows mean the same whether slashes, line breaks or both divide them.
-10. A survey says found exactly when more than half of its panoramas back one arrangement, and every
-    other arrangement that the clues allow trails it by at least the lead.
+10. A survey says found exactly when more than half of the panoramas that don't abstain back one
+    arrangement, and every other that the clues allow trails it by at least the lead.
 11. The order in which I add panoramas to a survey changes nothing but the dissenters' numbers.
 12. With a lead of 1, a survey of one panorama has the verdict, count and placements that inference
     gives it.
@@ -28,6 +28,8 @@
 15. Each pixel of my logo is in the cell that I named, exactly as I gave it, or the write is refused.
 16. If I allow mixed mirrors, I'm never given one arrangement when its mirror image fits as well,
     unless an orientation that I gave rules that out.
+17. Once a survey has a panorama, adding one that abstains changes neither its verdict nor its
+    contenders.
 
 ## Other rules
 - A border is copied straight across the edge, as if the adjoining face were folded out flat. It isn't
@@ -45,7 +47,8 @@
   among those that tie. So a panorama whose own best isn't among them doesn't help to break the tie.
   The owner has settled this.
 - A survey's default lead is 2. That's the only guard against grain, which isn't told from detail.
-- A survey is split if nothing is backed by more than half of it, even if there's one contender.
+- A survey with no majority is split even if there's one contender. If all abstain, it's ambiguous.
+- A panorama that abstains still helps to break a tie for the best guess, by its lowest mismatch.
 - Asking an empty survey with a lead below 1 is refused for being empty.
 - Surveying 370 landscapes and asking once takes at most a few times as long as inferring each.
 - A logo's negative column or row is outside the layout, and is refused as that.

@@ -164,17 +164,23 @@ fn main() {
 The clues apply to every panorama. Panoramas are numbered from 0 as you add them, and may differ in
 size and format. A survey keeps about 20 KB for each, whatever its size, and none of its pixels.
 
-A panorama *backs* the arrangements that `infer` would find for it, or count as equally good, so a
-blank one backs them all. Each has the same say. A *contender* is an arrangement that the clues
-allow, and that trails the most backers by less than the `lead`, which is 2 by default. With a large
-enough lead, that includes those that nothing backs. You can `ask` at any time, and go on adding.
+A panorama *backs* the arrangements that `infer` would find for it, or count as equally good. Each
+has the same say. A *contender* is an arrangement that the clues allow, and that trails the most
+backers by less than the `lead`, which is 2 by default. With a large enough lead, that includes
+those that nothing backs. You can `ask` at any time, and go on adding.
+
+A panorama *abstains* if it backs every arrangement that the clues allow, as a black frame does. A
+*majority* is more than half of those that don't. A blank sky over visible ground doesn't abstain,
+since its ground rules out most arrangements. So it counts toward the majority, even where drones
+differ only in the top's turn.
 
 | In the `Findings` | What it is |
 |-|-|
-| `verdict` | `:split` if nothing is backed by more than half. Otherwise `:found` if there's one contender, and `:ambiguous` if there are more |
+| `verdict` | `:split` if some panorama doesn't abstain, and nothing is backed by a majority. Otherwise `:found` if there's one contender, and `:ambiguous` if there are more |
 | `best` | The best guess, which has the most backers. Among several, it has the lowest mismatch of all that the clues allow in the most panoramas. The order of adding never breaks a tie |
 | `backers`, `panoramas` | How many panoramas back the best guess, and how many there are |
 | `dissenters` | The numbers of those that don't back it, in rising order |
+| `abstainers` | How many abstain. They count among the `backers` and the `panoramas`, and keep their numbers |
 | `count`, `candidates`, `uncertain_tiles()` | The contenders, described as an ambiguity describes its arrangements |
 
 The refusals are `:front_is_top` at the start, and `:empty_survey` or `:lead_below_one` on asking.
@@ -193,7 +199,7 @@ and saves strip.ppm and cross.ppm. Then it tries a blank sky.
 `rgb8` (300 MB) on a four-core Xeon, copying or mirroring them takes about 20 ms, and turning them
 about 30 ms. One core takes three to four times as long. About 11 ms of either is the system clearing
 the new picture's memory. Inference takes under a millisecond on a landscape. It's slowest on blank
-faces or pure noise, at about 3 ms, or 40 to 100 ms with mirrors mixed.
+faces or pure noise, at about 3 ms, or 80 to 200 ms with mirrors mixed.
 
 Checking a cross's empty cells takes about a microsecond for a photograph. If a face has the fill's
 color, the check reads the cells' middles, which takes about 20 ms at that size.
@@ -207,9 +213,10 @@ pictures: the largest strip, its cross and one more result. A cross takes twice 
 since its empty cells count. bench/odd.stet times tiny and unusual inputs.
 
 bench/survey.stet times a survey of 370 landscapes. Adding one takes about as long as inferring it,
-and asking takes 1 to 4 ms, or about 25 ms if mirrors are mixed and the lead lets in everything.
+and asking takes 1 to 4 ms, or about 50 ms if mirrors are mixed and the lead lets in everything.
 Each `ask` searches all the panoramas again, so on blank faces or pure noise it takes about as long
-as inferring them all. That's up to a second for 370, or 15 to 30 s with mirrors mixed.
+as inferring them all. That's up to a second for 370, or 30 to 100 s with mirrors mixed. To
+see whether a panorama abstains, `add` may try every arrangement once, if they all fit nearly alike.
 
 ## What's proved
 These hold for every format and size, on the vector code and the threads' shares of the work.
@@ -240,14 +247,17 @@ These hold for every format and size, on the vector code and the threads' shares
   each tile's `candidates` are exactly the placements that it has in the equally good arrangements.
 - **Surveys.** Adding and asking always end, and refuse only a front that's also the top, an empty
   survey or a lead below 1. Asking says which. A panorama backs exactly what `infer` finds or counts
-  as equally good. The verdict, the best guess, its backers, the dissenters and each tile's
-  `candidates` are as the table above says, and `count` is 1 exactly when there's one contender.
-  - It's `:found` exactly when more than half back one arrangement, and every other that the clues
+  as equally good. The verdict, the best guess, its backers, the dissenters, how many abstain and
+  each tile's `candidates` are as the table above says, and `count` is 1 exactly when there's one
+  contender.
+  - It's `:found` exactly when a majority backs one arrangement, and every other that the clues
     allow trails it by at least the lead.
   - By default, each of those others is ruled out by at least two panoramas that back what's found.
     So one panorama alone is never found.
-  - The order of adding doesn't change the verdict, the best guess, how many back it, or which
-    placements are candidates.
+  - Once it has a panorama, adding one that abstains changes neither the verdict nor which
+    arrangements are contenders.
+  - The order of adding doesn't change the verdict, the best guess, how many back it or abstain, or
+    which placements are candidates.
   - With a lead of 1, a survey of one panorama has the verdict and placements that `infer` gives.
 - **True clues keep the truth.** Say that your clues are true, and that no arrangement beats the true
   one by more than the tolerance in any panorama. Then `infer` and surveys either find the true
@@ -266,9 +276,9 @@ The claims rest on a few definitions, which are worth reading: the cube in space
 coordinates (src/geometry.stet), what each orientation means (`Orientation.came_from`), each
 format's sizes (`Format`), the rule for empty cells (`may_lose_a_face`), what the clues allow
 (`Clues.allow`), what a mirror image is (`Arrangement.mirror_image`), and what a panorama backs
-(`Clues.backs`). The laws for round trips, logos, smoothing, true clues, mirror images and surveys
-are in src/laws.stet, and the other claims are on the functions themselves. The proofs take it that
-a parallel loop gives a plain loop's result, and they stop at the source code.
+(`Clues.backs`, `Clues.abstains`). The laws for round trips, logos, smoothing, true clues, mirror
+images and surveys are in src/laws.stet, and the other claims are on the functions themselves. The
+proofs take it that a parallel loop gives a plain loop's result, and they stop at the source code.
 
 ## What's only tested
 - That a layout's text puts each word in its cell, whether slashes, line breaks or both divide its
@@ -287,6 +297,7 @@ a parallel loop gives a plain loop's result, and they stop at the source code.
   no orientation.
 - A survey's exact `count` when it's above 1, against trying every arrangement, against `infer` and
   in shuffled orders. So is the order in which it lists each tile's candidates.
+- That flat frames abstain, and that a blank sky over visible ground doesn't.
 - That the lowest mismatch is the true arrangement, and that 10% suits a noisy sky, on painted
   landscapes. No real drone photographs were at hand.
 - The built program, on real threads and vector instructions, with faces of up to 4,096 pixels

@@ -354,6 +354,59 @@ fn Search.count(
   }
 }
 
+// Whether every arrangement's mismatch is within the limit.
+fn Search.all_fit(self, limit: Int) -> Bool {
+  proved require @options.are_valid()
+  claim result == every other: [Choice; 6] {
+    if @options.is_start(other, 6) { @total(other) <= limit }
+  }
+
+  // This spares a blank picture from trying them all. A landscape has a misfit almost at once.
+  if @mismatches.ceiling() <= limit { return true }
+  var choices = [Choice { tile: 0, orientation: :upright }; 6]
+  @find_misfit(edit choices, 0, 0, 0, limit) is none
+}
+
+// Goes through the options as `count` does, up to the first arrangement that's over the limit.
+fn Search.find_misfit(
+  self,
+  edit choices: [Choice; 6],
+  placed: Size,
+  used: Int,
+  mismatch: Int,
+  limit: Int,
+) -> [Choice; 6]? {
+  require placed < 6
+  proved require @is_under_way(choices, placed, used, mismatch)
+  decreases 6 - placed
+  spec start = old choices
+  claim continues(choices, start, placed)
+  claim if result is some(misfit) { @options.is_start(misfit, 6) and @total(misfit) > limit }
+  claim result is not none or every other: [Choice; 6] {
+    if @options.completes(other, start, placed) { @total(other) <= limit }
+  }
+
+  for i, option in @options.by_face[placed] {
+    invariant every other: [Choice; 6] {
+      if @options.is_tried(other, start, placed, i) { @total(other) <= limit }
+    }
+
+    choices[placed] = option
+    proof takes_option(@options, start, choices, placed, used, i)
+    proof adds_mismatch(@mismatches, start, choices, placed)
+    bit = 1 << option.tile
+    if used & bit != 0 { continue }
+    total = mismatch + @mismatches.added_by(placed, choices)
+    if placed == 5 {
+      if total > limit { return choices }
+    } else if @find_misfit(edit choices, placed + 1, used | bit, total, limit) is some(misfit) {
+      return misfit
+    }
+  }
+
+  none
+}
+
 // The arrangements that have been counted. `seen` is by tile, face and orientation.
 data Tally {
   count: Int = 0,

@@ -289,19 +289,60 @@ pub spec fn have_mirror_images(candidates: [List<Placement>]) -> Bool {
   }
 }
 
-// A survey says found exactly when more than half of its panoramas back one arrangement, and every
-// other that the clues allow trails it by at least the lead. That one is then the best guess.
+// Whether more than half of the panoramas that don't abstain back an arrangement.
+pub spec fn has_majority(survey: Survey, arrangement: Arrangement) -> Bool {
+  (clues, panoramas) = (survey.clues, survey.panoramas())
+  2 * panoramas.count(each => not clues.abstains(each) and clues.backs(each, arrangement))
+    > panoramas.count(each => not clues.abstains(each))
+}
+
+// A survey says found exactly when one arrangement has a majority, and every other that the clues
+// allow trails it by at least the lead. That one is then the best guess.
 pub proof fn found_takes_a_clear_lead(survey: Survey, lead: Int, winner: Arrangement) {
   claim if survey.ask(lead) returns findings {
     (findings.verdict is :found and findings.best == winner)
-      == (2 * survey.backers(winner) > survey.panoramas().size and every other: Arrangement {
+      == (has_majority(survey, winner) and every other: Arrangement {
         if survey.clues.allow(other) and other != winner {
           survey.backers(winner) - survey.backers(other) >= lead
         }
       })
   }
 
-  prove if survey.backers(winner) > 0 { survey.clues.allow(winner) }
+  leaves_out_abstainers(survey, winner)
+  if survey.clues.allow(winner) { inference.allows_another(survey.clues, winner) }
+  prove every other: Arrangement {
+    if survey.clues.allow(other) { survey.backers(other) >= survey.abstainers() }
+  }
+}
+
+// It says split exactly when some panorama doesn't abstain, and no arrangement has a majority.
+pub proof fn split_means_no_majority(survey: Survey, lead: Int) {
+  claim if survey.ask(lead) returns findings {
+    (findings.verdict is :split)
+      == ((any each in survey.panoramas() { not survey.clues.abstains(each) })
+        and every other: Arrangement { not has_majority(survey, other) })
+  }
+
+  if survey.ask(lead) returns findings {
+    leaves_out_abstainers(survey, findings.best)
+    prove every other: Arrangement {
+      if has_majority(survey, other) { has_majority(survey, findings.best) }
+    } by {
+      leaves_out_abstainers(survey, other)
+    }
+  }
+}
+
+// Those that abstain back all that's allowed, so a majority can be worked out from the totals.
+proof fn leaves_out_abstainers(survey: Survey, one: Arrangement) {
+  (clues, panoramas) = (survey.clues, survey.panoramas())
+  voters = panoramas.size - survey.abstainers()
+  claim panoramas.count(each => not clues.abstains(each)) == voters
+  claim has_majority(survey, one)
+    == (clues.allow(one) and 2 * (survey.backers(one) - survey.abstainers()) > voters)
+
+  prove panoramas.count(each => not clues.abstains(each) and clues.backs(each, one))
+    == if clues.allow(one) { survey.backers(one) - survey.abstainers() } else { 0 }
 }
 
 // By default, no one panorama decides. Whatever else the clues allow, at least two panoramas rule
@@ -335,6 +376,7 @@ pub proof fn order_is_ignored(a: Survey, b: Survey, lead: Int) {
       and first.best == second.best
       and first.backers == second.backers
       and first.panoramas == second.panoramas
+      and first.abstainers == second.abstainers
       and are_alike(first.candidates, second.candidates)
   }
 

@@ -189,6 +189,23 @@ pub fn Mismatches.total(self, choices: [Choice; 6]) -> Int {
   total
 }
 
+// Returns a total that no choices exceed, which is as if each seam joined the worst pair of rims.
+pub fn Mismatches.ceiling(self) -> Int {
+  claim every choices: [Choice; 6] { @among(choices, 6) <= result }
+
+  var worst: Mismatch = 0
+  for i, row in @sums {
+    invariant every a in 0..i {
+      every b in 0..rim_count { @sums[a][b] <= worst }
+    }
+
+    worst = max(worst, row.max() else never)
+  }
+
+  proof is_below_ceiling(self, worst)
+  seams.size * worst
+}
+
 // Returns the sum for a face's seams with the faces before it.
 pub fn Mismatches.added_by(self, face: Size, choices: [Choice; 6]) -> Int {
   require face < 6

@@ -9,8 +9,13 @@ pub type Survey { pub readonly clues: Clues, ballots: List<Ballot> }
 
 // All that's kept of a panorama. It backs each arrangement whose mismatch is within `limit`. There
 // may be millions of those, so they aren't listed.
-data Ballot { mismatches: Mismatches, lowest: Int, limit: Int, tiles: ProofOnly<Tiles> }
-  where lowest <= limit
+data Ballot {
+  mismatches: Mismatches,
+  lowest: Int,
+  limit: Int,
+  abstains: Bool,
+  tiles: ProofOnly<Tiles>,
+} where lowest <= limit
 
 // The panoramas that have been added, in order. Only claims can see them.
 pub spec fn Survey.panoramas(self) -> [Tiles] { @ballots.map(ballot => ballot.tiles) }
@@ -30,10 +35,11 @@ pub spec fn Clues.abstains(self, tiles: Tiles) -> Bool {
   }
 }
 
+// A majority is more than half of the panoramas that don't abstain.
 pub type Verdict =
-  | found      // More than half back the best guess, and it's the only contender.
-  | ambiguous  // More than half back the best guess, but there are other contenders.
-  | split      // Nothing is backed by more than half, as when two drones are mixed.
+  | found      // A majority backs the best guess, and it's the only contender.
+  | ambiguous  // A majority backs the best guess, or all abstain, but there are other contenders.
+  | split      // Some don't abstain, and nothing has a majority, as when two drones are mixed.
 
 pub data Findings {
   verdict: Verdict,
@@ -41,6 +47,7 @@ pub data Findings {
   backers: Int,                       // How many panoramas back it.
   panoramas: Int,                     // How many there are in all.
   dissenters: List<Int>,              // The numbers of those that don't back it, in rising order.
+  abstainers: Int,                    // How many back everything. They're among its backers.
   count: Int,                         // How many contenders there are.
   candidates: List<List<Placement>>,  // For each tile, the placements that it has in any of them.
 }
@@ -58,6 +65,9 @@ pub fn Findings.uncertain_tiles(self) -> List<Int> {
 pub spec fn Survey.backers(self, arrangement: Arrangement) -> Int {
   @panoramas().count(tiles => @clues.backs(tiles, arrangement))
 }
+
+// How many panoramas abstain.
+pub spec fn Survey.abstainers(self) -> Int { @panoramas().count(tiles => @clues.abstains(tiles)) }
 
 // In how many panoramas an arrangement has the lowest mismatch, or shares it.
 pub spec fn Survey.lowest_in(self, arrangement: Arrangement) -> Int {
@@ -135,15 +145,19 @@ fn Ballot.of(tiles: Tiles, clues: Clues) -> Ballot {
   solution = search.best(seams.size * tiles.side)
   spec best = arranged(solution.choices)
   proof finds_the_best(search, tiles, clues, solution, best)
+  limit = highest_as_good(solution.mismatch, clues.tolerance_percent)
+  abstains = search.all_fit(limit)
+  spec options = search.options
   ballot = Ballot {
     mismatches: search.mismatches,
     lowest: solution.mismatch,
-    limit: highest_as_good(solution.mismatch, clues.tolerance_percent),
+    limit,
+    abstains,
     tiles: proof_only(tiles),
   }
 
   // This is why the pixels are no longer needed.
-  proof votes_truly(ballot, clues, best)
+  proof votes_truly(ballot, options, clues, best)
   ballot
 }
 
@@ -161,9 +175,11 @@ pub fn Survey.ask(self, lead: Int = 2) -> Findings fails Problem {
   }
 
   claim if succeeds {
-    has_majority = 2 * result.backers > result.panoramas
-    (result.verdict is :split) == not has_majority
-      and (result.verdict is :found) == (has_majority and result.count == 1)
+    voters = result.panoramas - result.abstainers
+    is_split = voters > 0 and 2 * (result.backers - result.abstainers) <= voters
+    result.abstainers == @abstainers()
+      and (result.verdict is :split) == is_split
+      and (result.verdict is :found) == (not is_split and result.count == 1)
   }
 
   claim terminates
@@ -182,19 +198,24 @@ pub fn Survey.ask(self, lead: Int = 2) -> Findings fails Problem {
   count_backed(options, edit choices, 0, 0, everyone, most - lead + 1, edit contenders)
   proof counts_contenders(self, options, everyone, best, lead, contenders)
   proof sees_contenders(self, options, everyone, best, lead, contenders)
+  abstainers = @ballots.count(ballot => ballot.abstains)
+  proof counts_abstainers(self)
   Findings {
-    verdict: verdict_for(most, @ballots.size, contenders.count),
+    verdict: verdict_for(most - abstainers, @ballots.size - abstainers, contenders.count),
     best,
     backers: most,
     panoramas: @ballots.size,
     dissenters: @dissenters(best),
+    abstainers,
     count: contenders.count,
     candidates: contenders.candidates(),
   }
 }
 
-fn verdict_for(backers: Size, panoramas: Size, contenders: Int) -> Verdict {
-  if 2 * backers <= panoramas { :split } else if contenders == 1 { :found } else { :ambiguous }
+// The voters are the panoramas that don't abstain, and `votes` of them back the best guess.
+fn verdict_for(votes: Int, voters: Size, contenders: Int) -> Verdict {
+  if voters > 0 and votes <= voters / 2 { return :split }
+  if contenders == 1 { :found } else { :ambiguous }
 }
 
 fn Survey.dissenters(self, best: Arrangement) -> List<Int> {

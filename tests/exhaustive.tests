@@ -149,6 +149,11 @@ fn check_survey(batch: [List<Image>], clues: Clues, allowed: [Orientation], lead
 
   arrangements = trials[0].map(trial => arrangement_of(trial))
   most = votes.map(each => each.backers.size).max() else panic("no trials")
+  voters = List
+    .filled_by(batch.size, number => number)
+    .filter(number => votes.any(each => not each.backers.has(number)))
+  has_majority =
+    votes.any(each => 2 * voters.count(number => each.backers.has(number)) > voters.size)
   survey = surveyed(batch, clues)
   for lead in leads {
     findings = survey.ask(lead)
@@ -172,8 +177,8 @@ fn check_survey(batch: [List<Image>], clues: Clues, allowed: [Orientation], lead
       expect findings.uncertain_tiles().has(tile) == (placements.size > 1)
     }
 
-    has_majority = most > batch.size - most
-    expect (findings.verdict == :split) == not has_majority
+    expect findings.abstainers == batch.size - voters.size
+    expect (findings.verdict == :split) == (voters.size > 0 and not has_majority)
     expect (findings.verdict == :found) == (has_majority and contenders == [findings.best])
   }
 }
@@ -192,6 +197,27 @@ test "a survey's findings are those of trying everything" (seed: u64) {
 
   count = 1 + rng.below(5)
   check_survey(any_batch(edit rng, count), clues, Orientation.all[..4], [1, 2, 3, 6])
+}
+
+// Faint pictures and a wide tolerance make panoramas that only just abstain, or only just don't.
+test "so is which panoramas abstain" (seed: u64) {
+  set_time_limit(120s)
+  var rng = random.new(seed)
+  clues = Clues {
+    front: 4,
+    top: 2,
+    front_orientation: :upright,
+    top_orientation: :upright,
+    tolerance_percent: [u16(0), 100, 200, 400][rng.below(4)],
+  }
+
+  batch = List.filled_by(3, _ => {
+    var pixels = List.filled(24, u8(0))
+    for _ in 0..rng.below(12) { pixels[rng.below(24)] = 1 }
+    pixels.chunks(4).map(tile => Image(:gray8, 2, 2, tile))
+  })
+
+  check_survey(batch, clues, Orientation.all[..4], [1, 2])
 }
 
 test "with mirrors mixed, a survey's findings are those of trying everything" {
@@ -265,10 +291,10 @@ test "flat frames change neither the verdict nor the contenders, wherever they'r
   (count, lead) = (1 + rng.below(5), 1 + rng.below(2))
   var batch = any_batch(edit rng, count)
   before = surveyed(batch, clues).ask(lead)
-  for _ in 0..4 {
+  for added in 1..=4 {
     batch.insert(rng.below(batch.size + 1), List.filled(6, Image(:gray8, 1, 1, [level])))
     after = surveyed(batch, clues).ask(lead)
-    expect after.verdict == before.verdict
+    expect after.verdict == before.verdict and after.abstainers == before.abstainers + added
     expect after.count == before.count and after.candidates == before.candidates
   }
 }

@@ -57,13 +57,14 @@ fn turns_of(face: Face) -> List<Placement> {
   Orientation.all[..4].map(orientation => Placement { face, orientation })
 }
 
-fn plain_is_found(backers: Int, dissenters: [Int]) -> Findings {
+fn plain_is_found(backers: Int, dissenters: [Int], abstainers: Int = 0) -> Findings {
   Findings {
     verdict: :found,
     best: plain(),
     backers,
     panoramas: backers + dissenters.size,
     dissenters,
+    abstainers,
     count: 1,
     candidates: plain().placements.map(each => [each]),
   }
@@ -142,11 +143,23 @@ test "two drones split a survey, and the order of adding doesn't choose between 
 
 test "blank panoramas back everything" {
   expect surveyed([Scene.clear] + List.filled(20, Scene.black)).ask(lead: 1)
-    == plain_is_found(21, [])
+    == plain_is_found(21, [], abstainers: 20)
 
   findings = surveyed([:clear, :top_turned, :black]).ask(lead: 1)
-  expect findings.verdict == :ambiguous and is_plain_or_turned(findings)
-  expect findings.backers == 2 and findings.panoramas == 3
+  expect findings.verdict == :split and is_plain_or_turned(findings)
+  expect findings.backers == 2 and findings.panoramas == 3 and findings.abstainers == 1
+}
+
+test "those that abstain count among the backers, and keep their numbers" {
+  expect surveyed(List.filled(2, Scene.clear) + List.filled(20, Scene.black)).ask()
+    == plain_is_found(22, [], abstainers: 20)
+  expect surveyed([:black, :clear, :clear, :clear, :top_turned]).ask()
+    == plain_is_found(4, [4], abstainers: 1)
+}
+
+test "a survey in which all abstain is ambiguous" {
+  findings = surveyed([:black, :black, :black]).ask()
+  expect findings.verdict == :ambiguous and findings.count == 98_304 and findings.abstainers == 3
 }
 
 test "among equals, the best guess has the lowest mismatch most often" {
@@ -168,6 +181,7 @@ test "grain doesn't pick a turn for a sky that's flat throughout" {
   expect findings.verdict == :ambiguous and findings.count == 3
   expect findings.uncertain_tiles() == [2] and findings.candidates[2] == turns_of(:top)[..3]
   expect findings.best == turned() and findings.backers == 22 and findings.panoramas == 22
+  expect findings.abstainers == 0
 
   hasty = survey.ask(lead: 1)
   expect hasty.verdict == :found and hasty.best == turned()
@@ -234,7 +248,7 @@ test "black frames don't turn a split survey into a found one" {
   expect surveyed(three_drones()).ask()
     == Findings { ..plain_is_found(6, dissenters), verdict: :split }
   expect surveyed(three_drones() + [:black, :nearly_black, :black]).ask()
-    == Findings { ..plain_is_found(9, dissenters), verdict: :split }
+    == Findings { ..plain_is_found(9, dissenters, abstainers: 3), verdict: :split }
 }
 
 test "a blank sky over visible ground counts toward the majority" {

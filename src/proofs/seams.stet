@@ -215,6 +215,20 @@ spec fn is_filled(sums: [[Mismatch; rim_count]], tiles: Tiles, a: Int, b: Int) -
   }
 }
 
+proof fn is_below_ceiling(mismatches: Mismatches, worst: Int) {
+  require every a in 0..rim_count {
+    every b in 0..rim_count { mismatches.sums[a][b] <= worst }
+  }
+
+  claim every choices: [Choice; 6] { mismatches.among(choices, 6) <= 12 * worst } by {
+    prove every seam in seams { mismatches.at(seam, choices) <= worst } by {
+      unfold mismatches.between(seam, choices[Int(seam.face)], choices[Int(seam.earlier)])
+    }
+
+    unfold mismatches.among(choices, 6)
+  }
+}
+
 spec fn Seam.mismatch_in(self, tiles: Tiles, arrangement: Arrangement) -> Int {
   @mismatch(tiles, Choice.of(arrangement, @face), Choice.of(arrangement, @earlier))
 }

@@ -18,17 +18,23 @@ spec fn Ballot.is_for(self, clues: Clues) -> Bool {
   opaque
 
   (any best: Arrangement { clues.allow(best) and @backs(choices_of(best)) })
+    and @abstains == clues.abstains(@tiles)
     and every other: Arrangement {
       if clues.allow(other) { @is_true_of(clues, other) }
     }
 }
 
-proof fn votes_truly(ballot: Ballot, clues: Clues, best: Arrangement) {
+proof fn votes_truly(ballot: Ballot, options: Options, clues: Clues, best: Arrangement) {
   require ballot.mismatches.are_of(ballot.tiles), clues.is_best(ballot.tiles, best)
   require ballot.lowest == mismatch_of(ballot.tiles, best)
   require 100 * ballot.limit
     <= (100 + clues.tolerance_percent) * ballot.lowest
     < 100 * (ballot.limit + 1)
+  require options.are_for(clues),
+    ballot.abstains == every other: [Choice; 6] {
+      if options.is_start(other, 6) { ballot.backs(other) }
+    }
+
   claim ballot.is_for(clues)
 
   // The table has the pixels' mismatches, and the limit lets in just the best one's rivals.
@@ -38,6 +44,32 @@ proof fn votes_truly(ballot: Ballot, clues: Clues, best: Arrangement) {
   } by {
     measures_arrangement(ballot.mismatches, ballot.tiles, other)
     backs_rivals(clues, ballot.tiles, best, other)
+  }
+
+  if ballot.abstains {
+    prove every other: Arrangement {
+      if clues.allow(other) { clues.backs(ballot.tiles, other) }
+    } by {
+      allows_alike(options, clues, other)
+    }
+  } else {
+    prove every choices: [Choice; 6] {
+      if options.is_start(choices, 6) and not ballot.backs(choices) {
+        not clues.abstains(ballot.tiles)
+      }
+    } by {
+      allows_alike(options, clues, arranged(choices))
+    }
+  }
+}
+
+proof fn counts_abstainers(survey: Survey) {
+  claim survey.ballots.count(ballot => ballot.abstains) == survey.abstainers()
+
+  prove every ballot in survey.ballots {
+    ballot.abstains == survey.clues.abstains(ballot.tiles)
+  } by {
+    unfold ballot.is_for(survey.clues)
   }
 }
 
@@ -322,7 +354,8 @@ pub proof fn have_like_contenders(
   lead: Int,
 ) {
   require first.have_contenders(a, lead), second.have_contenders(b, lead)
-  require a.is_contender(first.best, lead, first.best), b.is_contender(second.best, lead, second.best)
+  require a.is_contender(first.best, lead, first.best),
+    b.is_contender(second.best, lead, second.best)
   require every other: Arrangement {
     a.is_contender(first.best, lead, other) == b.is_contender(second.best, lead, other)
   }
