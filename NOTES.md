@@ -1,10 +1,7 @@
 # Notes
 
 ## Open questions about the spec
-- On zeros, a logo and a black face can make a sheet that rule 7 refuses to read, which rule 8
-  forbids. The ticket asks for "one flat background", says that zeros suit you, and wants one logo
-  for a whole batch. So just those sheets get a nearly black background, and aren't refused. In a
-  format with alpha, it's nearly transparent. Would you rather have such a write refused?
+None.
 
 ## Rules that must always hold
 1. Converting to another layout and back gives me every face exactly as it was.
@@ -39,6 +36,8 @@
 - The front and the top are given as tiles, and their orientations are optional.
 - Arrangements are "equally good" if their mismatch is within 10% of the best, by default.
 - Inference doesn't refuse a best fit for being bad, and tries mirrors only when the clues allow them.
+  The owner has settled that a mirror which no clue allows for may be found wrongly.
+- Inference doesn't correct for exposure. The owner has settled this.
 - Edges are compared by their outermost pixels, with every channel counting equally, even alpha.
 - Arrangements that tie are reported even if they'd give the same pixels, as a flat blue top does.
 - A panorama backs exactly the arrangements that inference finds for it, or counts as equally good.
@@ -51,4 +50,8 @@
 - A panorama that abstains still helps to break a tie for the best guess, by its lowest mismatch.
 - Asking an empty survey with a lead below 1 is refused for being empty.
 - Surveying 370 landscapes and asking once takes at most a few times as long as inferring each.
+- A sheet with a logo and a black face gets a nearly black background where zeros would break rule 8,
+  and isn't refused. The owner has settled this.
+- The check of empty cells is just rule 7, though some lost faces get past it. The owner has settled
+  this.
 - A logo's negative column or row is outside the layout, and is refused as that.

@@ -125,6 +125,10 @@ sky it takes both to settle one. With neither, nothing is ever found, by `infer`
 and candidates then include the mirror images, and `best` is one whose front isn't mirrored. A
 mirrored face that no clue allows for can give a wrong `:found`.
 
+Inference doesn't correct for exposure. If faces are exposed unevenly, even by a tenth, it can give
+a wrong `:found`, such as a wrong turn for the top. If yours may be,
+[survey the batch](#surveying-a-batch), so that the other panoramas can outvote it.
+
 `:found` means the best of what the clues allow, even if that fits badly. If you doubt the clues,
 look at `cube.mismatch()`, the mean difference across the seams. It can't show that the whole
 panorama is mirrored or upside down, since the seams are then the same.

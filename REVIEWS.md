@@ -85,3 +85,11 @@ first. All were seen in `rgb8`, with the default tolerance.
    and three from each of two others are `:split`. Add three all-black frames, and it's `:found`,
    backed by 7 of 13, though 6 of the 10 that show anything dissent. They're still listed as
    dissenters. Should a panorama that backs everything count toward the majority?
+
+## 2027-01-08, the owner's decisions
+Every question above is settled.
+- **Changed:** a survey's default lead is 2, mixed mirrors allow a mirrored front, and panoramas that
+  back everything don't count toward the majority.
+- **Kept:** inference doesn't correct for exposure, a logo with a black face has a nearly black
+  background, the check of empty cells is no stricter, and mirrors that no clue allows for aren't
+  tried.
