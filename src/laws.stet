@@ -236,7 +236,6 @@ pub proof fn inference_keeps_mirror_images(squares: Tiles, clues: Clues) {
     inference.allows_mirror_image(clues, best)
     seams.mirror_image_fits_alike(squares, best)
     seams.is_not_negative(squares, best)
-    prove clues.is_rival(squares, best, best.mirror_image())
     if answer is :ambiguous(doubt) {
       prove every one: Arrangement {
         if clues.is_rival(squares, best, one) {
@@ -245,6 +244,7 @@ pub proof fn inference_keeps_mirror_images(squares: Tiles, clues: Clues) {
           }
         }
       } by {
+        // The mirror image is allowed too, and fits as well.
         inference.allows_mirror_image(clues, one)
         seams.mirror_image_fits_alike(squares, one)
         prove clues.is_rival(squares, best, one.mirror_image())
@@ -274,7 +274,6 @@ pub proof fn a_survey_keeps_mirror_images(survey: Survey, lead: Int) {
         }
       }
     } by {
-      inference.allows_mirror_image(survey.clues, one)
       inference.supports_mirror_image(survey, one)
       prove survey.is_contender(findings.best, lead, one.mirror_image())
     }

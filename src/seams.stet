@@ -202,7 +202,6 @@ pub fn Mismatches.ceiling(self) -> Int {
     worst = max(worst, row.max() else never)
   }
 
-  proof is_below_ceiling(self, worst)
   seams.size * worst
 }
 

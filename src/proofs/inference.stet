@@ -293,10 +293,6 @@ pub proof fn allows_mirror_image(clues: Clues, one: Arrangement) {
 
   image = one.mirror_image()
   claim image != one and clues.allow(image) == clues.allow(one)
-
-  prove every tile in 0..6 {
-    image.placements[tile] == one.placements[tile].mirror_image()
-  }
 }
 
 spec fn spare_tile(clues: Clues, index: Int) -> Tile {

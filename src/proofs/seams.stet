@@ -215,20 +215,6 @@ spec fn is_filled(sums: [[Mismatch; rim_count]], tiles: Tiles, a: Int, b: Int) -
   }
 }
 
-proof fn is_below_ceiling(mismatches: Mismatches, worst: Int) {
-  require every a in 0..rim_count {
-    every b in 0..rim_count { mismatches.sums[a][b] <= worst }
-  }
-
-  claim every choices: [Choice; 6] { mismatches.among(choices, 6) <= 12 * worst } by {
-    prove every seam in seams { mismatches.at(seam, choices) <= worst } by {
-      unfold mismatches.between(seam, choices[Int(seam.face)], choices[Int(seam.earlier)])
-    }
-
-    unfold mismatches.among(choices, 6)
-  }
-}
-
 spec fn Seam.mismatch_in(self, tiles: Tiles, arrangement: Arrangement) -> Int {
   @mismatch(tiles, Choice.of(arrangement, @face), Choice.of(arrangement, @earlier))
 }
@@ -267,7 +253,7 @@ proof fn twin_has_same_rims(index: Int, choice: Choice, earlier_choice: Choice) 
   d = second.rim(if is_swapped { twin.turn } else { twin.earlier_turn })
   claim (seam.face.mirror_image(), seam.earlier.mirror_image())
     == if is_swapped { (twin.earlier, twin.face) } else { (twin.face, twin.earlier) }
-  claim (c, d) == (a, b) or (c, d) == (opposite(a), opposite(b)) by { cases index }
+  claim (c, d) == (a, b) or (c, d) == (opposite(a), opposite(b))
 }
 
 proof fn twin_fits_alike(tiles: Tiles, arrangement: Arrangement, index: Int) {
@@ -281,6 +267,5 @@ proof fn twin_fits_alike(tiles: Tiles, arrangement: Arrangement, index: Int) {
   mirrors_choice(arrangement, seam.earlier)
   twin_has_same_rims(index, choice, earlier)
   is_a_gap(tiles, seam, choice, earlier)
-  is_a_gap(tiles, twin, Choice.of(image, twin.face), Choice.of(image, twin.earlier))
   is_symmetric(tiles, choice.rim(seam.turn), earlier.rim(seam.earlier_turn))
 }

@@ -66,11 +66,7 @@ proof fn votes_truly(ballot: Ballot, options: Options, clues: Clues, best: Arran
 proof fn counts_abstainers(survey: Survey) {
   claim survey.ballots.count(ballot => ballot.abstains) == survey.abstainers()
 
-  prove every ballot in survey.ballots {
-    ballot.abstains == survey.clues.abstains(ballot.tiles)
-  } by {
-    unfold ballot.is_for(survey.clues)
-  }
+  prove every ballot in survey.ballots { ballot.abstains == survey.clues.abstains(ballot.tiles) }
 }
 
 // A panorama backs just what inference finds for it, or counts as equally good.
