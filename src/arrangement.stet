@@ -1,6 +1,5 @@
 // Says which face each of six tiles holds, and how it's turned.
 
-import arrays
 import ./faces { Face }
 import ./orientation { Orientation }
 import ./problem { Problem }
@@ -66,7 +65,8 @@ pub spec fn Arrangement.mirror_image(self) -> Arrangement {
 
   claim every tile in 0..6 { result.placements[tile] == @placements[tile].mirror_image() }
 
-  Arrangement { placements: arrays.map(@placements, each => each.mirror_image()) }
+  images = @placements.map(placement => placement.mirror_image())
+  Arrangement { placements: [images[0], images[1], images[2], images[3], images[4], images[5]] }
 }
 
 pub spec fn Placement.mirror_image(self) -> Placement {
