@@ -1,6 +1,7 @@
 // Compares the search with a plain one, down to which of several ties is called the best.
 
 import random
+import /tests/batches { any_clues }
 import ./image { Image }
 
 data PlainSearch {
@@ -68,12 +69,8 @@ test "the search gives the plain one's answer" (
     6,
     _ => Image(:gray8, side, side, List.filled_by(side * side, _ => u8(rng.below(levels)))),
   )
-  front = rng.below(6)
   clues = Clues {
-    front,
-    top: (front + 1 + rng.below(5)) % 6,
-    front_orientation,
-    top_orientation,
+    ..any_clues(edit rng, front_orientation, top_orientation),
     may_mix_mirrors: front_orientation is not none
       and top_orientation is not none
       and rng.below(2) == 0,

@@ -1,10 +1,10 @@
-import cubefaces { Arrangement, Cube, Face, Format, Image, Placement }
-import ./pictures { any_arrangement, any_layout, noisy_faces, plain_sheet, plainly_arranged }
+import cubefaces { Cube, Face, Format, Image }
+import ./pictures {
+  any_arrangement, any_layout, in_order, noisy_faces, plain_sheet, plainly_arranged,
+}
 import ./space { Point, center, folded }
 
 type Side = Int where 1 <= it <= 20
-
-fn in_order() -> Arrangement { Arrangement(Face.all.map(face => Placement { face })) }
 
 // Returns the color of each pixel, by where it is in space.
 fn colors(faces: [Image]) -> Map<Point, List<u8>> {

@@ -1,9 +1,8 @@
 // Compares inference and surveys with trying everything, on tiny tiles where ties are common.
 
-import cubefaces {
-  Arrangement, Clues, Cube, Face, Image, Orientation, Placement, Survey, Tiles, infer,
-}
+import cubefaces { Arrangement, Clues, Cube, Face, Image, Orientation, Placement, Tiles, infer }
 import random
+import ./batches { any_batch, any_clues, surveyed }
 import ./pictures { painted, plainly_oriented }
 import ./space { contacts }
 
@@ -81,15 +80,8 @@ test "with both orientations given, the result is that of trying everything" (se
   set_time_limit(120s)
   var rng = random.new(seed)
   given = Orientation.all.chunk(rng.below(2), 4)
-  front = rng.below(6)
-  clues = Clues {
-    front,
-    top: (front + 1 + rng.below(5)) % 6,
-    front_orientation: given[rng.below(4)],
-    top_orientation: given[rng.below(4)],
-    tolerance_percent: [u16(0), 0, 10, 40][rng.below(4)],
-  }
-
+  (front, top) = (given[rng.below(4)], given[rng.below(4)])
+  clues = Clues { ..any_clues(edit rng, front, top), may_mix_mirrors: false }
   allowed = Orientation.all.first_items(if given[0].is_mirrored { 8 } else { 4 })
   check(seed, [2, 5, 256][rng.below(3)], clues, allowed)
 }
@@ -113,23 +105,6 @@ test "with mirrors mixed, the result is that of trying everything" {
   }
 
   check(2, 256, clues, Orientation.all)
-}
-
-// Returns panoramas that are mostly touched-up copies of one, so that they partly agree.
-fn any_batch(edit rng: random.Rng, count: Size) -> List<List<Image>> {
-  levels = [2, 5, 256][rng.below(3)]
-  usual = List.filled_by(24, _ => u8(rng.below(levels)))
-  List.filled_by(count, _ => {
-    var pixels = copy usual
-    for _ in 0..[0, 2, 4, 24][rng.below(4)] { pixels[rng.below(24)] = u8(rng.below(levels)) }
-    pixels.chunks(4).map(tile => Image(:gray8, 2, 2, tile))
-  })
-}
-
-fn surveyed(batch: [List<Image>], clues: Clues) -> Survey {
-  var survey = Survey(clues)
-  for images in batch { survey.add(Tiles.from_images(images)) }
-  survey
 }
 
 // Which panoramas back an arrangement, and in how many it has the lowest mismatch.
@@ -186,15 +161,8 @@ fn check_survey(batch: [List<Image>], clues: Clues, allowed: [Orientation], lead
 test "a survey's findings are those of trying everything" (seed: u64) {
   set_time_limit(120s)
   var rng = random.new(seed)
-  front = rng.below(6)
-  clues = Clues {
-    front,
-    top: (front + 1 + rng.below(5)) % 6,
-    front_orientation: Orientation.all[rng.below(4)],
-    top_orientation: Orientation.all[rng.below(4)],
-    tolerance_percent: [u16(0), 0, 10, 40][rng.below(4)],
-  }
-
+  (front, top) = (Orientation.all[rng.below(4)], Orientation.all[rng.below(4)])
+  clues = Clues { ..any_clues(edit rng, front, top), may_mix_mirrors: false }
   count = 1 + rng.below(5)
   check_survey(any_batch(edit rng, count), clues, Orientation.all[..4], [1, 2, 3, 6])
 }
@@ -225,18 +193,6 @@ test "with mirrors mixed, a survey's findings are those of trying everything" {
   var rng = random.new(3)
   clues = Clues { front: 2, top: 0, front_orientation: :turned_180, top_orientation: :mirrored_270 }
   check_survey(any_batch(edit rng, 3), clues, Orientation.all, [1, 2, 4])
-}
-
-fn any_clues(edit rng: random.Rng, front: Orientation?, top: Orientation?) -> Clues {
-  tile = rng.below(6)
-  Clues {
-    front: tile,
-    top: (tile + 1 + rng.below(5)) % 6,
-    front_orientation: front,
-    top_orientation: top,
-    may_mix_mirrors: rng.below(4) == 0,
-    tolerance_percent: [u16(0), 0, 10, 40][rng.below(4)],
-  }
 }
 
 // There are too many arrangements to try them all here, so only the front's orientations are.

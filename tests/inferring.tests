@@ -2,7 +2,7 @@ import cubefaces {
   Arrangement, Clues, Cube, Face, Format, Image, Orientation, Placement, Tiles, infer,
 }
 import random
-import ./pictures { any_arrangement, noisy_faces, painted, plainly_arranged }
+import ./pictures { any_arrangement, in_order, noisy_faces, painted, plainly_arranged }
 import ./space { center }
 
 const turns: [Orientation; 4] = [:upright, :turned_90, :turned_180, :turned_270]
@@ -50,7 +50,7 @@ test "a bordered cross is put right" (seed: u64) {
     arrangement: any_arrangement(seed, turns),
   }
 
-  cube = Cube.from_images(faces, Arrangement(Face.all.map(face => Placement { face })))
+  cube = Cube.from_images(faces, in_order())
   sheet = cube.to_sheet(layout, border: 3)
   tiles = Tiles.from_sheet(sheet, layout.grid, border: 3)
   expect infer(tiles, clues_for(layout.arrangement)) == :found(layout.arrangement)

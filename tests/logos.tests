@@ -1,16 +1,10 @@
 import cubefaces { Cell, Cube, Format, Image, Layout, Logo, Problem }
 import random
-import ./pictures { any_layout, noise, painted }
+import ./pictures { any_layout, gray, noise, painted }
 
 type Side = Int where 1 <= it <= 8
 
 const cross = cubefaces.horizontal_cross
-
-// Reads rows of gray pixels, with a slash between them.
-fn gray(text: Str) -> Image {
-  rows = text.split('/').map(row => row.words().map(word => u8(word.to_int() else panic("{word}"))))
-  painted(:gray8, rows[0].size, rows.size, (x, y) => [rows[y][x]])
-}
 
 fn square() -> Image { gray("101 102 / 103 104") }
 

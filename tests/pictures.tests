@@ -17,6 +17,12 @@ pub fn painted(
   Image.new(format, width, height, bytes) catch e { panic("{e}") }
 }
 
+// Reads rows of gray pixels, with a slash between them.
+pub fn gray(text: Str) -> Image {
+  rows = text.split('/').map(row => row.words().map(word => u8(word.to_int() else panic("{word}"))))
+  painted(:gray8, rows[0].size, rows.size, (x, y) => [rows[y][x]])
+}
+
 pub fn noise(format: Format, width: Size, height: Size, seed: u64) -> Image {
   var rng = random.new(seed)
   painted(
@@ -55,6 +61,9 @@ fn turn_clockwise(image: Image) -> Image {
 pub fn noisy_faces(format: Format, side: Size, seed: u64) -> List<Image> {
   List.filled_by(6, i => noise(format, side, side, seed +% u64(i)))
 }
+
+// Upright faces, in the order of `Face.all`.
+pub fn in_order() -> Arrangement { Arrangement(Face.all.map(face => Placement { face })) }
 
 // Stores upright faces, which are in the order of `Face.all`, as the arrangement says.
 pub fn plainly_arranged(faces: [Image], arrangement: Arrangement) -> List<Image> {

@@ -3,7 +3,7 @@
 import cubefaces {
   Arrangement, Clues, Face, Findings, Image, Orientation, Placement, Survey, Tiles, infer,
 }
-import ./pictures { painted }
+import ./pictures { gray, painted }
 
 // Each is a horizontal strip of 12 by 2 pixels.
 table Scene      | pixels: Str {
@@ -38,9 +38,7 @@ fn rest_mirrored() -> Arrangement {
   Arrangement.parse("left:mirrored right:mirrored top:mirrored bottom:mirrored front back:mirrored")
 }
 
-fn Scene.strip(self) -> Image {
-  Image(:gray8, 12, 2, @pixels.words().filter_map(word => u8.of(try word.to_int())))
-}
+fn Scene.strip(self) -> Image { gray(@pixels) }
 
 fn tiles_of(strip: Image) -> Tiles { Tiles.from_sheet(strip, cubefaces.horizontal_strip.grid) }
 
