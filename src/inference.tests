@@ -57,7 +57,7 @@ fn plain_infer(tiles: Tiles, clues: Clues) -> Inference {
   :ambiguous(Ambiguity { count: search.tally.count, best, candidates: search.tally.candidates() })
 }
 
-test "the search gives the plain one's answer" (
+test "inference gives the answer of a plain search" (
   seed: u64,
   front_orientation: Orientation?,
   top_orientation: Orientation?,

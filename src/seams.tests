@@ -60,6 +60,6 @@ test "every pair of rims is measured as it would be by hand" (
   expect matches_plain(format, side, seed)
 }
 
-test "so are rims that are long enough to share among threads" {
+test "rims that are long enough to share among threads are measured as they would be by hand" {
   expect matches_plain(:rgba16, min_threaded_rim / 8 + 1, 1)
 }

@@ -36,9 +36,9 @@ fn faces_of(cross: Image, border: Size = 0, check_empty_cells: Bool = true) -> L
 
 test "a cross with its top over another column isn't read as the horizontal cross" {
   (layout, cross) = (Layout.parse(shifted_cross), cubefaces.horizontal_cross)
-  fill: u8 = each(0, 255)
+  background: u8 = each(0, 255)
   plain = written(numbered_faces(), layout)
-  sheet = Image(:gray8, 8, 6, plain.bytes.map(byte => if byte == 0 { fill } else { byte }))
+  sheet = Image(:gray8, 8, 6, plain.bytes.map(byte => if byte == 0 { background } else { byte }))
   expect Cube.from_sheet(sheet, layout).to_images(cubefaces.opengl_order) == numbered_faces()
   expect Cube.from_sheet(sheet, cross) fails :picture_in_empty_cell(0, 2, 0)
   expect Tiles.from_sheet(sheet, cross.grid) fails :picture_in_empty_cell(0, 2, 0)
@@ -55,7 +55,7 @@ test "with the check off, the wrong layout is taken at its word" {
   expect Tiles.from_sheet(sheet, cross.grid, check_empty_cells: false) succeeds
 }
 
-test "a logo in an empty cell is accepted, unless a face has the fill's color" {
+test "a logo in an empty cell is accepted, unless a face has the background's color" {
   var faces = numbered_faces()
   if each(false, true) { faces[top] = Image(:gray8, 2, 2, [200, 200, 200, 200]) }
   expect faces_of(cross_with_logo(faces, 0, 0)) == faces
@@ -89,7 +89,8 @@ test "a sheet's shape and its border are refused before its empty cells" {
   expect faces_of(taller) fails :wrong_sheet_shape(8, 7, 4, 3)
 }
 
-// This doesn't use the rule. One cell is empty in both layouts, since that's what shows the fill.
+// This tests the harm, and doesn't use the rule for empty cells. One cell is empty in both layouts,
+// since that's what shows the background.
 test "reading by the wrong layout never loses a face in silence" (
   format: Format,
   side: Side,
@@ -127,7 +128,7 @@ fn blank_color(sheet: Image, span: Size, cell: Cell) -> List<u8>? {
   if colors.size == 1 { colors[0] } else { none }
 }
 
-// The rule, from the ticket's words.
+// The rule for empty cells as README.md states it, with none of the package's code.
 fn plain_refusal(sheet: Image, grid: Grid) -> Problem? {
   span = sheet.width / grid.columns
   all = List.filled_by(grid.columns * grid.rows, i => Cell {
@@ -136,9 +137,9 @@ fn plain_refusal(sheet: Image, grid: Grid) -> Problem? {
   })
 
   empty = all.filter(cell => not grid.cells.has(cell))
-  fills = empty.filter_map(cell => blank_color(sheet, span, cell))
+  backgrounds = empty.filter_map(cell => blank_color(sheet, span, cell))
   tile = try grid.cells.find_where(
-    cell => blank_color(sheet, span, cell) is some(color) and fills.has(color)
+    cell => blank_color(sheet, span, cell) is some(color) and backgrounds.has(color)
   )
   stray = try empty.first_where(cell => blank_color(sheet, span, cell) is none)
   :picture_in_empty_cell(tile, stray.column, stray.row)

@@ -1,6 +1,6 @@
 // Compares inference and surveys with trying everything, on tiny tiles where ties are common.
 
-import cubefaces { Arrangement, Clues, Cube, Face, Image, Orientation, Placement, Tiles, infer }
+import cubefaces { Arrangement, Clues, Face, Image, Orientation, Placement, Tiles, infer }
 import random
 import ./batches { any_batch, any_clues, surveyed }
 import ./pictures { painted, plainly_oriented }
@@ -76,7 +76,7 @@ fn check(seed: u64, levels: Int, clues: Clues, allowed: [Orientation]) {
   }
 }
 
-test "with both orientations given, the result is that of trying everything" (seed: u64) {
+test "with both orientations given, inference's answer is that of trying everything" (seed: u64) {
   set_time_limit(120s)
   var rng = random.new(seed)
   given = Orientation.all.chunk(rng.below(2), 4)
@@ -86,12 +86,12 @@ test "with both orientations given, the result is that of trying everything" (se
   check(seed, [2, 5, 256][rng.below(3)], clues, allowed)
 }
 
-test "with no orientation given, the result is that of trying everything" {
+test "with no orientation given, inference's answer is that of trying everything" {
   set_time_limit(120s)
   check(1, each(3, 256), Clues { front: 5, top: 1 }, Orientation.all[..4])
 }
 
-test "with mirrors mixed, the result is that of trying everything" {
+test "with mirrors mixed, inference's answer is that of trying everything" {
   set_time_limit(120s)
   top_orientation: Orientation = each(:turned_90, :mirrored_270)
 
@@ -168,7 +168,7 @@ test "a survey's findings are those of trying everything" (seed: u64) {
 }
 
 // Faint pictures and a wide tolerance make panoramas that only just abstain, or only just don't.
-test "so is which panoramas abstain" (seed: u64) {
+test "the panoramas that abstain are those found by trying everything" (seed: u64) {
   set_time_limit(120s)
   var rng = random.new(seed)
   clues = Clues {
@@ -193,86 +193,4 @@ test "with mirrors mixed, a survey's findings are those of trying everything" {
   var rng = random.new(3)
   clues = Clues { front: 2, top: 0, front_orientation: :turned_180, top_orientation: :mirrored_270 }
   check_survey(any_batch(edit rng, 3), clues, Orientation.all, [1, 2, 4])
-}
-
-// There are too many arrangements to try them all here, so only the front's orientations are.
-test "with mirrors mixed and no orientation, the ties are those of every front" (seed: u64) {
-  set_time_limit(120s)
-  var rng = random.new(seed)
-  clues = Clues { ..any_clues(edit rng, none, none), may_mix_mirrors: true, tolerance_percent: 0 }
-  batch = any_batch(edit rng, 1)
-  tiles = Tiles.from_images(batch[0])
-  answers = Orientation.all.map(front_orientation => {
-    (arrangement, count) = match infer(tiles, Clues { ..clues, front_orientation }) {
-      :found(only) => (only, 1)
-      :ambiguous(doubt) => (doubt.best, doubt.count)
-    }
-
-    (Cube { tiles, arrangement }.mismatch(), count)
-  })
-
-  lowest = answers.map(answer => answer.0).min() else panic("no answers")
-  :ambiguous(doubt) = infer(tiles, clues) else panic("a mirror image was ruled out")
-  expect doubt.count == answers.filter(answer => answer.0 == lowest).sum(answer => answer.1)
-  expect Cube { tiles, arrangement: doubt.best }.mismatch() == lowest
-  expect not doubt.best.placements[clues.front].orientation.is_mirrored
-}
-
-test "the order of adding changes only the dissenters' numbers" (
-  seed: u64,
-  front: Orientation?,
-  top: Orientation?,
-) {
-  set_time_limit(120s)
-  var rng = random.new(seed)
-  clues = any_clues(edit rng, front, top)
-  (count, lead) = (2 + rng.below(4), 1 + rng.below(2))
-  batch = any_batch(edit rng, count)
-  var order = List.filled_by(count, number => number)
-  rng.shuffle(edit order)
-
-  shuffled = surveyed(order.map(number => batch[number]), clues).ask(lead)
-  dissenters = shuffled.dissenters.map(number => order[number]).sorted()
-  expect surveyed(batch, clues).ask(lead) == cubefaces.Findings { ..shuffled, dissenters }
-}
-
-test "flat frames change neither the verdict nor the contenders, wherever they're added" (
-  seed: u64,
-  level: u8,
-) {
-  set_time_limit(120s)
-  var rng = random.new(seed)
-  (front, top) = (Orientation.all[rng.below(4)], Orientation.all[rng.below(4)])
-  clues = Clues { ..any_clues(edit rng, front, top), may_mix_mirrors: false }
-  (count, lead) = (1 + rng.below(5), 1 + rng.below(2))
-  var batch = any_batch(edit rng, count)
-  before = surveyed(batch, clues).ask(lead)
-  for added in 1..=4 {
-    batch.insert(rng.below(batch.size + 1), List.filled(6, Image(:gray8, 1, 1, [level])))
-    after = surveyed(batch, clues).ask(lead)
-    expect after.verdict == before.verdict and after.abstainers == before.abstainers + added
-    expect after.count == before.count and after.candidates == before.candidates
-  }
-}
-
-test "with a lead of 1, a survey of one panorama says what inference does" (
-  seed: u64,
-  front: Orientation?,
-  top: Orientation?,
-) {
-  set_time_limit(120s)
-  var rng = random.new(seed)
-  clues = any_clues(edit rng, front, top)
-  batch = any_batch(edit rng, 1)
-  findings = surveyed(batch, clues).ask(lead: 1)
-  match infer(Tiles.from_images(batch[0]), clues) {
-    :found(only) => {
-      expect findings.verdict == :found and findings.best == only and findings.count == 1
-      for tile, placement in only.placements { expect findings.candidates[tile] == [placement] }
-    }
-    :ambiguous(doubt) => {
-      expect findings.verdict == :ambiguous and findings.count == doubt.count
-      expect findings.candidates == doubt.candidates
-    }
-  }
 }

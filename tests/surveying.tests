@@ -1,55 +1,8 @@
-// Surveys and infers small panoramas whose answers were worked out by hand.
+// Surveys small panoramas whose answers were worked out by hand.
 
-import cubefaces {
-  Arrangement, Clues, Face, Findings, Image, Orientation, Placement, Survey, Tiles, infer,
-}
-import ./pictures { gray, painted }
-
-// Each is a horizontal strip of 12 by 2 pixels.
-table Scene      | pixels: Str {
-  clear          | "60 70 80 50 80 70 10 20 50 60 70 80 / 20 30 40 10 50 60 40 30 10 20 30 40"
-  top_turned     | "60 70 80 50 50 80 10 20 50 60 70 80 / 20 30 40 10 60 70 40 30 10 20 30 40"
-  top_half_turn  | "60 70 80 50 60 50 10 20 50 60 70 80 / 20 30 40 10 70 80 40 30 10 20 30 40"
-  front_mirrored | "60 70 80 50 80 70 10 20 60 50 70 80 / 20 30 40 10 50 60 40 30 20 10 30 40"
-  blank_sky      | "90 90 90 90 90 90 10 20 90 90 90 90 / 20 30 40 10 90 90 40 30 10 20 30 40"
-  blank_ground   | "60 70 80 50 80 70 10 10 50 60 70 80 / 10 10 10 10 50 60 10 10 10 10 10 10"
-  faint_sky      | "90 90 91 90 91 90 16 26 90 90 90 91 / 20 30 40 10 90 90 46 36 10 20 30 40"
-  grainy_sky     | "90 90 90 90 90 90 10 20 90 91 90 90 / 20 30 40 10 91 91 40 30 10 20 30 40"
-  other_grain    | "90 90 90 90 91 90 10 20 90 91 90 90 / 20 30 40 10 91 90 40 30 10 20 30 40"
-  black          | "0 0 0 0 0 0 0 0 0 0 0 0 / 0 0 0 0 0 0 0 0 0 0 0 0"
-  nearly_black   | "1 1 1 1 1 1 1 1 1 1 1 1 / 1 1 1 1 1 1 1 1 1 1 1 0"
-}
-
-const clues = Clues { front: 4, top: 2 }
-const mixed = Clues { ..clues, may_mix_mirrors: true }
-
-fn plain() -> Arrangement { Arrangement.parse("right left top bottom front back") }
-
-fn turned() -> Arrangement {
-  Arrangement.parse("right left top:turned_90 bottom front back")
-}
-
-fn front_mirrored() -> Arrangement {
-  Arrangement.parse("right left top bottom front:mirrored back")
-}
-
-// That one's mirror image.
-fn rest_mirrored() -> Arrangement {
-  Arrangement.parse("left:mirrored right:mirrored top:mirrored bottom:mirrored front back:mirrored")
-}
-
-fn Scene.strip(self) -> Image { gray(@pixels) }
-
-fn tiles_of(strip: Image) -> Tiles { Tiles.from_sheet(strip, cubefaces.horizontal_strip.grid) }
-
-fn add_strip(edit survey: Survey, strip: Image) { survey.add(tiles_of(strip)) }
-
-// Each picture is freed before the next is made, so this only compiles if the survey borrows none.
-fn surveyed(scenes: [Scene], given: Clues = clues) -> Survey {
-  var survey = Survey(given)
-  for scene in scenes { add_strip(edit survey, scene.strip()) }
-  survey
-}
+import cubefaces { Clues, Face, Findings, Orientation, Placement, Survey, infer }
+import ./pictures { painted }
+import ./scenes { Scene, add_strip, clues, plain, surveyed, tiles_of, turned }
 
 fn turns_of(face: Face) -> List<Placement> {
   Orientation.all[..4].map(orientation => Placement { face, orientation })
@@ -74,13 +27,7 @@ fn is_plain_or_turned(findings: Findings) -> Bool {
   findings.count == 2 and findings.candidates == candidates and findings.uncertain_tiles() == [2]
 }
 
-// Whether each tile's candidates are just its placements in two arrangements.
-fn are_either(candidates: [List<Placement>], a: Arrangement, b: Arrangement) -> Bool {
-  candidates.map(each => Set.of(each))
-    == List.filled_by(6, tile => Set.of([a.placements[tile], b.placements[tile]]))
-}
-
-test "two doubts settle each other" {
+test "a blank sky and a blank ground settle each other in a survey" {
   var survey = surveyed([:blank_sky])
   doubt = survey.ask(lead: 1)
   expect doubt.verdict == :ambiguous and doubt.count == 4
@@ -148,7 +95,7 @@ test "blank panoramas back everything" {
   expect findings.backers == 2 and findings.panoramas == 3 and findings.abstainers == 1
 }
 
-test "those that abstain count among the backers, and keep their numbers" {
+test "panoramas that abstain count among the backers, and keep their numbers" {
   expect surveyed(List.filled(2, Scene.clear) + List.filled(20, Scene.black)).ask()
     == plain_is_found(22, [], abstainers: 20)
   expect surveyed([:black, :clear, :clear, :clear, :top_turned]).ask()
@@ -192,47 +139,6 @@ test "by default, two panoramas can be found and one can't" {
   findings = alone.ask()
   expect findings.verdict == :ambiguous and findings.best == plain() and findings.count == 98_304
   expect alone.ask(lead: 1) == plain_is_found(1, [])
-}
-
-test "with mirrors mixed, a mirrored front is as good as the whole panorama's mirror image" {
-  (truth, image) = (front_mirrored(), rest_mirrored())
-  answer = infer(tiles_of(Scene.front_mirrored.strip()), mixed)
-  :ambiguous(doubt) = answer else panic("a mirror image was guessed")
-  expect doubt.count == 2 and doubt.best == image and are_either(doubt.candidates, truth, image)
-  expect doubt.uncertain_tiles() == [0, 1, 2, 3, 4, 5]
-}
-
-test "a survey can't tell them apart either" {
-  (truth, image) = (front_mirrored(), rest_mirrored())
-  findings = surveyed(List.filled(3, Scene.front_mirrored), mixed).ask()
-  expect findings.verdict == :ambiguous and findings.count == 2
-  expect findings.best == image and are_either(findings.candidates, truth, image)
-  expect findings.backers == 3 and findings.panoramas == 3
-}
-
-test "either orientation tells a panorama from its mirror image" {
-  told = each(
-    Clues { ..mixed, top_orientation: :upright },
-    Clues { ..mixed, front_orientation: :mirrored },
-  )
-  expect infer(tiles_of(Scene.front_mirrored.strip()), told) == :found(front_mirrored())
-}
-
-test "with mirrors mixed, even a panorama that has none may be its mirror image" {
-  image = Arrangement.parse(
-    "left:mirrored right:mirrored top:mirrored bottom:mirrored front:mirrored back:mirrored"
-  )
-
-  strip = Scene.clear.strip()
-  :ambiguous(doubt) = infer(tiles_of(strip), mixed) else panic("a mirror image was ruled out")
-  expect doubt.count == 2 and doubt.best == plain() and are_either(doubt.candidates, plain(), image)
-  expect infer(tiles_of(strip), clues) == :found(plain())
-}
-
-test "with mirrors mixed, a black frame's count includes the mirror images" {
-  set_time_limit(120s)
-  expect infer(tiles_of(Scene.black.strip()), mixed) is :ambiguous(doubt)
-    and doubt.count == 6_291_456
 }
 
 fn three_drones() -> List<Scene> {
