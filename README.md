@@ -288,8 +288,8 @@ proofs take it that a parallel loop gives a plain loop's result, and they stop a
 - That a layout's text puts each word in its cell, whether slashes, line breaks or both divide its
   rows, and that the presets are what their names say. The proofs start from a Layout or an
   Arrangement, which is proved to have each face once, and no two tiles in one cell.
-- Which `Problem` any other refusal gives, and that those come before the one for empty cells. A
-  Problem's wording isn't tested.
+- Which `Problem` any other refusal gives, and that those come before the one for empty cells. The
+  wording is tested for only four of them.
 - That the rule for empty cells catches a face that would be lost by reading with the wrong layout,
   if the two layouts have the same shape and an empty cell in common, no face is blank and there's no
   logo. A wrong layout that has all the same empty cells is never caught.

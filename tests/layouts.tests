@@ -140,3 +140,11 @@ test "a layout needs each face once, in even rows" {
   expect Layout.parse("right left top:45 bottom front back") fails :unknown_word("top:45")
   expect Arrangement.parse("right left") fails :wrong_face_count(2)
 }
+
+test "a layout with two things wrong is refused for the first" {
+  expect Layout.parse("right left up / bottom") fails :unknown_word("up")
+  expect Layout.parse("right left top / bottom up") fails :uneven_rows
+  expect Layout.parse("right ".repeat(5)) fails :wrong_face_count(5)
+  expect Layout.parse("right ".repeat(6)) fails :missing_face(:front)
+  expect Layout.parse("right left top: bottom front back") fails :unknown_word("top:")
+}

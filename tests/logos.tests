@@ -106,6 +106,20 @@ test "a sheet with a logo and black faces reads back, on the darkest gray that n
   expect part(sheet, 4, 4, 4, 2) == gray("b b 101 b / b b 102 b".replace("b", "{background}"))
 }
 
+test "in 16 bits, a background has the same number in both of its bytes" {
+  (bottom, background) = each((u16(257), u16(514)), (1, 257))
+  levels = [u16(9), 9, 0, bottom, 9, 9]
+  strip = painted(:gray16, 12, 2, (x, _) => low_first(levels[x / 2]))
+  picture = Image(:gray16, 1, 1, low_first(1000))
+  sheet = Cube.from_sheet(strip, cubefaces.horizontal_strip)
+    .to_sheet(cross, logo: Logo { picture, column: 3, row: 2 })
+  for (column, row) in [(0, 0), (2, 0), (3, 0), (0, 2), (2, 2), (3, 2)] {
+    first = if (column, row) == (3, 2) { 1000 } else { background }
+    expect part(sheet, 2 * column, 2 * row, 2, 2).bytes
+      == [first, background, background, background].flat_map(low_first)
+  }
+}
+
 test "the background stays zero beside a black face, if the sheet reads back that way" {
   cube = Cube.from_images(flat_faces([9, 9, 0, 9, 9, 9]), cubefaces.opengl_order)
   (flat, dot) = (gray("7 7 / 7 7"), gray("7"))

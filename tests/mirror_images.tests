@@ -57,6 +57,21 @@ test "with mirrors mixed, even a panorama that has none may be its mirror image"
   expect infer(tiles_of(strip), clues) == :found(plain())
 }
 
+test "with mirrors mixed, it takes both orientations to settle a blank sky" {
+  strip = Scene.blank_sky.strip()
+  tiles = tiles_of(strip)
+  expect infer(tiles, mixed) is :ambiguous(neither) and neither.count == 16
+
+  front_given = Clues { ..mixed, front_orientation: :upright }
+  expect infer(tiles, front_given) is :ambiguous(by_front)
+    and by_front.count == 8
+    and by_front.uncertain_tiles() == [2]
+  expect infer(tiles, Clues { ..mixed, top_orientation: :upright }) is :ambiguous(by_top)
+    and by_top.count == 2
+    and by_top.uncertain_tiles() == [0, 1, 3, 4, 5]
+  expect infer(tiles, Clues { ..front_given, top_orientation: :upright }) == :found(plain())
+}
+
 test "with mirrors mixed, a black frame's count includes the mirror images" {
   set_time_limit(120s)
   expect infer(tiles_of(Scene.black.strip()), mixed) is :ambiguous(doubt)

@@ -14,6 +14,7 @@ pub table Scene  | pixels: Str {
   faint_sky      | "90 90 91 90 91 90 16 26 90 90 90 91 / 20 30 40 10 90 90 46 36 10 20 30 40"
   grainy_sky     | "90 90 90 90 90 90 10 20 90 91 90 90 / 20 30 40 10 91 91 40 30 10 20 30 40"
   other_grain    | "90 90 90 90 91 90 10 20 90 91 90 90 / 20 30 40 10 91 90 40 30 10 20 30 40"
+  bright_front   | "0 0 0 0 1 0 0 0 250 250 0 0 / 0 0 0 0 1 0 0 0 250 250 0 0"
   black          | "0 0 0 0 0 0 0 0 0 0 0 0 / 0 0 0 0 0 0 0 0 0 0 0 0"
   nearly_black   | "1 1 1 1 1 1 1 1 1 1 1 1 / 1 1 1 1 1 1 1 1 1 1 1 0"
 }

@@ -160,6 +160,17 @@ test "a blank sky over visible ground counts toward the majority" {
     == plain_is_found(9, [6, 7, 8, 9, 10, 11, 12, 13])
 }
 
+test "a copy of a survey goes its own way" {
+  var original = surveyed([:clear]), copied = copy original
+  add_strip(edit original, Scene.clear.strip())
+  add_strip(edit copied, Scene.top_turned.strip())
+  expect original.ask() == plain_is_found(2, [])
+
+  findings = copied.ask()
+  expect findings.verdict == :split and findings.best == plain() and findings.count == 98_304
+  expect findings.backers == 1 and findings.panoramas == 2
+}
+
 test "a front that's the top is refused, and so are an empty survey and a lead below 1" {
   expect Survey(Clues { front: 2, top: 2 }) fails :front_is_top
 
