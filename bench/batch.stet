@@ -5,7 +5,7 @@
 
 import cubefaces { Arrangement, Clues, Cube, Face, Format, Image, Layout, Placement, Tiles }
 import random
-import ./landscape { Sky, painted_strip }
+import ./pictures { Sky, landscape }
 
 data Kind { count: Size, format: Format, side: Size }
 
@@ -77,7 +77,7 @@ fn shuffled_layout(edit rng: random.Rng) -> Layout {
 
 // Handles one landscape `count` times, shuffled another way each time.
 fn handle_all(kind: Kind, sky: Sky, count: Size, edit rng: random.Rng, edit totals: Totals) {
-  var layout = cubefaces.horizontal_strip, strip = painted_strip(kind.format, kind.side, sky)
+  var layout = cubefaces.horizontal_strip, strip = landscape(kind.format, kind.side, sky)
   for _ in 0..count {
     next = shuffled_layout(edit rng)
     strip = Cube.from_sheet(strip, layout).to_sheet(next)

@@ -1,13 +1,9 @@
 // Times the package on faces of 4,096 pixels a side.
 
 import cubefaces { Clues, Cube, Format, Image, Layout, Logo, Tiles }
+import ./pictures { noise }
 
 const side = 4096
-
-fn pattern(format: Format, width: Size, height: Size) -> Image {
-  bytes = List.filled_by(width * height * format.pixel_size, i => u8.wrap(i + (i >> 12)))
-  Image.new(format, width, height, bytes)
-}
 
 // Prints the best time of five, and the speed at which that wrote its result.
 fn time<E>(name: Str, work: fn() -> Size fails E) fails E {
@@ -22,12 +18,12 @@ fn time<E>(name: Str, work: fn() -> Size fails E) fails E {
   Console.print("{name.pad_end(28)}{"{best.ms()}".pad_start(5)} ms  {speed.to_fixed(1)} GB/s")
 }
 
-// A black face makes a sheet with a logo be drawn twice, the second time on gray.
+// A black face makes a sheet with a logo be drawn twice, the second time on another background.
 fn time_logos() {
   (from, cross) = (cubefaces.horizontal_strip, cubefaces.horizontal_cross)
-  picture = pattern(:rgb8, side, side)
+  picture = noise(:rgb8, side, side)
   logo = Logo { picture, column: 0, row: 0 }
-  (strip, black) = (pattern(:rgb8, 6 * side, side), Image.blank(:rgb8, 6 * side, side))
+  (strip, black) = (noise(:rgb8, 6 * side, side), Image.blank(:rgb8, 6 * side, side))
   (cube, dark) = (Cube.from_sheet(strip, from), Cube.from_sheet(black, from))
   time("rgb8 cross", () => cube.to_sheet(cross).bytes.size)
   time("rgb8 cross, logo", () => cube.to_sheet(cross, logo: logo).bytes.size)
@@ -37,7 +33,7 @@ fn time_logos() {
 fn main() {
   from = cubefaces.horizontal_strip
   for format in Format.all {
-    strip = pattern(format, 6 * side, side)
+    strip = noise(format, 6 * side, side)
     cube = Cube.from_sheet(strip, from)
     for turn in ["upright", "mirrored", "turned_90"] {
       to = Layout.parse(

@@ -1,15 +1,7 @@
 // Times tiny and unusual inputs, which a change that suits large panoramas may slow down.
 
-import cubefaces { Arrangement, Clues, Cube, Format, Image, Layout, Tiles }
-
-fn noise(format: Format, width: Size, height: Size) -> Image {
-  bytes = List.filled_by(width * height * format.pixel_size, i => {
-    mixed = u64(i) *% 0x9e37_79b9_7f4a_7c15
-    u8(((mixed ^ (mixed >> 29)) *% 0xbf58_476d_1ce4_e5b9) >> 56)
-  })
-
-  Image(format, width, height, bytes)
-}
+import cubefaces { Clues, Cube, Format, Layout, Tiles }
+import ./pictures { noise }
 
 // Prints the mean time of as many calls as fit in a fifth of a second.
 fn time<E>(name: Str, work: fn() -> Int fails E) fails E {

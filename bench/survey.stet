@@ -1,12 +1,12 @@
 // Times a survey of a day's 370 panoramas, against inferring each. They're painted beforehand.
 
-import cubefaces { Clues, Cube, Image, Layout, Survey, Tiles }
-import ./landscape { Sky, painted_strip }
+import cubefaces { Clues, Image, Survey, Tiles }
+import ./pictures { drone_clues, from_drone }
 
 const batch_size = 370
 
 fn compare(name: Str, strips: [Image], may_mix_mirrors: Bool, lead: Int) {
-  clues = Clues { front: 2, top: 4, may_mix_mirrors }
+  clues = Clues { ..drone_clues, may_mix_mirrors }
   tiles = strips.map(strip => Tiles.from_sheet(strip, cubefaces.horizontal_strip.grid))
   start = Clock.monotonic()
   var ambiguous = 0
@@ -28,14 +28,9 @@ fn compare(name: Str, strips: [Image], may_mix_mirrors: Bool, lead: Int) {
   )
 }
 
-fn from_drone(side: Size, sky: Sky) -> Image {
-  drone = Layout.parse("back:turned_180 bottom:turned_90 front left:turned_270 top:turned_90 right")
-  Cube.from_sheet(painted_strip(:rgb8, side, sky), cubefaces.horizontal_strip).to_sheet(drone)
-}
-
 fn main() {
   for side in [32, 512, 4096] {
-    strips = [from_drone(side, :cloudy), from_drone(side, :blank)]
+    strips = [from_drone(:rgb8, side, :cloudy), from_drone(:rgb8, side, :blank)]
     for may_mix_mirrors in [false, true] {
       for lead in [2, 1000] { compare("side {side}", strips, may_mix_mirrors, lead) }
     }

@@ -1,24 +1,16 @@
-// Converts large panoramas in a built program, on real threads and vector instructions.
+// The built program's test of conversions, empty cells, logos, inference and surveys. It runs large
+// panoramas on real threads and vector instructions, and panics at a wrong answer. test/large.sh
+// builds it.
 
 import cubefaces { Clues, Cube, Format, Image, Layout, Logo, Survey, Tiles }
-import ./landscape { Sky, painted_strip }
+import /bench/pictures { drone_clues, drone_layout, from_drone, noise }
 
-fn pattern(format: Format, width: Size, height: Size) -> Image {
-  count = width * height * format.pixel_size
-  Image(
-    format,
-    width,
-    height,
-    List.filled_by(count, i => u8((u64(i) *% 0x9e37_79b9_7f4a_7c15) >> 56)),
-  )
-}
-
-fn check(format: Format, side: Size) {
+fn check_conversion(format: Format, side: Size) {
   from = cubefaces.horizontal_strip
   to = Layout.parse(
     "right:turned_90 left:mirrored top:mirrored_90 / bottom:turned_270 front back:turned_180"
   )
-  strip = pattern(format, 6 * side, side)
+  strip = noise(format, 6 * side, side)
   sheet = Cube.from_sheet(strip, from).to_sheet(to, border: 2)
   if Cube.from_sheet(sheet, to, border: 2).to_sheet(from) != strip {
     panic("a {format.name} strip of side {side} didn't come back")
@@ -54,17 +46,13 @@ fn check_empty_cells(format: Format, side: Size) {
   panic("a mark in an empty {format.name} cell was missed")
 }
 
-// The logo nearly fills its cell. Black faces make the sheet need a gray background.
+// The logo nearly fills its cell. Black faces make the sheet need a background that isn't zeros.
 fn check_logo(format: Format, side: Size, is_black: Bool) {
   (from, cross) = (cubefaces.horizontal_strip, cubefaces.horizontal_cross)
-  strip = if is_black {
-    Image.blank(format, 6 * side, side)
-  } else {
-    pattern(format, 6 * side, side)
-  }
+  strip = if is_black { Image.blank(format, 6 * side, side) } else { noise(format, 6 * side, side) }
 
   span = side + 4
-  picture = pattern(format, span - 3, span - 5)
+  picture = noise(format, span - 3, span - 5)
   sheet = Cube.from_sheet(strip, from).to_sheet(cross, 2, Logo { picture, column: 3, row: 2 })
   if Cube.from_sheet(sheet, cross, border: 2).to_sheet(from) != strip {
     panic("a {format.name} strip of side {side} didn't come back from beside a logo")
@@ -84,31 +72,31 @@ fn check_logo(format: Format, side: Size, is_black: Bool) {
 
 // Rims this long are measured on several threads.
 fn check_inference(format: Format, side: Size) {
-  drone = Layout.parse("back:turned_180 bottom:turned_90 front left:turned_270 top:turned_90 right")
-  upright = painted_strip(format, side, :cloudy)
-  strip = Cube.from_sheet(upright, cubefaces.horizontal_strip).to_sheet(drone)
-  found = cubefaces.infer(Tiles.from_sheet(strip, drone.grid), Clues { front: 2, top: 4 })
-  if found != :found(drone.arrangement) { panic("a {format.name} strip wasn't put right") }
+  strip = from_drone(format, side, :cloudy)
+  if cubefaces.infer(tiles_of(strip), drone_clues) != :found(drone_layout.arrangement) {
+    panic("a {format.name} strip wasn't put right")
+  }
 }
+
+fn tiles_of(strip: Image) -> Tiles { Tiles.from_sheet(strip, drone_layout.grid) }
 
 // Only the cloudy one can settle the top's turn, and the last is from another drone. If mirrors
 // may be mixed, nothing settles the whole panorama's mirror image.
 fn check_survey(may_mix_mirrors: Bool) {
-  drone = Layout.parse("back:turned_180 bottom:turned_90 front left:turned_270 top:turned_90 right")
   other = Layout.parse("right left front back top bottom")
-  var survey = Survey(Clues { front: 2, top: 4, may_mix_mirrors })
-  add_landscape(edit survey, :rgb8, 4096, :blank, drone)
+  var survey = Survey(Clues { ..drone_clues, may_mix_mirrors })
+  survey.add(tiles_of(from_drone(:rgb8, 4096, :blank)))
   uncertain: List<Int> = if may_mix_mirrors { [0, 1, 2, 3, 4, 5] } else { [4] }
   if survey.ask(lead: 1).uncertain_tiles() != uncertain {
     panic("a blank sky didn't leave the top in doubt")
   }
 
-  add_landscape(edit survey, :rgb16, 700, :cloudy, drone)
-  add_landscape(edit survey, :gray8, 1001, :cloudy, other)
+  survey.add(tiles_of(from_drone(:rgb16, 700, :cloudy)))
+  survey.add(tiles_of(from_drone(:gray8, 1001, :cloudy, other)))
   findings = survey.ask(lead: 1)
   if findings.verdict != (if may_mix_mirrors { :ambiguous } else { :found })
       or findings.count != (if may_mix_mirrors { 2 } else { 1 })
-      or findings.best != drone.arrangement
+      or findings.best != drone_layout.arrangement
       or findings.dissenters != [2] {
     panic("a survey didn't find its drone")
   }
@@ -117,15 +105,9 @@ fn check_survey(may_mix_mirrors: Bool) {
   if survey.ask(lead: 3).count != allowed { panic("a large lead left out some arrangements") }
 }
 
-fn add_landscape(edit survey: Survey, format: Format, side: Size, sky: Sky, drone: Layout) {
-  upright = painted_strip(format, side, sky)
-  strip = Cube.from_sheet(upright, cubefaces.horizontal_strip).to_sheet(drone)
-  survey.add(Tiles.from_sheet(strip, drone.grid))
-}
-
 fn main() {
-  for format in Format.all { check(format, 1001) }
-  check(:rgb8, 4096)
+  for format in Format.all { check_conversion(format, 1001) }
+  check_conversion(:rgb8, 4096)
   for format in Format.all { check_empty_cells(format, 1001) }
   check_empty_cells(:rgb8, 4096)
   for is_black in [false, true] {

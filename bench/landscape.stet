@@ -1,40 +1,0 @@
-// Paints large, noisy landscapes quickly.
-
-import cubefaces { Format, Image }
-
-pub type Sky = cloudy | blank
-
-// Returns upright faces, laid out as `horizontal_strip`.
-pub fn painted_strip(format: Format, side: Size, sky: Sky) -> Image {
-  stride = 6 * side * format.pixel_size
-  var bytes = List.filled(side * stride, u8(0))
-  bytes.parallel_chunks(stride, (start, edit row) => {
-    t = F64(2 * (start / stride) + 1 - side) / F64(side)
-    var at = 0, noise = u64(start)
-    for tile in 0..6 {
-      for column in 0..side {
-        s = F64(2 * column + 1 - side) / F64(side)
-        (east, up, north) = match tile {
-          0 => (1.0, -t, -s)
-          1 => (-1.0, -t, s)
-          2 => (s, 1.0, t)
-          3 => (s, -1.0, -t)
-          4 => (s, -t, 1.0)
-          else => (-s, -t, -1.0)
-        }
-
-        for channel in 0..format.pixel_size / format.channel_size {
-          phase = 0.33 * east + 0.21 * up + 0.11 * north + 0.16 * F64(channel) + 0.06
-          wave = 2.0 * (phase - phase.round()).abs()
-          level = if sky is :blank and up > 0.3 { 200.0 } else { 25.0 + 200.0 * wave }
-          noise = noise *% 6_364_136_223_846_793_005 +% 1_442_695_040_888_963_407
-          if format.channel_size == 2 { row[at] = u8.wrap(noise >> 40) }
-          at += format.channel_size
-          row[at - 1] = u8(level.to_int_clamped(0, 240) + Int(noise >> 61))
-        }
-      }
-    }
-  })
-
-  Image(format, 6 * side, side, bytes)
-}
