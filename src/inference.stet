@@ -3,6 +3,7 @@
 part survey, proofs/inference, proofs/survey
 
 import ./arrangement { Arrangement, Placement, Tile, has_each_face_once }
+import ./distinct { are_distinct, filter_is_distinct }
 import ./faces { Face }
 import ./orientation { Orientation }
 import ./problem { Problem }

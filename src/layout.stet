@@ -1,6 +1,7 @@
 // A sheet is one picture that holds all six faces, such as a strip or a cross.
 
 import ./arrangement { Arrangement, Placement, parse_placement }
+import ./distinct { are_distinct }
 import ./problem { Problem }
 
 pub data Cell { column: Size, row: Size }
@@ -13,12 +14,6 @@ pub spec fn Cell.is_before(self, other: Cell) -> Bool {
 pub type Grid { pub readonly columns: Size, pub readonly rows: Size, pub readonly cells: [Cell; 6] }
   claim every cell in @cells { cell.column < @columns and cell.row < @rows }
   claim are_distinct(@cells)
-
-spec fn are_distinct(cells: [Cell]) -> Bool {
-  every tile in 0..cells.size {
-    every other in 0..tile { cells[other] != cells[tile] }
-  }
-}
 
 // Whether the pixel at (x, y) is in a tile, if cells are `span` pixels wide.
 pub spec fn is_in_a_tile(grid: Grid, span: Int, x: Int, y: Int) -> Bool {

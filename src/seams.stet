@@ -236,70 +236,6 @@ spec fn Mismatches.at(self, seam: Seam, choices: [Choice; 6]) -> Int {
   @between(seam, choices[Int(seam.face)], choices[Int(seam.earlier)])
 }
 
-// It doesn't depend on the other faces, which can only add to it.
-pub proof fn only_grows(
-  mismatches: Mismatches,
-  start: [Choice; 6],
-  whole: [Choice; 6],
-  count: Int,
-) {
-  require 0 <= count <= 6, every face in 0..count { whole[face] == start[face] }
-  claim mismatches.among(start, count)
-    == mismatches.among(whole, count)
-    <= mismatches.among(whole, 6)
-}
-
-proof fn adds_face(mismatches: Mismatches, choices: [Choice; 6], face: Int) {
-  require 0 <= face < 6
-  claim seams_of[face].size <= 4
-  claim mismatches.among(choices, face + 1)
-    == mismatches.among(choices, face) + seams_of[face].sum(each => mismatches.at(each, choices))
-
-  unfold mismatches.among(choices, face)
-  unfold mismatches.among(choices, face + 1)
-}
-
-// The table has the mismatch of the pixels themselves.
-pub proof fn measures_arrangement(mismatches: Mismatches, tiles: Tiles, arrangement: Arrangement) {
-  require mismatches.are_of(tiles)
-
-  choices = choices_of(arrangement)
-  claim mismatches.among(choices, 6) == mismatch_of(tiles, arrangement)
-
-  prove every seam in seams {
-    mismatches.at(seam, choices) == seam.mismatch(
-      tiles,
-      Choice.of(arrangement, seam.face),
-      Choice.of(arrangement, seam.earlier),
-    )
-  } by {
-    measures_pixels(
-      mismatches,
-      tiles,
-      seam,
-      Choice.of(arrangement, seam.face),
-      Choice.of(arrangement, seam.earlier),
-    )
-  }
-}
-
-proof fn measures_pixels(
-  mismatches: Mismatches,
-  tiles: Tiles,
-  seam: Seam,
-  choice: Choice,
-  earlier_choice: Choice,
-) {
-  require mismatches.are_of(tiles), choice.tile != earlier_choice.tile
-  claim mismatches.between(seam, choice, earlier_choice)
-    == seam.mismatch(tiles, choice, earlier_choice)
-
-  (a, b) = (choice.rim(seam.turn), earlier_choice.rim(seam.earlier_turn))
-  restores(tiles, choice, seam.turn)
-  restores(tiles, earlier_choice, seam.earlier_turn)
-  prove mismatches.between(seam, choice, earlier_choice) == gap(tiles, a, b)
-}
-
 // Copies the rims of whole tiles, from `start` on.
 fn copy_rims(tiles: Tiles, start: Size, edit rims: [List<u8>]) {
   proved require start % 8 == 0, start + rims.size <= rim_count
@@ -421,49 +357,4 @@ simd fn distance16(a: [u8], b: [u8]) -> Int {
   }
 
   sum
-}
-
-// The pixels that are compared along a seam touch in space. Their centers are on different faces,
-// and half a pixel apart in each of two directions.
-pub proof fn seams_touch(index: Size, side: Size, along: Size) {
-  require index < seams.size, along < side
-
-  seam = seams[index]
-  a = seam.turn.came_from(along, 0, side, side)
-  b = seam.earlier_turn.came_from(along, 0, side, side)
-  p = Spot { face: seam.face, x: a.0, y: a.1 }.center(side)
-  q = Spot { face: seam.earlier, x: b.0, y: b.1 }.center(side)
-  claim seam.face != seam.earlier
-  claim (p.x - q.x).abs() + (p.y - q.y).abs() + (p.z - q.z).abs() == 2
-}
-
-pub proof fn is_not_negative(tiles: Tiles, arrangement: Arrangement) {
-  claim mismatch_of(tiles, arrangement) >= 0
-
-  measures_arrangement(Mismatches.of(tiles), tiles, arrangement)
-}
-
-// Edges can't tell a panorama from its mirror image.
-pub proof fn mirror_image_fits_alike(tiles: Tiles, arrangement: Arrangement) {
-  image = arrangement.mirror_image()
-  claim mismatch_of(tiles, image) == mismatch_of(tiles, arrangement)
-
-  prove every index in 0..12 {
-    seams[twins[index]].mismatch_in(tiles, image) == seams[index].mismatch_in(tiles, arrangement)
-  } by {
-    twin_fits_alike(tiles, arrangement, index)
-  }
-
-  unfold mismatch_of(tiles, image)
-  unfold mismatch_of(tiles, arrangement)
-}
-
-// There's one seam for each pair of faces that aren't opposite each other.
-pub proof fn seams_are_complete(a: Face, b: Face) {
-  require Int(b) < Int(a)
-
-  are_opposite = in_space(a, 0, 0, 1) == in_space(b, 0, 0, -1)
-  claim seams.size == 12
-  claim seams.count(seam => seam.face == a and seam.earlier == b)
-    == if are_opposite { 0 } else { 1 }
 }

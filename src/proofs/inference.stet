@@ -2,23 +2,6 @@
 
 part of inference
 
-spec fn are_distinct<T: Exact>(items: [T]) -> Bool {
-  every i in 0..items.size {
-    every j in 0..i { not identical(items[j], items[i]) }
-  }
-}
-
-proof fn filter_is_distinct<T: Exact>(items: [T], keeps: fn(T) -> Bool) {
-  require are_distinct(items)
-  decreases items.size
-  claim are_distinct(items.filter(keeps))
-
-  if items.last() is some(last) {
-    rest = items[..items.size - 1]
-    filter_is_distinct(rest, keeps)
-  }
-}
-
 spec fn Clues.are_options(self, face: Face, options: [Choice]) -> Bool {
   are_distinct(options) and every choice: Choice {
     options.has(choice) == @allow_choice(face, choice.tile, choice.orientation)
