@@ -5,6 +5,7 @@ part proofs/cube, proofs/logo
 import parallel
 import ./arrangement { Arrangement, Placement }
 import ./borders { Upright, piece_length, piece_start }
+import ./choices { Choice, choices_of }
 import ./empty_cells { has_blank_tile, have_same_tiles, may_lose_a_face }
 import ./faces { Face }
 import ./geometry { Spot, borders_adjoin }
@@ -13,7 +14,7 @@ import ./layout { Cell, Layout, is_in_a_tile }
 import ./logo { Logo }
 import ./orientation { Orientation }
 import ./problem { Problem }
-import ./seams { Choice, Mismatches, choices_of, measures_arrangement, mismatch_of, seams }
+import ./seams { Mismatches, measures_arrangement, mismatch_of, seams }
 import ./tiles { Tiles }
 import ./window { Window }
 

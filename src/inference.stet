@@ -3,13 +3,17 @@
 part survey, proofs/inference, proofs/survey
 
 import ./arrangement { Arrangement, Placement, Tile, has_each_face_once }
+import ./choices {
+  Choice, Choices, arranged, choices_of, choices_put, continues, has_distinct_tiles, number_of,
+  puts, rank, ranks_by_first_difference, unchosen,
+}
 import ./distinct { are_distinct, filter_is_distinct }
 import ./faces { Face }
 import ./orientation { Orientation }
 import ./problem { Problem }
 import ./seams {
-  Choice, Mismatches, choices_of, max_mismatch, measures_arrangement, mirror_image_fits_alike,
-  mismatch_of, only_grows, seams,
+  Mismatches, max_mismatch, measures_arrangement, mirror_image_fits_alike, mismatch_of, only_grows,
+  seams,
 }
 import ./tiles { Tiles }
 
@@ -227,7 +231,7 @@ fn Options.of(clues: Clues) -> Options {
 
 data Search { mismatches: Mismatches, options: Options }
 
-data Solution { choices: [Choice; 6], mismatch: Int }
+data Solution { choices: Choices, mismatch: Int }
 
 // No arrangement has a higher mismatch.
 const max_total = 12 * max_mismatch
@@ -236,13 +240,13 @@ const max_total = 12 * max_mismatch
 // once, so it begins with a hopeful one, and doubles that until something fits.
 fn Search.best(self, hoped_for: Int) -> Solution {
   proved require @options.are_valid(), 0 < hoped_for <= max_total
-  proved require any choices: [Choice; 6] { @options.is_start(choices, 6) }
+  proved require any choices: Choices { @options.is_start(choices, 6) }
   claim @is_solution(result)
-  claim every other: [Choice; 6] {
+  claim every other: Choices {
     if @options.is_start(other, 6) { result.mismatch <= @total(other) }
   }
 
-  var choices = [Choice { tile: 0, orientation: :upright }; 6], limit = hoped_for
+  var choices = unchosen, limit = hoped_for
   for doublings in 0..63 {
     invariant 1 << doublings <= limit <= 2 * max_total
 
@@ -260,7 +264,7 @@ fn Search.best(self, hoped_for: Int) -> Solution {
 // between them. It only grows, so a start that's already too poor is dropped.
 fn Search.improve(
   self,
-  edit choices: [Choice; 6],
+  edit choices: Choices,
   placed: Size,
   used: Int,
   mismatch: Int,
@@ -272,14 +276,14 @@ fn Search.improve(
   spec start = old choices
   claim continues(choices, start, placed)
   claim best == old best or (@is_solution(best) and best.mismatch < old best.mismatch)
-  claim every other: [Choice; 6] {
+  claim every other: Choices {
     if @options.completes(other, start, placed) { best.mismatch <= @total(other) }
   }
 
   for i, option in @options.by_face[placed] {
     // Nothing that's been tried or dropped beats the best, which is real if it has changed.
     invariant best == old best or (@is_solution(best) and best.mismatch < old best.mismatch)
-    invariant every other: [Choice; 6] {
+    invariant every other: Choices {
       if @options.is_tried(other, start, placed, i) { best.mismatch <= @total(other) }
     }
 
@@ -303,7 +307,7 @@ fn Search.tally(self, limit: Int) -> Tally {
   proved require @options.are_valid()
   claim @is_tallied(result, limit)
 
-  var choices = [Choice { tile: 0, orientation: :upright }; 6], tally = Tally {}
+  var choices = unchosen, tally = Tally {}
   @count(edit choices, 0, 0, 0, limit, edit tally)
   tally
 }
@@ -311,7 +315,7 @@ fn Search.tally(self, limit: Int) -> Tally {
 // Goes through the options as `improve` does, but with a limit that stays the same.
 fn Search.count(
   self,
-  edit choices: [Choice; 6],
+  edit choices: Choices,
   placed: Size,
   used: Int,
   mismatch: Int,
@@ -320,21 +324,21 @@ fn Search.count(
 ) {
   require placed < 6
   proved require @is_under_way(choices, placed, used, mismatch), tally.is_valid()
-  proved require every other: [Choice; 6] {
+  proved require every other: Choices {
     if tally.has(other) { not @options.completes(other, choices, placed) }
   }
 
   decreases 6 - placed
   spec start = old choices
   claim continues(choices, start, placed) and tally.is_valid()
-  claim every other: [Choice; 6] {
+  claim every other: Choices {
     tally.has(other)
       == ((old tally).has(other)
         or (@options.completes(other, start, placed) and @total(other) <= limit))
   }
 
   for i, option in @options.by_face[placed] {
-    invariant every other: [Choice; 6] {
+    invariant every other: Choices {
       tally.has(other)
         == ((old tally).has(other)
           or (@options.is_tried(other, start, placed, i) and @total(other) <= limit))
@@ -358,37 +362,37 @@ fn Search.count(
 // Whether every arrangement's mismatch is within the limit.
 fn Search.all_fit(self, limit: Int) -> Bool {
   proved require @options.are_valid()
-  claim result == every other: [Choice; 6] {
+  claim result == every other: Choices {
     if @options.is_start(other, 6) { @total(other) <= limit }
   }
 
   // This spares a blank picture from trying them all. A landscape has a misfit almost at once.
   if @mismatches.ceiling() <= limit { return true }
-  var choices = [Choice { tile: 0, orientation: :upright }; 6]
+  var choices = unchosen
   @find_misfit(edit choices, 0, 0, 0, limit) is none
 }
 
 // Goes through the options as `count` does, up to the first arrangement that's over the limit.
 fn Search.find_misfit(
   self,
-  edit choices: [Choice; 6],
+  edit choices: Choices,
   placed: Size,
   used: Int,
   mismatch: Int,
   limit: Int,
-) -> [Choice; 6]? {
+) -> Choices? {
   require placed < 6
   proved require @is_under_way(choices, placed, used, mismatch)
   decreases 6 - placed
   spec start = old choices
   claim continues(choices, start, placed)
   claim if result is some(misfit) { @options.is_start(misfit, 6) and @total(misfit) > limit }
-  claim result is not none or every other: [Choice; 6] {
+  claim result is not none or every other: Choices {
     if @options.completes(other, start, placed) { @total(other) <= limit }
   }
 
   for i, option in @options.by_face[placed] {
-    invariant every other: [Choice; 6] {
+    invariant every other: Choices {
       if @options.is_tried(other, start, placed, i) { @total(other) <= limit }
     }
 
@@ -412,13 +416,13 @@ fn Search.find_misfit(
 data Tally {
   count: Int = 0,
   seen: [[[Bool; 8]; 6]; 6] = [[[false; 8]; 6]; 6],
-  added: ProofOnly<List<[Choice; 6]>> = proof_only([]),
+  added: ProofOnly<List<Choices>> = proof_only([]),
 }
 
-fn Tally.add(edit self, choices: [Choice; 6]) {
+fn Tally.add(edit self, choices: Choices) {
   claim @added == old @added + [choices]
   claim if (old self).is_valid() and not (old self).has(choices) { @is_valid() }
-  claim every other: [Choice; 6] { @has(other) == ((old self).has(other) or other == choices) }
+  claim every other: Choices { @has(other) == ((old self).has(other) or other == choices) }
 
   @count += 1
   @added = proof_only(@added + [choices])
@@ -456,17 +460,3 @@ fn Tally.candidates(self) -> List<List<Placement>> {
 
 const every_placement: List<Placement> =
   Face.all.flat_map(face => Orientation.all.map(orientation => Placement { face, orientation }))
-
-fn arranged(choices: [Choice; 6]) -> Arrangement {
-  proved require has_distinct_tiles(choices, 6)
-  claim choices_of(result) == choices
-
-  var placements = [Placement { face: :front }; 6]
-  for face, choice in choices {
-    placements[choice.tile] = Placement { face: Face.all[face], orientation: choice.orientation }
-  }
-
-  arrangement = Arrangement(placements) catch _ { never }
-  proof has_choices(arrangement, choices)
-  arrangement
-}

@@ -14,7 +14,7 @@ data PlainSearch {
 fn PlainSearch.extend(
   edit self,
   options: [List<Choice>],
-  edit choices: [Choice; 6],
+  edit choices: Choices,
   placed: Size,
   mismatch: Int,
 ) {
@@ -46,7 +46,7 @@ fn PlainSearch.extend(
 fn plain_infer(tiles: Tiles, clues: Clues) -> Inference {
   options = Face.all.map(face => clues.options(face))
   var search = PlainSearch { mismatches: Mismatches.of(tiles), clues }
-  var choices = [Choice { tile: 0, orientation: :upright }; 6]
+  var choices = unchosen
   for _ in 0..2 {
     search.tally = Tally {}
     search.extend(options, edit choices, 0, 0)

@@ -4,6 +4,7 @@ part proofs/seams
 
 import ./arrangement { Arrangement, Tile, has_each_face_once }
 import ./blit { blit }
+import ./choices { Choice, Choices, choices_of }
 import ./faces { Edge, Face, neighbor }
 import ./geometry { Spot, in_space }
 import ./image { Format }
@@ -36,23 +37,6 @@ fn seam_at(face: Face, edge: Edge) -> Seam {
   Seam { face, turn, earlier, earlier_turn: unfolding.then(turn).then(:mirrored_180) }
 }
 
-// A guess at where a face is stored, and how.
-pub data Choice { tile: Tile, orientation: Orientation }
-
-pub fn Choice.of(arrangement: Arrangement, face: Face) -> Choice {
-  tile = arrangement.tile_of(face)
-  Choice { tile, orientation: arrangement.placements[tile].orientation }
-}
-
-// Returns where each face is stored, in the order of `Face.all`.
-pub fn choices_of(arrangement: Arrangement) -> [Choice; 6] {
-  claim every face: Face { result[Int(face)] == Choice.of(arrangement, face) }
-
-  var choices = [Choice { tile: 0, orientation: :upright }; 6]
-  for i, face in Face.all { choices[i] = Choice.of(arrangement, face) }
-  choices
-}
-
 // How badly an arrangement fits. It's the sum of its seams' mismatches.
 pub spec fn mismatch_of(tiles: Tiles, arrangement: Arrangement) -> Int {
   opaque
@@ -64,12 +48,6 @@ pub spec fn mismatch_of(tiles: Tiles, arrangement: Arrangement) -> Int {
       Choice.of(arrangement, seam.earlier),
     )
   )
-}
-
-// The bytes of a pixel of the upright face, if the guess is right.
-pub spec fn Choice.color(self, tiles: Tiles, x: Int, y: Int) -> [u8] {
-  (column, row) = @orientation.inverse().came_from(x, y, tiles.side, tiles.side)
-  tiles.color(@tile, column, row)
 }
 
 // The sum of the differences between the pixels that touch along a seam, if its faces are stored as
@@ -117,8 +95,8 @@ const backward =
 const restoring: List<Orientation> =
   Orientation.all.flat_map(stored => Orientation.all.map(turn => stored.inverse().then(turn)))
 
-fn Choice.rim(self, turn: Orientation) -> Rim {
-  @tile * 8 + Int(restoring[Int(@orientation) * 8 + Int(turn)])
+fn rim_of(choice: Choice, turn: Orientation) -> Rim {
+  choice.tile * 8 + Int(restoring[Int(choice.orientation) * 8 + Int(turn)])
 }
 
 // The highest mismatch that a seam can have, with four channels of 16 bits.
@@ -162,12 +140,11 @@ pub spec fn Mismatches.are_of(self, tiles: Tiles) -> Bool {
   }
 }
 
-// `choices` has a choice for each face, in the order of `Face.all`.
-pub fn Mismatches.along(self, seam: Seam, choices: [Choice; 6]) -> Mismatch {
+pub fn Mismatches.along(self, seam: Seam, choices: Choices) -> Mismatch {
   claim result == @between(seam, choices[Int(seam.face)], choices[Int(seam.earlier)])
 
-  rim = choices[Int(seam.face)].rim(seam.turn)
-  earlier_rim = choices[Int(seam.earlier)].rim(seam.earlier_turn)
+  rim = rim_of(choices[Int(seam.face)], seam.turn)
+  earlier_rim = rim_of(choices[Int(seam.earlier)], seam.earlier_turn)
   @sums[rim][earlier_rim]
 }
 
@@ -176,11 +153,11 @@ pub spec fn Mismatches.between(self, seam: Seam, choice: Choice, earlier_choice:
 
   claim 0 <= result <= max_mismatch
 
-  @sums[choice.rim(seam.turn)][earlier_choice.rim(seam.earlier_turn)]
+  @sums[rim_of(choice, seam.turn)][rim_of(earlier_choice, seam.earlier_turn)]
 }
 
 // Returns the sum for all twelve seams.
-pub fn Mismatches.total(self, choices: [Choice; 6]) -> Int {
+pub fn Mismatches.total(self, choices: Choices) -> Int {
   claim result == @among(choices, 6)
 
   var total = 0
@@ -191,7 +168,7 @@ pub fn Mismatches.total(self, choices: [Choice; 6]) -> Int {
 
 // Returns a total that no choices exceed, which is as if each seam joined the worst pair of rims.
 pub fn Mismatches.ceiling(self) -> Int {
-  claim every choices: [Choice; 6] { @among(choices, 6) <= result }
+  claim every choices: Choices { @among(choices, 6) <= result }
 
   var worst: Mismatch = 0
   for i, row in @sums {
@@ -206,7 +183,7 @@ pub fn Mismatches.ceiling(self) -> Int {
 }
 
 // Returns the sum for a face's seams with the faces before it.
-pub fn Mismatches.added_by(self, face: Size, choices: [Choice; 6]) -> Int {
+pub fn Mismatches.added_by(self, face: Size, choices: Choices) -> Int {
   require face < 6
   claim result == @among(choices, face + 1) - @among(choices, face)
 
@@ -223,7 +200,7 @@ pub fn Mismatches.added_by(self, face: Size, choices: [Choice; 6]) -> Int {
 }
 
 // The sum for the seams among the first `count` faces.
-pub spec fn Mismatches.among(self, choices: [Choice; 6], count: Int) -> Int {
+pub spec fn Mismatches.among(self, choices: Choices, count: Int) -> Int {
   opaque
 
   claim 0 <= result <= 12 * max_mismatch
@@ -232,7 +209,7 @@ pub spec fn Mismatches.among(self, choices: [Choice; 6], count: Int) -> Int {
   seams.sum(seam => if Int(seam.face) < count { @at(seam, choices) } else { 0 })
 }
 
-spec fn Mismatches.at(self, seam: Seam, choices: [Choice; 6]) -> Int {
+spec fn Mismatches.at(self, seam: Seam, choices: Choices) -> Int {
   @between(seam, choices[Int(seam.face)], choices[Int(seam.earlier)])
 }
 

@@ -189,7 +189,7 @@ pub fn Survey.ask(self, lead: Int = 2) -> Findings fails Problem {
 
   options = Options.of(@clues)
   everyone = @ballots.map(ballot => Backer { ballot, mismatch: 0 })
-  var choices = [Choice { tile: 0, orientation: :upright }; 6]
+  var choices = unchosen
   var leader = Leader { choices, support: (0, 0) }, contenders = Tally {}
   find_leader(options, edit choices, 0, 0, everyone, edit leader)
   proof has_a_leader(self, options, everyone, leader)
@@ -240,11 +240,11 @@ fn Survey.dissenters(self, best: Arrangement) -> List<Int> {
 data Backer { ballot: read Ballot, mismatch: Int }
 
 // Returns those that are left once `face` has been placed too.
-fn still_backing(backers: [Backer], face: Size, choices: [Choice; 6]) -> List<Backer> {
+fn still_backing(backers: [Backer], face: Size, choices: Choices) -> List<Backer> {
   proved require face < 6, are_measured(backers, choices, face)
   claim are_measured(result, choices, face + 1)
     and every each in result { each.mismatch <= each.ballot.limit }
-  claim every whole: [Choice; 6] {
+  claim every whole: Choices {
     if continues(whole, choices, face + 1) { vote_alike(result, backers, whole) }
   }
 
@@ -260,7 +260,7 @@ fn still_backing(backers: [Backer], face: Size, choices: [Choice; 6]) -> List<Ba
 
 // `support` is how many panoramas back the choices, and then in how many they have the lowest
 // mismatch.
-data Leader { choices: [Choice; 6], support: (Size, Size) }
+data Leader { choices: Choices, support: (Size, Size) }
 
 // Goes through the options as `Search.improve` does, but for all the panoramas at once. Each drops
 // out where its own search would, so this is no more work than searching them one by one. Support
@@ -268,7 +268,7 @@ data Leader { choices: [Choice; 6], support: (Size, Size) }
 // the one that's tried first, which depends only on the clues.
 fn find_leader(
   options: Options,
-  edit choices: [Choice; 6],
+  edit choices: Choices,
   placed: Size,
   used: Int,
   backers: [Backer],
@@ -277,7 +277,7 @@ fn find_leader(
   require placed < 6
   proved require options.is_under_way(choices, placed, used), are_measured(backers, choices, placed)
   proved require options.are_in_order(),
-    every other: [Choice; 6] {
+    every other: Choices {
       if options.completes(other, choices, placed) { leader.wins_a_tie(other) }
     }
 
@@ -285,7 +285,7 @@ fn find_leader(
   spec start = old choices
   claim continues(choices, start, placed)
   claim leader == old leader or leader.replaces(old leader, options, start, placed, backers)
-  claim every other: [Choice; 6] {
+  claim every other: Choices {
     if options.completes(other, start, placed) { leader.holds_off(backers, other) }
   }
 
@@ -293,12 +293,12 @@ fn find_leader(
     // Nothing that's been tried or dropped beats the leader, which is real if it has changed.
     invariant leader == old leader or leader.replaces(old leader, options, start, placed, backers)
     invariant continues(choices, start, placed)
-    invariant every other: [Choice; 6] {
+    invariant every other: Choices {
       if options.is_tried(other, start, placed, i) { leader.holds_off(backers, other) }
     }
 
     // It comes before all that's still to be tried.
-    invariant every other: [Choice; 6] {
+    invariant every other: Choices {
       if options.completes(other, start, placed) and not options.is_tried(other, start, placed, i) {
         leader.wins_a_tie(other)
       }
@@ -326,7 +326,7 @@ fn find_leader(
 // `fewest` backers. If that's 0 or less, it goes on where no panorama is left.
 fn count_backed(
   options: Options,
-  edit choices: [Choice; 6],
+  edit choices: Choices,
   placed: Size,
   used: Int,
   backers: [Backer],
@@ -336,21 +336,21 @@ fn count_backed(
   require placed < 6
   proved require options.is_under_way(choices, placed, used), are_measured(backers, choices, placed)
   proved require tally.is_valid(),
-    every other: [Choice; 6] {
+    every other: Choices {
       if tally.has(other) { not options.completes(other, choices, placed) }
     }
 
   decreases 6 - placed
   spec start = old choices
   claim continues(choices, start, placed) and tally.is_valid()
-  claim every other: [Choice; 6] {
+  claim every other: Choices {
     tally.has(other)
       == ((old tally).has(other)
         or (options.completes(other, start, placed) and backing(backers, other) >= fewest))
   }
 
   for i, option in options.by_face[placed] {
-    invariant every other: [Choice; 6] {
+    invariant every other: Choices {
       tally.has(other)
         == ((old tally).has(other)
           or (options.is_tried(other, start, placed, i) and backing(backers, other) >= fewest))

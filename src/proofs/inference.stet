@@ -12,8 +12,6 @@ spec fn Options.are_valid(self) -> Bool {
   @by_face.size == 6 and every options in @by_face { are_distinct(options) }
 }
 
-spec fn number_of(choice: Choice) -> Int { 8 * choice.tile + Int(choice.orientation) }
-
 spec fn are_rising(options: [Choice]) -> Bool {
   every i in 0..options.size {
     every j in 0..i { number_of(options[j]) < number_of(options[i]) }
@@ -32,16 +30,10 @@ spec fn Search.is_for(self, tiles: Tiles, clues: Clues) -> Bool {
   @mismatches.are_of(tiles) and @options.are_for(clues)
 }
 
-spec fn Search.total(self, choices: [Choice; 6]) -> Int { @mismatches.among(choices, 6) }
-
-spec fn has_distinct_tiles(choices: [Choice; 6], placed: Int) -> Bool {
-  placed <= 6 and every face in 0..placed {
-    every earlier in 0..face { choices[earlier].tile != choices[face].tile }
-  }
-}
+spec fn Search.total(self, choices: Choices) -> Int { @mismatches.among(choices, 6) }
 
 // Whether the first `placed` choices are allowed, and are of different tiles.
-spec fn Options.is_start(self, choices: [Choice; 6], placed: Int) -> Bool {
+spec fn Options.is_start(self, choices: Choices, placed: Int) -> Bool {
   @by_face.size == 6
     and has_distinct_tiles(choices, placed)
     and every face in 0..placed { @by_face[face].has(choices[face]) }
@@ -51,52 +43,36 @@ spec fn Search.is_solution(self, solution: Solution) -> Bool {
   @options.is_start(solution.choices, 6) and solution.mismatch == @total(solution.choices)
 }
 
-spec fn continues(whole: [Choice; 6], start: [Choice; 6], placed: Int) -> Bool {
-  placed <= 6 and every face in 0..placed { whole[face] == start[face] }
-}
-
-spec fn Options.completes(self, whole: [Choice; 6], start: [Choice; 6], placed: Int) -> Bool {
+spec fn Options.completes(self, whole: Choices, start: Choices, placed: Int) -> Bool {
   @is_start(whole, 6) and continues(whole, start, placed)
 }
 
 // Whether it completes a start by way of one of the first `count` options for the next face.
-spec fn Options.is_tried(
-  self,
-  whole: [Choice; 6],
-  start: [Choice; 6],
-  placed: Int,
-  count: Int,
-) -> Bool {
+spec fn Options.is_tried(self, whole: Choices, start: Choices, placed: Int, count: Int) -> Bool {
   0 <= placed < 6
     and @completes(whole, start, placed)
     and any i in 0..min(count, @by_face[placed].size) { @by_face[placed][i] == whole[placed] }
 }
 
-spec fn has_bits(used: Int, choices: [Choice; 6], placed: Int) -> Bool {
+spec fn has_bits(used: Int, choices: Choices, placed: Int) -> Bool {
   0 <= used < 64 and placed <= 6 and every tile in 0..6 {
     (used & (1 << tile) != 0) == any face in 0..placed { choices[face].tile == tile }
   }
 }
 
-spec fn Options.is_under_way(self, choices: [Choice; 6], placed: Int, used: Int) -> Bool {
+spec fn Options.is_under_way(self, choices: Choices, placed: Int, used: Int) -> Bool {
   @are_valid() and @is_start(choices, placed) and has_bits(used, choices, placed)
 }
 
-spec fn Search.is_under_way(
-  self,
-  choices: [Choice; 6],
-  placed: Int,
-  used: Int,
-  mismatch: Int,
-) -> Bool {
+spec fn Search.is_under_way(self, choices: Choices, placed: Int, used: Int, mismatch: Int) -> Bool {
   @options.is_under_way(choices, placed, used) and mismatch == @mismatches.among(choices, placed)
 }
 
 // What follows from giving the next face its option i.
 proof fn takes_option(
   options: Options,
-  start: [Choice; 6],
-  choices: [Choice; 6],
+  start: Choices,
+  choices: Choices,
   placed: Int,
   used: Int,
   i: Int,
@@ -108,13 +84,13 @@ proof fn takes_option(
 
   bit = 1 << choices[placed].tile
   claim if used & bit == 0 { options.is_under_way(choices, placed + 1, used | bit) }
-  claim every other: [Choice; 6] {
+  claim every other: Choices {
     options.is_tried(other, start, placed, i + 1)
       == (options.is_tried(other, start, placed, i)
         or options.completes(other, choices, placed + 1))
   }
 
-  claim every other: [Choice; 6] {
+  claim every other: Choices {
     if options.completes(other, choices, placed + 1) {
       used & bit == 0
         and options.completes(other, start, placed)
@@ -125,17 +101,12 @@ proof fn takes_option(
 }
 
 // What placing the next face does to the mismatch.
-proof fn adds_mismatch(
-  mismatches: Mismatches,
-  start: [Choice; 6],
-  choices: [Choice; 6],
-  placed: Int,
-) {
+proof fn adds_mismatch(mismatches: Mismatches, start: Choices, choices: Choices, placed: Int) {
   require 0 <= placed < 6, continues(choices, start, placed)
 
   total = mismatches.among(choices, placed + 1)
   claim mismatches.among(choices, placed) == mismatches.among(start, placed)
-  claim every other: [Choice; 6] {
+  claim every other: Choices {
     if continues(other, choices, placed + 1) { total <= mismatches.among(other, 6) }
   } by {
     only_grows(mismatches, choices, other, placed + 1)
@@ -144,7 +115,7 @@ proof fn adds_mismatch(
   only_grows(mismatches, start, choices, placed)
 }
 
-spec fn Tally.has(self, choices: [Choice; 6]) -> Bool { @added.has(choices) }
+spec fn Tally.has(self, choices: Choices) -> Bool { @added.has(choices) }
 
 spec fn Tally.has_seen(self, tile: Int, placement: Placement) -> Bool {
   0 <= tile < 6 and @seen[tile][Int(placement.face)][Int(placement.orientation)]
@@ -161,47 +132,9 @@ spec fn Tally.is_valid(self) -> Bool {
   }
 }
 
-spec fn puts(choices: [Choice; 6], tile: Int, placement: Placement) -> Bool {
-  choice = choices[Int(placement.face)]
-  choice.tile == tile and choice.orientation == placement.orientation
-}
-
 spec fn Search.is_tallied(self, tally: Tally, limit: Int) -> Bool {
-  tally.is_valid() and every other: [Choice; 6] {
+  tally.is_valid() and every other: Choices {
     tally.has(other) == (@options.is_start(other, 6) and @total(other) <= limit)
-  }
-}
-
-spec fn is_placed(placements: [Placement; 6], choices: [Choice; 6], face: Int) -> Bool {
-  0 <= face < 6
-    and placements[choices[face].tile]
-      == Placement { face: Face.all[face], orientation: choices[face].orientation }
-}
-
-proof fn has_choices(arrangement: Arrangement, choices: [Choice; 6]) {
-  require every face in 0..6 { is_placed(arrangement.placements, choices, face) }
-  claim choices_of(arrangement) == choices
-
-  prove every face in 0..6 { choices_of(arrangement)[face] == choices[face] } by {
-    has_each_face_once(arrangement, choices[face].tile)
-  }
-}
-
-// An arrangement's choices say what's in each of its tiles.
-proof fn choices_put(arrangement: Arrangement) {
-  choices = choices_of(arrangement)
-  claim has_distinct_tiles(choices, 6)
-  claim every face in 0..6 { is_placed(arrangement.placements, choices, face) }
-  claim every tile in 0..6 {
-    every placement: Placement {
-      puts(choices, tile, placement) == (arrangement.placements[tile] == placement)
-    }
-  }
-
-  prove every face in 0..6 { is_placed(arrangement.placements, choices, face) }
-
-  prove every tile in 0..6 { puts(choices, tile, arrangement.placements[tile]) } by {
-    has_each_face_once(arrangement, tile)
   }
 }
 
@@ -241,10 +174,10 @@ proof fn agrees(search: Search, tiles: Tiles, clues: Clues, arrangement: Arrange
 // left.
 proof fn has_a_solution(options: Options, clues: Clues) {
   require options.are_for(clues), clues.front != clues.top
-  claim any choices: [Choice; 6] { options.is_start(choices, 6) }
+  claim any choices: Choices { options.is_start(choices, 6) }
 
   usual = clues.front_orientation else clues.top_orientation else Orientation.upright
-  choices: [Choice; 6] = [
+  choices: Choices = [
     Choice { tile: clues.front, orientation: usual },
     Choice { tile: spare_tile(clues, 0), orientation: usual },
     Choice { tile: spare_tile(clues, 1), orientation: usual },
@@ -300,7 +233,7 @@ proof fn finds_the_best(
   require search.is_for(tiles, clues),
     search.is_solution(solution),
     choices_of(best) == solution.choices
-  require every other: [Choice; 6] {
+  require every other: Choices {
     if search.options.is_start(other, 6) { solution.mismatch <= search.total(other) }
   }
 

@@ -28,19 +28,14 @@ pub proof fn seams_are_complete(a: Face, b: Face) {
 }
 
 // The mismatch among the first faces doesn't depend on the others, which can only add to it.
-pub proof fn only_grows(
-  mismatches: Mismatches,
-  start: [Choice; 6],
-  whole: [Choice; 6],
-  count: Int,
-) {
+pub proof fn only_grows(mismatches: Mismatches, start: Choices, whole: Choices, count: Int) {
   require 0 <= count <= 6, every face in 0..count { whole[face] == start[face] }
   claim mismatches.among(start, count)
     == mismatches.among(whole, count)
     <= mismatches.among(whole, 6)
 }
 
-proof fn adds_face(mismatches: Mismatches, choices: [Choice; 6], face: Int) {
+proof fn adds_face(mismatches: Mismatches, choices: Choices, face: Int) {
   require 0 <= face < 6
   claim seams_of[face].size <= 4
   claim mismatches.among(choices, face + 1)
@@ -85,7 +80,7 @@ proof fn measures_pixels(
   claim mismatches.between(seam, choice, earlier_choice)
     == seam.mismatch(tiles, choice, earlier_choice)
 
-  (a, b) = (choice.rim(seam.turn), earlier_choice.rim(seam.earlier_turn))
+  (a, b) = (rim_of(choice, seam.turn), rim_of(earlier_choice, seam.earlier_turn))
   restores(tiles, choice, seam.turn)
   restores(tiles, earlier_choice, seam.earlier_turn)
   prove mismatches.between(seam, choice, earlier_choice) == gap(tiles, a, b)
@@ -131,7 +126,7 @@ spec fn is_rim(row: [u8], tiles: Tiles, rim: Int) -> Bool {
 
 // A choice's rim has the upright face's pixels.
 proof fn restores(tiles: Tiles, choice: Choice, turn: Orientation) {
-  rim = choice.rim(turn)
+  rim = rim_of(choice, turn)
   claim rim / 8 == choice.tile
   claim every along in 0..tiles.side {
     (x, y) = turn.came_from(along, 0, tiles.side, tiles.side)
@@ -317,10 +312,6 @@ spec fn Seam.mismatch_in(self, tiles: Tiles, arrangement: Arrangement) -> Int {
 // For each seam, the one that it becomes in the whole panorama's mirror image.
 const twins: [Int; 12] = [2, 3, 0, 1, 4, 7, 6, 5, 8, 11, 10, 9]
 
-spec fn Choice.mirror_image(self) -> Choice {
-  Choice { tile: @tile, orientation: Orientation.mirrored.then(@orientation) }
-}
-
 proof fn mirrors_choice(arrangement: Arrangement, face: Face) {
   image = arrangement.mirror_image()
   claim Choice.of(image, face.mirror_image()) == Choice.of(arrangement, face).mirror_image()
@@ -330,7 +321,7 @@ proof fn mirrors_choice(arrangement: Arrangement, face: Face) {
 
 proof fn is_a_gap(tiles: Tiles, seam: Seam, choice: Choice, earlier_choice: Choice) {
   claim seam.mismatch(tiles, choice, earlier_choice)
-    == gap(tiles, choice.rim(seam.turn), earlier_choice.rim(seam.earlier_turn))
+    == gap(tiles, rim_of(choice, seam.turn), rim_of(earlier_choice, seam.earlier_turn))
 
   restores(tiles, choice, seam.turn)
   restores(tiles, earlier_choice, seam.earlier_turn)
@@ -341,11 +332,11 @@ proof fn twin_has_same_rims(index: Int, choice: Choice, earlier_choice: Choice) 
   require 0 <= index < 12
 
   (seam, twin) = (seams[index], seams[twins[index]])
-  (a, b) = (choice.rim(seam.turn), earlier_choice.rim(seam.earlier_turn))
+  (a, b) = (rim_of(choice, seam.turn), rim_of(earlier_choice, seam.earlier_turn))
   (first, second) = (choice.mirror_image(), earlier_choice.mirror_image())
   is_swapped = twin.face != seam.face.mirror_image()
-  c = first.rim(if is_swapped { twin.earlier_turn } else { twin.turn })
-  d = second.rim(if is_swapped { twin.turn } else { twin.earlier_turn })
+  c = rim_of(first, if is_swapped { twin.earlier_turn } else { twin.turn })
+  d = rim_of(second, if is_swapped { twin.turn } else { twin.earlier_turn })
   claim (seam.face.mirror_image(), seam.earlier.mirror_image())
     == if is_swapped { (twin.earlier, twin.face) } else { (twin.face, twin.earlier) }
   claim (c, d) == (a, b) or (c, d) == (opposite(a), opposite(b))
@@ -362,7 +353,7 @@ proof fn twin_fits_alike(tiles: Tiles, arrangement: Arrangement, index: Int) {
   mirrors_choice(arrangement, seam.earlier)
   twin_has_same_rims(index, choice, earlier)
   is_a_gap(tiles, seam, choice, earlier)
-  is_symmetric(tiles, choice.rim(seam.turn), earlier.rim(seam.earlier_turn))
+  is_symmetric(tiles, rim_of(choice, seam.turn), rim_of(earlier, seam.earlier_turn))
 }
 
 // Edges can't tell a panorama from its mirror image.

@@ -2,9 +2,9 @@
 
 part of inference
 
-spec fn Ballot.backs(self, choices: [Choice; 6]) -> Bool { @mismatches.among(choices, 6) <= @limit }
+spec fn Ballot.backs(self, choices: Choices) -> Bool { @mismatches.among(choices, 6) <= @limit }
 
-spec fn Ballot.is_lowest(self, choices: [Choice; 6]) -> Bool {
+spec fn Ballot.is_lowest(self, choices: Choices) -> Bool {
   @mismatches.among(choices, 6) <= @lowest
 }
 
@@ -31,7 +31,7 @@ proof fn votes_truly(ballot: Ballot, options: Options, clues: Clues, best: Arran
     <= (100 + clues.tolerance_percent) * ballot.lowest
     < 100 * (ballot.limit + 1)
   require options.are_for(clues),
-    ballot.abstains == every other: [Choice; 6] {
+    ballot.abstains == every other: Choices {
       if options.is_start(other, 6) { ballot.backs(other) }
     }
 
@@ -53,7 +53,7 @@ proof fn votes_truly(ballot: Ballot, options: Options, clues: Clues, best: Arran
       allows_alike(options, clues, other)
     }
   } else {
-    prove every choices: [Choice; 6] {
+    prove every choices: Choices {
       if options.is_start(choices, 6) and not ballot.backs(choices) {
         not clues.abstains(ballot.tiles)
       }
@@ -76,26 +76,26 @@ pub proof fn backs_rivals(clues: Clues, tiles: Tiles, best: Arrangement, other: 
 }
 
 // How many of these panoramas back a whole arrangement's choices.
-spec fn backing(backers: [Backer], whole: [Choice; 6]) -> Int {
+spec fn backing(backers: [Backer], whole: Choices) -> Int {
   backers.count(each => each.ballot.backs(whole))
 }
 
 // In how many of them those choices have the lowest mismatch.
-spec fn favoring(backers: [Backer], whole: [Choice; 6]) -> Int {
+spec fn favoring(backers: [Backer], whole: Choices) -> Int {
   backers.count(each => each.ballot.is_lowest(whole))
 }
 
-spec fn vote_alike(a: [Backer], b: [Backer], whole: [Choice; 6]) -> Bool {
+spec fn vote_alike(a: [Backer], b: [Backer], whole: Choices) -> Bool {
   backing(a, whole) == backing(b, whole) and favoring(a, whole) == favoring(b, whole)
 }
 
-spec fn are_measured(backers: [Backer], choices: [Choice; 6], placed: Int) -> Bool {
+spec fn are_measured(backers: [Backer], choices: Choices, placed: Int) -> Bool {
   every each in backers {
     each.mismatch == each.ballot.mismatches.among(choices, placed)
   }
 }
 
-proof fn stay_measured(backers: [Backer], start: [Choice; 6], choices: [Choice; 6], placed: Int) {
+proof fn stay_measured(backers: [Backer], start: Choices, choices: Choices, placed: Int) {
   require 0 <= placed <= 6, are_measured(backers, start, placed), continues(choices, start, placed)
   claim every each in backers {
     each.mismatch == each.ballot.mismatches.among(choices, placed)
@@ -103,7 +103,7 @@ proof fn stay_measured(backers: [Backer], start: [Choice; 6], choices: [Choice; 
 }
 
 // Those that are left are the most that a start can end up with, and all that a whole has.
-proof fn bound_support(left: [Backer], choices: [Choice; 6], placed: Int) {
+proof fn bound_support(left: [Backer], choices: Choices, placed: Int) {
   require 0 <= placed <= 6, are_measured(left, choices, placed)
   require every each in left { each.mismatch <= each.ballot.limit }
 
@@ -112,7 +112,7 @@ proof fn bound_support(left: [Backer], choices: [Choice; 6], placed: Int) {
     backing(left, choices) == left.size and favoring(left, choices) == hopeful
   }
 
-  claim every whole: [Choice; 6] {
+  claim every whole: Choices {
     if continues(whole, choices, placed) {
       backing(left, whole) <= left.size and favoring(left, whole) <= hopeful
     }
@@ -123,33 +123,15 @@ proof fn bound_support(left: [Backer], choices: [Choice; 6], placed: Int) {
   }
 }
 
-// Where some choices come in the order that the searches try them.
-spec fn rank(choices: [Choice; 6]) -> Int {
-  opaque
-
-  range_list(0, 6).sum(face => number_of(choices[face]) * 48.power(5 - face))
-}
-
-proof fn ranks_by_first_difference(a: [Choice; 6], b: [Choice; 6], placed: Int) {
-  require 0 <= placed < 6, continues(a, b, placed), number_of(a[placed]) < number_of(b[placed])
-  claim rank(a) < rank(b) by { cases placed }
-}
-
 // All that goes by way of option i comes before all that's tried after it.
-proof fn goes_in_order(
-  options: Options,
-  start: [Choice; 6],
-  choices: [Choice; 6],
-  placed: Int,
-  i: Int,
-) {
+proof fn goes_in_order(options: Options, start: Choices, choices: Choices, placed: Int, i: Int) {
   require 0 <= placed < 6,
     options.are_valid(),
     options.are_in_order(),
     continues(choices, start, placed)
   require 0 <= i < options.by_face[placed].size, choices[placed] == options.by_face[placed][i]
-  claim every whole: [Choice; 6] {
-    every later: [Choice; 6] {
+  claim every whole: Choices {
+    every later: Choices {
       if continues(whole, choices, placed + 1)
           and options.completes(later, start, placed)
           and not options.is_tried(later, start, placed, i + 1) {
@@ -162,12 +144,12 @@ proof fn goes_in_order(
 }
 
 // Until something with a backer is found, there's no real leader, and so no tie to settle.
-spec fn Leader.wins_a_tie(self, other: [Choice; 6]) -> Bool {
+spec fn Leader.wins_a_tie(self, other: Choices) -> Bool {
   @support.0 == 0 or other == @choices or rank(@choices) < rank(other)
 }
 
 // Whether some other choices fail to beat the leader.
-spec fn Leader.holds_off(self, backers: [Backer], other: [Choice; 6]) -> Bool {
+spec fn Leader.holds_off(self, backers: [Backer], other: Choices) -> Bool {
   if backing(backers, other) != @support.0 { return backing(backers, other) < @support.0 }
   if favoring(backers, other) != @support.1 { return favoring(backers, other) < @support.1 }
   @wins_a_tie(other)
@@ -178,7 +160,7 @@ spec fn Leader.replaces(
   self,
   earlier: Leader,
   options: Options,
-  start: [Choice; 6],
+  start: Choices,
   placed: Int,
   backers: [Backer],
 ) -> Bool {
@@ -213,7 +195,7 @@ proof fn votes_agree(survey: Survey, options: Options, everyone: [Backer], other
 }
 
 spec fn Leader.leads(self, options: Options, everyone: [Backer]) -> Bool {
-  every other: [Choice; 6] {
+  every other: Choices {
     if options.is_start(other, 6) { @holds_off(everyone, other) }
   }
 }
@@ -271,7 +253,7 @@ spec fn has_contenders(
     and survey.clues.allow(best)
     and lead >= 1
     and tally.is_valid()
-    and every other: [Choice; 6] {
+    and every other: Choices {
       tally.has(other)
         == (options.is_start(other, 6) and survey.backers(best) - backing(everyone, other) < lead)
     }
