@@ -8,6 +8,7 @@ must only panic explicitly
 part src/laws, src/proofs/round_trips, src/proofs/smoothing
 
 import ./src/arrangement
+import ./src/clues { allows_another, allows_mirror_image, backs_rivals }
 import ./src/cube
 import ./src/empty_cells
 import ./src/faces
@@ -24,7 +25,7 @@ import ./src/tiles
 pub type Ambiguity = inference.Ambiguity
 pub type Arrangement = arrangement.Arrangement
 pub type Cell = layout.Cell
-pub type Clues = inference.Clues
+pub type Clues = clues.Clues
 pub type Cube = cube.Cube
 pub type Face = faces.Face
 pub type Findings = inference.Findings

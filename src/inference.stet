@@ -2,79 +2,21 @@
 
 part survey, proofs/inference, proofs/survey
 
-import ./arrangement { Arrangement, Placement, Tile, has_each_face_once }
+import ./arrangement { Arrangement, Placement }
 import ./choices {
-  Choice, Choices, arranged, choices_of, choices_put, continues, has_distinct_tiles, number_of,
-  puts, rank, ranks_by_first_difference, unchosen,
+  Choices, arranged, choices_of, choices_put, continues, puts, rank, ranks_by_first_difference,
+  unchosen,
 }
-import ./distinct { are_distinct, filter_is_distinct }
-import ./faces { Face }
-import ./orientation { Orientation }
+import ./clues { Clues, allows_mirror_image, backs_rivals }
+import ./distinct { are_distinct }
+import ./options { Options, allows_alike, goes_in_order, has_a_solution, takes_option }
 import ./problem { Problem }
 import ./seams {
   Mismatches, max_mismatch, measures_arrangement, mirror_image_fits_alike, mismatch_of, only_grows,
   seams,
 }
+import ./tally { Tally, tiles_in_doubt }
 import ./tiles { Tiles }
-
-// What's known of an arrangement. Edges can't tell which way the whole cube points, so the front
-// and the top have to be given.
-pub data Clues {
-  front: Tile,
-  top: Tile,
-  front_orientation: Orientation? = none,
-  top_orientation: Orientation? = none,
-
-  // Whether some faces may be mirrored and others not. A given orientation that's mirrored allows
-  // that too. Otherwise none are. It then takes an orientation to tell a panorama from its mirror
-  // image, so nothing is found without one.
-  may_mix_mirrors: Bool = false,
-
-  // An arrangement is as good as the best if its mismatch is at most this much higher. With 0, only
-  // exact ties count, so noise in a blank sky will pick a winner.
-  tolerance_percent: u16 = 10,
-}
-
-// Whether an arrangement agrees with the clues.
-pub spec fn Clues.allow(self, arrangement: Arrangement) -> Bool {
-  every tile, placement in arrangement.placements {
-    @allow_choice(placement.face, tile, placement.orientation)
-  }
-}
-
-spec fn Clues.allow_choice(self, face: Face, tile: Int, orientation: Orientation) -> Bool {
-  (tile == @front) == (face is :front)
-    and (tile == @top) == (face is :top)
-    and @allow_orientation(face, orientation)
-}
-
-spec fn Clues.allow_orientation(self, face: Face, orientation: Orientation) -> Bool {
-  if face is :front and @front_orientation is some(given) { return orientation == given }
-  if face is :top and @top_orientation is some(given) { return orientation == given }
-  if not orientation.is_mirrored { return true }
-
-  @may_mix_mirrors
-    or (@front_orientation is some(front) and front.is_mirrored)
-    or (@top_orientation is some(top) and top.is_mirrored)
-}
-
-// Whether mirrors may be mixed, and no orientation tells a panorama from its mirror image.
-pub spec fn Clues.leave_mirroring_open(self) -> Bool {
-  @may_mix_mirrors and @front_orientation is none and @top_orientation is none
-}
-
-// Whether no arrangement that the clues allow fits better than this one.
-pub spec fn Clues.is_best(self, tiles: Tiles, best: Arrangement) -> Bool {
-  @allow(best) and every other: Arrangement {
-    if @allow(other) { mismatch_of(tiles, best) <= mismatch_of(tiles, other) }
-  }
-}
-
-// Whether the clues allow an arrangement, and it's as good as the best. The best is one of these.
-pub spec fn Clues.is_rival(self, tiles: Tiles, best: Arrangement, other: Arrangement) -> Bool {
-  @allow(other)
-    and 100 * mismatch_of(tiles, other) <= (100 + @tolerance_percent) * mismatch_of(tiles, best)
-}
 
 pub type Inference = found(Arrangement) | ambiguous(Ambiguity)
 
@@ -91,15 +33,6 @@ pub fn Ambiguity.uncertain_tiles(self) -> List<Int> {
   }
 
   tiles_in_doubt(@candidates)
-}
-
-fn tiles_in_doubt(candidates: [List<Placement>]) -> List<Int> {
-  var uncertain = List<Int>()
-  for tile, placements in candidates {
-    if placements.size > 1 { uncertain.push(tile) }
-  }
-
-  uncertain
 }
 
 // An arrangement is only found if it has no rival. Otherwise there really is one, and each tile's
@@ -158,75 +91,6 @@ fn highest_as_good(best: Int, tolerance_percent: u16) -> Int {
   claim 100 * result <= (100 + tolerance_percent) * best < 100 * (result + 1)
 
   Int(i128(best) * (100 + Int(tolerance_percent)) / 100)
-}
-
-// Returns every way of storing a face that the clues allow.
-fn Clues.options(self, face: Face) -> List<Choice> {
-  proved require @front != @top
-  claim @are_options(face, result) and are_rising(result)
-
-  tiles: List<Tile> = match face {
-    :front => [@front]
-    :top => [@top]
-    :right | :back | :left | :bottom =>
-      List<Tile>.filled_by(6, tile => tile).filter(tile => tile != @front and tile != @top)
-  }
-
-  orientations = @orientations(face)
-  var options = List<Choice>()
-  prove every i in 0..tiles.size {
-    every j in 0..i { tiles[j] < tiles[i] }
-  }
-
-  for i, tile in tiles {
-    invariant are_rising(options)
-    invariant every choice: Choice {
-      options.has(choice) == (tiles[..i].has(choice.tile) and orientations.has(choice.orientation))
-    }
-
-    for j, orientation in orientations {
-      invariant are_rising(options)
-      invariant every choice: Choice {
-        options.has(choice)
-          == ((tiles[..i].has(choice.tile) and orientations.has(choice.orientation))
-            or (choice.tile == tile and orientations[..j].has(choice.orientation)))
-      }
-
-      options.push(Choice { tile, orientation })
-    }
-  }
-
-  options
-}
-
-fn Clues.orientations(self, face: Face) -> List<Orientation> {
-  claim every orientation: Orientation {
-    result.has(orientation) == @allow_orientation(face, orientation)
-  }
-
-  claim every i in 0..result.size {
-    every j in 0..i { Int(result[j]) < Int(result[i]) }
-  }
-
-  if face is :front and @front_orientation is some(given) { return [given] }
-  if face is :top and @top_orientation is some(given) { return [given] }
-
-  given = [@front_orientation, @top_orientation].filter_map(each => each)
-
-  // A panorama's mirror image has the same seams. A tie goes to what's tried first, so it matters
-  // that the mirrored orientations come last.
-  if @may_mix_mirrors or given.any(known => known.is_mirrored) { return Orientation.all.list() }
-  Orientation.all.filter(each => not each.is_mirrored)
-}
-
-// What the clues allow. There's a list for each face, in the order of `Face.all`.
-data Options { by_face: List<List<Choice>> }
-
-fn Options.of(clues: Clues) -> Options {
-  proved require clues.front != clues.top
-  claim result.are_for(clues) and result.are_in_order()
-
-  Options { by_face: Face.all.map(face => clues.options(face)) }
 }
 
 data Search { mismatches: Mismatches, options: Options }
@@ -411,52 +275,3 @@ fn Search.find_misfit(
 
   none
 }
-
-// The arrangements that have been counted. `seen` is by tile, face and orientation.
-data Tally {
-  count: Int = 0,
-  seen: [[[Bool; 8]; 6]; 6] = [[[false; 8]; 6]; 6],
-  added: ProofOnly<List<Choices>> = proof_only([]),
-}
-
-fn Tally.add(edit self, choices: Choices) {
-  claim @added == old @added + [choices]
-  claim if (old self).is_valid() and not (old self).has(choices) { @is_valid() }
-  claim every other: Choices { @has(other) == ((old self).has(other) or other == choices) }
-
-  @count += 1
-  @added = proof_only(@added + [choices])
-  for face, choice in choices {
-    invariant every tile in 0..6 {
-      every other in 0..6 {
-        every orientation: Orientation {
-          @seen[tile][other][Int(orientation)]
-            == (old @seen[tile][other][Int(orientation)]
-              or (other < face and choices[other] == Choice { tile, orientation }))
-        }
-      }
-    }
-
-    @seen[choice.tile][face][Int(choice.orientation)] = true
-  }
-}
-
-fn Tally.candidates(self) -> List<List<Placement>> {
-  claim result.size == 6 and every tile in 0..6 {
-    every placement: Placement { result[tile].has(placement) == @has_seen(tile, placement) }
-  }
-
-  claim every placements in result { are_distinct(placements) }
-
-  prove every placement: Placement { every_placement.has(placement) }
-  prove every seen in @seen {
-    are_distinct(every_placement.filter(each => seen[Int(each.face)][Int(each.orientation)]))
-  } by {
-    filter_is_distinct(every_placement, each => seen[Int(each.face)][Int(each.orientation)])
-  }
-
-  @seen.map(seen => every_placement.filter(each => seen[Int(each.face)][Int(each.orientation)]))
-}
-
-const every_placement: List<Placement> =
-  Face.all.flat_map(face => Orientation.all.map(orientation => Placement { face, orientation }))

@@ -2,7 +2,9 @@
 
 import random
 import /tests/batches { any_clues }
+import ./choices { Choice }
 import ./image { Image }
+import ./orientation { Orientation }
 
 data PlainSearch {
   mismatches: Mismatches,
@@ -44,7 +46,7 @@ fn PlainSearch.extend(
 }
 
 fn plain_infer(tiles: Tiles, clues: Clues) -> Inference {
-  options = Face.all.map(face => clues.options(face))
+  options = Options.of(clues).by_face
   var search = PlainSearch { mismatches: Mismatches.of(tiles), clues }
   var choices = unchosen
   for _ in 0..2 {

@@ -233,7 +233,7 @@ pub proof fn inference_keeps_mirror_images(squares: Tiles, clues: Clues) {
       :ambiguous(doubt) => doubt.best
     }
 
-    inference.allows_mirror_image(clues, best)
+    allows_mirror_image(clues, best)
     seams.mirror_image_fits_alike(squares, best)
     seams.is_not_negative(squares, best)
     if answer is :ambiguous(doubt) {
@@ -245,7 +245,7 @@ pub proof fn inference_keeps_mirror_images(squares: Tiles, clues: Clues) {
         }
       } by {
         // The mirror image is allowed too, and fits as well.
-        inference.allows_mirror_image(clues, one)
+        allows_mirror_image(clues, one)
         seams.mirror_image_fits_alike(squares, one)
         prove clues.is_rival(squares, best, one.mirror_image())
       }
@@ -264,7 +264,7 @@ pub proof fn a_survey_keeps_mirror_images(survey: Survey, lead: Int) {
   }
 
   if survey.ask(lead) returns findings {
-    inference.allows_mirror_image(survey.clues, findings.best)
+    allows_mirror_image(survey.clues, findings.best)
     inference.supports_mirror_image(survey, findings.best)
     inference.tries_unmirrored_front_first(survey.clues, findings.best)
     prove every one: Arrangement {
@@ -308,7 +308,7 @@ pub proof fn found_takes_a_clear_lead(survey: Survey, lead: Int, winner: Arrange
   }
 
   leaves_out_abstainers(survey, winner)
-  if survey.clues.allow(winner) { inference.allows_another(survey.clues, winner) }
+  if survey.clues.allow(winner) { allows_another(survey.clues, winner) }
   prove every other: Arrangement {
     if survey.clues.allow(other) { survey.backers(other) >= survey.abstainers() }
   }
@@ -358,7 +358,7 @@ pub proof fn no_panorama_decides_alone(survey: Survey) {
   }
 
   if survey.ask() returns findings {
-    inference.allows_another(clues, findings.best)
+    allows_another(clues, findings.best)
     prove every other: Arrangement {
       panoramas.count(each => clues.backs(each, findings.best) and not clues.backs(each, other))
         >= survey.backers(findings.best) - survey.backers(other)
@@ -436,7 +436,7 @@ pub proof fn one_panorama_is_inferred(survey: Survey, squares: Tiles) {
     prove every other: Arrangement {
       survey.backers(other) == Int(survey.clues.is_rival(squares, best, other))
     } by {
-      inference.backs_rivals(survey.clues, squares, best, other)
+      backs_rivals(survey.clues, squares, best, other)
     }
 
     prove survey.clues.is_rival(squares, best, findings.best)

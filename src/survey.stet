@@ -20,21 +20,6 @@ data Ballot {
 // The panoramas that have been added, in order. Only claims can see them.
 pub spec fn Survey.panoramas(self) -> [Tiles] { @ballots.map(ballot => ballot.tiles) }
 
-// Whether a panorama backs an arrangement: the clues allow it, and nothing that they allow fits
-// better by more than the tolerance.
-pub spec fn Clues.backs(self, tiles: Tiles, arrangement: Arrangement) -> Bool {
-  @allow(arrangement) and every other: Arrangement {
-    if @allow(other) { @is_rival(tiles, other, arrangement) }
-  }
-}
-
-// Whether a panorama backs every arrangement that the clues allow, as a black frame does.
-pub spec fn Clues.abstains(self, tiles: Tiles) -> Bool {
-  every arrangement: Arrangement {
-    if @allow(arrangement) { @backs(tiles, arrangement) }
-  }
-}
-
 // A majority is more than half of the panoramas that don't abstain.
 pub type Verdict =
   | found      // A majority backs the best guess, and it's the only contender.

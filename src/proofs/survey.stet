@@ -69,12 +69,6 @@ proof fn counts_abstainers(survey: Survey) {
   prove every ballot in survey.ballots { ballot.abstains == survey.clues.abstains(ballot.tiles) }
 }
 
-// A panorama backs just what inference finds for it, or counts as equally good.
-pub proof fn backs_rivals(clues: Clues, tiles: Tiles, best: Arrangement, other: Arrangement) {
-  require clues.is_best(tiles, best)
-  claim clues.backs(tiles, other) == clues.is_rival(tiles, best, other)
-}
-
 // How many of these panoramas back a whole arrangement's choices.
 spec fn backing(backers: [Backer], whole: Choices) -> Int {
   backers.count(each => each.ballot.backs(whole))
@@ -120,26 +114,6 @@ proof fn bound_support(left: [Backer], choices: Choices, placed: Int) {
     prove every each in left { each.mismatch <= each.ballot.mismatches.among(whole, 6) } by {
       only_grows(each.ballot.mismatches, choices, whole, placed)
     }
-  }
-}
-
-// All that goes by way of option i comes before all that's tried after it.
-proof fn goes_in_order(options: Options, start: Choices, choices: Choices, placed: Int, i: Int) {
-  require 0 <= placed < 6,
-    options.are_valid(),
-    options.are_in_order(),
-    continues(choices, start, placed)
-  require 0 <= i < options.by_face[placed].size, choices[placed] == options.by_face[placed][i]
-  claim every whole: Choices {
-    every later: Choices {
-      if continues(whole, choices, placed + 1)
-          and options.completes(later, start, placed)
-          and not options.is_tried(later, start, placed, i + 1) {
-        rank(whole) < rank(later)
-      }
-    }
-  } by {
-    ranks_by_first_difference(whole, later, placed)
   }
 }
 
