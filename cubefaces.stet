@@ -20,6 +20,7 @@ import ./src/logo
 import ./src/orientation
 import ./src/problem
 import ./src/seams
+import ./src/survey { have_like_contenders, supports_mirror_image, tries_unmirrored_front_first }
 import ./src/tiles
 
 pub type Ambiguity = inference.Ambiguity
@@ -28,7 +29,7 @@ pub type Cell = layout.Cell
 pub type Clues = clues.Clues
 pub type Cube = cube.Cube
 pub type Face = faces.Face
-pub type Findings = inference.Findings
+pub type Findings = survey.Findings
 pub type Format = image.Format
 pub type Grid = layout.Grid
 pub type Image = image.Image
@@ -38,10 +39,10 @@ pub type Logo = logo.Logo
 pub type Orientation = orientation.Orientation
 pub type Placement = arrangement.Placement
 pub type Problem = problem.Problem
-pub type Survey = inference.Survey
+pub type Survey = survey.Survey
 pub type Tile = arrangement.Tile
 pub type Tiles = tiles.Tiles
-pub type Verdict = inference.Verdict
+pub type Verdict = survey.Verdict
 
 // These are only for claims.
 pub type Point = geometry.Point

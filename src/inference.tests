@@ -2,9 +2,10 @@
 
 import random
 import /tests/batches { any_clues }
-import ./choices { Choice }
+import ./choices { Choice, Choices, unchosen }
 import ./image { Image }
 import ./orientation { Orientation }
+import ./search { Solution }
 
 data PlainSearch {
   mismatches: Mismatches,

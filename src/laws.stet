@@ -265,8 +265,8 @@ pub proof fn a_survey_keeps_mirror_images(survey: Survey, lead: Int) {
 
   if survey.ask(lead) returns findings {
     allows_mirror_image(survey.clues, findings.best)
-    inference.supports_mirror_image(survey, findings.best)
-    inference.tries_unmirrored_front_first(survey.clues, findings.best)
+    supports_mirror_image(survey, findings.best)
+    tries_unmirrored_front_first(survey.clues, findings.best)
     prove every one: Arrangement {
       if survey.is_contender(findings.best, lead, one) {
         every tile in 0..6 {
@@ -274,7 +274,7 @@ pub proof fn a_survey_keeps_mirror_images(survey: Survey, lead: Int) {
         }
       }
     } by {
-      inference.supports_mirror_image(survey, one)
+      supports_mirror_image(survey, one)
       prove survey.is_contender(findings.best, lead, one.mirror_image())
     }
   }
@@ -387,7 +387,7 @@ pub proof fn order_is_ignored(a: Survey, b: Survey, lead: Int) {
   if a.ask(lead) returns first and b.ask(lead) returns second {
     // If their best guesses differed, each would have to beat the other.
     prove not (a.prefers(first.best, second.best) and b.prefers(second.best, first.best))
-    inference.have_like_contenders(a, first, b, second, lead)
+    have_like_contenders(a, first, b, second, lead)
   }
 }
 
@@ -411,7 +411,7 @@ pub proof fn abstaining_changes_nothing(a: Survey, b: Survey, squares: Tiles, le
 
   if a.ask(lead) returns first and b.ask(lead) returns second {
     prove b.backers(second.best) == a.backers(first.best) + 1
-    inference.have_like_contenders(a, first, b, second, lead)
+    have_like_contenders(a, first, b, second, lead)
   }
 }
 
