@@ -3,13 +3,14 @@
 part proofs/ballots
 
 import ./arrangement { Arrangement }
-import ./choices { Choices, arranged, choices_of, continues, rank }
+import ./choices { Choices, arranged, choices_of, continues, rank, unchosen }
 import ./clues { Clues, backs_rivals }
-import ./options { Options, allows_alike, goes_in_order, has_a_solution, takes_option }
-import ./search { Search, adds_mismatch, finds_the_best, highest_as_good }
-import ./seams { Mismatches, measures_arrangement, mismatch_of, only_grows, seams }
+import ./options { Options, allows_alike, has_a_solution }
+import ./search { Search, finds_the_best, highest_as_good, is_mismatch, with_face }
+import ./seams { Mismatches, measures_arrangement, mismatch_of, seams }
 import ./tally { Tally }
 import ./tiles { Tiles }
+import ./walk { Goal, walk }
 
 // All that's kept of a panorama. It backs each arrangement whose mismatch is within `limit`. There
 // may be millions of those, so they aren't listed.
@@ -19,7 +20,7 @@ pub data Ballot {
   limit: Int,
   abstains: Bool,
   tiles: ProofOnly<Tiles>,
-} where lowest <= limit
+} where 0 <= lowest <= limit
 
 pub fn Ballot.of(tiles: Tiles, clues: Clues) -> Ballot {
   proved require clues.front != clues.top
@@ -46,139 +47,141 @@ pub fn Ballot.of(tiles: Tiles, clues: Clues) -> Ballot {
   ballot
 }
 
+// How many panoramas back an arrangement, and in how many it has the lowest mismatch.
+pub data Support { backers: Size = 0, lowest_in: Size = 0 }
+
+fn Support.beats(self, other: Support) -> Bool {
+  if @backers != other.backers { @backers > other.backers } else { @lowest_in > other.lowest_in }
+}
+
+pub data Leader { choices: Choices = unchosen, support: Support = Support {} }
+
+// Returns the arrangement with the most support. A tie goes to the one that's tried first.
+pub fn find_leader(options: Options, everyone: List<Backer>) -> Leader {
+  proved require every backer in everyone { backer.is_new() }
+  claim result.is_real(options, everyone) and result.leads(options, everyone)
+
+  var leader = Leader {}
+  walk(options, MostSupport { everyone }, everyone, edit leader)
+  leader
+}
+
+// Counts each arrangement that has at least `fewest` backers. If that's 0 or less, it goes on where
+// no panorama is left.
+pub fn count_backed(options: Options, everyone: List<Backer>, fewest: Int) -> Tally {
+  proved require every backer in everyone { backer.is_new() }
+  claim result.is_valid() and every whole: Choices {
+    result.has(whole) == (options.allow(whole) and backing(everyone, whole) >= fewest)
+  }
+
+  var tally = Tally {}
+  walk(options, EnoughBackers { everyone, fewest }, everyone, edit tally)
+  tally
+}
+
 // A panorama that may still back the arrangement that's being tried. `mismatch` is that of the
 // seams between the faces that have been placed.
 pub data Backer { ballot: read Ballot, mismatch: Int }
 
-// Returns those that are left once `face` has been placed too.
+// The score in these searches is the panoramas that are left. Each drops out where its own search
+// would, so this is no more work than searching them one by one.
 fn still_backing(backers: [Backer], face: Size, choices: Choices) -> List<Backer> {
   proved require face < 6, are_measured(backers, choices, face)
-  claim are_measured(result, choices, face + 1)
-    and every each in result { each.mismatch <= each.ballot.limit }
   claim every whole: Choices {
-    if continues(whole, choices, face + 1) { vote_alike(result, backers, whole) }
+    if continues(whole, choices, face + 1) {
+      are_measured(result, whole, face + 1) and vote_alike(result, backers, whole)
+    }
   }
 
   var left = List<Backer>()
   for backer in backers {
-    proof adds_mismatch(backer.ballot.mismatches, choices, choices, face)
-    mismatch = backer.mismatch + backer.ballot.mismatches.added_by(face, choices)
+    mismatch = with_face(backer.ballot.mismatches, backer.mismatch, face, choices)
     if mismatch <= backer.ballot.limit { left.push(Backer { ballot: backer.ballot, mismatch }) }
   }
 
   left
 }
 
-// `support` is how many panoramas back the choices, and then in how many they have the lowest
-// mismatch.
-pub data Leader { choices: Choices, support: (Size, Size) }
-
-// Goes through the options as `Search.improve` does, but for all the panoramas at once. Each drops
-// out where its own search would, so this is no more work than searching them one by one. Support
-// only falls as faces are placed, so a start that can't beat the leader is dropped. A tie goes to
-// the one that's tried first, which depends only on the clues.
-pub fn find_leader(
-  options: Options,
-  edit choices: Choices,
-  placed: Size,
-  used: Int,
-  backers: [Backer],
-  edit leader: Leader,
-) {
-  require placed < 6
-  proved require options.is_under_way(choices, placed, used), are_measured(backers, choices, placed)
-  proved require options.are_in_order(),
-    every other: Choices {
-      if options.completes(other, choices, placed) { leader.wins_a_tie(other) }
-    }
-
-  decreases 6 - placed
-  spec start = old choices
-  claim continues(choices, start, placed)
-  claim leader == old leader or leader.replaces(old leader, options, start, placed, backers)
-  claim every other: Choices {
-    if options.completes(other, start, placed) { leader.holds_off(backers, other) }
-  }
-
-  for i, option in options.by_face[placed] {
-    // Nothing that's been tried or dropped beats the leader, which is real if it has changed.
-    invariant leader == old leader or leader.replaces(old leader, options, start, placed, backers)
-    invariant continues(choices, start, placed)
-    invariant every other: Choices {
-      if options.is_tried(other, start, placed, i) { leader.holds_off(backers, other) }
-    }
-
-    // It comes before all that's still to be tried.
-    invariant every other: Choices {
-      if options.completes(other, start, placed) and not options.is_tried(other, start, placed, i) {
-        leader.wins_a_tie(other)
+// Support only falls as faces are placed, so this is the most that a start can end up with.
+fn support_of(backers: [Backer]) -> Support {
+  claim every whole: Choices {
+    every placed in 0..=6 {
+      if are_measured(backers, whole, placed) {
+        backing(backers, whole) <= result.backers and lowest_in(backers, whole) <= result.lowest_in
       }
     }
+  }
 
-    choices[placed] = option
-    proof takes_option(options, start, choices, placed, used, i)
-    proof goes_in_order(options, start, choices, placed, i)
-    proof stay_measured(backers, start, choices, placed)
-    bit = 1 << option.tile
-    if used & bit != 0 { continue }
-    left = still_backing(backers, placed, choices)
-    support: (Size, Size) = (left.size, left.count(each => each.mismatch <= each.ballot.lowest))
-    proof bound_support(left, choices, placed + 1)
-    if support <= leader.support { continue }
-    if placed == 5 {
-      leader = Leader { choices, support }
-    } else {
-      find_leader(options, edit choices, placed + 1, used | bit, left, edit leader)
+  claim every whole: Choices {
+    if are_measured(backers, whole, 6) {
+      backing(backers, whole) == result.backers and lowest_in(backers, whole) == result.lowest_in
     }
+  }
+
+  claim result.lowest_in <= result.backers
+
+  Support {
+    backers: backers.size,
+    lowest_in: backers.count(each => each.mismatch <= each.ballot.lowest),
   }
 }
 
-// Goes through the options as `find_leader` does, and counts each arrangement that has at least
-// `fewest` backers. If that's 0 or less, it goes on where no panorama is left.
-pub fn count_backed(
-  options: Options,
-  edit choices: Choices,
-  placed: Size,
-  used: Int,
-  backers: [Backer],
-  fewest: Int,
-  edit tally: Tally,
-) {
-  require placed < 6
-  proved require options.is_under_way(choices, placed, used), are_measured(backers, choices, placed)
-  proved require tally.is_valid(),
-    every other: Choices {
-      if tally.has(other) { not options.completes(other, choices, placed) }
-    }
+data MostSupport { everyone: [Backer] }
 
-  decreases 6 - placed
-  spec start = old choices
-  claim continues(choices, start, placed) and tally.is_valid()
-  claim every other: Choices {
-    tally.has(other)
-      == ((old tally).has(other)
-        or (options.completes(other, start, placed) and backing(backers, other) >= fewest))
+MostSupport is Goal {
+  fn score(self, backers: List<Backer>, face: Size, choices: Choices) -> List<Backer> {
+    still_backing(backers, face, choices)
   }
 
-  for i, option in options.by_face[placed] {
-    invariant every other: Choices {
-      tally.has(other)
-        == ((old tally).has(other)
-          or (options.is_tried(other, start, placed, i) and backing(backers, other) >= fewest))
-    }
+  fn wants(self, backers: List<Backer>, leader: Leader) -> Bool {
+    support_of(backers).beats(leader.support)
+  }
 
-    choices[placed] = option
-    proof takes_option(options, start, choices, placed, used, i)
-    proof stay_measured(backers, start, choices, placed)
-    bit = 1 << option.tile
-    if used & bit != 0 { continue }
-    left = still_backing(backers, placed, choices)
-    proof bound_support(left, choices, placed + 1)
-    if left.size < fewest { continue }
-    if placed == 5 {
-      tally.add(choices)
-    } else {
-      count_backed(options, edit choices, placed + 1, used | bit, left, fewest, edit tally)
+  fn keep(self, choices: Choices, backers: List<Backer>, edit leader: Leader) {
+    leader = Leader { choices, support: support_of(backers) }
+  }
+
+  spec fn is_score(self, backers: List<Backer>, whole: Choices, placed: Int) -> Bool {
+    are_left(backers, @everyone, whole, placed)
+  }
+
+  spec fn is_sound(self, leader: Leader, options: Options) -> Bool {
+    leader.is_real(options, @everyone)
+  }
+
+  spec fn settles(self, leader: Leader, whole: Choices) -> Bool {
+    leader.holds_off(@everyone, whole)
+  }
+
+  spec fn awaits(self, leader: Leader, whole: Choices) -> Bool { leader.wins_a_tie(whole) }
+}
+
+data EnoughBackers { everyone: [Backer], fewest: Int }
+
+EnoughBackers is Goal {
+  fn score(self, backers: List<Backer>, face: Size, choices: Choices) -> List<Backer> {
+    still_backing(backers, face, choices)
+  }
+
+  fn wants(self, backers: List<Backer>, _tally: Tally) -> Bool { backers.size >= @fewest }
+
+  fn keep(self, choices: Choices, _backers: List<Backer>, edit tally: Tally) { tally.add(choices) }
+
+  spec fn is_score(self, backers: List<Backer>, whole: Choices, placed: Int) -> Bool {
+    are_left(backers, @everyone, whole, placed)
+  }
+
+  spec fn is_sound(self, tally: Tally, options: Options) -> Bool {
+    tally.is_valid() and every whole: Choices {
+      if tally.has(whole) {
+        options.allow(whole) and backing(@everyone, whole) >= @fewest
+      }
     }
   }
+
+  spec fn settles(self, tally: Tally, whole: Choices) -> Bool {
+    tally.has(whole) or backing(@everyone, whole) < @fewest
+  }
+
+  spec fn awaits(self, tally: Tally, whole: Choices) -> Bool { not tally.has(whole) }
 }

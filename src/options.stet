@@ -3,21 +3,18 @@
 part proofs/options
 
 import ./arrangement { Arrangement, Tile }
-import ./choices {
-  Choice, Choices, choices_of, choices_put, continues, has_distinct_tiles, number_of, rank,
-  ranks_by_first_difference,
-}
+import ./choices { Choice, Choices, choices_of, choices_put, has_distinct_tiles, number_of }
 import ./clues { Clues }
-import ./distinct { are_distinct }
 import ./faces { Face }
 import ./orientation { Orientation }
 
 // What the clues allow. There's a list for each face, in the order of `Face.all`.
-pub data Options { by_face: List<List<Choice>> }
+pub type Options { pub readonly by_face: List<List<Choice>> }
+  claim @by_face.size == 6 and every options in @by_face { are_rising(options) }
 
 pub fn Options.of(clues: Clues) -> Options {
   proved require clues.front != clues.top
-  claim result.are_for(clues) and result.are_in_order()
+  claim result.are_for(clues)
 
   Options { by_face: Face.all.map(face => options_for(clues, face)) }
 }

@@ -5,10 +5,11 @@ part proofs/search
 import ./arrangement { Arrangement }
 import ./choices { Choices, choices_of, continues, unchosen }
 import ./clues { Clues }
-import ./options { Options, allows_alike, takes_option }
+import ./options { Options, allows_alike }
 import ./seams { Mismatches, max_mismatch, measures_arrangement, mismatch_of, only_grows }
 import ./tally { Tally }
 import ./tiles { Tiles }
+import ./walk { Goal, walk }
 
 pub data Search { mismatches: Mismatches, options: Options }
 
@@ -28,19 +29,18 @@ pub fn highest_as_good(best: Int, tolerance_percent: u16) -> Int {
 // Returns the first solution with the lowest mismatch. A low limit drops nearly every start at
 // once, so it begins with a hopeful one, and doubles that until something fits.
 pub fn Search.best(self, hoped_for: Int) -> Solution {
-  proved require @options.are_valid(), 0 < hoped_for <= max_total
-  proved require any choices: Choices { @options.is_start(choices, 6) }
+  proved require 0 < hoped_for <= max_total, any whole: Choices { @options.allow(whole) }
   claim @is_solution(result)
   claim every other: Choices {
-    if @options.is_start(other, 6) { result.mismatch <= @total(other) }
+    if @options.allow(other) { result.mismatch <= @total(other) }
   }
 
-  var choices = unchosen, limit = hoped_for
+  var limit = hoped_for
   for doublings in 0..63 {
     invariant 1 << doublings <= limit <= 2 * max_total
 
-    var best = Solution { choices, mismatch: limit + 1 }
-    @improve(edit choices, 0, 0, 0, edit best)
+    var best = Solution { choices: unchosen, mismatch: limit + 1 }
+    walk(@options, BestFit { mismatches: @mismatches, limit }, 0, edit best)
     if best.mismatch <= limit { return best }
     limit *= 2
   }
@@ -48,155 +48,128 @@ pub fn Search.best(self, hoped_for: Int) -> Solution {
   never  // A limit of `max_total` lets in every arrangement.
 }
 
-// Tries each option for the next face, and keeps any solution that beats `best`. The first `placed`
-// choices are made, `used` has a bit for each of their tiles, and `mismatch` is that of the seams
-// between them. It only grows, so a start that's already too poor is dropped.
-fn Search.improve(
-  self,
-  edit choices: Choices,
-  placed: Size,
-  used: Int,
-  mismatch: Int,
-  edit best: Solution,
-) {
-  require placed < 6
-  proved require @is_under_way(choices, placed, used, mismatch)
-  decreases 6 - placed
-  spec start = old choices
-  claim continues(choices, start, placed)
-  claim best == old best or (@is_solution(best) and best.mismatch < old best.mismatch)
-  claim every other: Choices {
-    if @options.completes(other, start, placed) { best.mismatch <= @total(other) }
-  }
-
-  for i, option in @options.by_face[placed] {
-    // Nothing that's been tried or dropped beats the best, which is real if it has changed.
-    invariant best == old best or (@is_solution(best) and best.mismatch < old best.mismatch)
-    invariant every other: Choices {
-      if @options.is_tried(other, start, placed, i) { best.mismatch <= @total(other) }
-    }
-
-    choices[placed] = option
-    proof takes_option(@options, start, choices, placed, used, i)
-    proof adds_mismatch(@mismatches, start, choices, placed)
-    bit = 1 << option.tile
-    if used & bit != 0 { continue }
-    total = mismatch + @mismatches.added_by(placed, choices)
-    if total >= best.mismatch { continue }
-    if placed == 5 {
-      best = Solution { choices, mismatch: total }
-    } else {
-      @improve(edit choices, placed + 1, used | bit, total, edit best)
-    }
-  }
-}
-
 // Counts each arrangement whose mismatch is within the limit.
 pub fn Search.tally(self, limit: Int) -> Tally {
-  proved require @options.are_valid()
   claim @is_tallied(result, limit)
 
-  var choices = unchosen, tally = Tally {}
-  @count(edit choices, 0, 0, 0, limit, edit tally)
+  var tally = Tally {}
+  walk(@options, EveryFit { mismatches: @mismatches, limit }, 0, edit tally)
   tally
-}
-
-// Goes through the options as `improve` does, but with a limit that stays the same.
-fn Search.count(
-  self,
-  edit choices: Choices,
-  placed: Size,
-  used: Int,
-  mismatch: Int,
-  limit: Int,
-  edit tally: Tally,
-) {
-  require placed < 6
-  proved require @is_under_way(choices, placed, used, mismatch), tally.is_valid()
-  proved require every other: Choices {
-    if tally.has(other) { not @options.completes(other, choices, placed) }
-  }
-
-  decreases 6 - placed
-  spec start = old choices
-  claim continues(choices, start, placed) and tally.is_valid()
-  claim every other: Choices {
-    tally.has(other)
-      == ((old tally).has(other)
-        or (@options.completes(other, start, placed) and @total(other) <= limit))
-  }
-
-  for i, option in @options.by_face[placed] {
-    invariant every other: Choices {
-      tally.has(other)
-        == ((old tally).has(other)
-          or (@options.is_tried(other, start, placed, i) and @total(other) <= limit))
-    }
-
-    choices[placed] = option
-    proof takes_option(@options, start, choices, placed, used, i)
-    proof adds_mismatch(@mismatches, start, choices, placed)
-    bit = 1 << option.tile
-    if used & bit != 0 { continue }
-    total = mismatch + @mismatches.added_by(placed, choices)
-    if total > limit { continue }
-    if placed == 5 {
-      tally.add(choices)
-    } else {
-      @count(edit choices, placed + 1, used | bit, total, limit, edit tally)
-    }
-  }
 }
 
 // Whether every arrangement's mismatch is within the limit.
 pub fn Search.all_fit(self, limit: Int) -> Bool {
-  proved require @options.are_valid()
   claim result == every other: Choices {
-    if @options.is_start(other, 6) { @total(other) <= limit }
+    if @options.allow(other) { @total(other) <= limit }
   }
 
   // This spares a blank picture from trying them all. A landscape has a misfit almost at once.
   if @mismatches.ceiling() <= limit { return true }
-  var choices = unchosen
-  @find_misfit(edit choices, 0, 0, 0, limit) is none
+  var misfit: Choices? = none
+  walk(@options, FirstMisfit { mismatches: @mismatches, limit }, 0, edit misfit)
+  misfit is none
 }
 
-// Goes through the options as `count` does, up to the first arrangement that's over the limit.
-fn Search.find_misfit(
-  self,
-  edit choices: Choices,
-  placed: Size,
-  used: Int,
-  mismatch: Int,
-  limit: Int,
-) -> Choices? {
-  require placed < 6
-  proved require @is_under_way(choices, placed, used, mismatch)
-  decreases 6 - placed
-  spec start = old choices
-  claim continues(choices, start, placed)
-  claim if result is some(misfit) { @options.is_start(misfit, 6) and @total(misfit) > limit }
-  claim result is not none or every other: Choices {
-    if @options.completes(other, start, placed) { @total(other) <= limit }
+// The score in these searches is the mismatch of the seams between the faces that have been placed.
+// It only grows, so a start that's already too poor can be dropped.
+pub fn with_face(mismatches: Mismatches, earlier: Int, face: Size, choices: Choices) -> Int {
+  proved require face < 6, is_mismatch(earlier, mismatches, choices, face)
+  claim every whole: Choices {
+    if continues(whole, choices, face + 1) { is_mismatch(result, mismatches, whole, face + 1) }
   }
 
-  for i, option in @options.by_face[placed] {
-    invariant every other: Choices {
-      if @options.is_tried(other, start, placed, i) { @total(other) <= limit }
-    }
+  proof adds_mismatch(mismatches, choices, face)
+  earlier + mismatches.added_by(face, choices)
+}
 
-    choices[placed] = option
-    proof takes_option(@options, start, choices, placed, used, i)
-    proof adds_mismatch(@mismatches, start, choices, placed)
-    bit = 1 << option.tile
-    if used & bit != 0 { continue }
-    total = mismatch + @mismatches.added_by(placed, choices)
-    if placed == 5 {
-      if total > limit { return choices }
-    } else if @find_misfit(edit choices, placed + 1, used | bit, total, limit) is some(misfit) {
-      return misfit
+// Finds the first arrangement with the lowest mismatch, if that's within the limit.
+data BestFit { mismatches: read Mismatches, limit: Int }
+
+BestFit is Goal {
+  fn score(self, earlier: Int, face: Size, choices: Choices) -> Int {
+    with_face(@mismatches, earlier, face, choices)
+  }
+
+  fn wants(self, mismatch: Int, best: Solution) -> Bool { mismatch < best.mismatch }
+
+  fn keep(self, choices: Choices, mismatch: Int, edit best: Solution) {
+    best = Solution { choices, mismatch }
+  }
+
+  spec fn is_score(self, mismatch: Int, whole: Choices, placed: Int) -> Bool {
+    is_mismatch(mismatch, @mismatches, whole, placed)
+  }
+
+  spec fn is_sound(self, best: Solution, options: Options) -> Bool {
+    best.mismatch > @limit
+      or (options.allow(best.choices) and best.mismatch == @mismatches.among(best.choices, 6))
+  }
+
+  spec fn settles(self, best: Solution, whole: Choices) -> Bool {
+    best.mismatch <= @mismatches.among(whole, 6)
+  }
+
+  spec fn awaits(self, _best: Solution, _whole: Choices) -> Bool { true }
+}
+
+// Counts the arrangements that are within the limit.
+data EveryFit { mismatches: read Mismatches, limit: Int }
+
+EveryFit is Goal {
+  fn score(self, earlier: Int, face: Size, choices: Choices) -> Int {
+    with_face(@mismatches, earlier, face, choices)
+  }
+
+  fn wants(self, mismatch: Int, _tally: Tally) -> Bool { mismatch <= @limit }
+
+  fn keep(self, choices: Choices, _mismatch: Int, edit tally: Tally) { tally.add(choices) }
+
+  spec fn is_score(self, mismatch: Int, whole: Choices, placed: Int) -> Bool {
+    is_mismatch(mismatch, @mismatches, whole, placed)
+  }
+
+  spec fn is_sound(self, tally: Tally, options: Options) -> Bool {
+    tally.is_valid() and every whole: Choices {
+      if tally.has(whole) {
+        options.allow(whole) and @mismatches.among(whole, 6) <= @limit
+      }
     }
   }
 
-  none
+  spec fn settles(self, tally: Tally, whole: Choices) -> Bool {
+    tally.has(whole) or @mismatches.among(whole, 6) > @limit
+  }
+
+  spec fn awaits(self, tally: Tally, whole: Choices) -> Bool { not tally.has(whole) }
+}
+
+// Stops at the first arrangement that's over the limit.
+data FirstMisfit { mismatches: read Mismatches, limit: Int }
+
+FirstMisfit is Goal {
+  fn score(self, earlier: Int, face: Size, choices: Choices) -> Int {
+    with_face(@mismatches, earlier, face, choices)
+  }
+
+  fn wants(self, _mismatch: Int, misfit: Choices?) -> Bool { misfit is none }
+
+  fn keep(self, choices: Choices, mismatch: Int, edit misfit: Choices?) {
+    if mismatch > @limit { misfit = choices }
+  }
+
+  spec fn is_score(self, mismatch: Int, whole: Choices, placed: Int) -> Bool {
+    is_mismatch(mismatch, @mismatches, whole, placed)
+  }
+
+  spec fn is_sound(self, misfit: Choices?, options: Options) -> Bool {
+    if misfit is some(whole) {
+      options.allow(whole) and @mismatches.among(whole, 6) > @limit
+    }
+  }
+
+  spec fn settles(self, misfit: Choices?, whole: Choices) -> Bool {
+    misfit is not none or @mismatches.among(whole, 6) <= @limit
+  }
+
+  spec fn awaits(self, _misfit: Choices?, _whole: Choices) -> Bool { true }
 }

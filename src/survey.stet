@@ -3,9 +3,9 @@
 part proofs/survey
 
 import ./arrangement { Arrangement, Placement }
-import ./ballots { Backer, Ballot, Leader, backing, count_backed, favoring, find_leader }
+import ./ballots { Backer, Ballot, Leader, backing, count_backed, lowest_in, find_leader }
 import ./choices {
-  Choices, arranged, choices_of, choices_put, puts, rank, ranks_by_first_difference, unchosen,
+  Choices, arranged, choices_of, choices_put, puts, rank, ranks_by_first_difference,
 }
 import ./clues { Clues, allows_mirror_image }
 import ./distinct { are_distinct }
@@ -152,13 +152,11 @@ pub fn Survey.ask(self, lead: Int = 2) -> Findings fails Problem {
 
   options = Options.of(@clues)
   everyone = @ballots.map(ballot => Backer { ballot, mismatch: 0 })
-  var choices = unchosen
-  var leader = Leader { choices, support: (0, 0) }, contenders = Tally {}
-  find_leader(options, edit choices, 0, 0, everyone, edit leader)
+  leader = find_leader(options, everyone)
   proof has_a_leader(self, options, everyone, leader)
-  (best, most) = (arranged(leader.choices), leader.support.0)
+  (best, most) = (arranged(leader.choices), leader.support.backers)
   proof guesses_best(self, options, everyone, leader, best)
-  count_backed(options, edit choices, 0, 0, everyone, most - lead + 1, edit contenders)
+  contenders = count_backed(options, everyone, most - lead + 1)
   proof counts_contenders(self, options, everyone, best, lead, contenders)
   proof sees_contenders(self, options, everyone, best, lead, contenders)
   abstainers = @ballots.count(ballot => ballot.abstains)

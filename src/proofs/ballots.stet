@@ -32,7 +32,7 @@ proof fn votes_truly(ballot: Ballot, options: Options, clues: Clues, best: Arran
     < 100 * (ballot.limit + 1)
   require options.are_for(clues),
     ballot.abstains == every other: Choices {
-      if options.is_start(other, 6) { ballot.backs(other) }
+      if options.allow(other) { ballot.backs(other) }
     }
 
   claim ballot.is_for(clues)
@@ -54,9 +54,7 @@ proof fn votes_truly(ballot: Ballot, options: Options, clues: Clues, best: Arran
     }
   } else {
     prove every choices: Choices {
-      if options.is_start(choices, 6) and not ballot.backs(choices) {
-        not clues.abstains(ballot.tiles)
-      }
+      if options.allow(choices) and not ballot.backs(choices) { not clues.abstains(ballot.tiles) }
     } by {
       allows_alike(options, clues, arranged(choices))
     }
@@ -69,77 +67,57 @@ pub spec fn backing(backers: [Backer], whole: Choices) -> Int {
 }
 
 // In how many of them those choices have the lowest mismatch.
-pub spec fn favoring(backers: [Backer], whole: Choices) -> Int {
+pub spec fn lowest_in(backers: [Backer], whole: Choices) -> Int {
   backers.count(each => each.ballot.is_lowest(whole))
 }
 
 spec fn vote_alike(a: [Backer], b: [Backer], whole: Choices) -> Bool {
-  backing(a, whole) == backing(b, whole) and favoring(a, whole) == favoring(b, whole)
+  backing(a, whole) == backing(b, whole) and lowest_in(a, whole) == lowest_in(b, whole)
 }
 
-pub spec fn are_measured(backers: [Backer], choices: Choices, placed: Int) -> Bool {
+pub spec fn Backer.is_new(self) -> Bool { @mismatch == 0 }
+
+// Whether each has the mismatch of an arrangement's first faces, and that's within its limit.
+spec fn are_measured(backers: [Backer], whole: Choices, placed: Int) -> Bool {
   every each in backers {
-    each.mismatch == each.ballot.mismatches.among(choices, placed)
+    is_mismatch(each.mismatch, each.ballot.mismatches, whole, placed)
+      and each.mismatch <= each.ballot.limit
   }
 }
 
-proof fn stay_measured(backers: [Backer], start: Choices, choices: Choices, placed: Int) {
-  require 0 <= placed <= 6, are_measured(backers, start, placed), continues(choices, start, placed)
-  claim every each in backers {
-    each.mismatch == each.ballot.mismatches.among(choices, placed)
-  }
-}
-
-// Those that are left are the most that a start can end up with, and all that a whole has.
-proof fn bound_support(left: [Backer], choices: Choices, placed: Int) {
-  require 0 <= placed <= 6, are_measured(left, choices, placed)
-  require every each in left { each.mismatch <= each.ballot.limit }
-
-  hopeful = left.count(each => each.mismatch <= each.ballot.lowest)
-  claim if placed == 6 {
-    backing(left, choices) == left.size and favoring(left, choices) == hopeful
-  }
-
-  claim every whole: Choices {
-    if continues(whole, choices, placed) {
-      backing(left, whole) <= left.size and favoring(left, whole) <= hopeful
-    }
-  } by {
-    prove every each in left { each.mismatch <= each.ballot.mismatches.among(whole, 6) } by {
-      only_grows(each.ballot.mismatches, choices, whole, placed)
-    }
-  }
+// Whether those that have dropped out by then make no difference to an arrangement's support.
+spec fn are_left(backers: [Backer], everyone: [Backer], whole: Choices, placed: Int) -> Bool {
+  are_measured(backers, whole, placed) and vote_alike(backers, everyone, whole)
 }
 
 // Until something with a backer is found, there's no real leader, and so no tie to settle.
 pub spec fn Leader.wins_a_tie(self, other: Choices) -> Bool {
-  @support.0 == 0 or other == @choices or rank(@choices) < rank(other)
+  @support.backers == 0 or other == @choices or rank(@choices) < rank(other)
 }
 
 // Whether some other choices fail to beat the leader.
 pub spec fn Leader.holds_off(self, backers: [Backer], other: Choices) -> Bool {
-  if backing(backers, other) != @support.0 { return backing(backers, other) < @support.0 }
-  if favoring(backers, other) != @support.1 { return favoring(backers, other) < @support.1 }
+  if backing(backers, other) != @support.backers {
+    return backing(backers, other) < @support.backers
+  }
+
+  if lowest_in(backers, other) != @support.lowest_in {
+    return lowest_in(backers, other) < @support.lowest_in
+  }
+
   @wins_a_tie(other)
 }
 
-// Whether the leader completes a start, and really has more support than an earlier one.
-pub spec fn Leader.replaces(
-  self,
-  earlier: Leader,
-  options: Options,
-  start: Choices,
-  placed: Int,
-  backers: [Backer],
-) -> Bool {
-  options.completes(@choices, start, placed)
-    and @support.0 == backing(backers, @choices)
-    and @support.1 == favoring(backers, @choices)
-    and @support > earlier.support
+// Whether the leader has the support that it's said to, unless nothing has been found yet.
+pub spec fn Leader.is_real(self, options: Options, everyone: [Backer]) -> Bool {
+  @support == Support {}
+    or (options.allow(@choices)
+      and @support.backers == backing(everyone, @choices)
+      and @support.lowest_in == lowest_in(everyone, @choices))
 }
 
 pub spec fn Leader.leads(self, options: Options, everyone: [Backer]) -> Bool {
   every other: Choices {
-    if options.is_start(other, 6) { @holds_off(everyone, other) }
+    if options.allow(other) { @holds_off(everyone, other) }
   }
 }

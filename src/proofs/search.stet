@@ -9,38 +9,34 @@ pub spec fn Search.is_for(self, tiles: Tiles, clues: Clues) -> Bool {
 pub spec fn Search.total(self, choices: Choices) -> Int { @mismatches.among(choices, 6) }
 
 pub spec fn Search.is_solution(self, solution: Solution) -> Bool {
-  @options.is_start(solution.choices, 6) and solution.mismatch == @total(solution.choices)
-}
-
-pub spec fn Search.is_under_way(
-  self,
-  choices: Choices,
-  placed: Int,
-  used: Int,
-  mismatch: Int,
-) -> Bool {
-  @options.is_under_way(choices, placed, used) and mismatch == @mismatches.among(choices, placed)
+  @options.allow(solution.choices) and solution.mismatch == @total(solution.choices)
 }
 
 pub spec fn Search.is_tallied(self, tally: Tally, limit: Int) -> Bool {
   tally.is_valid() and every other: Choices {
-    tally.has(other) == (@options.is_start(other, 6) and @total(other) <= limit)
+    tally.has(other) == (@options.allow(other) and @total(other) <= limit)
   }
 }
 
-// What placing the next face does to the mismatch.
-pub proof fn adds_mismatch(mismatches: Mismatches, start: Choices, choices: Choices, placed: Int) {
-  require 0 <= placed < 6, continues(choices, start, placed)
+// Whether this is the mismatch among an arrangement's first faces, which the rest can only add to.
+pub spec fn is_mismatch(
+  mismatch: Int,
+  mismatches: Mismatches,
+  whole: Choices,
+  placed: Int,
+) -> Bool {
+  mismatch == mismatches.among(whole, placed) and mismatch <= mismatches.among(whole, 6)
+}
 
-  total = mismatches.among(choices, placed + 1)
-  claim mismatches.among(choices, placed) == mismatches.among(start, placed)
-  claim every other: Choices {
-    if continues(other, choices, placed + 1) { total <= mismatches.among(other, 6) }
+proof fn adds_mismatch(mismatches: Mismatches, choices: Choices, face: Int) {
+  require 0 <= face < 6
+
+  mismatch = mismatches.among(choices, face + 1)
+  claim every whole: Choices {
+    if continues(whole, choices, face + 1) { is_mismatch(mismatch, mismatches, whole, face + 1) }
   } by {
-    only_grows(mismatches, choices, other, placed + 1)
+    only_grows(mismatches, choices, whole, face + 1)
   }
-
-  only_grows(mismatches, start, choices, placed)
 }
 
 // The search and the claims agree on what's allowed, and on how well it fits.
@@ -48,7 +44,7 @@ pub proof fn agrees(search: Search, tiles: Tiles, clues: Clues, arrangement: Arr
   require search.is_for(tiles, clues)
 
   choices = choices_of(arrangement)
-  claim search.options.is_start(choices, 6) == clues.allow(arrangement)
+  claim search.options.allow(choices) == clues.allow(arrangement)
   claim search.total(choices) == mismatch_of(tiles, arrangement)
 
   measures_arrangement(search.mismatches, tiles, arrangement)
@@ -66,7 +62,7 @@ pub proof fn finds_the_best(
     search.is_solution(solution),
     choices_of(best) == solution.choices
   require every other: Choices {
-    if search.options.is_start(other, 6) { solution.mismatch <= search.total(other) }
+    if search.options.allow(other) { solution.mismatch <= search.total(other) }
   }
 
   claim clues.is_best(tiles, best) and solution.mismatch == mismatch_of(tiles, best)

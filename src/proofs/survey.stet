@@ -20,10 +20,10 @@ proof fn votes_agree(survey: Survey, options: Options, everyone: [Backer], other
   require survey.starts(options, everyone)
 
   choices = choices_of(other)
-  claim options.is_start(choices, 6) == survey.clues.allow(other)
+  claim options.allow(choices) == survey.clues.allow(other)
   claim if survey.clues.allow(other) {
     backing(everyone, choices) == survey.backers(other)
-      and favoring(everyone, choices) == survey.lowest_in(other)
+      and lowest_in(everyone, choices) == survey.lowest_in(other)
   }
 
   allows_alike(options, survey.clues, other)
@@ -35,12 +35,12 @@ proof fn votes_agree(survey: Survey, options: Options, everyone: [Backer], other
 // The first panorama backs something, so the search can't end with no leader.
 proof fn has_a_leader(survey: Survey, options: Options, everyone: [Backer], leader: Leader) {
   require survey.starts(options, everyone), everyone.size > 0, leader.leads(options, everyone)
-  claim leader.support.0 > 0
+  claim leader.support.backers > 0
 
   first = survey.ballots[0]
   unfold first.is_for(survey.clues)
   prove every other: Arrangement {
-    if survey.clues.allow(other) and first.backs(choices_of(other)) { leader.support.0 > 0 }
+    if survey.clues.allow(other) and first.backs(choices_of(other)) { leader.support.backers > 0 }
   } by {
     allows_alike(options, survey.clues, other)
     prove everyone[0].ballot.backs(choices_of(other))
@@ -56,11 +56,11 @@ proof fn guesses_best(
 ) {
   require survey.starts(options, everyone), leader.leads(options, everyone)
   require choices_of(best) == leader.choices,
-    options.is_start(leader.choices, 6),
-    leader.support.0 > 0
-  require leader.support.0 == backing(everyone, leader.choices),
-    leader.support.1 == favoring(everyone, leader.choices)
-  claim survey.is_best_guess(best) and leader.support.0 == survey.backers(best)
+    options.allow(leader.choices),
+    leader.support.backers > 0
+  require leader.support.backers == backing(everyone, leader.choices),
+    leader.support.lowest_in == lowest_in(everyone, leader.choices)
+  claim survey.is_best_guess(best) and leader.support.backers == survey.backers(best)
 
   votes_agree(survey, options, everyone, best)
   prove every other: Arrangement {
@@ -87,7 +87,7 @@ spec fn has_contenders(
     and tally.is_valid()
     and every other: Choices {
       tally.has(other)
-        == (options.is_start(other, 6) and survey.backers(best) - backing(everyone, other) < lead)
+        == (options.allow(other) and survey.backers(best) - backing(everyone, other) < lead)
     }
 }
 
