@@ -5,9 +5,9 @@ part proofs/ballots
 import ./arrangement { Arrangement }
 import ./choices { Choices, arranged, choices_of, continues, rank, unchosen }
 import ./clues { Clues, backs_rivals }
-import ./options { Options, allows_alike, has_a_solution }
-import ./search { Search, finds_the_best, highest_as_good, is_mismatch, with_face }
-import ./seams { Mismatches, measures_arrangement, mismatch_of, seams }
+import ./options { Options }
+import ./search { Search, agrees, is_mismatch, with_face }
+import ./seams { Mismatches }
 import ./tally { Tally }
 import ./tiles { Tiles }
 import ./walk { Goal, walk }
@@ -26,24 +26,14 @@ pub fn Ballot.of(tiles: Tiles, clues: Clues) -> Ballot {
   proved require clues.front != clues.top
   claim result.is_for(clues) and identical(result.tiles, tiles)
 
-  search = Search { mismatches: Mismatches.of(tiles), options: Options.of(clues) }
-  proof has_a_solution(search.options, clues)
-  solution = search.best(seams.size * tiles.side)
-  spec best = arranged(solution.choices)
-  proof finds_the_best(search, tiles, clues, solution, best)
-  limit = highest_as_good(solution.mismatch, clues.tolerance_percent)
-  abstains = search.all_fit(limit)
-  spec options = search.options
-  ballot = Ballot {
-    mismatches: search.mismatches,
-    lowest: solution.mismatch,
-    limit,
-    abstains,
-    tiles: proof_only(tiles),
-  }
+  search = Search.of(tiles, clues)
+  spec whole_search = search
+  abstains = search.all_fit()
+  Search { mismatches, lowest, limit, .. } = take search
+  ballot = Ballot { mismatches, lowest, limit, abstains, tiles: proof_only(tiles) }
 
   // This is why the pixels are no longer needed.
-  proof votes_truly(ballot, options, clues, best)
+  proof votes_truly(ballot, whole_search, clues)
   ballot
 }
 

@@ -3,14 +3,12 @@
 part proofs/inference
 
 import ./arrangement { Arrangement, Placement }
-import ./choices { arranged, choices_of, choices_put, puts }
+import ./choices { Choices }
 import ./clues { Clues }
 import ./distinct { are_distinct }
-import ./options { Options, has_a_solution }
 import ./problem { Problem }
-import ./search { Search, agrees, finds_the_best, highest_as_good }
-import ./seams { Mismatches, mismatch_of, seams }
-import ./tally { Tally, tiles_in_doubt }
+import ./search { Search, agrees }
+import ./tally { Tally, describes_what_it_counts, tiles_in_doubt }
 import ./tiles { Tiles }
 
 pub type Inference = found(Arrangement) | ambiguous(Ambiguity)
@@ -59,23 +57,9 @@ pub fn infer(tiles: Tiles, clues: Clues) -> Inference fails Problem {
   claim if succeeds { result.is_right(tiles, clues) }
 
   if clues.front == clues.top { fail Problem.front_is_top }
-  search = Search { mismatches: Mismatches.of(tiles), options: Options.of(clues) }
-
-  // Rivals can only be counted once the best is known, so the first passes just find that.
-  prove search.is_for(tiles, clues)
-  proof has_a_solution(search.options, clues)
-  solution = search.best(seams.size * tiles.side)
-  limit = highest_as_good(solution.mismatch, clues.tolerance_percent)
-  tally = search.tally(limit)
-  best = arranged(solution.choices)
-  proof finds_the_best(search, tiles, clues, solution, best)
-  if tally.count == 1 {
-    proof has_no_rival(search, tiles, clues, best, limit, tally)
-    return :found(best)
-  }
-
-  candidates = tally.candidates()
-  proof has_a_rival(search, tiles, clues, best, limit, tally)
-  proof sees_rivals(search, tiles, clues, best, limit, tally)
-  :ambiguous(Ambiguity { count: tally.count, best, candidates })
+  search = Search.of(tiles, clues)
+  rivals = search.rivals()
+  proof counts_rivals(search, tiles, clues, rivals)
+  if rivals.count == 1 { return :found(search.best) }
+  :ambiguous(Ambiguity { count: rivals.count, best: search.best, candidates: rivals.candidates() })
 }

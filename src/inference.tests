@@ -2,10 +2,12 @@
 
 import random
 import /tests/batches { any_clues }
-import ./choices { Choice, Choices, unchosen }
+import ./choices { Choice, arranged, unchosen }
 import ./image { Image }
+import ./options { Options }
 import ./orientation { Orientation }
 import ./search { Solution }
+import ./seams { Mismatches, seams }
 
 data PlainSearch {
   mismatches: Mismatches,

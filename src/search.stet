@@ -3,36 +3,74 @@
 part proofs/search
 
 import ./arrangement { Arrangement }
-import ./choices { Choices, choices_of, continues, unchosen }
+import ./choices { Choices, arranged, choices_of, continues, unchosen }
 import ./clues { Clues }
-import ./options { Options, allows_alike }
-import ./seams { Mismatches, max_mismatch, measures_arrangement, mismatch_of, only_grows }
+import ./options { Options, allows_alike, has_a_solution }
+import ./seams { Mismatches, max_mismatch, measures_arrangement, mismatch_of, only_grows, seams }
 import ./tally { Tally }
 import ./tiles { Tiles }
 import ./walk { Goal, walk }
 
-pub data Search { mismatches: Mismatches, options: Options }
+// A panorama whose best arrangement is known. That one's mismatch is `lowest`, and any other is as
+// good if its own is within `limit`.
+pub data Search {
+  mismatches: Mismatches,
+  options: Options,
+  best: Arrangement,
+  lowest: Int,
+  limit: Int,
+} where 0 <= lowest <= limit
+
+pub fn Search.of(tiles: Tiles, clues: Clues) -> Search {
+  proved require clues.front != clues.top
+  claim result.is_for(tiles, clues)
+
+  mismatches = Mismatches.of(tiles)
+  options = Options.of(clues)
+  proof has_a_solution(options, clues)
+  solution = best_solution(mismatches, options, seams.size * tiles.side)
+  best = arranged(solution.choices)
+  proof finds_the_best(mismatches, options, tiles, clues, best)
+  limit = highest_as_good(solution.mismatch, clues.tolerance_percent)
+  Search { mismatches, options, best, lowest: solution.mismatch, limit }
+}
+
+// Counts the arrangements that are as good as the best, which is one of them.
+pub fn Search.rivals(self) -> Tally {
+  claim result.is_valid() and every whole: Choices {
+    result.has(whole) == (@options.allow(whole) and @fits(whole))
+  }
+
+  var tally = Tally {}
+  walk(@options, EveryFit { mismatches: @mismatches, limit: @limit }, 0, edit tally)
+  tally
+}
+
+// Whether every arrangement is as good as the best.
+pub fn Search.all_fit(self) -> Bool {
+  claim result == every whole: Choices {
+    if @options.allow(whole) { @fits(whole) }
+  }
+
+  // This spares a blank picture from trying them all. A landscape has a misfit almost at once.
+  if @mismatches.ceiling() <= @limit { return true }
+  var misfit: Choices? = none
+  walk(@options, FirstMisfit { mismatches: @mismatches, limit: @limit }, 0, edit misfit)
+  misfit is none
+}
 
 pub data Solution { choices: Choices, mismatch: Int }
 
 // No arrangement has a higher mismatch.
 const max_total = 12 * max_mismatch
 
-// Returns the highest mismatch that's as good as the best.
-pub fn highest_as_good(best: Int, tolerance_percent: u16) -> Int {
-  proved require 0 <= best <= max_total
-  claim 100 * result <= (100 + tolerance_percent) * best < 100 * (result + 1)
-
-  Int(i128(best) * (100 + Int(tolerance_percent)) / 100)
-}
-
 // Returns the first solution with the lowest mismatch. A low limit drops nearly every start at
 // once, so it begins with a hopeful one, and doubles that until something fits.
-pub fn Search.best(self, hoped_for: Int) -> Solution {
-  proved require 0 < hoped_for <= max_total, any whole: Choices { @options.allow(whole) }
-  claim @is_solution(result)
+fn best_solution(mismatches: Mismatches, options: Options, hoped_for: Int) -> Solution {
+  proved require 0 < hoped_for <= max_total, any whole: Choices { options.allow(whole) }
+  claim options.allow(result.choices) and result.mismatch == mismatches.among(result.choices, 6)
   claim every other: Choices {
-    if @options.allow(other) { result.mismatch <= @total(other) }
+    if options.allow(other) { result.mismatch <= mismatches.among(other, 6) }
   }
 
   var limit = hoped_for
@@ -40,7 +78,7 @@ pub fn Search.best(self, hoped_for: Int) -> Solution {
     invariant 1 << doublings <= limit <= 2 * max_total
 
     var best = Solution { choices: unchosen, mismatch: limit + 1 }
-    walk(@options, BestFit { mismatches: @mismatches, limit }, 0, edit best)
+    walk(options, BestFit { mismatches, limit }, 0, edit best)
     if best.mismatch <= limit { return best }
     limit *= 2
   }
@@ -48,26 +86,12 @@ pub fn Search.best(self, hoped_for: Int) -> Solution {
   never  // A limit of `max_total` lets in every arrangement.
 }
 
-// Counts each arrangement whose mismatch is within the limit.
-pub fn Search.tally(self, limit: Int) -> Tally {
-  claim @is_tallied(result, limit)
+// Returns the highest mismatch that's as good as the best.
+fn highest_as_good(best: Int, tolerance_percent: u16) -> Int {
+  proved require 0 <= best <= max_total
+  claim 100 * result <= (100 + tolerance_percent) * best < 100 * (result + 1)
 
-  var tally = Tally {}
-  walk(@options, EveryFit { mismatches: @mismatches, limit }, 0, edit tally)
-  tally
-}
-
-// Whether every arrangement's mismatch is within the limit.
-pub fn Search.all_fit(self, limit: Int) -> Bool {
-  claim result == every other: Choices {
-    if @options.allow(other) { @total(other) <= limit }
-  }
-
-  // This spares a blank picture from trying them all. A landscape has a misfit almost at once.
-  if @mismatches.ceiling() <= limit { return true }
-  var misfit: Choices? = none
-  walk(@options, FirstMisfit { mismatches: @mismatches, limit }, 0, edit misfit)
-  misfit is none
+  Int(i128(best) * (100 + Int(tolerance_percent)) / 100)
 }
 
 // The score in these searches is the mismatch of the seams between the faces that have been placed.

@@ -4,15 +4,13 @@ part proofs/survey
 
 import ./arrangement { Arrangement, Placement }
 import ./ballots { Backer, Ballot, Leader, backing, count_backed, lowest_in, find_leader }
-import ./choices {
-  Choices, arranged, choices_of, choices_put, puts, rank, ranks_by_first_difference,
-}
+import ./choices { Choices, arranged, choices_of, choices_put, rank, ranks_by_first_difference }
 import ./clues { Clues, allows_mirror_image }
 import ./distinct { are_distinct }
 import ./options { Options, allows_alike }
 import ./problem { Problem }
 import ./seams { mirror_image_fits_alike }
-import ./tally { Tally, tiles_in_doubt }
+import ./tally { Tally, describes_what_it_counts, tiles_in_doubt }
 import ./tiles { Tiles }
 
 // Panoramas that were all stored the same way. It doesn't borrow or copy their pictures.
@@ -158,7 +156,6 @@ pub fn Survey.ask(self, lead: Int = 2) -> Findings fails Problem {
   proof guesses_best(self, options, everyone, leader, best)
   contenders = count_backed(options, everyone, most - lead + 1)
   proof counts_contenders(self, options, everyone, best, lead, contenders)
-  proof sees_contenders(self, options, everyone, best, lead, contenders)
   abstainers = @ballots.count(ballot => ballot.abstains)
   proof counts_abstainers(self)
   Findings {

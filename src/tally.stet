@@ -2,8 +2,8 @@
 
 part proofs/tally
 
-import ./arrangement { Placement }
-import ./choices { Choice, Choices, puts }
+import ./arrangement { Arrangement, Placement }
+import ./choices { Choice, Choices, arranged, choices_of, choices_put, has_distinct_tiles, puts }
 import ./distinct { are_distinct, filter_is_distinct }
 import ./faces { Face }
 import ./orientation { Orientation }

@@ -24,39 +24,37 @@ pub spec fn Ballot.is_for(self, clues: Clues) -> Bool {
     }
 }
 
-proof fn votes_truly(ballot: Ballot, options: Options, clues: Clues, best: Arrangement) {
-  require ballot.mismatches.are_of(ballot.tiles), clues.is_best(ballot.tiles, best)
-  require ballot.lowest == mismatch_of(ballot.tiles, best)
-  require 100 * ballot.limit
-    <= (100 + clues.tolerance_percent) * ballot.lowest
-    < 100 * (ballot.limit + 1)
-  require options.are_for(clues),
-    ballot.abstains == every other: Choices {
-      if options.allow(other) { ballot.backs(other) }
-    }
+proof fn votes_truly(ballot: Ballot, search: Search, clues: Clues) {
+  require search.is_for(ballot.tiles, clues), identical(ballot.mismatches, search.mismatches)
+  require ballot.lowest == search.lowest, ballot.limit == search.limit
+  require ballot.abstains == every whole: Choices {
+    if search.options.allow(whole) { search.fits(whole) }
+  }
 
   claim ballot.is_for(clues)
 
   // The table has the pixels' mismatches, and the limit lets in just the best one's rivals.
-  measures_arrangement(ballot.mismatches, ballot.tiles, best)
+  agrees(search, ballot.tiles, clues, search.best)
   prove every other: Arrangement {
     if clues.allow(other) { ballot.is_true_of(clues, other) }
   } by {
-    measures_arrangement(ballot.mismatches, ballot.tiles, other)
-    backs_rivals(clues, ballot.tiles, best, other)
+    agrees(search, ballot.tiles, clues, other)
+    backs_rivals(clues, ballot.tiles, search.best, other)
   }
 
   if ballot.abstains {
     prove every other: Arrangement {
       if clues.allow(other) { clues.backs(ballot.tiles, other) }
     } by {
-      allows_alike(options, clues, other)
+      agrees(search, ballot.tiles, clues, other)
     }
   } else {
     prove every choices: Choices {
-      if options.allow(choices) and not ballot.backs(choices) { not clues.abstains(ballot.tiles) }
+      if search.options.allow(choices) and not ballot.backs(choices) {
+        not clues.abstains(ballot.tiles)
+      }
     } by {
-      allows_alike(options, clues, arranged(choices))
+      agrees(search, ballot.tiles, clues, arranged(choices))
     }
   }
 }

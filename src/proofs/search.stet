@@ -2,21 +2,16 @@
 
 part of search
 
+// Whether it's the search of this panorama, and the limit lets in just the best one's rivals.
 pub spec fn Search.is_for(self, tiles: Tiles, clues: Clues) -> Bool {
-  @mismatches.are_of(tiles) and @options.are_for(clues)
+  @mismatches.are_of(tiles)
+    and @options.are_for(clues)
+    and clues.is_best(tiles, @best)
+    and @lowest == mismatch_of(tiles, @best)
+    and 100 * @limit <= (100 + clues.tolerance_percent) * @lowest < 100 * (@limit + 1)
 }
 
-pub spec fn Search.total(self, choices: Choices) -> Int { @mismatches.among(choices, 6) }
-
-pub spec fn Search.is_solution(self, solution: Solution) -> Bool {
-  @options.allow(solution.choices) and solution.mismatch == @total(solution.choices)
-}
-
-pub spec fn Search.is_tallied(self, tally: Tally, limit: Int) -> Bool {
-  tally.is_valid() and every other: Choices {
-    tally.has(other) == (@options.allow(other) and @total(other) <= limit)
-  }
-}
+pub spec fn Search.fits(self, whole: Choices) -> Bool { @mismatches.among(whole, 6) <= @limit }
 
 // Whether this is the mismatch among an arrangement's first faces, which the rest can only add to.
 pub spec fn is_mismatch(
@@ -40,37 +35,40 @@ proof fn adds_mismatch(mismatches: Mismatches, choices: Choices, face: Int) {
 }
 
 // The search and the claims agree on what's allowed, and on how well it fits.
-pub proof fn agrees(search: Search, tiles: Tiles, clues: Clues, arrangement: Arrangement) {
+pub proof fn agrees(search: Search, tiles: Tiles, clues: Clues, other: Arrangement) {
   require search.is_for(tiles, clues)
 
-  choices = choices_of(arrangement)
-  claim search.options.allow(choices) == clues.allow(arrangement)
-  claim search.total(choices) == mismatch_of(tiles, arrangement)
+  choices = choices_of(other)
+  claim search.options.allow(choices) == clues.allow(other)
+  claim search.mismatches.among(choices, 6) == mismatch_of(tiles, other)
+  claim (clues.allow(other) and search.fits(choices)) == clues.is_rival(tiles, search.best, other)
 
-  measures_arrangement(search.mismatches, tiles, arrangement)
-  allows_alike(search.options, clues, arrangement)
+  measures_arrangement(search.mismatches, tiles, other)
+  allows_alike(search.options, clues, other)
 }
 
-pub proof fn finds_the_best(
-  search: Search,
+proof fn finds_the_best(
+  mismatches: Mismatches,
+  options: Options,
   tiles: Tiles,
   clues: Clues,
-  solution: Solution,
   best: Arrangement,
 ) {
-  require search.is_for(tiles, clues),
-    search.is_solution(solution),
-    choices_of(best) == solution.choices
+  lowest = mismatches.among(choices_of(best), 6)
+
+  require mismatches.are_of(tiles), options.are_for(clues), options.allow(choices_of(best))
   require every other: Choices {
-    if search.options.allow(other) { solution.mismatch <= search.total(other) }
+    if options.allow(other) { lowest <= mismatches.among(other, 6) }
   }
 
-  claim clues.is_best(tiles, best) and solution.mismatch == mismatch_of(tiles, best)
+  claim clues.is_best(tiles, best) and lowest == mismatch_of(tiles, best)
 
-  agrees(search, tiles, clues, best)
+  measures_arrangement(mismatches, tiles, best)
+  allows_alike(options, clues, best)
   prove every other: Arrangement {
     if clues.allow(other) { mismatch_of(tiles, best) <= mismatch_of(tiles, other) }
   } by {
-    agrees(search, tiles, clues, other)
+    measures_arrangement(mismatches, tiles, other)
+    allows_alike(options, clues, other)
   }
 }

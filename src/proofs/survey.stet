@@ -72,25 +72,6 @@ proof fn guesses_best(
   }
 }
 
-// Whether the tally is of the best guess's contenders.
-spec fn has_contenders(
-  survey: Survey,
-  options: Options,
-  everyone: [Backer],
-  best: Arrangement,
-  lead: Int,
-  tally: Tally,
-) -> Bool {
-  survey.starts(options, everyone)
-    and survey.clues.allow(best)
-    and lead >= 1
-    and tally.is_valid()
-    and every other: Choices {
-      tally.has(other)
-        == (options.allow(other) and survey.backers(best) - backing(everyone, other) < lead)
-    }
-}
-
 proof fn counts_contenders(
   survey: Survey,
   options: Options,
@@ -99,60 +80,31 @@ proof fn counts_contenders(
   lead: Int,
   tally: Tally,
 ) {
-  require has_contenders(survey, options, everyone, best, lead, tally)
+  require survey.starts(options, everyone), survey.clues.allow(best), lead >= 1, tally.is_valid()
+  require every whole: Choices {
+    tally.has(whole)
+      == (options.allow(whole) and survey.backers(best) - backing(everyone, whole) < lead)
+  }
+
   claim tally.count >= 1
   claim (tally.count > 1)
     == any other: Arrangement { survey.is_contender(best, lead, other) and other != best }
-
-  votes_agree(survey, options, everyone, best)
-  prove tally.has(choices_of(best))
-  if tally.count > 1 {
-    choices = if tally.added[0] == choices_of(best) { tally.added[1] } else { tally.added[0] }
-    prove tally.has(choices)
-    rival = arranged(choices)
-    votes_agree(survey, options, everyone, rival)
-  } else {
-    prove every other: Arrangement {
-      if survey.is_contender(best, lead, other) { other == best }
-    } by {
-      votes_agree(survey, options, everyone, other)
-      prove tally.has(choices_of(other))
-      choices_put(best)
-      choices_put(other)
-    }
-  }
-}
-
-proof fn sees_contenders(
-  survey: Survey,
-  options: Options,
-  everyone: [Backer],
-  best: Arrangement,
-  lead: Int,
-  tally: Tally,
-) {
-  require has_contenders(survey, options, everyone, best, lead, tally)
   claim every tile in 0..6 {
     every placement: Placement {
       tally.has_seen(tile, placement) == any other: Arrangement {
         survey.is_contender(best, lead, other) and other.placements[tile] == placement
       }
     }
-  } by {
-    unfold tally.is_valid()
-    if tally.added.first_where(each => puts(each, tile, placement)) is some(choices) {
-      rival = arranged(choices)
-      votes_agree(survey, options, everyone, rival)
-    } else {
-      prove every other: Arrangement {
-        if survey.is_contender(best, lead, other) { other.placements[tile] != placement }
-      } by {
-        votes_agree(survey, options, everyone, other)
-        prove tally.has(choices_of(other))
-        choices_put(other)
-      }
-    }
   }
+
+  prove every other: Arrangement {
+    tally.counts(other) == survey.is_contender(best, lead, other)
+  } by {
+    votes_agree(survey, options, everyone, other)
+  }
+
+  votes_agree(survey, options, everyone, best)
+  describes_what_it_counts(tally, best)
 }
 
 // Findings that have the same contenders say the same of them.
