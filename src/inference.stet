@@ -3,12 +3,13 @@
 part proofs/inference
 
 import ./arrangement { Arrangement, Placement }
+import ./candidates { are_in_doubt, tiles_in_doubt }
 import ./choices { Choices }
 import ./clues { Clues }
 import ./distinct { are_distinct }
 import ./problem { Problem }
 import ./search { Search, agrees }
-import ./tally { Tally, describes_what_it_counts, tiles_in_doubt }
+import ./tally { Tally, describes_what_it_counts }
 import ./tiles { Tiles }
 
 pub type Inference = found(Arrangement) | ambiguous(Ambiguity)
@@ -21,9 +22,7 @@ pub data Ambiguity {
 
 // Returns the tiles whose face or orientation is in doubt.
 pub fn Ambiguity.uncertain_tiles(self) -> List<Int> {
-  claim every tile: Int {
-    result.has(tile) == (0 <= tile < @candidates.size and @candidates[tile].size > 1)
-  }
+  claim are_in_doubt(result, @candidates)
 
   tiles_in_doubt(@candidates)
 }

@@ -4,13 +4,14 @@ part proofs/survey
 
 import ./arrangement { Arrangement, Placement }
 import ./ballots { Backer, Ballot, Leader, backing, count_backed, lowest_in, find_leader }
+import ./candidates { are_in_doubt, tiles_in_doubt }
 import ./choices { Choices, arranged, choices_of, choices_put, rank, ranks_by_first_difference }
 import ./clues { Clues, allows_mirror_image }
 import ./distinct { are_distinct }
 import ./options { Options, allows_alike }
 import ./problem { Problem }
 import ./seams { mirror_image_fits_alike }
-import ./tally { Tally, describes_what_it_counts, tiles_in_doubt }
+import ./tally { Tally, describes_what_it_counts }
 import ./tiles { Tiles }
 
 // Panoramas that were all stored the same way. It doesn't borrow or copy their pictures.
@@ -40,9 +41,7 @@ pub data Findings {
 
 // Returns the tiles whose face or orientation is in doubt.
 pub fn Findings.uncertain_tiles(self) -> List<Int> {
-  claim every tile: Int {
-    result.has(tile) == (0 <= tile < @candidates.size and @candidates[tile].size > 1)
-  }
+  claim are_in_doubt(result, @candidates)
 
   tiles_in_doubt(@candidates)
 }

@@ -56,12 +56,3 @@ pub fn Tally.candidates(self) -> List<List<Placement>> {
 
 const every_placement: List<Placement> =
   Face.all.flat_map(face => Orientation.all.map(orientation => Placement { face, orientation }))
-
-pub fn tiles_in_doubt(candidates: [List<Placement>]) -> List<Int> {
-  var uncertain = List<Int>()
-  for tile, placements in candidates {
-    if placements.size > 1 { uncertain.push(tile) }
-  }
-
-  uncertain
-}
