@@ -70,13 +70,13 @@ pub fn Cube.from_images(images: [Image], arrangement: Arrangement, border: Size 
   Cube { tiles: Tiles.from_images(images, border), arrangement }
 }
 
-// Returns one picture with all of the faces. Its empty cells are zero, so black or transparent.
-// Each face gets `border` more pixels on every side, which are copied from the faces around it.
-// A `logo` is copied as it is into the middle of the empty cell that it names. If zeros around it
-// would keep the sheet from being read back, the empty space is nearly black instead.
+// Returns one picture with all of the faces. Each gets `border` more pixels on every side, which
+// are copied from the faces around it. A `logo` is copied as it is into the middle of the empty
+// cell that it names. The rest is the background. That's zeros, so black or transparent, unless
+// zeros around a logo would keep the sheet from being read back. Then it's nearly black.
 pub fn Cube.to_sheet(self, layout: Layout, border: Size = 0, logo: Logo? = none) -> Image
     fails Problem {
-  spec width = @tiles.side + 2 * border
+  spec span = @tiles.side + 2 * border
   claim succeeds == (border <= @tiles.side and @has_place_for(logo, layout, border))
 
   // A refusal gives the first reason that applies.
@@ -84,7 +84,7 @@ pub fn Cube.to_sheet(self, layout: Layout, border: Size = 0, logo: Logo? = none)
     if border > @tiles.side {
       problem == :border_too_wide(border, @tiles.side)
     } else {
-      logo is some(given) and given.is_refused_for(problem, layout.grid, @tiles.format, width)
+      logo is some(given) and given.is_refused_for(problem, layout.grid, @tiles.format, span)
     }
   }
 
@@ -93,53 +93,61 @@ pub fn Cube.to_sheet(self, layout: Layout, border: Size = 0, logo: Logo? = none)
   // The background is zero, unless the same sheet on zeros couldn't be read back.
   claim if succeeds {
     @is_sheet(result, layout, border, logo, 0)
-      or ((any shade: u8 {
-        shade <= 6 and @is_sheet(result, layout, border, logo, shade)
+      or ((any background: u8 {
+        background <= 6 and @is_sheet(result, layout, border, logo, background)
       })
         and any on_zeros: Image {
           @is_sheet(on_zeros, layout, border, logo, 0)
-            and may_lose_a_face(on_zeros, layout.grid, width)
+            and may_lose_a_face(on_zeros, layout.grid, span)
         })
   }
 
   // The check of empty cells accepts every sheet that's written.
-  claim if succeeds { not may_lose_a_face(result, layout.grid, width) }
+  claim if succeeds { not may_lose_a_face(result, layout.grid, span) }
 
   @check_border(border)
-  span = @span(border)
-  given = logo else {
-    plain = @drawn_sheet(layout, border, none, 0)
-    proof empty_cells.one_fill_loses_nothing(
-      plain,
-      layout.grid,
-      span,
-      repeated_byte(0, @tiles.format.pixel_size),
-    )
-    return plain
-  }
+  if logo is some(given) { given.check(layout.grid, @tiles.format, @span(border)) }
 
-  given.check(layout.grid, @tiles.format, span)
-  sheet = @drawn_sheet(layout, border, logo, 0)
-
-  // To a reader, a black face may look like an empty cell, and the logo like the face that was
-  // lost. That can't happen on a background that no face is blank in.
-  empty_cells.check(sheet, layout.grid, span) catch _ {
-    shade = empty_cells.unused_shade(sheet, layout.grid, span)
-    spec on_zeros = sheet
+  var sheet = @drawn_sheet(layout, border, logo, 0)
+  spec on_zeros = sheet
+  background = @background_for(sheet, layout, border, logo)
+  if background != 0 {
     _ = take sheet  // So that two sheets aren't in memory at once.
-    on_gray = @drawn_sheet(layout, border, logo, shade)
-    proof gray_loses_nothing(self, layout, border, given, shade, on_zeros, on_gray)
-    return on_gray
+    sheet = @drawn_sheet(layout, border, logo, background)
+    proof background_loses_nothing(self, layout, border, logo, background, on_zeros, sheet)
   }
 
   sheet
 }
 
-// Draws the faces and any logo, on a background whose bytes are all `shade`.
-fn Cube.drawn_sheet(self, layout: Layout, border: Size, logo: Logo?, shade: u8) -> Image {
+// Returns the background that a sheet needs in order to be read back. To a reader, a black face on
+// zeros may look like an empty cell, and the logo like the face that was lost. That can't happen
+// without a logo, or on a background that no face is blank in.
+fn Cube.background_for(self, on_zeros: Image, layout: Layout, border: Size, logo: Logo?) -> u8 {
+  spec span = @tiles.side + 2 * border
+  proved require border <= @tiles.side, @has_place_for(logo, layout, border)
+  proved require @is_sheet(on_zeros, layout, border, logo, 0)
+  claim result <= 6 and (result != 0) == may_lose_a_face(on_zeros, layout.grid, span)
+  claim if result != 0 {
+    logo is not none
+      and not has_blank_tile(
+        on_zeros,
+        layout.grid,
+        span,
+        repeated_byte(result, @tiles.format.pixel_size),
+      )
+  }
+
+  proof zeros_lose_only_a_black_face(self, layout, border, logo, on_zeros)
+  if logo is none or empty_cells.refusal(on_zeros, layout.grid, @span(border)) is none { return 0 }
+  empty_cells.unused_background(on_zeros, layout.grid, @span(border))
+}
+
+// Draws the faces and any logo, and gives every other byte the value `background`.
+fn Cube.drawn_sheet(self, layout: Layout, border: Size, logo: Logo?, background: u8) -> Image {
   proved require border <= @tiles.side
   proved require @has_place_for(logo, layout, border)
-  claim @is_sheet(result, layout, border, logo, shade)
+  claim @is_sheet(result, layout, border, logo, background)
 
   span = @span(border)
   (width, height) = (length(layout.grid.columns, span), length(layout.grid.rows, span))
@@ -164,16 +172,16 @@ fn Cube.drawn_sheet(self, layout: Layout, border: Size, logo: Logo?, shade: u8) 
     patches.append(more)
   }
 
-  var sheet = Image.filled(@tiles.format, width, height, shade)
+  var sheet = Image.filled(@tiles.format, width, height, background)
   spec blank = sheet
   sheet.draw(patches)
-  proof draws_sheet(self, layout, border, patches, shade, blank, sheet)
+  proof draws_sheet(self, layout, border, patches, background, blank, sheet)
   if logo is some(given) {
     spec plain = sheet
     proof logo_is_apart(given, layout, @tiles.format, span)
     patch = given.patch(span)
     sheet.draw([patch])
-    proof draws_logo(self, layout, border, given, patch, shade, plain, sheet)
+    proof draws_logo(self, layout, border, given, patch, background, plain, sheet)
   }
 
   sheet
@@ -186,7 +194,8 @@ pub spec fn Cube.has_place_for(self, logo: Logo?, layout: Layout, border: Int) -
   }
 }
 
-// Each tile is in its cell, any logo is in its place, and every other byte is `shade`.
+// Each tile is in its cell, any logo is in its place, and every other byte is the background. That
+// one's label is `shade`, which callers' claims may use.
 pub spec fn Cube.is_sheet(
   self,
   sheet: Image,

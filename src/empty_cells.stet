@@ -82,6 +82,15 @@ pub fn check(sheet: Image, grid: Grid, span: Size) fails Problem {
   claim fails == may_lose_a_face(sheet, grid, span)
   claim if fails problem { names_the_first(problem, sheet, grid, span) }
 
+  if refusal(sheet, grid, span) is some(problem) { fail problem }
+}
+
+// Returns what `check` would refuse a sheet for.
+pub fn refusal(sheet: Image, grid: Grid, span: Size) -> Problem? {
+  proved require divides_into(sheet, grid, span)
+  claim (result is not none) == may_lose_a_face(sheet, grid, span)
+  claim if result is some(problem) { names_the_first(problem, sheet, grid, span) }
+
   // There are no more cells than bytes, so they fit in a list.
   prove grid.columns <= sheet.width
     and grid.rows <= sheet.height
@@ -89,32 +98,34 @@ pub fn check(sheet: Image, grid: Grid, span: Size) fails Problem {
   empty = grid.empty_cells()
 
   // The tiles come first, since a photograph's are settled within a few pixels.
-  tile = grid.cells.find_where(cell => matches_a_fill(sheet, grid, span, empty, cell)) else return
-  stray = first_stray(sheet, grid, span, empty) else return
-  fail Problem.picture_in_empty_cell(tile, stray.column, stray.row)
+  tile = try grid.cells.find_where(cell => matches_an_empty_cell(sheet, grid, span, empty, cell))
+  stray = try first_stray(sheet, grid, span, empty)
+  Problem.picture_in_empty_cell(tile, stray.column, stray.row)
 }
 
-// Returns the darkest shade that no tile is blank in. A shade is the value of each byte of a pixel.
-pub fn unused_shade(sheet: Image, grid: Grid, span: Size) -> u8 {
+// Returns the darkest background that no tile is blank in, as the value of each of its bytes.
+pub fn unused_background(sheet: Image, grid: Grid, span: Size) -> u8 {
   proved require divides_into(sheet, grid, span)
   spec size = sheet.format.pixel_size
   claim result <= 6 and not has_blank_tile(sheet, grid, span, repeated_byte(result, size))
 
-  for shade in 0..6 {
-    // Each darker shade has taken a tile, so the tiles run out before a seventh.
-    invariant every darker in 0..shade {
+  for background in 0..6 {
+    // Each darker background has taken a tile, so the tiles run out before a seventh.
+    invariant every darker in 0..background {
       has_blank_tile(sheet, grid, span, repeated_byte(u8(darker), size))
     }
 
-    color = List.filled(sheet.format.pixel_size, u8(shade))
-    if not grid.cells.any(tile => is_filled(sheet, grid, span, tile, color)) { return u8(shade) }
+    color = List.filled(sheet.format.pixel_size, u8(background))
+    if not grid.cells.any(tile => is_filled(sheet, grid, span, tile, color)) {
+      return u8(background)
+    }
   }
 
-  proof six_shades_take_every_tile(sheet, grid, span, size)
+  proof six_backgrounds_take_every_tile(sheet, grid, span, size)
   6
 }
 
-fn matches_a_fill(sheet: Image, grid: Grid, span: Size, empty: [Cell], tile: Cell) -> Bool {
+fn matches_an_empty_cell(sheet: Image, grid: Grid, span: Size, empty: [Cell], tile: Cell) -> Bool {
   proved require divides_into(sheet, grid, span), grid.has_empty_cells(empty), grid.has(tile)
   claim result == looks_empty(sheet, grid, span, tile)
 

@@ -56,18 +56,16 @@ pub fn Image.blank(format: Format, width: Size, height: Size) -> Image {
   Image.filled(format, width, height, 0)
 }
 
-// Makes an image whose bytes are all `shade`.
-internal fn Image.filled(format: Format, width: Size, height: Size, shade: u8) -> Image {
+// Makes an image whose bytes are all `byte`.
+internal fn Image.filled(format: Format, width: Size, height: Size, byte: u8) -> Image {
   claim result.has_shape(format, width, height)
   claim every y in 0..height {
-    every x in 0..width {
-      result.color(x, y) == repeated_byte(shade, format.pixel_size)
-    }
+    every x in 0..width { result.color(x, y) == repeated_byte(byte, format.pixel_size) }
   }
 
   count = Size.of(i128(width) * height * format.pixel_size)
     else panic("{width} by {height} pixels don't fit in memory")
-  image = Image { format, width, height, bytes: List.filled(count, shade) }
+  image = Image { format, width, height, bytes: List.filled(count, byte) }
 
   image
 }

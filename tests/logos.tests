@@ -96,7 +96,7 @@ fn flat_faces(shades: [u8]) -> List<Image> {
   shades.map(shade => Image(:gray8, 2, 2, List.filled(4, shade)))
 }
 
-test "a sheet with a logo and black faces reads back, on the darkest gray that no face has" {
+test "a sheet with a logo and black faces reads back, on a background that no face has" {
   (shades, background) = each(([9, 9, 0, 9, 9, 9], 1), ([0; 6], 1), ([5, 3, 0, 1, 4, 2], 6))
   faces = flat_faces(shades.map(shade => u8(shade)))
   picture = gray("101 / 102")
@@ -133,7 +133,7 @@ test "the background stays zero beside a black face, if the sheet reads back tha
 }
 
 // Pastes a logo by hand into a sheet that was written without one, and fills the other empty space.
-fn pasted(plain: Image, layout: Layout, logo: Logo, shade: u8) -> Image {
+fn pasted(plain: Image, layout: Layout, logo: Logo, background: u8) -> Image {
   span = plain.width / layout.grid.columns
   var left = 0, top = 0
   while left + 2 <= span - logo.picture.width - left { left += 1 }
@@ -145,7 +145,7 @@ fn pasted(plain: Image, layout: Layout, logo: Logo, shade: u8) -> Image {
     } else if 0 <= u < logo.picture.width and 0 <= v < logo.picture.height {
       copy logo.picture.pixel(u, v)
     } else {
-      List.filled(plain.format.pixel_size, shade)
+      List.filled(plain.format.pixel_size, background)
     }
   })
 }
@@ -185,7 +185,7 @@ test "one logo is pasted into each empty cell as it would be by hand, and the sh
     if Cube.from_sheet(on_zeros, layout, border) succeeds {
       expect sheet == on_zeros
     } else {
-      expect [u8(1), 2, 3].any(shade => sheet == pasted(plain, layout, logo, shade))
+      expect [u8(1), 2, 3].any(background => sheet == pasted(plain, layout, logo, background))
     }
   }
 }

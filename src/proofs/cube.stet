@@ -123,7 +123,7 @@ proof fn draws_sheet(
   layout: Layout,
   border: Int,
   patches: [Patch],
-  shade: u8,
+  background: u8,
   blank: Image,
   sheet: Image,
 ) {
@@ -140,12 +140,12 @@ proof fn draws_sheet(
 
   require every y in 0..sheet.height {
     every x in 0..sheet.width {
-      blank.color(x, y) == repeated_byte(shade, format.pixel_size)
+      blank.color(x, y) == repeated_byte(background, format.pixel_size)
         and is_drawn(sheet.color(x, y), blank.color(x, y), patches, x, y)
     }
   }
 
-  claim cube.is_sheet(sheet, layout, border, none, shade)
+  claim cube.is_sheet(sheet, layout, border, none, background)
 
   prove every tile, cell in grid.cells {
     cube.has_face(
@@ -185,7 +185,8 @@ proof fn draws_sheet(
 
   prove every y in 0..sheet.height {
     every x in 0..sheet.width {
-      is_in_a_tile(grid, span, x, y) or sheet.color(x, y) == repeated_byte(shade, format.pixel_size)
+      is_in_a_tile(grid, span, x, y)
+        or sheet.color(x, y) == repeated_byte(background, format.pixel_size)
     }
   } by {
     prove every patch in patches {

@@ -12,10 +12,10 @@ proof fn is_inside(sheet: Image, grid: Grid, span: Int, cell: Cell) {
 }
 
 // A sheet that has one color outside its tiles passes the check, whatever is in them.
-pub proof fn one_fill_loses_nothing(sheet: Image, grid: Grid, span: Int, fill: [u8]) {
+pub proof fn plain_background_loses_nothing(sheet: Image, grid: Grid, span: Int, color: [u8]) {
   require divides_into(sheet, grid, span)
   require every y in 0..sheet.height {
-    every x in 0..sheet.width { is_in_a_tile(grid, span, x, y) or sheet.color(x, y) == fill }
+    every x in 0..sheet.width { is_in_a_tile(grid, span, x, y) or sheet.color(x, y) == color }
   }
 
   claim not may_lose_a_face(sheet, grid, span)
@@ -27,20 +27,26 @@ pub proof fn one_fill_loses_nothing(sheet: Image, grid: Grid, span: Int, fill: [
   } by {
     is_inside(sheet, grid, span, Cell { column, row })
     prove every y in 0..span {
-      every x in 0..span { sheet.color(column * span + x, row * span + y) == fill }
+      every x in 0..span { sheet.color(column * span + x, row * span + y) == color }
     }
   }
 }
 
-// So does one with anything in one more cell, if no tile is blank in the fill's color. Only that
-// cell can fail to be blank, and if it does, the blank empty cells all have the fill's color.
-pub proof fn unused_fill_loses_nothing(sheet: Image, grid: Grid, span: Int, fill: [u8], odd: Cell) {
-  require divides_into(sheet, grid, span), not has_blank_tile(sheet, grid, span, fill)
+// So does one with anything in one more cell, if no tile is blank in the background's color. Only
+// that cell can fail to be blank, and if it does, the blank empty cells all have that color.
+pub proof fn unused_background_loses_nothing(
+  sheet: Image,
+  grid: Grid,
+  span: Int,
+  color: [u8],
+  odd: Cell,
+) {
+  require divides_into(sheet, grid, span), not has_blank_tile(sheet, grid, span, color)
   require every y in 0..sheet.height {
     every x in 0..sheet.width {
       is_in_a_tile(grid, span, x, y)
         or (0 <= x - odd.column * span < span and 0 <= y - odd.row * span < span)
-        or sheet.color(x, y) == fill
+        or sheet.color(x, y) == color
     }
   }
 
@@ -50,13 +56,13 @@ pub proof fn unused_fill_loses_nothing(sheet: Image, grid: Grid, span: Int, fill
     every column in 0..grid.columns {
       cell = Cell { column, row }
       if grid.is_empty_at(cell) and cell != odd {
-        is_blank(sheet, span, cell) and middle_color(sheet, span, cell) == fill
+        is_blank(sheet, span, cell) and middle_color(sheet, span, cell) == color
       }
     }
   } by {
     is_inside(sheet, grid, span, Cell { column, row })
     prove every y in 0..span {
-      every x in 0..span { sheet.color(column * span + x, row * span + y) == fill }
+      every x in 0..span { sheet.color(column * span + x, row * span + y) == color }
     }
   }
 }
@@ -83,23 +89,25 @@ pub spec fn have_same_tiles(a: Image, b: Image, grid: Grid, span: Int) -> Bool {
   }
 }
 
-// Six tiles can't be blank in seven shades.
-proof fn six_shades_take_every_tile(sheet: Image, grid: Grid, span: Int, size: Int) {
+// Six tiles can't be blank in seven backgrounds.
+proof fn six_backgrounds_take_every_tile(sheet: Image, grid: Grid, span: Int, size: Int) {
   require size > 0
-  require every shade in 0..6 {
-    has_blank_tile(sheet, grid, span, repeated_byte(u8(shade), size))
+  require every background in 0..6 {
+    has_blank_tile(sheet, grid, span, repeated_byte(u8(background), size))
   }
 
   claim not has_blank_tile(sheet, grid, span, repeated_byte(6, size))
 
   firsts = grid.cells.map(tile => Int(middle_color(sheet, span, tile).get(0) else 0))
-  prove every shade in 0..7 {
-    if has_blank_tile(sheet, grid, span, repeated_byte(u8(shade), size)) { firsts.has(shade) }
+  prove every background in 0..7 {
+    if has_blank_tile(sheet, grid, span, repeated_byte(u8(background), size)) {
+      firsts.has(background)
+    }
   }
 
-  prove not (every shade in 0..7 { firsts.has(shade) }) by {
-    if every shade in 0..7 { firsts.has(shade) } {
-      pigeonhole(range_list(0, 7), shade => shade, firsts)
+  prove not (every background in 0..7 { firsts.has(background) }) by {
+    if every background in 0..7 { firsts.has(background) } {
+      pigeonhole(range_list(0, 7), background => background, firsts)
     }
   }
 }

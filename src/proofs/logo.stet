@@ -1,4 +1,4 @@
-// Lemmas for adding a logo to a sheet.
+// Lemmas for adding a logo to a sheet, and for choosing its background.
 
 part of cube
 
@@ -22,14 +22,14 @@ proof fn draws_logo(
   border: Int,
   logo: Logo,
   patch: Patch,
-  shade: u8,
+  background: u8,
   plain: Image,
   sheet: Image,
 ) {
   (grid, span) = (layout.grid, cube.tiles.side + 2 * border)
 
   require logo.suits(grid, cube.tiles.format, span), logo.is_patch(patch, span)
-  require cube.is_sheet(plain, layout, border, none, shade)
+  require cube.is_sheet(plain, layout, border, none, background)
   require sheet.has_shape(plain.format, plain.width, plain.height)
   require every y in 0..sheet.height {
     every x in 0..sheet.width {
@@ -37,7 +37,7 @@ proof fn draws_logo(
     }
   }
 
-  claim cube.is_sheet(sheet, layout, border, logo, shade)
+  claim cube.is_sheet(sheet, layout, border, logo, background)
 
   logo_is_apart(logo, layout, cube.tiles.format, span)
   prove every y in 0..sheet.height {
@@ -68,29 +68,54 @@ pub proof fn tiles_agree(cube: Cube, layout: Layout, border: Int, a: Image, b: I
   claim have_same_tiles(a, b, layout.grid, cube.tiles.side + 2 * border)
 }
 
-// A sheet passes the check of empty cells if no face is blank in its background's shade.
-proof fn gray_loses_nothing(
+// A sheet passes the check of empty cells if no face is blank in its background.
+proof fn background_loses_nothing(
   cube: Cube,
   layout: Layout,
   border: Int,
-  logo: Logo,
-  shade: u8,
+  logo: Logo?,
+  background: u8,
   on_zeros: Image,
-  on_gray: Image,
+  sheet: Image,
 ) {
   (grid, span) = (layout.grid, cube.tiles.side + 2 * border)
-  fill = repeated_byte(shade, cube.tiles.format.pixel_size)
+  color = repeated_byte(background, cube.tiles.format.pixel_size)
 
-  require border >= 0, logo.suits(grid, cube.tiles.format, span)
-  require cube.has_tiles(on_zeros, layout, border), not has_blank_tile(on_zeros, grid, span, fill)
-  require cube.is_sheet(on_gray, layout, border, logo, shade)
+  require border >= 0, logo is not none, cube.has_place_for(logo, layout, border)
+  require cube.has_tiles(on_zeros, layout, border), not has_blank_tile(on_zeros, grid, span, color)
+  require cube.is_sheet(sheet, layout, border, logo, background)
 
-  claim not may_lose_a_face(on_gray, grid, span)
+  claim not may_lose_a_face(sheet, grid, span)
 
-  tiles_agree(cube, layout, border, on_zeros, on_gray)
-  empty_cells.tiles_stay_blank(on_zeros, on_gray, grid, span, fill)
-  empty_cells.unused_fill_loses_nothing(on_gray, grid, span, fill, Cell {
-    column: logo.column,
-    row: logo.row,
-  })
+  tiles_agree(cube, layout, border, on_zeros, sheet)
+  empty_cells.tiles_stay_blank(on_zeros, sheet, grid, span, color)
+  if logo is some(given) {
+    cell = Cell { column: given.column, row: given.row }
+    empty_cells.unused_background_loses_nothing(sheet, grid, span, color, cell)
+  }
+}
+
+// A sheet on zeros passes that check too, unless it has both a logo and a face that's all zeros.
+proof fn zeros_lose_only_a_black_face(
+  cube: Cube,
+  layout: Layout,
+  border: Int,
+  logo: Logo?,
+  on_zeros: Image,
+) {
+  (grid, span) = (layout.grid, cube.tiles.side + 2 * border)
+  zeros = repeated_byte(0, cube.tiles.format.pixel_size)
+
+  require border >= 0, cube.has_place_for(logo, layout, border)
+  require cube.is_sheet(on_zeros, layout, border, logo, 0)
+
+  claim if may_lose_a_face(on_zeros, grid, span) {
+    logo is not none and has_blank_tile(on_zeros, grid, span, zeros)
+  }
+
+  if logo is none {
+    empty_cells.plain_background_loses_nothing(on_zeros, grid, span, zeros)
+  } else if not has_blank_tile(on_zeros, grid, span, zeros) {
+    background_loses_nothing(cube, layout, border, logo, 0, on_zeros, on_zeros)
+  }
 }
