@@ -5,7 +5,7 @@ pub module
 // Each index and each sum in the package has to be proved safe.
 must only panic explicitly
 
-part src/laws, src/proofs/round_trips, src/proofs/smoothing
+part src/laws, src/proofs/laws, src/proofs/round_trips, src/proofs/smoothing
 
 import ./src/arrangement
 import ./src/clues { allows_another, allows_mirror_image, backs_rivals }

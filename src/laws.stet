@@ -1,6 +1,20 @@
-// The rules that are about several calls. Nothing here is compiled.
+// The package's promises about several calls. Nothing here is compiled.
+//
+// Each `pub proof fn` is a law: its `claim` holds for all arguments that meet its `require` lines.
+// The lines after the claim only cite lemmas in src/proofs/, and a reader can skip them. Each group
+// begins with the terms that its laws use.
+//
+// 1. Round trips
+// 2. Logos
+// 3. Smoothing
+// 4. True clues
+// 5. Mirror images
+// 6. A survey's verdict
+// 7. Surveys that agree
 
 part of cubefaces
+
+// ---- 1. Round trips -----------------------------------------------------------------------------
 
 // Whether two cubes have the same upright faces, however they're stored.
 pub spec fn have_same_faces(a: Cube, b: Cube) -> Bool {
@@ -31,7 +45,7 @@ pub proof fn a_sheet_keeps_faces(
   }
 }
 
-// So do separate faces.
+// Separate faces that are written can be read, and have every face exactly as it was.
 pub proof fn images_keep_faces(original: Cube, to: Arrangement, border: Size) {
   require border <= original.tiles.side
   claim if original.to_images(to, border) returns images {
@@ -62,24 +76,24 @@ pub proof fn converting_back_restores(
       and if 0 <= x < side and 0 <= y < side { back.color(column, row) == sheet.color(column, row) }
   }
 
-  if Cube.from_sheet(sheet, from, 0, check_empty_cells) returns original
-      and original.to_sheet(to, border) returns converted {
-    reads_sheet(original, converted, to, border, true)
-    (side, cell) = (original.tiles.side, from.grid.cells[tile])
-    index_splits(side, 0, from.grid.columns)
-    again = Cube.from_sheet(converted, to, border)
-    if again.to_sheet(from) returns back {
-      prove again.has_face(
-        back,
-        cell.column * side,
-        cell.row * side,
-        from.arrangement.placements[tile],
-        0,
-      )
-      if 0 <= x < side and 0 <= y < side { restores_tile(original, again, tile, x, y) }
-    }
+  if Cube.from_sheet(sheet, from, 0, check_empty_cells) returns original {
+    index_splits(original.tiles.side, 0, from.grid.columns)
+    converts_back(original, from, to, border, tile, x, y)
   }
 }
+
+// Turning a picture and undoing that gives the same pixels, whatever its shape.
+pub proof fn undoing_restores(picture: Image, turn: Orientation, x: Int, y: Int) {
+  require 0 <= x < picture.width, 0 <= y < picture.height
+
+  back = picture.oriented(turn).oriented(turn.inverse())
+  claim back.has_shape(picture.format, picture.width, picture.height)
+  claim back.color(x, y) == picture.color(x, y)
+
+  cases turn
+}
+
+// ---- 2. Logos -----------------------------------------------------------------------------------
 
 // A logo changes neither the sheet's size nor any pixel of a face or its border.
 pub proof fn a_logo_spares_faces(panorama: Cube, to: Layout, border: Size, logo: Logo) {
@@ -114,16 +128,7 @@ pub proof fn a_logo_is_whole(panorama: Cube, to: Layout, border: Size, logo: Log
   }
 }
 
-// Turning a picture and undoing that gives the same pixels, whatever its shape.
-pub proof fn undoing_restores(picture: Image, turn: Orientation, x: Int, y: Int) {
-  require 0 <= x < picture.width, 0 <= y < picture.height
-
-  back = picture.oriented(turn).oriented(turn.inverse())
-  claim back.has_shape(picture.format, picture.width, picture.height)
-  claim back.color(x, y) == picture.color(x, y)
-
-  cases turn
-}
+// ---- 3. Smoothing -------------------------------------------------------------------------------
 
 // Four times what bilinear smoothing gives for byte k, at a point of a bordered, upright face.
 // The point is `s` half pixels to the right of the face's center and `t` below it, so it's at a
@@ -179,6 +184,8 @@ pub proof fn smoothing_hides_seams(
   }
 }
 
+// ---- 4. True clues ------------------------------------------------------------------------------
+
 // Whether the clues are true of an arrangement, and it has no mirrored face that they leave out.
 pub spec fn tell_of(clues: Clues, truth: Arrangement) -> Bool {
   every tile, placement in truth.placements {
@@ -218,6 +225,39 @@ pub proof fn true_clues_keep_the_truth(squares: Tiles, clues: Clues, truth: Arra
   prove clues.allow(truth)
 }
 
+// A survey never outvotes a truth that's within the tolerance in every panorama. Nothing else is
+// found, no panorama is blamed, and the truth is among the candidates. This doesn't rest on
+// `Clues.allow` or `Clues.backs`.
+pub proof fn a_survey_keeps_the_truth(survey: Survey, lead: Int, truth: Arrangement) {
+  require tell_of(survey.clues, truth)
+  require every squares in survey.panoramas() {
+    every other: Arrangement {
+      100 * seams.mismatch_of(squares, truth)
+        <= (100 + survey.clues.tolerance_percent) * seams.mismatch_of(squares, other)
+    }
+  }
+
+  claim if survey.ask(lead) returns findings {
+    findings.verdict is not :split
+      and (findings.verdict is not :found or findings.best == truth)
+      and findings.dissenters.size == 0
+      and every tile in 0..6 { findings.candidates[tile].has(truth.placements[tile]) }
+  }
+
+  if survey.ask(lead) returns findings { all_back_the_best(survey, findings.best, truth) }
+}
+
+// ---- 5. Mirror images ---------------------------------------------------------------------------
+
+// Whether each candidate's mirror image is a candidate for the same tile.
+pub spec fn have_mirror_images(candidates: [List<Placement>]) -> Bool {
+  candidates.size == 6 and every tile in 0..6 {
+    every placement: Placement {
+      if candidates[tile].has(placement) { candidates[tile].has(placement.mirror_image()) }
+    }
+  }
+}
+
 // With mirrors mixed and no orientation given, inference never finds an arrangement, and each
 // candidate's mirror image is a candidate too.
 pub proof fn inference_keeps_mirror_images(squares: Tiles, clues: Clues) {
@@ -227,33 +267,11 @@ pub proof fn inference_keeps_mirror_images(squares: Tiles, clues: Clues) {
     answer is :ambiguous(doubt) and have_mirror_images(doubt.candidates)
   }
 
-  if infer(squares, clues) returns answer {
-    best = match answer {
-      :found(only) => only
-      :ambiguous(doubt) => doubt.best
-    }
-
-    allows_mirror_image(clues, best)
-    seams.mirror_image_fits_alike(squares, best)
-    seams.is_not_negative(squares, best)
-    if answer is :ambiguous(doubt) {
-      prove every one: Arrangement {
-        if clues.is_rival(squares, best, one) {
-          every tile in 0..6 {
-            doubt.candidates[tile].has(one.placements[tile].mirror_image())
-          }
-        }
-      } by {
-        // The mirror image is allowed too, and fits as well.
-        allows_mirror_image(clues, one)
-        seams.mirror_image_fits_alike(squares, one)
-        prove clues.is_rival(squares, best, one.mirror_image())
-      }
-    }
-  }
+  if infer(squares, clues) returns answer { rivals_have_mirror_images(squares, clues, answer) }
 }
 
-// Nor does a survey, with any lead. Its best guess is one whose front isn't mirrored.
+// With those clues, a survey never finds one either, whatever its lead, and its candidates have
+// their mirror images too. Its best guess is one whose front isn't mirrored.
 pub proof fn a_survey_keeps_mirror_images(survey: Survey, lead: Int) {
   require survey.clues.leave_mirroring_open()
 
@@ -263,30 +281,10 @@ pub proof fn a_survey_keeps_mirror_images(survey: Survey, lead: Int) {
       and not findings.best.placements[survey.clues.front].orientation.is_mirrored
   }
 
-  if survey.ask(lead) returns findings {
-    allows_mirror_image(survey.clues, findings.best)
-    supports_mirror_image(survey, findings.best)
-    tries_unmirrored_front_first(survey.clues, findings.best)
-    prove every one: Arrangement {
-      if survey.is_contender(findings.best, lead, one) {
-        every tile in 0..6 {
-          findings.candidates[tile].has(one.placements[tile].mirror_image())
-        }
-      }
-    } by {
-      supports_mirror_image(survey, one)
-      prove survey.is_contender(findings.best, lead, one.mirror_image())
-    }
-  }
+  if survey.ask(lead) returns findings { contenders_have_mirror_images(survey, lead, findings) }
 }
 
-pub spec fn have_mirror_images(candidates: [List<Placement>]) -> Bool {
-  candidates.size == 6 and every tile in 0..6 {
-    every placement: Placement {
-      if candidates[tile].has(placement) { candidates[tile].has(placement.mirror_image()) }
-    }
-  }
-}
+// ---- 6. A survey's verdict ----------------------------------------------------------------------
 
 // Whether more than half of the panoramas that don't abstain back an arrangement.
 pub spec fn has_majority(survey: Survey, arrangement: Arrangement) -> Bool {
@@ -308,13 +306,11 @@ pub proof fn found_takes_a_clear_lead(survey: Survey, lead: Int, winner: Arrange
   }
 
   leaves_out_abstainers(survey, winner)
-  if survey.clues.allow(winner) { allows_another(survey.clues, winner) }
-  prove every other: Arrangement {
-    if survey.clues.allow(other) { survey.backers(other) >= survey.abstainers() }
-  }
+  abstainers_back_another(survey, winner)
 }
 
-// It says split exactly when some panorama doesn't abstain, and no arrangement has a majority.
+// A survey says split exactly when some panorama doesn't abstain, and no arrangement has a
+// majority.
 pub proof fn split_means_no_majority(survey: Survey, lead: Int) {
   claim if survey.ask(lead) returns findings {
     (findings.verdict is :split)
@@ -324,24 +320,8 @@ pub proof fn split_means_no_majority(survey: Survey, lead: Int) {
 
   if survey.ask(lead) returns findings {
     leaves_out_abstainers(survey, findings.best)
-    prove every other: Arrangement {
-      if has_majority(survey, other) { has_majority(survey, findings.best) }
-    } by {
-      leaves_out_abstainers(survey, other)
-    }
+    majority_goes_to_best(survey, findings.best)
   }
-}
-
-// Those that abstain back all that's allowed, so a majority can be worked out from the totals.
-proof fn leaves_out_abstainers(survey: Survey, one: Arrangement) {
-  (clues, panoramas) = (survey.clues, survey.panoramas())
-  voters = panoramas.size - survey.abstainers()
-  claim panoramas.count(each => not clues.abstains(each)) == voters
-  claim has_majority(survey, one)
-    == (clues.allow(one) and 2 * (survey.backers(one) - survey.abstainers()) > voters)
-
-  prove panoramas.count(each => not clues.abstains(each) and clues.backs(each, one))
-    == if clues.allow(one) { survey.backers(one) - survey.abstainers() } else { 0 }
 }
 
 // By default, no one panorama decides. Whatever else the clues allow, at least two panoramas rule
@@ -357,12 +337,15 @@ pub proof fn no_panorama_decides_alone(survey: Survey) {
     }
   }
 
-  if survey.ask() returns findings {
-    allows_another(clues, findings.best)
-    prove every other: Arrangement {
-      panoramas.count(each => clues.backs(each, findings.best) and not clues.backs(each, other))
-        >= survey.backers(findings.best) - survey.backers(other)
-    }
+  if survey.ask() returns findings { leads_by_ruling_out(survey, findings.best) }
+}
+
+// ---- 7. Surveys that agree ----------------------------------------------------------------------
+
+// Whether each tile has the same candidates in both.
+pub spec fn are_alike(a: [List<Placement>], b: [List<Placement>]) -> Bool {
+  a.size == 6 and b.size == 6 and every tile in 0..6 {
+    every placement: Placement { a[tile].has(placement) == b[tile].has(placement) }
   }
 }
 
@@ -379,14 +362,8 @@ pub proof fn order_is_ignored(a: Survey, b: Survey, lead: Int) {
       and are_alike(first.candidates, second.candidates)
   }
 
-  // Both surveys give each arrangement the same counts.
-  prove every other: Arrangement {
-    a.backers(other) == b.backers(other) and a.lowest_in(other) == b.lowest_in(other)
-  }
-
   if a.ask(lead) returns first and b.ask(lead) returns second {
-    // If their best guesses differed, each would have to beat the other.
-    prove not (a.prefers(first.best, second.best) and b.prefers(second.best, first.best))
+    order_keeps_best(a, first.best, b, second.best)
     have_like_contenders(a, first, b, second, lead)
   }
 }
@@ -404,13 +381,8 @@ pub proof fn abstaining_changes_nothing(a: Survey, b: Survey, squares: Tiles, le
       }
   }
 
-  // Everything that the clues allow gains one backer.
-  prove every other: Arrangement {
-    if a.clues.allow(other) { b.backers(other) == a.backers(other) + 1 }
-  }
-
   if a.ask(lead) returns first and b.ask(lead) returns second {
-    prove b.backers(second.best) == a.backers(first.best) + 1
+    abstainer_adds_one(a, first.best, b, second.best, squares)
     have_like_contenders(a, first, b, second, lead)
   }
 }
@@ -428,57 +400,6 @@ pub proof fn one_panorama_is_inferred(survey: Survey, squares: Tiles) {
   }
 
   if survey.ask(lead: 1) returns findings and infer(squares, survey.clues) returns answer {
-    best = match answer {
-      :found(only) => only
-      :ambiguous(doubt) => doubt.best
-    }
-
-    prove every other: Arrangement {
-      survey.backers(other) == Int(survey.clues.is_rival(squares, best, other))
-    } by {
-      backs_rivals(survey.clues, squares, best, other)
-    }
-
-    prove survey.clues.is_rival(squares, best, findings.best)
-    prove survey.clues.is_rival(squares, best, best)
-    prove every other: Arrangement {
-      survey.is_contender(findings.best, 1, other) == survey.clues.is_rival(squares, best, other)
-    }
-  }
-}
-
-// Whether each tile has the same candidates in both.
-pub spec fn are_alike(a: [List<Placement>], b: [List<Placement>]) -> Bool {
-  a.size == 6 and b.size == 6 and every tile in 0..6 {
-    every placement: Placement { a[tile].has(placement) == b[tile].has(placement) }
-  }
-}
-
-// A survey never outvotes a truth that's within the tolerance in every panorama. Nothing else is
-// found, no panorama is blamed, and the truth is among the candidates. This doesn't rest on
-// `Clues.allow` or `Clues.backs`.
-pub proof fn a_survey_keeps_the_truth(survey: Survey, lead: Int, truth: Arrangement) {
-  require tell_of(survey.clues, truth)
-  require every squares in survey.panoramas() {
-    every other: Arrangement {
-      100 * seams.mismatch_of(squares, truth)
-        <= (100 + survey.clues.tolerance_percent) * seams.mismatch_of(squares, other)
-    }
-  }
-
-  claim if survey.ask(lead) returns findings {
-    findings.verdict is not :split
-      and (findings.verdict is not :found or findings.best == truth)
-      and findings.dissenters.size == 0
-      and every tile in 0..6 { findings.candidates[tile].has(truth.placements[tile]) }
-  }
-
-  prove survey.clues.allow(truth)
-  prove every squares in survey.panoramas() { survey.clues.backs(squares, truth) }
-
-  if survey.ask(lead) returns findings {
-    prove survey.backers(findings.best) == survey.backers(truth) == survey.panoramas().size
-    prove every squares in survey.panoramas() { survey.clues.backs(squares, findings.best) }
-    prove survey.is_contender(findings.best, lead, truth)
+    contenders_are_rivals(survey, findings.best, squares, best_of(answer))
   }
 }

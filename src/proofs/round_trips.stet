@@ -45,6 +45,39 @@ proof fn reads_images(original: Cube, images: [Image], to: Arrangement, border: 
   reads_faces(back, original, border)
 }
 
+// A cube that's written, read and then written by its first layout has its first tiles.
+proof fn converts_back(
+  original: Cube,
+  from: Layout,
+  to: Layout,
+  border: Size,
+  tile: Tile,
+  x: Int,
+  y: Int,
+) {
+  require original.arrangement == from.arrangement
+
+  (side, cell) = (original.tiles.side, from.grid.cells[tile])
+  (column, row) = (cell.column * side + x, cell.row * side + y)
+  claim if original.to_sheet(to, border) returns converted
+      and Cube.from_sheet(converted, to, border).to_sheet(from) returns back {
+    back.has_shape(original.tiles.format, from.grid.columns * side, from.grid.rows * side)
+      and if 0 <= x < side and 0 <= y < side {
+        back.color(column, row) == original.tiles.color(tile, x, y)
+      }
+  }
+
+  if original.to_sheet(to, border) returns converted {
+    reads_sheet(original, converted, to, border, true)
+    again = Cube.from_sheet(converted, to, border)
+    if again.to_sheet(from) returns back {
+      placement = from.arrangement.placements[tile]
+      prove again.has_face(back, cell.column * side, cell.row * side, placement, 0)
+      if 0 <= x < side and 0 <= y < side { restores_tile(original, again, tile, x, y) }
+    }
+  }
+}
+
 // If a cube with the same faces is stored as the original was, it has the original's tiles.
 proof fn restores_tile(original: Cube, converted: Cube, tile: Tile, x: Int, y: Int) {
   require have_same_faces(converted, original)
