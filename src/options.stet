@@ -9,8 +9,8 @@ import ./faces { Face }
 import ./orientation { Orientation }
 
 // What the clues allow. There's a list for each face, in the order of `Face.all`.
-pub type Options { pub readonly by_face: List<List<Choice>> }
-  claim @by_face.size == 6 and every options in @by_face { are_rising(options) }
+pub type Options { pub readonly by_face: List<List<Choice>> } where by_face.size == 6
+  claim every options in @by_face { are_rising(options) }
 
 pub fn Options.of(clues: Clues) -> Options {
   proved require clues.front != clues.top
