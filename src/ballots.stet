@@ -6,7 +6,7 @@ import ./arrangement { Arrangement }
 import ./choices { Choices, arranged, choices_of, continues, rank, unchosen }
 import ./clues { Clues, backs_rivals }
 import ./options { Options }
-import ./search { Search, agrees, is_mismatch, with_face }
+import ./search { Search, agrees, is_mismatch, mismatch_after }
 import ./seams { Mismatches }
 import ./tally { Tally }
 import ./tiles { Tiles }
@@ -27,13 +27,18 @@ pub fn Ballot.of(tiles: Tiles, clues: Clues) -> Ballot {
   claim result.is_for(clues) and identical(result.tiles, tiles)
 
   search = Search.of(tiles, clues)
-  spec whole_search = search
+  spec before = search
   abstains = search.all_fit()
-  Search { mismatches, lowest, limit, .. } = take search
-  ballot = Ballot { mismatches, lowest, limit, abstains, tiles: proof_only(tiles) }
+  ballot = Ballot {
+    mismatches: search.mismatches,
+    lowest: search.lowest,
+    limit: search.limit,
+    abstains,
+    tiles: proof_only(tiles),
+  }
 
   // This is why the pixels are no longer needed.
-  proof votes_truly(ballot, whole_search, clues)
+  proof votes_truly(ballot, before, clues)
   ballot
 }
 
@@ -44,6 +49,7 @@ fn Support.beats(self, other: Support) -> Bool {
   if @backers != other.backers { @backers > other.backers } else { @lowest_in > other.lowest_in }
 }
 
+// The arrangement with the most support so far. With no backers, it stands for none.
 pub data Leader { choices: Choices = unchosen, support: Support = Support {} }
 
 // Returns the arrangement with the most support. A tie goes to the one that's tried first.
@@ -73,8 +79,9 @@ pub fn count_backed(options: Options, everyone: List<Backer>, fewest: Int) -> Ta
 // seams between the faces that have been placed.
 pub data Backer { ballot: read Ballot, mismatch: Int }
 
-// The score in these searches is the panoramas that are left. Each drops out where its own search
-// would, so this is no more work than searching them one by one.
+// Returns those that are left once `face` has been placed too, which is the score in the goals
+// below. Each drops out where its own search would, so this is no more work than searching them one
+// by one.
 fn still_backing(backers: [Backer], face: Size, choices: Choices) -> List<Backer> {
   proved require face < 6, are_measured(backers, choices, face)
   claim every whole: Choices {
@@ -85,7 +92,7 @@ fn still_backing(backers: [Backer], face: Size, choices: Choices) -> List<Backer
 
   var left = List<Backer>()
   for backer in backers {
-    mismatch = with_face(backer.ballot.mismatches, backer.mismatch, face, choices)
+    mismatch = mismatch_after(backer.ballot.mismatches, backer.mismatch, face, choices)
     if mismatch <= backer.ballot.limit { left.push(Backer { ballot: backer.ballot, mismatch }) }
   }
 
@@ -116,6 +123,7 @@ fn support_of(backers: [Backer]) -> Support {
   }
 }
 
+// Finds the first arrangement with the most support.
 data MostSupport { everyone: [Backer] }
 
 MostSupport is Goal {
@@ -146,6 +154,7 @@ MostSupport is Goal {
   spec fn awaits(self, leader: Leader, whole: Choices) -> Bool { leader.wins_a_tie(whole) }
 }
 
+// Counts the arrangements that enough panoramas back.
 data EnoughBackers { everyone: [Backer], fewest: Int }
 
 EnoughBackers is Goal {

@@ -94,9 +94,9 @@ fn highest_as_good(best: Int, tolerance_percent: u16) -> Int {
   Int(i128(best) * (100 + Int(tolerance_percent)) / 100)
 }
 
-// The score in these searches is the mismatch of the seams between the faces that have been placed.
-// It only grows, so a start that's already too poor can be dropped.
-pub fn with_face(mismatches: Mismatches, earlier: Int, face: Size, choices: Choices) -> Int {
+// Returns the mismatch of the seams between the faces up to `face`, which is the score in the goals
+// below. It only grows, so a start that's already too poor can be dropped.
+pub fn mismatch_after(mismatches: Mismatches, earlier: Int, face: Size, choices: Choices) -> Int {
   proved require face < 6, is_mismatch(earlier, mismatches, choices, face)
   claim every whole: Choices {
     if continues(whole, choices, face + 1) { is_mismatch(result, mismatches, whole, face + 1) }
@@ -111,7 +111,7 @@ data BestFit { mismatches: read Mismatches, limit: Int }
 
 BestFit is Goal {
   fn score(self, earlier: Int, face: Size, choices: Choices) -> Int {
-    with_face(@mismatches, earlier, face, choices)
+    mismatch_after(@mismatches, earlier, face, choices)
   }
 
   fn wants(self, mismatch: Int, best: Solution) -> Bool { mismatch < best.mismatch }
@@ -141,7 +141,7 @@ data EveryFit { mismatches: read Mismatches, limit: Int }
 
 EveryFit is Goal {
   fn score(self, earlier: Int, face: Size, choices: Choices) -> Int {
-    with_face(@mismatches, earlier, face, choices)
+    mismatch_after(@mismatches, earlier, face, choices)
   }
 
   fn wants(self, mismatch: Int, _tally: Tally) -> Bool { mismatch <= @limit }
@@ -172,7 +172,7 @@ data FirstMisfit { mismatches: read Mismatches, limit: Int }
 
 FirstMisfit is Goal {
   fn score(self, earlier: Int, face: Size, choices: Choices) -> Int {
-    with_face(@mismatches, earlier, face, choices)
+    mismatch_after(@mismatches, earlier, face, choices)
   }
 
   fn wants(self, _mismatch: Int, misfit: Choices?) -> Bool { misfit is none }

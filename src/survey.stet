@@ -3,7 +3,7 @@
 part proofs/survey
 
 import ./arrangement { Arrangement, Placement }
-import ./ballots { Backer, Ballot, Leader, backing, count_backed, lowest_in, find_leader }
+import ./ballots { Backer, Ballot, Leader, backing, count_backed, find_leader, lowest_in }
 import ./candidates { are_in_doubt, tiles_in_doubt }
 import ./choices { Choices, arranged, choices_of, choices_put, rank, ranks_by_first_difference }
 import ./clues { Clues, allows_mirror_image }

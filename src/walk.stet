@@ -1,5 +1,5 @@
 // Goes through the arrangements that the clues allow, a face at a time. Every search is this walk
-// with a Goal of its own.
+// with a Goal of its own. One panorama's are in search.stet, and a survey's are in ballots.stet.
 
 part proofs/walk
 
@@ -7,8 +7,9 @@ import ./arrangement { Tile }
 import ./choices { Choices, continues, number_of, rank, ranks_by_first_difference, unchosen }
 import ./options { Options }
 
-// What a search is after. The walk scores each start, drops those that the goal doesn't want, and
-// has it keep each whole arrangement that's left.
+// What a search is after. A start is the choices for the first few faces. The walk scores each
+// start, drops those that the goal doesn't want, and has it keep the whole arrangements that are
+// left. Only the first three functions run. The spec functions are the terms of their claims.
 pub trait Goal {
   type Score   // How the faces that have been placed are doing.
   type Answer  // What has been kept so far.
@@ -52,7 +53,8 @@ pub trait Goal {
   // Whether the answer takes account of an arrangement.
   spec settles(self, answer: Self.Answer, whole: Choices) -> Bool
 
-  // What the goal needs to know of an arrangement that the walk hasn't reached.
+  // Whether the answer is ready for an arrangement that the walk hasn't reached. A tally mustn't
+  // have counted it yet, for example.
   spec awaits(self, answer: Self.Answer, whole: Choices) -> Bool
 }
 
