@@ -4,7 +4,7 @@ part proofs/ballots
 
 import ./arrangement { Arrangement }
 import ./choices { Choices, arranged, choices_of, continues, rank, unchosen }
-import ./clues { Clues, backs_rivals }
+import ./clues { Clues }
 import ./options { Options }
 import ./search { Search, agrees, is_mismatch, mismatch_after }
 import ./seams { Mismatches }

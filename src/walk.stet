@@ -132,7 +132,6 @@ fn walk_from<G: Goal>(
       }
     }
 
-    proof skips_used_tile(start, options, i)
     if start.has_used(option.tile) { continue }
     choices[face] = option
     proof tries_option(start, options, i, choices)

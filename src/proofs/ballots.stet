@@ -39,14 +39,11 @@ proof fn votes_truly(ballot: Ballot, search: Search, clues: Clues) {
     if clues.allow(other) { ballot.is_true_of(clues, other) }
   } by {
     agrees(search, ballot.tiles, clues, other)
-    backs_rivals(clues, ballot.tiles, search.best, other)
   }
 
   if ballot.abstains {
     prove every other: Arrangement {
       if clues.allow(other) { clues.backs(ballot.tiles, other) }
-    } by {
-      agrees(search, ballot.tiles, clues, other)
     }
   } else {
     prove every choices: Choices {

@@ -24,6 +24,5 @@ proof fn counts_rivals(search: Search, tiles: Tiles, clues: Clues, rivals: Tally
     agrees(search, tiles, clues, other)
   }
 
-  agrees(search, tiles, clues, best)
   describes_what_it_counts(rivals, best)
 }

@@ -23,9 +23,7 @@ proof fn all_back_the_best(survey: Survey, best: Arrangement, truth: Arrangement
   claim survey.backers(best) == survey.backers(truth) == survey.panoramas().size
   claim every squares in survey.panoramas() { survey.clues.backs(squares, best) }
 
-  prove survey.clues.allow(truth)
   prove every squares in survey.panoramas() { survey.clues.backs(squares, truth) }
-  prove survey.backers(best) == survey.backers(truth) == survey.panoramas().size
 }
 
 proof fn rivals_have_mirror_images(squares: Tiles, clues: Clues, answer: Inference) {
@@ -69,7 +67,6 @@ proof fn contenders_have_mirror_images(survey: Survey, lead: Int, findings: Find
     }
   } by {
     supports_mirror_image(survey, one)
-    prove survey.is_contender(findings.best, lead, one.mirror_image())
   }
 }
 
@@ -153,10 +150,6 @@ proof fn abstainer_adds_one(
   }
 
   claim b.backers(second) == a.backers(first) + 1
-
-  prove every other: Arrangement {
-    if a.clues.allow(other) { b.backers(other) == a.backers(other) + 1 }
-  }
 }
 
 // With one panorama and a lead of 1, the contenders are the rivals of its best arrangement.
@@ -177,12 +170,10 @@ proof fn contenders_are_rivals(
     survey.is_contender(guess, 1, other) == clues.is_rival(squares, best, other)
   }
 
+  // Each rival has the one backer, and nothing else has any.
   prove every other: Arrangement {
     survey.backers(other) == Int(clues.is_rival(squares, best, other))
   } by {
     backs_rivals(clues, squares, best, other)
   }
-
-  prove clues.is_rival(squares, best, guess)
-  prove clues.is_rival(squares, best, best)
 }

@@ -34,11 +34,6 @@ pub proof fn allows_alike(options: Options, clues: Clues, arrangement: Arrangeme
   claim options.allow(choices) == clues.allow(arrangement)
 
   choices_put(arrangement)
-  prove every face in 0..6 {
-    options.by_face[face].has(choices[face])
-      == clues.allow_choice(Face.all[face], choices[face].tile, choices[face].orientation)
-  }
-
   if options.allow(choices) {
     prove every tile, placement in arrangement.placements {
       clues.allow_choice(placement.face, tile, placement.orientation)

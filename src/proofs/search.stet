@@ -30,6 +30,7 @@ proof fn adds_mismatch(mismatches: Mismatches, choices: Choices, face: Int) {
   claim every whole: Choices {
     if continues(whole, choices, face + 1) { is_mismatch(mismatch, mismatches, whole, face + 1) }
   } by {
+    // The later faces can only add to it, which is what lets a search drop a start.
     only_grows(mismatches, choices, whole, face + 1)
   }
 }
@@ -65,10 +66,4 @@ proof fn finds_the_best(
 
   measures_arrangement(mismatches, tiles, best)
   allows_alike(options, clues, best)
-  prove every other: Arrangement {
-    if clues.allow(other) { mismatch_of(tiles, best) <= mismatch_of(tiles, other) }
-  } by {
-    measures_arrangement(mismatches, tiles, other)
-    allows_alike(options, clues, other)
-  }
 }

@@ -38,12 +38,10 @@ proof fn has_a_leader(survey: Survey, options: Options, everyone: [Backer], lead
   claim leader.support.backers > 0
 
   first = survey.ballots[0]
-  unfold first.is_for(survey.clues)
   prove every other: Arrangement {
     if survey.clues.allow(other) and first.backs(choices_of(other)) { leader.support.backers > 0 }
   } by {
     allows_alike(options, survey.clues, other)
-    prove everyone[0].ballot.backs(choices_of(other))
   }
 }
 
@@ -103,7 +101,6 @@ proof fn counts_contenders(
     votes_agree(survey, options, everyone, other)
   }
 
-  votes_agree(survey, options, everyone, best)
   describes_what_it_counts(tally, best)
 }
 

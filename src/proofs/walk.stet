@@ -38,16 +38,6 @@ spec fn Start.has_ahead(self, later: Choices, options: Options, count: Int) -> B
   @is_before(later) or (@leads_to(later, options) and not @has_tried(later, options, count))
 }
 
-// Nothing goes by way of an option whose tile is taken.
-proof fn skips_used_tile(start: Start, options: Options, i: Int) {
-  require start.placed < 6, start.is_allowed(options), 0 <= i < options.by_face[start.placed].size
-  claim if start.has_used(options.by_face[start.placed][i].tile) {
-    every whole: Choices {
-      start.has_tried(whole, options, i + 1) == start.has_tried(whole, options, i)
-    }
-  }
-}
-
 // What follows from giving the next face its option i.
 proof fn tries_option(start: Start, options: Options, i: Int, choices: Choices) {
   require start.placed < 6, start.is_allowed(options), 0 <= i < options.by_face[start.placed].size
@@ -90,8 +80,6 @@ proof fn goes_in_order(start: Start, options: Options, i: Int, choices: Choices,
     next.is_before(later) and rank(choices) < rank(later)
   }
 
-  unfold start.is_before(later)
-  unfold next.is_before(later)
   prove every face in 0..6 {
     if continues(later, choices, face) and number_of(choices[face]) < number_of(later[face]) {
       rank(choices) < rank(later)
