@@ -1,13 +1,93 @@
 # cubefaces
-A Stet package that converts panoramas among the layouts of a cube's six faces. It reads strips,
-crosses and separate faces, works out an unknown arrangement from the edges of one panorama or a
-whole batch, and adds borders so that smoothing shows no seams. It works on pixels in memory, so
-decoding files is up to you.
+A drone stores a panorama as the six faces of a cube, in an order and with turns that a viewer may
+not expect. This Stet package works out how they're stored, by comparing their edges, and converts
+them to the layout that you want. It can add a border to each face, so that smoothing shows no
+seams. It works on pixels in memory, so decoding and saving files is up to you.
 
-Add it with `stet add PATH/TO/THIS/FOLDER drone/cubefaces`. That takes two to seven minutes on four
-cores, since it runs some of the package's proofs again. `stet prove deps` runs them all.
+Converting is proved to keep every pixel, and inference is proved to find the arrangement whose
+edges match best. That the best match is the true arrangement is only tested, on painted landscapes.
+The details are under [What's proved](#whats-proved) and [What's only tested](#whats-only-tested).
+
+## From a drone's strips to a bordered cross
+Add the package to your project with `stet add PATH/TO/THIS/FOLDER drone/cubefaces`. That takes
+about half a minute on four cores. If you want to run its proofs yourself, use `stet prove deps`.
+
+Look at one of your drone's strips, and see which of its six squares is the front and which is the
+top, counting from 0. Then survey a batch, and convert with the arrangement that's found. To try it,
+save this program as src/main.stet, and run `stet run src/main.stet`.
+```stet
+import drone/cubefaces { Clues, Cube, Image, Survey, Tiles }
+
+// These stand in for your decoded photographs. Each is a strip of six gray faces of 2 by 2 pixels.
+// The second has a blank sky, and the third has blank ground.
+const photos: List<List<u8>> = [
+  [40, 30, 40, 10, 50, 60, 50, 10, 50, 80, 60, 70, 80, 70, 30, 20, 10, 20, 80, 40, 60, 70, 20, 30],
+  [40, 30, 40, 10, 90, 90, 90, 10, 90, 90, 90, 90, 90, 90, 30, 20, 10, 20, 90, 40, 90, 90, 20, 30],
+  [10, 10, 10, 10, 50, 60, 50, 10, 50, 80, 60, 70, 80, 70, 10, 10, 10, 10, 80, 10, 60, 70, 10, 10],
+]
+
+fn decode(number: Int) -> Image { Image(:gray8, 12, 2, photos[number]) }
+
+fn main() {
+  // Work out how the drone stores its panoramas.
+  grid = cubefaces.horizontal_strip.grid
+  var survey = Survey(Clues { front: 2, top: 4 })
+  for number in 0..photos.size {
+    strip = decode(number)  // It's freed before the next is decoded.
+    survey.add(Tiles.from_sheet(strip, grid))
+  }
+
+  findings = survey.ask()
+  match findings.verdict {
+    :found => Console.print("{findings.backers} of {findings.panoramas} back this arrangement:")
+    :ambiguous => return Console.print("Tiles {findings.uncertain_tiles()} are unsure")
+    :split => return Console.print("These may be from two drones")
+  }
+
+  Console.print("{findings.best}")
+
+  // Convert each to a cross, with a border of one pixel around every face.
+  for number in 0..photos.size {
+    if findings.dissenters.has(number) { Console.print("Check photo {number}, which disagrees") }
+    strip = decode(number)
+    cube = Cube { tiles: Tiles.from_sheet(strip, grid), arrangement: findings.best }
+    cross = cube.to_sheet(cubefaces.horizontal_cross, border: 1)
+    Console.print("Photo {number} makes a cross of {cross.width} by {cross.height} pixels")
+    if number == 0 { show(cross) }  // You'd save each cross here.
+  }
+}
+
+fn show(picture: Image) {
+  for row in picture.bytes.chunks(picture.width) {
+    Console.print(row.map(level => "{level}".pad_start(3)).join(""))
+  }
+}
+```
+It prints this. Each face is upright in a cell of 4 by 4 pixels, and the zeros are the empty cells.
+```text
+3 of 3 back this arrangement:
+back:turned_180 bottom:turned_90 front left:turned_270 top:turned_90 right
+Photo 0 makes a cross of 16 by 12 pixels
+  0  0  0  0 80 80 70 70  0  0  0  0  0  0  0  0
+  0  0  0  0 80 80 70 70  0  0  0  0  0  0  0  0
+  0  0  0  0 50 50 60 60  0  0  0  0  0  0  0  0
+  0  0  0  0 50 50 60 60  0  0  0  0  0  0  0  0
+ 80 80 50 50 50 50 60 60 60 60 70 70 70 70 80 80
+ 80 80 50 50 50 50 60 60 60 60 70 70 70 70 80 80
+ 40 40 10 10 10 10 20 20 20 20 30 30 30 30 40 40
+ 40 40 10 10 10 10 20 20 20 20 30 30 30 30 40 40
+  0  0  0  0 10 10 20 20  0  0  0  0  0  0  0  0
+  0  0  0  0 10 10 20 20  0  0  0  0  0  0  0  0
+  0  0  0  0 40 40 30 30  0  0  0  0  0  0  0  0
+  0  0  0  0 40 40 30 30  0  0  0  0  0  0  0  0
+Photo 1 makes a cross of 16 by 12 pixels
+Photo 2 makes a cross of 16 by 12 pixels
+```
+`:found` doesn't rule out a wrong answer, so read the warnings under
+[Inferring an arrangement](#inferring-an-arrangement) and [Surveying a batch](#surveying-a-batch).
 
 ## Converting
+If you already know how a panorama is stored, read it as a `Cube`, and write that in any layout.
 ```stet
 import drone/cubefaces { Cube, Image, Layout }
 
@@ -18,8 +98,11 @@ fn main() {
   cross = cube.to_sheet(cubefaces.horizontal_cross)
   faces = cube.to_images(cubefaces.opengl_order, border: 1)
   custom = cube.to_sheet(Layout.parse("left front right / bottom:turned_90 back top:mirrored"))
-  Console.print("{cross.width} {faces[0].width} {custom.width}")  // 2048 514 1536
+  Console.print("{cross.width} {faces[0].width} {custom.width}")
 }
+```
+```text
+2048 514 1536
 ```
 A *sheet* is one picture with all six faces, and a *tile* is one stored square. Tiles are numbered
 from 0, in reading order. `Cube.from_images` reads six separate faces. A Cube borrows its pictures,
@@ -37,7 +120,8 @@ and `rgba16`, whose low bytes come first. Input that doesn't fit fails with a `P
 
 Faces are seen from inside the cube, and are upright as in the horizontal cross. One may be stored
 `turned_90`, `turned_180` or `turned_270` clockwise, `mirrored` left to right, or mirrored and then
-turned, as in `mirrored_90`. A dot is an empty cell, which is written as zeros.
+turned, as in `mirrored_90`. A dot is an empty cell. It's written as zeros, unless you
+[add a logo](#adding-a-logo), which may also need a nearly black background.
 
 **Rows.** A slash ends a row, and so does a line break (a line feed, a carriage return or both).
 Lines without words are ignored, and a slash with line breaks beside it ends just one row. Uneven
@@ -56,16 +140,18 @@ The Problem is `:picture_in_empty_cell(tile, column, row)`. It names the first s
 first empty cell that isn't blank, in reading order and from 0. A wrong shape or border is refused
 before it. Pass `check_empty_cells: false` to turn the check off for one read.
 
-Pixels can't always tell a lost face from a logo. A noisy fill, as lossy compression may leave, can
-hide a lost face. So can a wrong layout whose empty cells all hold faces, since no fill shows in
-them, or one that takes a logo for a face. A lost face that's blank itself isn't noticed. A sheet
-that has a logo pasted in by other means, and a face in the fill's color, needs the check off.
+Pixels can't always tell a lost face from a logo. A noisy background, as lossy compression may
+leave, can hide a lost face. So can a wrong layout whose empty cells all hold faces, since no
+background shows in them, or one that takes a logo for a face. A lost face that's blank itself isn't
+noticed. A sheet that has a logo pasted in by other means, and a face in the background's color,
+needs the check off.
 
 **Borders.** When you write, `border: n` adds n pixels on each side of every face, up to a face's
 width. When you read, it takes them off. Three faces meet at a corner of the cube, and all three fill
 their border's corner with the top or bottom face's pixel there.
 
 ## Adding a logo
+You can put a logo in one of the empty cells as you write a sheet.
 ```stet
 import drone/cubefaces { Cube, Image, Logo }
 
@@ -76,19 +162,23 @@ fn main() {
     strip = Image.blank(:rgb8, 6 * side, side)  // Your decoded panorama.
     cube = Cube.from_sheet(strip, cubefaces.horizontal_strip)
     cross = cube.to_sheet(cubefaces.horizontal_cross, logo: logo)
-    Console.print("{cross.width} by {cross.height}")  // 2048 by 1536, then 4096 by 3072
+    Console.print("{cross.width} by {cross.height}")
   }
 }
+```
+```text
+2048 by 1536
+4096 by 3072
 ```
 A Logo borrows its picture, and names an empty cell by its column and row, from 0. It's centered in
 that cell, whose width includes any border, and an odd pixel of room goes to its right or below it.
 It's copied as it is, alpha included, and is never scaled, turned or blended. Reading ignores it.
 
 A write is refused for the first of these that applies:
-1. `:border_too_wide`.
-2. `:logo_outside_layout`, or `:logo_on_face` if the cell holds one.
-3. `:wrong_logo_format`, if its pixel format isn't the panorama's.
-4. `:wrong_logo_size`, if it has no pixels, or is wider or taller than the cell.
+1. The border is wider than a face (`:border_too_wide`).
+2. The cell is outside the layout (`:logo_outside_layout`), or holds a face (`:logo_on_face`).
+3. The logo's pixel format isn't the panorama's (`:wrong_logo_format`).
+4. The logo has no pixels, or is wider or taller than the cell (`:wrong_logo_size`).
 
 **The background.** The rest of the empty space is zeros, with one exception. If a face is blank and
 all zeros, as a night sky may be, the check of empty cells could take the logo for a lost face. Just
@@ -97,20 +187,31 @@ is blank in. That's nearly black, or nearly transparent with alpha, and the shee
 the check on.
 
 ## Inferring an arrangement
+`infer` works out the arrangement of a single panorama. These are the first two photos from above.
 ```stet
-import drone/cubefaces { Clues, Cube, Image, Tiles }
+import drone/cubefaces { Clues, Image, Tiles }
+
+const photos: List<List<u8>> = [
+  [40, 30, 40, 10, 50, 60, 50, 10, 50, 80, 60, 70, 80, 70, 30, 20, 10, 20, 80, 40, 60, 70, 20, 30],
+  [40, 30, 40, 10, 90, 90, 90, 10, 90, 90, 90, 90, 90, 90, 30, 20, 10, 20, 90, 40, 90, 90, 20, 30],
+]
 
 fn main() {
-  strip = Image.blank(:rgb8, 6 * 512, 512)  // Yours will have more to go on.
-  tiles = Tiles.from_sheet(strip, cubefaces.horizontal_strip.grid)
-  match cubefaces.infer(tiles, Clues { front: 2, top: 4 }) {
-    :found(arrangement) => {
-      cross = Cube { tiles, arrangement }.to_sheet(cubefaces.horizontal_cross)
-      Console.print("{arrangement} makes a cross {cross.width} pixels wide")
+  for pixels in photos {
+    strip = Image(:gray8, 12, 2, pixels)
+    tiles = Tiles.from_sheet(strip, cubefaces.horizontal_strip.grid)
+    match cubefaces.infer(tiles, Clues { front: 2, top: 4 }) {
+      :found(arrangement) => Console.print("Found {arrangement}")
+      :ambiguous(doubt) => {
+        Console.print("{doubt.count} fit equally well. Tiles in doubt: {doubt.uncertain_tiles()}")
+      }
     }
-    :ambiguous(doubt) => Console.print("{doubt.count} fit; tiles {doubt.uncertain_tiles()} are unsure")
   }
 }
+```
+```text
+Found back:turned_180 bottom:turned_90 front left:turned_270 top:turned_90 right
+4 fit equally well. Tiles in doubt: [4]
 ```
 Say which tiles are the front and the top, and `infer` finds the arrangement whose seams differ
 least. If any other comes within 10% of it, you get `:ambiguous`, with each tile's `candidates`.
@@ -134,37 +235,9 @@ look at `cube.mismatch()`, the mean difference across the seams. It can't show t
 panorama is mirrored or upside down, since the seams are then the same.
 
 ## Surveying a batch
-A drone stores every panorama the same way, so a batch can settle what one panorama can't.
-```stet
-import drone/cubefaces { Clues, Cube, Image, Survey, Tiles }
+A drone stores every panorama the same way, so a batch can settle what one panorama can't. The
+[first example](#from-a-drones-strips-to-a-bordered-cross) shows how to survey one.
 
-fn decode(_name: Str) -> Image { Image.blank(:rgb8, 6 * 512, 512) }  // Your decoder goes here.
-
-fn main() {
-  names = ["dawn.jpg", "noon.jpg", "dusk.jpg"]
-  grid = cubefaces.horizontal_strip.grid
-  var survey = Survey(Clues { front: 2, top: 4 })
-  for name in names {
-    strip = decode(name)  // It's freed before the next is decoded.
-    survey.add(Tiles.from_sheet(strip, grid))
-  }
-
-  findings = survey.ask()
-  match findings.verdict {
-    :found => Console.print("{findings.backers} of {findings.panoramas} back {findings.best}")
-    :ambiguous => return Console.print("Tiles {findings.uncertain_tiles()} are unsure")
-    :split => return Console.print("These may be from two drones")
-  }
-
-  for number, name in names {
-    if findings.dissenters.has(number) { Console.print("Check {name}, which disagrees") }
-    strip = decode(name)
-    cube = Cube { tiles: Tiles.from_sheet(strip, grid), arrangement: findings.best }
-    cross = cube.to_sheet(cubefaces.horizontal_cross)
-    Console.print("{name} makes a cross {cross.width} pixels wide")
-  }
-}
-```
 The clues apply to every panorama. Panoramas are numbered from 0 as you add them, and may differ in
 size and format. A survey keeps about 20 KB for each, whatever its size, and none of its pixels.
 
@@ -180,12 +253,12 @@ differ only in the top's turn.
 
 | In the `Findings` | What it is |
 |-|-|
-| `verdict` | `:split` if some panorama doesn't abstain, and nothing is backed by a majority. Otherwise `:found` if there's one contender, and `:ambiguous` if there are more |
-| `best` | The best guess, which has the most backers. Among several, it has the lowest mismatch of all that the clues allow in the most panoramas. The order of adding never breaks a tie |
-| `backers`, `panoramas` | How many panoramas back the best guess, and how many there are |
-| `dissenters` | The numbers of those that don't back it, in rising order |
-| `abstainers` | How many abstain. They count among the `backers` and the `panoramas`, and keep their numbers |
-| `count`, `candidates`, `uncertain_tiles()` | The contenders, described as an ambiguity describes its arrangements |
+| `verdict` | It's `:split` if some panorama doesn't abstain, and nothing is backed by a majority. Otherwise it's `:found` if there's one contender, and `:ambiguous` if there are more. |
+| `best` | This is the best guess, which has the most backers. Among several, it has the lowest mismatch of all that the clues allow in the most panoramas. The order of adding never breaks a tie. |
+| `backers`, `panoramas` | These say how many panoramas back the best guess, and how many there are. |
+| `dissenters` | These are the numbers of the panoramas that don't back it, in rising order. |
+| `abstainers` | This is how many abstain. They count among the `backers` and the `panoramas`, and keep their numbers. |
+| `count`, `candidates`, `uncertain_tiles()` | These say how many contenders there are, which placements each tile has in any of them, and which tiles have more than one. |
 
 The refusals are `:front_is_top` at the start, and `:empty_survey` or `:lead_below_one` on asking.
 
@@ -205,8 +278,8 @@ about 30 ms. One core takes three to four times as long. About 11 ms of either i
 the new picture's memory. Inference takes under a millisecond on a landscape. It's slowest on blank
 faces or pure noise, at about 3 ms, or 80 to 200 ms with mirrors mixed.
 
-Checking a cross's empty cells takes about a microsecond for a photograph. If a face has the fill's
-color, the check reads the cells' middles, which takes about 20 ms at that size.
+Checking a cross's empty cells takes about a microsecond for a photograph. If a face has the
+background's color, the check reads the cells' middles, which takes about 20 ms at that size.
 
 A logo that fills its cell adds about a tenth to a cross's time. If the background can't be zeros,
 the cross is drawn twice, and takes about four times as long in all.
@@ -278,34 +351,34 @@ These hold for every format and size, on the vector code and the threads' shares
 
 The claims rest on a few definitions, which are worth reading: the cube in space, by OpenGL's
 coordinates (src/geometry.stet), what each orientation means (`Orientation.came_from`), each
-format's sizes (`Format`), the rule for empty cells (`may_lose_a_face`), what the clues allow
-(`Clues.allow`), what a mirror image is (`Arrangement.mirror_image`), and what a panorama backs
-(`Clues.backs`, `Clues.abstains`). The laws for round trips, logos, smoothing, true clues, mirror
-images and surveys are in src/laws.stet, and the other claims are on the functions themselves. The
-proofs take it that a parallel loop gives a plain loop's result, and they stop at the source code.
+format's sizes (`Format`), the rule for empty cells (`may_lose_a_face`), what a mirror image is
+(`Arrangement.mirror_image`), and what the clues allow and a panorama backs (src/clues.stet). The
+laws for round trips, logos, smoothing, true clues, mirror images and surveys are listed by subject
+in src/laws.stet, and the other claims are on the functions themselves. The proofs take it that a
+parallel loop gives a plain loop's result, and they stop at the source code.
 
 ## What's only tested
-- That a layout's text puts each word in its cell, whether slashes, line breaks or both divide its
-  rows, and that the presets are what their names say. The proofs start from a Layout or an
-  Arrangement, which is proved to have each face once, and no two tiles in one cell.
-- Which `Problem` any other refusal gives, and that those come before the one for empty cells. The
-  wording is tested for only four of them.
-- That the rule for empty cells catches a face that would be lost by reading with the wrong layout,
-  if the two layouts have the same shape and an empty cell in common, no face is blank and there's no
-  logo. A wrong layout that has all the same empty cells is never caught.
-- That `infer` keeps the truth when other faces are mirrored, and only a mirrored orientation that
-  you give allows for that.
-- That a background that isn't zeros has the lowest number that no face is blank in.
-- An ambiguity's exact `count`, and which of several ties is called `best`, against a plain search
-  and against trying every arrangement. So is that its front isn't mirrored, with mixed mirrors and
-  no orientation.
-- A survey's exact `count` when it's above 1, against trying every arrangement, against `infer` and
-  in shuffled orders. So is the order in which it lists each tile's candidates.
-- That flat frames abstain, and that a blank sky over visible ground doesn't.
-- That the lowest mismatch is the true arrangement, and that 10% suits a noisy sky, on painted
-  landscapes. No real drone photographs were at hand.
-- The built program, on real threads and vector instructions, with faces of up to 4,096 pixels
-  a side.
+- Tests check that a layout's text puts each word in its cell, whether slashes, line breaks or both
+  divide its rows, and that the presets are what their names say. The proofs start from a Layout or
+  an Arrangement, which is proved to have each face once, and no two tiles in one cell.
+- Where the proofs don't say which `Problem` a refusal gives, tests check that, and that those come
+  before the one for empty cells. The wording is tested for only four of them.
+- The rule for empty cells is tested to catch a face that would be lost by reading with the wrong
+  layout, if the two layouts have the same shape and an empty cell in common, no face is blank and
+  there's no logo. A wrong layout that has all the same empty cells is never caught.
+- `infer` is tested to keep the truth when other faces are mirrored, and only a mirrored orientation
+  that you give allows for that.
+- A background that isn't zeros is tested to have the lowest number that no face is blank in.
+- An ambiguity's exact `count`, and which of several ties is called `best`, are tested against a
+  plain search and against trying every arrangement. With mixed mirrors and no orientation, tests
+  check that the front of that `best` isn't mirrored.
+- A survey's exact `count`, when it's above 1, is tested against trying every arrangement, against
+  `infer` and in shuffled orders. The last two also check the order of each tile's candidates.
+- Tests check that flat frames abstain, and that a blank sky over visible ground doesn't.
+- Painted landscapes show that the lowest mismatch is the true arrangement, and that 10% suits a
+  noisy sky. No real drone photographs were at hand.
+- The built program is tested on real threads and vector instructions, with faces of up to 4,096
+  pixels a side. The examples on this page are run, and have to print what's shown.
 
 The tests also check conversions, empty cells, logos, borders and seams against plain versions that
 share none of the claims' definitions.
@@ -314,3 +387,15 @@ share none of the claims' definitions.
 These stop the program, and don't give a `Problem`: a picture that's too large for memory, a negative
 size or border, a tile's number outside 0 to 5, `Image.pixel` outside its picture, and
 `Orientation.source` with a coordinate beyond 2^62. Check such numbers if they come from outside.
+
+## Working on the package
+A change has to pass `stet prove --thorough`, and then `stet test --thorough --scripts`. NOTES.md
+has the rules that must always hold.
+
+- cubefaces.stet lists what callers can use, and src/laws.stet lists the package's promises. The
+  lemmas that prove them are in src/proofs/.
+- Reading starts in src/tiles.stet, and writing in src/cube.stet. src/blit.stet moves the pixels.
+- src/seams.stet measures how well edges match, and src/walk.stet goes through the arrangements that
+  the clues allow. src/search.stet does that for `infer`, and src/ballots.stet for a survey.
+- The tests in tests/ use the package as a caller would, and those in src/ compare a module with a
+  plain version of it. The scripts in test/ run tests/large.stet and this page's examples.
