@@ -9,8 +9,9 @@ edges match best. That the best match is the true arrangement is only tested, on
 The details are under [What's proved](#whats-proved) and [What's only tested](#whats-only-tested).
 
 ## From a drone's strips to a bordered cross
-Add the package to your project with `stet add PATH/TO/THIS/FOLDER drone/cubefaces`. That takes
-about half a minute on four cores. If you want to run its proofs yourself, use `stet prove deps`.
+Add the package to your project with `stet add PATH/TO/THIS/FOLDER drone/cubefaces`. That takes two
+to seven minutes on four cores, since it runs some of the package's proofs again. `stet prove deps`
+runs them all.
 
 Look at one of your drone's strips, and see which of its six squares is the front and which is the
 top, counting from 0. Then survey a batch, and convert with the arrangement that's found. To try it,
@@ -147,8 +148,8 @@ noticed. A sheet that has a logo pasted in by other means, and a face in the bac
 needs the check off.
 
 **Borders.** When you write, `border: n` adds n pixels on each side of every face, up to a face's
-width. When you read, it takes them off. Three faces meet at a corner of the cube, and all three fill
-their border's corner with the top or bottom face's pixel there.
+width. When you read, it takes them off. Three faces meet at a corner of the cube, and all three
+fill their border's corner with the top or bottom face's pixel there.
 
 ## Adding a logo
 You can put a logo in one of the empty cells as you write a sheet.
@@ -221,10 +222,10 @@ wrong `:found`. Giving the top's orientation prevents that.
 
 No face is taken to be mirrored, unless a given orientation is or you say `may_mix_mirrors: true`.
 Then any may be, and the whole panorama's mirror image fits just as well as the truth. **Either
-orientation, the front's or the top's, tells a panorama from its mirror image,** though under a blank
-sky it takes both to settle one. With neither, nothing is ever found, by `infer` or a survey. Counts
-and candidates then include the mirror images, and `best` is one whose front isn't mirrored. A
-mirrored face that no clue allows for can give a wrong `:found`.
+orientation, the front's or the top's, tells a panorama from its mirror image,** though under a
+blank sky it takes both to settle one. With neither, nothing is ever found, by `infer` or a survey.
+Counts and candidates then include the mirror images, and `best` is one whose front isn't mirrored.
+A mirrored face that no clue allows for can give a wrong `:found`.
 
 Inference doesn't correct for exposure. If faces are exposed unevenly, even by a tenth, it can give
 a wrong `:found`, such as a wrong turn for the top. If yours may be,
@@ -274,9 +275,9 @@ and saves strip.ppm and cross.ppm. Then it tries a blank sky.
 
 `stet build bench/main.stet -o tmp/bench && tmp/bench` times six faces of 4,096 pixels a side. In
 `rgb8` (300 MB) on a four-core Xeon, copying or mirroring them takes about 20 ms, and turning them
-about 30 ms. One core takes three to four times as long. About 11 ms of either is the system clearing
-the new picture's memory. Inference takes under a millisecond on a landscape. It's slowest on blank
-faces or pure noise, at about 3 ms, or 80 to 200 ms with mirrors mixed.
+about 30 ms. One core takes three to four times as long. About 11 ms of either is the system
+clearing the new picture's memory. Inference takes under a millisecond on a landscape. It's slowest
+on blank faces or pure noise, at about 3 ms, or 80 to 200 ms with mirrors mixed.
 
 Checking a cross's empty cells takes about a microsecond for a photograph. If a face has the
 background's color, the check reads the cells' middles, which takes about 20 ms at that size.
@@ -384,8 +385,8 @@ The tests also check conversions, empty cells, logos, borders and seams against 
 share none of the claims' definitions.
 
 ## What's checked at run time
-These stop the program, and don't give a `Problem`: a picture that's too large for memory, a negative
-size or border, a tile's number outside 0 to 5, `Image.pixel` outside its picture, and
+These stop the program, and don't give a `Problem`: a picture that's too large for memory, a
+negative size or border, a tile's number outside 0 to 5, `Image.pixel` outside its picture, and
 `Orientation.source` with a coordinate beyond 2^62. Check such numbers if they come from outside.
 
 ## Working on the package
