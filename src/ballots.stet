@@ -159,7 +159,8 @@ data EnoughBackers { everyone: [Backer], fewest: Int }
 
 EnoughBackers is Goal {
   fn score(self, backers: List<Backer>, face: Size, choices: Choices) -> List<Backer> {
-    still_backing(backers, face, choices)
+    // A large lead lets in millions of starts that have no backers, so those are spared the call.
+    if backers.is_empty() { [] } else { still_backing(backers, face, choices) }
   }
 
   fn wants(self, backers: List<Backer>, _tally: Tally) -> Bool { backers.size >= @fewest }
