@@ -4,9 +4,10 @@ not expect. This Stet package works out how they're stored, by comparing their e
 them to the layout that you want. It can add a border to each face, so that smoothing shows no
 seams. It works on pixels in memory, so decoding and saving files is up to you.
 
-Converting is proved to keep every pixel, and inference is proved to find the arrangement whose
-edges match best. That the best match is the true arrangement is only tested, on painted landscapes.
-The details are under [What's proved](#whats-proved) and [What's only tested](#whats-only-tested).
+Converting is proved to keep every pixel of every face. Inference is proved to find the arrangement
+whose edges match best, of those that your clues allow, or to say that several match about as well.
+That the best match is the true arrangement is only tested, on painted landscapes. The details are
+under [What's proved](#whats-proved) and [What's only tested](#whats-only-tested).
 
 ## From a drone's strips to a bordered cross
 Add the package to your project with `stet add PATH/TO/THIS/FOLDER drone/cubefaces`. That takes two
